@@ -1,0 +1,16 @@
+# Notes
+
+## Open questions about the spec
+- **What is a key?** The spec doesn't say. It's an Int that the caller's function reads from a
+  record. A key of more than 64 bits takes one sort for each part, the least significant first.
+- **Does "one spare array" allow working buffers?** We take it to mean one copy of the records.
+  Tables of counts, and a buffer for the bucket or stripe that each thread is working on, are extra.
+
+## Rules that must always hold
+1. My records come back in order of their keys, with none lost, repeated or changed.
+2. Records with equal keys stay in the order that I gave them.
+3. I get the same records and the same report on any number of threads.
+4. No bucket ends up over my size limit, unless all its keys are equal.
+5. The report is true: its buckets cover my records exactly, and give their real keys.
+6. The sort always finishes, however my keys are arranged.
+7. It never holds more than one spare copy of my records.
