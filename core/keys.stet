@@ -1,0 +1,27 @@
+// Arithmetic on keys, which may be any Int.
+
+// The keys from `low` to `high`, including both.
+pub data Range { low: Int, high: Int } where low <= high
+
+// Returns `high - low`, which may be too large for an Int.
+pub inline fn distance(low: Int, high: Int) -> u64 {
+  claim if low <= high { result == high - low }
+
+  u64.wrap(high) -% u64.wrap(low)
+}
+
+// The number of bits that it takes to tell the range's keys apart.
+pub fn Range.bit_width(self) -> Int { distance(@low, @high).bit_width() }
+
+// Returns the lowest and the highest of the records' keys.
+pub simd fn range_of<T: Plain>(records: [T], key: pure fn(T) -> Int) -> Range {
+  require records.size > 0
+
+  var low = key(records[0]), high = low
+  for record in records {
+    low = min(low, key(record))
+    high = max(high, key(record))
+  }
+
+  Range { low, high }
+}

@@ -1,0 +1,30 @@
+import ../tests/plain { Shape }
+
+fn expect_plain_result(input: [Int]) {
+  var records = plain.numbered(input)
+  expected = plain.sorted(records)
+  sort(edit records, record => record.key)
+  expect records == expected
+}
+
+test "it agrees with the plain sort on any keys" (input: List<Int>) { expect_plain_result(input) }
+
+test "it agrees with the plain sort on every shape" (shape: Shape, count: u8, seed: Int) {
+  expect_plain_result(plain.keys(shape, Int(count) * 4, seed))
+}
+
+test "it sorts on both sides of the insertion limit, and with the widest digits" {
+  count = each(0, 1, insertion_limit, insertion_limit + 1, 20_000)
+  expect_plain_result(plain.keys(each(Shape.all), count, 1))
+}
+
+test "it sorts keys that differ in any number of bits" {
+  width = each(1..=64)
+  expect_plain_result(plain.keys(:uniform, 300, width).map(key => key >> (64 - width)))
+}
+
+test "counts become starts" {
+  var counts: List<u32> = [2, 0, 3, 1]
+  counts_to_starts(edit counts)
+  expect counts == [0, 2, 2, 5]
+}

@@ -1,0 +1,63 @@
+// The plain sort that the fast code is compared with, and keys to try them on. It calls nothing of
+// the package's.
+import random
+
+// The id is the record's place in the input, so no two records are alike.
+pub data Record { key: Int, id: Int }
+
+pub fn numbered(keys: [Int]) -> List<Record> {
+  List.filled_by(keys.size, id => Record { key: keys[id], id })
+}
+
+// A merge sort, which takes from the earlier half when keys are equal.
+pub fn sorted(records: [Record]) -> List<Record> {
+  if records.size <= 1 { return copy records }
+  left = sorted(records[..records.size / 2])
+  right = sorted(records[records.size / 2..])
+
+  var merged = List<Record>(), i = 0, j = 0
+  while i < left.size and j < right.size {
+    if left[i].key <= right[j].key {
+      merged.push(left[i])
+      i += 1
+    } else {
+      merged.push(right[j])
+      j += 1
+    }
+  }
+
+  merged + left[i..] + right[j..]
+}
+
+pub type Shape =
+  | uniform
+  | half_one_key
+  | all_equal
+  | few_keys
+  | dense
+  | every_magnitude
+  | nested_clusters
+  | extremes
+  | ascending
+  | descending
+
+pub fn keys(shape: Shape, count: Size, seed: Int) -> List<Int> {
+  var rng = random.new(seed)
+  base = Int.wrap(rng.next()) / 2
+  List.filled_by(count, i => match shape {
+    :uniform => Int.wrap(rng.next())
+    :half_one_key => if rng.chance(0.5) { base } else { Int.wrap(rng.next()) }
+    :all_equal => base
+    :few_keys => base + rng.below(5) * 1_000_003
+    :dense => base + rng.below(count)
+    :every_magnitude => Int.wrap(rng.next()) >> rng.below(64)
+    :nested_clusters => Int.wrap(rng.next() & 0x8000_0100_0002_001f)
+    :extremes => [Int.min_value(), -1, Int.max_value() - 2][rng.below(3)] + rng.below(3)
+    :ascending => base + i / 3
+    :descending => base - i / 3
+  })
+}
+
+test "the plain sort keeps equal keys in order" {
+  expect sorted(numbered([5, -1, 5, 0, -1])).map(record => record.id) == [1, 4, 3, 0, 2]
+}
