@@ -1,0 +1,73 @@
+// Chooses the keys that divide records into buckets, from a sample of them.
+
+import random
+import sorted/numbers
+
+// With this many samples for each bucket, few buckets reach twice the size that was aimed for.
+const samples_per_bucket = 16
+
+// Each splitter is the highest key that its bucket may hold, and one more bucket follows the last.
+// So `k - 1` and `k` give the key `k` a bucket of its own, with no test for equality.
+pub type Splitters { pub readonly keys: List<Int> = [] }
+  claim every i in 1..@keys.size { @keys[i - 1] < @keys[i] }
+
+pub fn Splitters.bucket_count(self) -> Int { @keys.size + 1 }
+
+// Adds a splitter, unless it's there already.
+pub fn Splitters.add(edit self, key: Int) {
+  at = @keys.partition_point(splitter => splitter < key)
+  if at == @keys.size or @keys[at] != key { @keys.insert(at, key) }
+}
+
+// Returns a bucket's key if it can only hold one, in which case it needs no sorting.
+pub fn Splitters.only_key(self, bucket: Size) -> Int? {
+  require bucket <= @keys.size
+
+  high = if bucket < @keys.size { @keys[bucket] } else { Int.max_value() }
+  is_alone = if bucket == 0 {
+    high == Int.min_value()
+  } else {
+    @keys[bucket - 1] < high and @keys[bucket - 1] + 1 == high
+  }
+
+  if is_alone { high } else { none }
+}
+
+// Aims for `bucket_count` buckets of equal size. There are at most twice that many splitters.
+pub fn choose<T: Plain>(records: [T], bucket_count: Size, key: pure fn(T) -> Int) -> Splitters {
+  require 0 < bucket_count <= records.size
+
+  positions = sample_positions(records.size, bucket_count)
+  var sample = positions.map(at => key(records[at]))
+  numbers.sort_ints(edit sample)
+  from_sample(sample, share: sample.size.ceil_div(bucket_count))
+}
+
+// Returns a random position in each of some equal stretches, so that neither a long run of one key
+// nor a repeating pattern misleads the sample. The seed is fixed, which makes reports repeatable.
+pub fn sample_positions(record_count: Size, bucket_count: Size) -> List<Int> {
+  count = min(bucket_count * samples_per_bucket, record_count)
+  var rng = random.new(record_count)
+  List.filled_by(count, i => {
+    start = i * record_count / count
+    end = (i + 1) * record_count / count
+    start + rng.below(end - start)
+  })
+}
+
+// Ends a bucket once it has its `share` of the sorted sample. A key that fills a share by itself
+// is a common one, and gets its own bucket.
+fn from_sample(sample: [Int], share: Size) -> Splitters {
+  var splitters = Splitters {}, filled = 0
+  for run in sample.chunks_by(key => key) {
+    key = run[0]
+    if run.size >= share and key > Int.min_value() { splitters.add(key - 1) }
+    filled += run.size
+    if filled >= share {
+      splitters.add(key)
+      filled = 0
+    }
+  }
+
+  splitters
+}
