@@ -13,6 +13,15 @@ pub inline fn distance(low: Int, high: Int) -> u64 {
 // The number of bits that it takes to tell the range's keys apart.
 pub fn Range.bit_width(self) -> Int { distance(@low, @high).bit_width() }
 
+// Returns the highest key in the lower half of the range.
+pub fn Range.middle(self) -> Int {
+  // Neither half is empty, and neither is more than half as wide.
+  claim if @low < @high { @low <= result < @high }
+  claim 2 * (result - @low) <= @high - @low and 2 * (@high - (result + 1)) <= @high - @low
+
+  @low + Int(distance(@low, @high) / 2)
+}
+
 // Returns the lowest and the highest of the records' keys.
 pub simd fn range_of<T: Plain>(records: [T], key: pure fn(T) -> Int) -> Range {
   require records.size > 0

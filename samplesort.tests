@@ -1,0 +1,98 @@
+import ./core/splitters
+import ./tests/plain { Record, Shape }
+
+// Sorts records with these keys, and checks every rule against the records themselves.
+fn checked_sort(keys: [Int], limit: Limit) -> Report {
+  var records = plain.numbered(keys)
+  expected = plain.sorted(records)
+  balance = sort(edit records, record => record.key, limit)
+  expect records == expected
+
+  var at = 0
+  for bucket in balance.buckets {
+    expect bucket.start == at
+    inside = records[at..at + bucket.size].map(record => record.key)
+    expect bucket.low == inside.min() and bucket.high == inside.max()
+    expect bucket.size <= limit or inside.all(key => key == inside[0])
+    expect at == 0 or records[at - 1].key < bucket.low
+    expect (bucket.depth == 0) == (keys.size <= balance.limit) and bucket.depth <= 65
+    at += bucket.size
+  }
+
+  expect at == keys.size
+  expect (balance.resplit_count > 0) == balance.buckets.any(bucket => bucket.depth > 1)
+  balance
+}
+
+test "any keys are sorted, under any limit" (keys: List<Int>, limit: Limit) {
+  _ = checked_sort(keys, limit)
+}
+
+test "every shape is sorted, under small limits" (shape: Shape, count: u8, limit: u8, seed: Int) {
+  _ = checked_sort(plain.keys(shape, Int(count) * 4, seed), Int(limit) + 1)
+}
+
+test "every short list of three keys is sorted" {
+  (count, limit) = (each(0..=6), each(1, 2, 3))
+  for code in 0..3.pow(count) {
+    keys = List.filled_by(count, i => [Int.min_value(), 0, Int.max_value()][code / 3.pow(i) % 3])
+    _ = checked_sort(keys, limit)
+  }
+}
+
+test "an input within the limit is one bucket, and an empty one has none" {
+  expect checked_sort([3, 1, 2], 3).buckets
+    == [Bucket { start: 0, size: 3, low: 1, high: 3, depth: 0 }]
+  expect checked_sort([], 3).buckets == []
+}
+
+test "a key with half the data gets its own bucket at the first split" {
+  balance = checked_sort(plain.keys(:half_one_key, 20_000, 1), 2000)
+  [common] = balance.buckets.filter(bucket => bucket.size > 2000) else { panic("not one bucket") }
+  expect common.has_one_key() and common.size > 9500 and common.depth == 1
+  expect balance.resplit_count == 0
+}
+
+test "a bucket over the limit isn't split again if all its keys are equal" {
+  balance = checked_sort(List.filled(1000, 7), 10)
+  expect balance.buckets == [Bucket { start: 0, size: 1000, low: 7, high: 7, depth: 1 }]
+  expect balance.resplit_count == 0
+}
+
+test "one different key is enough to have a large bucket split" {
+  var keys = List.filled(1000, 7)
+  keys[each(0, 500, 999)] = each(6, 8)
+  expect checked_sort(keys, 500).buckets.size == 2
+}
+
+// Puts 0 wherever a sort that aims for 20 buckets will take its sample.
+fn hidden_from_sample(take keys: List<Int>) -> List<Int> {
+  for at in splitters.sample_positions(keys.size, 20) { keys[at] = 0 }
+  keys
+}
+
+test "a bucket that the sample missed is split again" {
+  balance = checked_sort(hidden_from_sample(List.filled_by(5000, i => 9000 - i)), 500)
+  expect balance.resplit_count >= 1
+  expect balance.buckets.all(bucket => (bucket.depth == 1) == (bucket.high == 0))
+}
+
+test "equal keys that the sample missed are left as one bucket" {
+  balance = checked_sort(hidden_from_sample(List.filled(5000, 9)), 500)
+  expect balance.buckets.map(bucket => bucket.low) == [0, 9] and balance.resplit_count == 0
+}
+
+test "a limit above the default acts as the default" {
+  set_time_limit(120s)
+  balance = checked_sort(plain.keys(:uniform, default_limit + 1, 1), 1 << 40)
+  expect balance.limit == default_limit and balance.buckets.size > 1
+}
+
+data Wide { name: [u8; 90], score: u16 }
+
+test "it sorts a part of a list, of any plain type" {
+  var rows = List.filled_by(100, i => Wide { name: [u8(i); 90], score: u16(i * 37 % 11) })
+  expected = rows[..10] + rows[10..90].sorted_by(row => row.score) + rows[90..]
+  _ = sort(edit rows[10..90], row => row.score, limit: 8)
+  expect rows == expected
+}
