@@ -21,3 +21,51 @@ pub data Report {
   // How many buckets were over the limit, and were split again.
   resplit_count: Size,
 } where every bucket in buckets { bucket.size <= limit or bucket.has_one_key() }
+
+pub fn Report.record_count(self) -> Int { @buckets.sum(bucket => bucket.size) }
+
+// How many records needed no sorting, because their bucket has only one key.
+pub fn Report.one_key_record_count(self) -> Int {
+  @buckets.sum(bucket => if bucket.has_one_key() { bucket.size } else { 0 })
+}
+
+// The size of the largest bucket that had to be sorted, or none if no bucket did.
+pub fn Report.largest_sorted(self) -> Size? { @sorted_sizes().max() }
+
+// That size divided by the mean size of the buckets that had to be sorted. 1.0 is perfect balance.
+pub fn Report.imbalance(self) -> F64? {
+  sizes = @sorted_sizes()
+  F64(try sizes.max()) * F64(sizes.size) / F64(sizes.sum())
+}
+
+fn Report.sorted_sizes(self) -> List<Size> {
+  @buckets.filter(bucket => not bucket.has_one_key()).map(bucket => bucket.size)
+}
+
+pub Report is Shown {
+  fn text(self) -> Text {
+    one_key_count = @buckets.count(bucket => bucket.has_one_key())
+    one_key_records = @one_key_record_count()
+    all = tally(@record_count(), @buckets.size)
+    sorted = tally(@record_count() - one_key_records, @buckets.size - one_key_count)
+
+    var text = "{all}, with a limit of {@limit.with_commas()}\n"
+    text.add("  one key:     {tally(one_key_records, one_key_count)}\n")
+    text.add("  sorted:      {sorted}\n")
+    if @largest_sorted() is some(largest) and @imbalance() is some(ratio) {
+      text.add(
+        "  the largest: {largest.with_commas()} records, {ratio.to_fixed(2)} times their mean\n"
+      )
+    }
+
+    text + "  split again: {counted(@resplit_count, "bucket")}"
+  }
+}
+
+fn tally(records: Int, buckets: Int) -> Text {
+  "{counted(records, "record")} in {counted(buckets, "bucket")}"
+}
+
+fn counted(count: Int, noun: Str) -> Text {
+  "{count.with_commas()} {noun}{if count == 1 { "" } else { "s" }}"
+}
