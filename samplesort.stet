@@ -30,3 +30,19 @@ pub fn sort<T: Plain>(
 
   splitting.sort(edit records, min(limit, default_limit), key)
 }
+
+// Returns a key that sorts as the u64 does. Narrower integers are keys already.
+pub fn u64_key(number: u64) -> Int {
+  claim result == number + Int.min_value()
+
+  Int.wrap(number -% (1 << 63))
+}
+
+// Returns a key that sorts as the float does. The two zeros are equal, and NaNs come last.
+pub fn float_key(number: F64) -> Int {
+  if number.is_nan() { return Int.max_value() }
+
+  // Without its sign, a float's bits count upward with its size.
+  magnitude = Int(number.bits() & ~(u64(1) << 63))
+  if number < 0.0 { -magnitude } else { magnitude }
+}

@@ -96,3 +96,28 @@ test "it sorts a part of a list, of any plain type" {
   _ = sort(edit rows[10..90], row => row.score, limit: 8)
   expect rows == expected
 }
+
+test u64_key {
+  0               => Int.min_value()
+  1 << 63         => 0
+  u64.max_value() => Int.max_value()
+}
+
+test "float keys compare as the floats do" (a: F64, b: F64) {
+  if a.is_nan() or b.is_nan() { return }
+  expect (float_key(a) < float_key(b)) == (a < b)
+}
+
+test "the zeros are one key, and NaNs come last" {
+  tiny = F64.from_bits(1)
+  rising = [-F64.infinity(), -1.5, -tiny, 0.0, tiny, F64.max_value(), F64.infinity(), 0.0 / 0.0]
+  expect every i in 1..rising.size { float_key(rising[i - 1]) < float_key(rising[i]) }
+  expect float_key(-0.0) == float_key(0.0)
+}
+
+test "sorting twice orders records by a key of two parts" (pairs: List<(u8, Int)>) {
+  var rows = copy pairs
+  _ = sort(edit rows, row => row.1, limit: 4)
+  _ = sort(edit rows, row => row.0, limit: 4)
+  expect rows == pairs.sorted()
+}
