@@ -1,0 +1,21 @@
+#!/bin/sh
+# Tests run parallel loops in order, so this runs the built code on real threads. The benchmark
+# checks the records itself, and its reports have to be the same on every number of threads.
+set -e
+
+work=$(mktemp -d)
+trap 'rm -rf "$work"' EXIT
+stet build bench/main.stet -o "$work/bench"
+
+for threads in 1 2 3 4 16; do
+  export STET_CORES=$threads
+  {
+    "$work/bench" 2000003 all
+    # These limits are too small for one split to reach, so the threads also split buckets again.
+    "$work/bench" 1000003 all 200
+    "$work/bench" 50021 all 1
+  } > "$work/reports-$threads"
+  diff "$work/reports-1" "$work/reports-$threads"
+done
+
+grep -q 'split again: [1-9]' "$work/reports-1"
