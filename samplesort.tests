@@ -82,6 +82,25 @@ test "equal keys that the sample missed are left as one bucket" {
   expect balance.buckets.map(bucket => bucket.low) == [0, 9] and balance.resplit_count == 0
 }
 
+// Each split's sample sees only the lowest key that's left, so it sets just a few records apart.
+// If the sample alone chose the splitters, this would take over a hundred splits.
+test "keys that fool every sample are still split only a few times" {
+  (count, limit) = (20_000, 10_000)
+  var keys = List.filled_by(count, i => 1000 + i), unsampled = List.filled_by(count, i => i)
+  var lowest = 0
+  while unsampled.size > limit {
+    bucket_count = unsampled.size.ceil_div(limit / 2)
+    for at in reverse splitters.sample_positions(unsampled.size, bucket_count) {
+      keys[unsampled.remove(at)] = lowest
+    }
+
+    lowest += 1
+  }
+
+  balance = checked_sort(keys, limit)
+  expect lowest > 100 and 1 <= balance.resplit_count <= 3
+}
+
 test "a limit above the default acts as the default" {
   set_time_limit(120s)
   balance = checked_sort(plain.keys(:uniform, default_limit + 1, 1), 1 << 40)
