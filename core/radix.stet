@@ -38,7 +38,6 @@ pub fn sort<T: Plain>(edit records: [T], key: pure fn(T) -> Int) {
   sort_by_digits(edit records, edit scratch, key)
 }
 
-// Each level of the recursion settles at least 10 of a key's 64 bits.
 fn sort_by_digits<T: Plain>(edit records: [T], edit scratch: [T], key: pure fn(T) -> Int) {
   require records.size > insertion_limit, scratch.size == records.size
 
@@ -111,6 +110,7 @@ inline fn sort_unordered_runs<T: Plain>(
       if end - start <= insertion_limit {
         insertion_sort(edit records[start..end], key)
       } else {
+        // allow(may-not-terminate): each level settles at least 10 of a key's 64 bits.
         sort_by_digits(edit records[start..end], edit scratch[..end - start], key)
       }
 

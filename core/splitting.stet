@@ -18,8 +18,10 @@ const preferred_bucket_size = 1 << 15
 // With more, each bucket's piece of a stripe would be too short to copy quickly.
 const max_bucket_count = 4096
 
-// A stripe is as long as it is to get huge pages, which are several times quicker to allocate.
+// A stripe of several megabytes gets huge pages, which are much quicker to allocate.
 const max_stripe_size = 1 << 19
+
+// Smaller inputs get enough stripes to share among threads, as long as the pieces aren't tiny.
 const preferred_stripe_count = 32
 const min_piece_size = 16
 
@@ -40,6 +42,8 @@ pub fn sort<T: Plain>(edit records: [T], limit: Size, key: pure fn(T) -> Int) ->
 
   dividers = splitters.choose(records, bucket_count(records.size, limit), key)
   outcome = split(edit records, dividers, place, limit, key)
+
+  // allow(slow-guard): it checks the size limit once for each bucket, and not for each record.
   Report { buckets: outcome.buckets, limit, resplit_count: outcome.split_count - 1 }
 }
 
@@ -64,6 +68,8 @@ fn split<T: Plain>(
     // well means that no record is split more than 65 times, whatever the sample was.
     var finer = splitters.choose(bucket, bucket_count(bucket.size, limit), key)
     finer.add(range.middle())
+
+    // allow(may-not-terminate): each level halves a range of at most 2^64 keys.
     split(edit bucket, finer, inner, limit, key)
   })
 
