@@ -5,6 +5,8 @@
   record. A key of more than 64 bits takes one sort for each part, the least significant first.
 - **Does "one spare array" allow working buffers?** We take it to mean one copy of the records.
   Tables of counts, and a buffer for the bucket or stripe that each thread is working on, are extra.
+- **Who sets the size limit?** The caller may lower it from 131,072 records. Larger buckets are split
+  whatever the caller asks, so that the threads' buffers can't add up to a second spare array.
 
 ## Rules that must always hold
 1. My records come back in order of their keys, with none lost, repeated or changed.
@@ -14,3 +16,11 @@
 5. The report is true: its buckets cover my records exactly, and give their real keys.
 6. The sort always finishes, however my keys are arranged.
 7. It never holds more than one spare copy of my records.
+
+## Other rules
+- An input that's within the limit is sorted on one thread, as one bucket of depth 0. An empty input
+  has no buckets.
+- The report leaves out empty buckets, and no key is in two buckets.
+- A key is common if it fills an average bucket's share of the sample. A key that has more records
+  than the limit always ends up in a bucket of its own, even if the sample missed it.
+- The sample's seed is fixed, so the same input always gives the same report.
