@@ -1,141 +1,149 @@
-// Finds the bucket for each record, without a branch that depends on its key.
+// Finds the bucket for each key, without a branch that depends on the key.
 //
-// A binary search of thousands of splitters takes a dozen steps. So a table first gives the few
-// splitters that are near the key, and only those are searched. The table's cells would be of
-// little use for skewed keys if they were all as wide. So keys are put in bands by their distance
-// from the lowest splitter, one band for each power of two, and each band has cells in proportion
-// to its splitters.
+// A binary search of thousands of splitters takes a dozen steps. So a grid first gives the few
+// splitters that are near the key, usually one, and only those are searched. The grid's cells may
+// be evenly spaced, or widen as a long tail thins out. Several grids are tried, and the one that
+// spreads the splitters best is kept.
 //
 // The answer is right as long as a higher key never has a lower cell. If the splitters crowd into
 // one cell anyway, the search just takes more steps.
 
-import ./keys { distance }
+import cpu/simd512
 
-pub type BucketId = u16
+import ./keys { Range, distance }
 
-// A band has up to this many cells for each of its splitters, and at least a quarter as many.
-const cells_per_splitter = 8
+type Shift = Int where 0 <= it < 64
 
-// This many searches run side by side, so that none waits for its own last step.
-const lanes = 8
+// The grids that are tried have this many more bits than it takes to count the splitters, and
+// their cells double in width this many times from the first to the last.
+const extra_cell_bits = [2, 3, 4]
+const doublings = [0, 3, 6, 10, 15, 20, 30, 52]
 
-// How many records ahead of the search to fetch.
-const read_ahead = 128
+// A float holds a number of this many bits exactly.
+const float_bits = 52
+const float_unit = F64(1 << float_bits)
 
-// One for each bit width that a distance can have, including 0.
-const band_count = 65
-
-// Its cells run from its lowest splitter to its highest. Keys outside those use the nearest cell.
-type Band { low: Int, high: Int, shift: Int where 0 <= it < 64, first_cell: u32 }
-
-type Grid { origin: Int, bands: [Band; band_count], cell_count: Size }
+// A float's bits rise evenly between two powers of two, and as a logarithm across them. So a cell
+// is the top bits of a key's distance from `low` plus a bias, as a float. With a large bias the
+// cells are even, and with a small one they widen. Keys outside the range use the nearest cell.
+type Grid { low: Int, high: Int, key_shift: Shift, bias: F64, cell_shift: Shift where it > 0 }
 
 pub type Classifier {
   grid: Grid,
-  // For each cell, the number of splitters in the cells before it.
-  first_buckets: List<BucketId>,
+  // For each cell from the grid's first, the number of splitters in the cells before it.
+  first_buckets: List<u16>,
   // The splitters, followed by enough of the highest Int that a search can't run off the end.
   padded_splitters: List<Int>,
-  // A search's first step, which is a power of two, or 0 if there are no splitters.
-  first_step: Size,
+  // A search's first step, which is a power of two.
+  first_step: u16,
   pub readonly bucket_count: Size,
 }
 
 pub fn Classifier.new(splitters: [Int]) -> Classifier {
-  require splitters.is_sorted(), splitters.size <= BucketId.max_value()
+  require splitters.is_sorted(), splitters.size <= u16.max_value()
 
-  grid = Grid.new(splitters)
-  var cells = List<BucketId>.filled(grid.cell_count, 0)
-  for key in splitters { cells[grid.cell_of(key)] += 1 }
-
-  var total: BucketId = 0, fullest: BucketId = 0
-  for edit cell in cells {
-    fullest = max(fullest, cell)
-    (cell, total) = (total, total + cell)
+  (grid, steps) = best_grid(splitters)
+  first_cell = grid.cell_of(grid.low)
+  var first_buckets = List<u16>()
+  for number, key in splitters {
+    first_buckets.grow_to(grid.cell_of(key) - first_cell + 1, u16(number))
   }
 
-  reach = 1 << Int(fullest).bit_width()
+  first_buckets.grow_to(grid.cell_of(grid.high) - first_cell + 1, u16(splitters.size))
   Classifier {
     grid,
-    first_buckets: cells,
-    padded_splitters: splitters + List.filled(reach, Int.max_value()),
-    first_step: reach / 2,
+    first_buckets,
+    padded_splitters: splitters + List.filled(1 << steps, Int.max_value()),
+    first_step: u16(1 << (steps - 1)),
     bucket_count: splitters.size + 1,
   }
 }
 
-// Returns each record's bucket, which is the number of splitters that are below its key.
-pub fn Classifier.classify<T: Plain>(self, records: [T], key: pure fn(T) -> Int) -> List<BucketId> {
-  var buckets = List<BucketId>.filled(records.size, 0)
-  whole = records.size - records.size % lanes
-  for at in 0..whole by lanes {
-    records.prefetch(at + read_ahead)
-    records.prefetch(at + read_ahead + lanes / 2)
-    @search<T, lanes>(records[at..at + lanes], edit buckets[at..at + lanes], key)
-  }
+// Gives each key's bucket, which is the number of splitters that are below it. Each step is a loop
+// of its own, so pass few enough keys that they stay in the first-level cache.
+pub simd fn Classifier.classify(self, keys: [Int], edit buckets: [Int]) {
+  require buckets.size == keys.size
 
-  for at in whole..records.size {
-    @search<T, 1>(records[at..at + 1], edit buckets[at..at + 1], key)
-  }
+  simd512.enable()
+  (grid, first_buckets, splitters) = (@grid, @first_buckets[..], @padded_splitters[..])
+  for i, key in keys { buckets[i] = grid.cell_of(key) }
 
-  buckets
-}
-
-inline fn Classifier.search<T: Plain, n>(
-  self,
-  records: [T],
-  edit buckets: [BucketId],
-  key: pure fn(T) -> Int,
-) {
-  require records.size == n, buckets.size == n
-
-  var found = [0; n]
-  for lane in 0..n {
-    found[lane] = @first_buckets[@grid.cell_of(key(records[lane]))]
-  }
-
+  first_cell = grid.cell_of(grid.low)
   var step = @first_step
+  if step == 1 {
+    for i, key in keys {
+      bucket = first_buckets[buckets[i] - first_cell]
+      buckets[i] = Int(bucket) + Int(key > splitters[bucket])
+    }
+
+    return
+  }
+
+  for edit bucket in buckets { bucket = first_buckets[bucket - first_cell] }
   while step > 0 {
-    for lane in 0..n {
-      is_above = key(records[lane]) > @padded_splitters[found[lane] + step - 1]
-      found[lane] += step & -Int(is_above)
+    for i, key in keys {
+      further = buckets[i] + step
+      buckets[i] = if key > splitters[further - 1] { further } else { buckets[i] }
     }
 
     step >>= 1
   }
-
-  for lane in 0..n { buckets[lane] = BucketId(found[lane]) }
 }
 
-fn Grid.new(splitters: [Int]) -> Grid {
-  // With no splitters, every cell leads to the only bucket, so any origin will do.
-  origin = splitters.first() else 0
-  var bands = [Band.new([], 0); band_count], cell_count = 0, start = 0
-  for number, edit band in bands {
-    end = splitters.partition_point(key => band_number(origin, key) <= number)
-    band = Band.new(splitters[start..end], u32(cell_count))
-    cell_count = band.cell_of(band.high) + 1
-    start = end
+// Returns the grid that needs the fewest steps, and how many that is.
+fn best_grid(splitters: [Int]) -> (Grid, Int) {
+  // With no splitters, every cell leads to the only bucket, so any range will do.
+  whole = Range { low: splitters.first() else 0, high: splitters.last() else 0 }
+  var best = Grid.new(whole, 0, 0), fewest = max(splitters.size.bit_width(), 1)
+  for extra_bits in extra_cell_bits {
+    cell_bits = splitters.size.bit_width() + extra_bits
+    for range in [whole, without_outliers(splitters) else whole] {
+      for count in doublings {
+        if fewest == 1 { return (best, fewest) }
+        grid = Grid.new(range, count, cell_bits)
+        while fewest > 1 and grid.has_steps_enough(fewest - 1, splitters) {
+          (best, fewest) = (grid, fewest - 1)
+        }
+      }
+    }
   }
 
-  Grid { origin, bands, cell_count }
+  (best, fewest)
 }
 
-inline fn Grid.cell_of(self, key: Int) -> Int { @bands[band_number(@origin, key)].cell_of(key) }
-
-inline fn band_number(origin: Int, key: Int) -> Int {
-  distance(origin, max(key, origin)).bit_width()
+// A null key is often far from the rest, and so are the two splitters around it. This range stops
+// a little way past the others.
+fn without_outliers(splitters: [Int]) -> Range? {
+  [lowest, _, low, _, _, _, inner_low, ..] = splitters else return none
+  [.., inner_high, _, _, _, high, _, highest] = splitters else return none
+  Range {
+    low: Int(i128(low) - min(distance(low, inner_low), distance(lowest, low))),
+    high: Int(i128(high) + min(distance(inner_high, high), distance(high, highest))),
+  }
 }
 
-// A band without splitters has a single cell.
-fn Band.new(splitters: [Int], first_cell: u32) -> Band {
-  if splitters.is_empty() { return Band { low: 0, high: 0, shift: 0, first_cell } }
-
-  (low, high) = (splitters[0], splitters[splitters.size - 1])
-  cell_bits = (splitters.size * cells_per_splitter).bit_width() - 1
-  Band { low, high, shift: max(distance(low, high).bit_width() - cell_bits, 0), first_cell }
+fn Grid.new(range: Range, doubling_count: Size, cell_bits: Size) -> Grid {
+  key_shift = max(range.bit_width() - float_bits, 0)
+  width = distance(range.low, range.high) >> key_shift
+  bias = F64(max(width >> doubling_count, 1))
+  cell_shift = max(((F64(width) + bias).bits() - bias.bits()).bit_width() - cell_bits, 1)
+  Grid { low: range.low, high: range.high, key_shift, bias, cell_shift }
 }
 
-inline fn Band.cell_of(self, key: Int) -> Int {
-  Int(@first_cell) + Int(distance(@low, min(max(key, @low), @high)) >> @shift)
+inline fn Grid.cell_of(self, key: Int) -> Int {
+  offset = distance(@low, min(max(key, @low), @high)) >> @key_shift
+
+  // This is F64(offset) + bias, in a form that every vector unit has.
+  biased = F64.from_bits(float_unit.bits() | offset) - (float_unit - @bias)
+  Int(biased.bits() >> @cell_shift)
+}
+
+// Whether a search of this many steps can get past all the splitters in any one cell.
+fn Grid.has_steps_enough(self, steps: Size, splitters: [Int]) -> Bool {
+  reach = (1 << steps) - 1
+  for at in reach..splitters.size {
+    if @cell_of(splitters[at - reach]) == @cell_of(splitters[at]) { return false }
+  }
+
+  true
 }

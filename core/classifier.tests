@@ -7,9 +7,9 @@ fn expect_plain_buckets(splitters: [Int], others: [Int]) {
     probes.extend([-1, 0, 1].filter_map(offset => splitter.checked_add(offset)))
   }
 
-  found = Classifier.new(splitters).classify(probes, key => key)
-  expect found.map(bucket => Int(bucket))
-    == probes.map(key => splitters.count(splitter => splitter < key))
+  var found = List<Int>.filled(probes.size, 0)
+  Classifier.new(splitters).classify(probes, edit found)
+  expect found == probes.map(key => splitters.count(splitter => splitter < key))
 }
 
 test "a key's bucket is the number of splitters below it" (keys: List<Int>, others: List<Int>) {
@@ -28,4 +28,9 @@ test "a search takes at most three steps for even, long-tailed or far-off keys" 
   long_tailed = List.filled_by(4000, i => 1_000_000_000_000 / (i + 1))
   after_null = [Int.min_value()] + even.map(key => key + 1_700_000_000_000)
   expect Classifier.new(each(even, long_tailed, after_null).sorted()).first_step <= 4
+}
+
+test "it takes one step for even keys, even with a null far below them" {
+  even = List.filled_by(1500, i => 1_700_000_000_000 + i * 1_000_003)
+  expect Classifier.new(each(even, [-1] + even)).first_step == 1
 }

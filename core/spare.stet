@@ -10,6 +10,9 @@ import parallel
 import ./classifier { Classifier }
 import ./radix
 
+// How many keys are classified at a time.
+const batch_size = 256
+
 // How many records ahead of the scatter to fetch the place that one will go.
 const write_ahead = 32
 
@@ -56,7 +59,18 @@ fn scatter_stripe<T: Plain>(
 ) -> Stripe<T> {
   require records.size > 0
 
-  buckets = classifier.classify(records, key)
+  var buckets = List<u16>.filled(records.size, 0), keys = [0; batch_size], found = [0; batch_size]
+  for start in 0..records.size by batch_size {
+    batch = records[start..min(start + batch_size, records.size)]
+    for i, record in batch {
+      records.prefetch(start + i + 2 * batch_size)
+      keys[i] = key(record)
+    }
+
+    classifier.classify(keys[..batch.size], edit found[..batch.size])
+    for i in 0..batch.size { buckets[start + i] = u16(found[i]) }
+  }
+
   var starts = List<u32>.filled(classifier.bucket_count + 1, 0)
   for bucket in buckets { starts[bucket] += 1 }
   radix.counts_to_starts(edit starts)
