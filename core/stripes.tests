@@ -1,0 +1,70 @@
+import ../tests/plain { Record, Shape }
+
+fn page_records(page: Page<Record>, records: [Record], layout: Layout) -> List<Record> {
+  match page.place {
+    :slot(slot) => copy records[slot * layout.page_size..][..page.size]
+    :outside(list) => copy list
+  }
+}
+
+// Scatters the keys with a group for each bucket, and reads each bucket back.
+fn checked_scatter(
+  keys: [Int],
+  splitters: [Int],
+  dominant: Dominant?,
+  layout: Layout,
+) -> Stripe<Record> {
+  input = plain.numbered(keys)
+  var records = copy input
+  routes = Routes.new(splitters, dominant, List.filled_by(splitters.size + 1, bucket => bucket))
+  stripe = scatter(edit records, routes, layout, record => record.key)
+  expect layout.is_in_place or records == input
+
+  contents = stripe.pages.map(page => page_records(page, records, layout))
+  Directory { counts, starts, blocks } = stripe.directory
+  for bucket in 0..=splitters.size {
+    var found = List<Record>()
+    for address in blocks[starts[bucket]..starts[bucket + 1]] {
+      (page, offset) = (Int(address) / layout.page_size, Int(address) % layout.page_size)
+      expect stripe.pages[page].group == bucket
+      found.extend(contents[page][offset..offset + layout.block_size])
+    }
+
+    for number, page in stripe.pages {
+      if page.group == bucket and bucket == dominant?.bucket { found.extend(contents[number]) }
+    }
+
+    expected = input.filter(record => splitters.count(key => key < record.key) == bucket)
+    expect counts[bucket] == expected.size and found[..expected.size] == expected
+    expect found.size < expected.size + layout.block_size
+  }
+
+  stripe
+}
+
+fn layout_of(block_size: Size, is_in_place: Bool) -> Layout {
+  Layout { stripe_size: 1 << 20, page_size: 16, block_size, is_in_place }
+}
+
+test "each bucket gets its records in their first order" (
+  first: Int,
+  keys: List<Int>,
+  splitters: List<Int>,
+) {
+  _ = checked_scatter([first] + keys, splitters.sorted(), none, layout_of(each(1, 4), true))
+}
+
+test "that holds over several batches, with or without a dominant key" (shape: Shape, seed: Int) {
+  keys = plain.keys(shape, 2 * batch_size + 100, seed)
+  common = keys[0]
+  splitters = Set.of(keys[..6] + [common.saturating_sub(1)]).keys().sorted()
+  dominant = Dominant { key: common, bucket: splitters.count(key => key < common) }
+  layout = layout_of(8, each(false, true))
+  _ = checked_scatter(keys, splitters, each(none, some(dominant)), layout)
+}
+
+test "in place, only the first few pages are outside the stripe" {
+  keys = plain.keys(:uniform, 10_000, 1)
+  stripe = checked_scatter(keys, keys[..3].sorted(), none, layout_of(4, true))
+  expect stripe.pages.count(page => page.place is :outside(_)) <= batch_size / 16 + 2 * 4
+}
