@@ -1,109 +1,332 @@
 // The spare array, through which records move to their buckets.
 //
-// It's held in stripes, one for each stretch of the input. A thread counts a stripe's records and
-// scatters them by bucket inside that stripe, so threads share no memory and no counters. A bucket
-// is then gathered from its piece of each stripe. The stripes are in the input's order, and so is
-// each piece, which is what keeps equal keys in order.
+// It's held in pages. Threads each scatter a stripe of the input into pages, and for a large input
+// nearly all of those lie in the stripe itself. The output is then written in waves, each of which
+// first moves the pages that are in its way, and then gathers its buckets on all threads.
 
 import parallel
 
-import ./classifier { Classifier }
-import ./radix
+import ./pages { Page, Place }
+import ./schedule { Move, Span }
+import ./stripes { Directory, Layout, Routes }
 
-// How many keys are classified at a time.
-const batch_size = 256
+// A wave's worth of pages is outside the list at any time. More waves would make that less, but
+// leave threads idle more often.
+pub const wave_count = 32
 
-// How many records ahead of the scatter to fetch the place that one will go.
-const write_ahead = 32
-
-// How many stripes ahead of the gather to fetch a piece, and at most how many of its records.
-const pieces_ahead = 2
-const records_fetched = 64
-
-// Several threads gather a bucket that's larger than this, such as the one with half the data.
-const parallel_gather_size = 1 << 18
-
-// Bucket `b` has `records[starts[b]..starts[b + 1]]`.
-type Stripe<T: Plain> { records: List<T>, starts: List<u32> }
+// How many tasks share a wave's moves, or the copying of one large bucket.
+const copier_count = 32
 
 pub type Spare<T: Plain> {
-  stripes: List<Stripe<T>>,
+  layout: Layout,
+  routes: read Routes,
+  // Slots are numbered through the whole list.
+  pages: List<Page<T>>,
+  // Each stripe's directory, and the number of its first page.
+  directories: List<(Directory, Size)>,
   // Where each bucket starts in the output, and then where the last one ends.
   pub readonly bounds: List<Int>,
+  // The pages of the dominant key in order, and where each of them starts and the last one ends.
+  dominant_pages: List<Size>,
+  dominant_bounds: List<Int>,
 }
+
+// A wave writes either some whole buckets, or some of the dominant key's pages.
+type Work = buckets | dominant_pages
+
+// It writes those from `first` up to `end`, to `size` places from `start`.
+type Wave { work: Work, first: Size, end: Size, start: Size, size: Size }
+
+fn Wave.new(work: Work, first: Size, end: Size, bounds: [Int]) -> Wave {
+  Wave { work, first, end, start: bounds[first], size: bounds[end] - bounds[first] }
+}
+
+// The parts of the list that a wave doesn't write to, where the pages that it reads may be.
+type Surroundings<T: Plain> { before: [T], after: [T], after_start: Size }
 
 pub fn scatter<T: Plain>(
-  records: [T],
-  classifier: Classifier,
-  stripe_size: Size,
+  edit records: [T],
+  routes: Routes,
+  layout: Layout,
   key: pure fn(T) -> Int,
 ) -> Spare<T> {
-  require 0 < stripe_size <= u32.max_value()
+  from routes
 
-  stripes = parallel.filled_by(records.size.ceil_div(stripe_size), number => {
-    scatter_stripe(records.chunk_up_to(number, stripe_size), classifier, key)
+  edges = List.filled_by(records.size.ceil_div(layout.stripe_size) + 1, number => {
+    min(number * layout.stripe_size, records.size)
   })
 
-  var bounds = List.filled(classifier.bucket_count + 1, 0)
-  for stripe in stripes {
-    for bucket, start in stripe.starts { bounds[bucket] += start }
+  scattered = parallel.map_parts(edit records, edges, (_, edit stripe) => {
+    stripes.scatter(edit stripe, routes, layout, key)
+  })
+
+  var all_pages = List<Page<T>>(), directories = List<(Directory, Size)>()
+  var bounds = List.filled(routes.groups.size + 1, 0)
+  all_pages.reserve_exact(scattered.sum(stripe => stripe.pages.size))
+  for stripe in take scattered {
+    first_slot = edges[directories.size] / layout.page_size
+    for bucket, count in stripe.directory.counts { bounds[bucket + 1] += count }
+    directories.push((take stripe.directory, all_pages.size))
+    for page in take stripe.pages {
+      all_pages.push(page)
+      if edit all_pages[all_pages.size - 1].place is :slot(slot) { slot += first_slot }
+    }
   }
 
-  Spare { stripes, bounds }
+  for bucket in 1..bounds.size { bounds[bucket] += bounds[bucket - 1] }
+
+  var dominant_pages = List<Size>(), dominant_bounds = List<Int>()
+  if routes.dominant is some(dominant) {
+    dominant_bounds.push(bounds[dominant.bucket])
+    for number, page in all_pages {
+      if page.group != routes.groups[dominant.bucket] { continue }
+      dominant_bounds.push(dominant_bounds[dominant_pages.size] + page.size)
+      dominant_pages.push(number)
+    }
+  }
+
+  Spare { layout, routes, pages: all_pages, directories, bounds, dominant_pages, dominant_bounds }
 }
 
-fn scatter_stripe<T: Plain>(
-  records: [T],
-  classifier: Classifier,
-  key: pure fn(T) -> Int,
-) -> Stripe<T> {
-  require records.size > 0
+// Writes every bucket to its place. The dominant key's is copied. For any other that isn't empty,
+// `fill` is given its number, its records in their first order, and its place. The records come in
+// pieces of at most a block. Returns what `fill` returned for each bucket.
+pub fn Spare.drain<T: Plain, R: Plain>(
+  take self,
+  edit records: [T],
+  fill: pure fn(Size, [[T]], edit [T]) -> R,
+) -> List<R?> {
+  waves = @waves()
+  pages_by_wave = @plan(waves)
+  slot_count = records.size / @layout.page_size
+  spans = waves.map(wave => Span {
+    first: wave.start / @layout.page_size,
+    end: min((wave.start + wave.size).ceil_div(@layout.page_size), slot_count),
+  })
 
-  var buckets = List<u16>.filled(records.size, 0), keys = [0; batch_size], found = [0; batch_size]
-  for start in 0..records.size by batch_size {
-    batch = records[start..min(start + batch_size, records.size)]
-    for i, record in batch {
-      records.prefetch(start + i + 2 * batch_size)
-      keys[i] = key(record)
+  var results = List<R?>.filled(@bounds.size - 1, none)
+  var outside_by_wave = List.filled(waves.size, List<Size>())
+  for number, page in pages_by_wave {
+    if page.slot is none { outside_by_wave[page.wave].push(number) }
+  }
+
+  for number, moves in schedule.moves(spans, pages_by_wave, slot_count) {
+    @make_moves(edit records, spans[number], moves)
+    for move in moves {
+      if move.slot is none {
+        outside_by_wave[pages_by_wave[move.page].wave].push(move.page)
+      }
     }
 
-    classifier.classify(keys[..batch.size], edit found[..batch.size])
-    for i in 0..batch.size { buckets[start + i] = u16(found[i]) }
+    wave = waves[number]
+    end = wave.start + wave.size
+    @write(
+      wave,
+      records[..wave.start],
+      edit records[wave.start..end],
+      records[end..],
+      edit results,
+      fill,
+    )
+    for page in outside_by_wave[number] { @pages[page].place = :outside([]) }
   }
 
-  var starts = List<u32>.filled(classifier.bucket_count + 1, 0)
-  for bucket in buckets { starts[bucket] += 1 }
-  radix.counts_to_starts(edit starts)
-
-  var scattered = List.filled(records.size, records[0]), next = copy starts
-  for i, bucket in buckets {
-    if buckets.get(i + write_ahead) is some(later) { scattered.prefetch(next[later]) }
-    at = next[bucket]
-    scattered[at] = records[i]
-    next[bucket] = at + 1
-  }
-
-  Stripe { records: scattered, starts }
+  results
 }
 
-// Copies a bucket's records to `target`, in the order that they had in the input.
-pub fn Spare.gather(self, bucket: Size, edit target: [T]) {
-  require bucket + 1 < @bounds.size, target.size == @bounds[bucket + 1] - @bounds[bucket]
+// Returns the waves in the order that they're written.
+fn Spare.waves(self) -> List<Wave> {
+  bucket_count = @routes.groups.size
+  if not @layout.is_in_place { return [Wave.new(:buckets, 0, bucket_count, @bounds)] }
 
-  pieces = @stripes.map(stripe => stripe.records[stripe.starts[bucket]..stripe.starts[bucket + 1]])
+  var waves = List<Wave>(), first = 0
+  for group in @routes.groups.chunks_by(group => group) {
+    wave = Wave.new(:buckets, first, first + group.size, @bounds)
+    if first != @routes.dominant?.bucket and wave.size > 0 { waves.push(wave) }
+    first = wave.end
+  }
+
+  step = max(@bounds[bucket_count] / wave_count / @layout.page_size, 1)
+  for page in 0..@dominant_pages.size by step {
+    end = min(page + step, @dominant_pages.size)
+    waves.push(Wave.new(:dominant_pages, page, end, @dominant_bounds))
+  }
+
+  center = @dominant_center()
+  waves.sort_by(wave => (wave.work is :buckets, (wave.start - center).abs()))
+  waves
+}
+
+// The dominant key's records close up toward this place from both sides. If its waves spread out
+// from here, each one's pages are still further out, and none of them is moved twice.
+fn Spare.dominant_center(self) -> Int {
+  var center = @dominant_bounds.first() else 0
+  for number, page in @dominant_pages {
+    start = @dominant_bounds[number]
+    if @pages[page].place is :slot(slot) and slot * @layout.page_size <= start { center = start }
+  }
+
+  center
+}
+
+// Says where each page is, and which wave uses it.
+fn Spare.plan(self, waves: [Wave]) -> List<schedule.Page> {
+  var wave_of_group = List<Size>.filled(@routes.groups.size, 0)
+  for number, wave in waves {
+    if wave.work is :buckets { wave_of_group[@routes.groups[wave.first]] = number }
+  }
+
+  var planned = @pages.map(page => schedule.Page {
+    slot: if page.place is :slot(slot) { slot } else { none },
+    wave: wave_of_group[page.group],
+  })
+
+  for number, wave in waves {
+    if wave.work is :dominant_pages {
+      for page in @dominant_pages[wave.first..wave.end] { planned[page].wave = number }
+    }
+  }
+
+  planned
+}
+
+fn Spare.make_moves(edit self, edit records: [T], span: Span, moves: [Move]) {
+  page_size = @layout.page_size
+  var down = List<PageCopy>(), up = List<PageCopy>(), leaving = List<(Size, Size)>()
+  for move in moves {
+    edit place = @pages[move.page].place
+    :slot(old_slot) = place else panic("only a page in a slot is moved")
+    source = (old_slot - span.first) * page_size
+    slot = move.slot else {
+      leaving.push((move.page, source))
+      continue
+    }
+
+    place = :slot(slot)
+    if slot < span.first {
+      down.push(PageCopy { source, target: slot * page_size })
+    } else {
+      up.push(PageCopy { source, target: (slot - span.end) * page_size })
+    }
+  }
+
+  (start, end) = (span.first * page_size, span.end * page_size)
+  copy_pages(down, page_size, records[start..end], edit records[..start])
+  copy_pages(up, page_size, records[start..end], edit records[end..])
+  var lists = parallel.map(leaving, ((_, source)) => copy records[start + source..][..page_size])
+  for number, (page, _) in leaving { @pages[page].place = :outside(lists[number].take()) }
+}
+
+type PageCopy { source: Size, target: Size }
+
+fn copy_pages<T: Plain>(
+  take copies: List<PageCopy>,
+  page_size: Size,
+  source: [T],
+  edit target: [T],
+) {
+  if copies.is_empty() { return }
+  copies.sort_by_int(page => page.target)
+  batches = copies.chunks(copies.size.ceil_div(copier_count)).list()
+  bounds = batches.map(batch => Int(batch[0].target)) + [target.size]
+  parallel.parts(edit target, bounds, (number, edit part) => {
+    for page in batches[number] {
+      copy_records(
+        source[page.source..][..page_size],
+        edit part[page.target - bounds[number]..][..page_size],
+      )
+    }
+  })
+}
+
+fn Spare.write<T: Plain, R: Plain>(
+  self,
+  wave: Wave,
+  before: [T],
+  edit target: [T],
+  after: [T],
+  edit results: [R?],
+  fill: pure fn(Size, [[T]], edit [T]) -> R,
+) {
+  source = Surroundings { before, after, after_start: before.size + target.size }
+  if wave.work is :dominant_pages {
+    return @copy_dominant(wave.first, wave.end, source, edit target)
+  }
+
+  bounds = @bounds[wave.first..wave.end + 1].map(bound => bound - wave.start)
+  filled: List<R?> = parallel.map_parts(edit target, bounds, (number, edit place) => {
+    bucket = wave.first + number
+    if place.is_empty() { return none }
+    if bucket != @routes.dominant?.bucket {
+      return some(fill(bucket, @pieces(bucket, source), edit place))
+    }
+
+    @copy_dominant(0, @dominant_pages.size, source, edit place)
+    none
+  })
+
+  results[wave.first..wave.end].copy_from(filled)
+}
+
+fn Spare.copy_dominant(self, first: Size, end: Size, source: Surroundings<T>, edit target: [T]) {
+  bounds = @dominant_bounds[first..end + 1].map(bound => bound - @dominant_bounds[first])
+  parallel.parts(edit target, bounds, (number, edit place) => {
+    copy_records(@page_records(@dominant_pages[first + number], source), edit place)
+  })
+}
+
+fn Spare.pieces(self, bucket: Size, source: Surroundings<T>) -> List<[T]> {
+  Layout { page_size, block_size, .. } = @layout
+  page_bits = page_size.trailing_zeros()
+  var found = List<[T]>()
+  found.reserve_exact((@bounds[bucket + 1] - @bounds[bucket]) / block_size + @directories.size)
+  for (directory, first_page) in @directories {
+    var left = Int(directory.counts[bucket])
+    for address in directory.blocks[directory.starts[bucket]..directory.starts[bucket + 1]] {
+      page = @page_records(first_page + (Int(address) >> page_bits), source)
+      found.push(page[Int(address) & (page_size - 1)..][..min(left, block_size)])
+      left -= block_size
+    }
+  }
+
+  found
+}
+
+inline fn Spare.page_records(self, number: Size, source: Surroundings<T>) -> [T] {
+  page = @pages[number]
+  match page.place {
+    :outside(list) => list[..page.size]
+    :slot(slot) => {
+      start = slot * @layout.page_size
+      if start < source.after_start {
+        source.before[start..start + page.size]
+      } else {
+        source.after[start - source.after_start..][..page.size]
+      }
+    }
+  }
+}
+
+simd fn copy_records<T: Plain>(source: [T], edit target: [T]) {
+  require source.size == target.size
+
+  target.copy_from(source)
+}
+
+// Copies the pieces one after another, on several threads if there are many.
+pub fn join<T: Plain>(pieces: [[T]], edit target: [T]) {
+  batches = pieces.chunks(1024).list()
   var bounds: List<Int> = [0]
-  for i, piece in pieces { bounds.push(bounds[i] + piece.size) }
+  for number, batch in batches { bounds.push(bounds[number] + batch.sum(piece => piece.size)) }
+  parallel.parts(edit target, bounds, (number, edit part) => {
+    var at = 0
+    for i, piece in batches[number] {
+      if batches[number].get(i + 4) is some(later) {
+        for j in 0..later.size by 4 { later.prefetch(j) }
+      }
 
-  if target.size > parallel_gather_size {
-    return parallel.parts(edit target, bounds, (i, edit place) => place.copy_from(pieces[i]))
-  }
-
-  for i, piece in pieces {
-    // The pieces are short and far apart, so the processor can't guess where the next one is.
-    if pieces.get(i + pieces_ahead) is some(later) {
-      for at in 0..min(later.size, records_fetched) by 4 { later.prefetch(at) }
+      part[at..at + piece.size].copy_from(piece)
+      at += piece.size
     }
-
-    target[bounds[i]..bounds[i + 1]].copy_from(piece)
-  }
+  })
 }

@@ -1,29 +1,75 @@
-import ../tests/plain { Record }
+import ./stripes { Dominant }
+import ../tests/plain { Record, Shape }
 
-fn expect_plain_buckets(keys: [Int], splitters: [Int], stripe_size: Size) {
-  records = plain.numbered(keys)
-  spare = scatter(records, Classifier.new(splitters), stripe_size, record => record.key)
-  expect spare.stripes.sum(stripe => stripe.records.size) == records.size
-  expect spare.bounds.first() == 0 and spare.bounds.last() == records.size
+// Draining with no sort should leave the records in order of their buckets, and otherwise as given.
+fn expect_plain_buckets(keys: [Int], splitters: [Int], dominant: Dominant?, layout: Layout) {
+  // Two buckets share each group, apart from the dominant key's.
+  var groups: List<Size> = [0]
+  for bucket in 1..=splitters.size {
+    is_new = bucket % 2 == 0 or bucket == dominant?.bucket or bucket - 1 == dominant?.bucket
+    groups.push(groups[bucket - 1] + Int(is_new))
+  }
 
-  for bucket in 0..=splitters.size {
-    expected = records.filter(record => splitters.count(key => key < record.key) == bucket)
-    var gathered = List.filled(expected.size, Record { key: 0, id: -1 })
-    spare.gather(bucket, edit gathered)
-    expect gathered == expected
+  var records = plain.numbered(keys)
+  buckets = keys.map(key => splitters.count(splitter => splitter < key))
+  expected = plain.sorted(plain.numbered(buckets)).map(ranked => records[ranked.id])
+
+  routes = Routes.new(splitters, dominant, groups)
+  spare = scatter(edit records, routes, layout, record => record.key)
+  bounds = copy spare.bounds
+  sizes = spare.drain(edit records, (_, pieces, edit place) => {
+    join(pieces, edit place)
+    place.size
+  })
+
+  expect records == expected
+  for bucket, size in sizes {
+    expect bounds[bucket] == buckets.count(other => other < bucket)
+    count = buckets.count(other => other == bucket)
+    expect size == if count == 0 or bucket == dominant?.bucket { none } else { some(count) }
   }
 }
 
-test "each bucket gets its records in their first order" (keys: List<Int>, splitters: List<Int>) {
-  expect_plain_buckets(keys, splitters.sorted(), stripe_size: each(1, 2, 7, 1000))
+test "each bucket gets its records in their first order" (
+  first: Int,
+  keys: List<Int>,
+  splitters: List<Int>,
+) {
+  size = each(1, 4)
+  layout = Layout {
+    stripe_size: 3 * size,
+    page_size: size,
+    block_size: size,
+    is_in_place: each(false, true),
+  }
+
+  expect_plain_buckets([first] + keys, splitters.sorted(), none, layout)
 }
 
-test "stripes may be longer than the scatter looks ahead" (seed: Int) {
-  keys = plain.keys(:uniform, 500, seed)
-  expect_plain_buckets(keys, keys[..9].sorted(), stripe_size: 3 * write_ahead)
+// The stripes are long enough that most pages overwrite the input, and have to be moved.
+fn expect_plain_in_place(keys: [Int], common: Int) {
+  splitters = Set.of(keys[..12] + [common.saturating_sub(1), common]).keys().sorted()
+  dominant = Dominant { key: common, bucket: splitters.count(key => key < common) }
+  layout = Layout { stripe_size: 800, page_size: 8, block_size: 2, is_in_place: true }
+  expect_plain_buckets(keys, splitters, each(none, some(dominant)), layout)
 }
 
-test "a bucket that several threads gather keeps its order too" {
-  keys = List.filled_by(parallel_gather_size * 5 / 4, i => i % 10)
-  expect_plain_buckets(keys, [0], stripe_size: 50_000)
+test "that holds in place, for every shape" (shape: Shape, extra: u8, seed: Int) {
+  keys = plain.keys(shape, 1500 + Int(extra), seed)
+  expect_plain_in_place(keys, keys[20])
+}
+
+test "the dominant key may be lowest or highest, in any part of the input, or nearly all of it" {
+  common = each(Int.min_value(), 0, Int.max_value())
+  (start, end, step) = each((0, 2001, 2), (0, 1000, 1), (1000, 2001, 1), (15, 1990, 1), (0, 0, 1))
+  var keys = plain.keys(:uniform, 2001, 1)
+  for at in start..end by step { keys[at] = common }
+  expect_plain_in_place(keys, common)
+}
+
+test "a bucket that several threads join keeps its order too" {
+  numbers = List.filled_by(9000, i => i)
+  var joined = List.filled(numbers.size, -1)
+  join(numbers.chunks(2).list(), edit joined)
+  expect joined == numbers
 }

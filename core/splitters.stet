@@ -6,6 +6,9 @@ import sorted/numbers
 // With this many samples for each bucket, few buckets reach twice the size that was aimed for.
 const samples_per_bucket = 16
 
+// How many samples ahead to fetch.
+const read_ahead = 16
+
 // Each splitter is the highest key that its bucket may hold, and one more bucket follows the last.
 // So `k - 1` and `k` give the key `k` a bucket of its own, with no test for equality.
 pub type Splitters { pub readonly keys: List<Int> = [] }
@@ -33,14 +36,40 @@ pub fn Splitters.only_key(self, bucket: Size) -> Int? {
   if is_alone { high } else { none }
 }
 
-// Aims for `bucket_count` buckets of equal size. There are at most twice that many splitters.
-pub fn choose<T: Plain>(records: [T], bucket_count: Size, key: pure fn(T) -> Int) -> Splitters {
+// Returns the sorted keys of a sample that's large enough for `bucket_count` buckets.
+pub fn sample_keys<T: Plain>(
+  records: [T],
+  bucket_count: Size,
+  key: pure fn(T) -> Int,
+) -> List<Int> {
   require 0 < bucket_count <= records.size
 
   positions = sample_positions(records.size, bucket_count)
-  var sample = positions.map(at => key(records[at]))
+  var sample = List.filled_by(positions.size, i => {
+    if positions.get(i + read_ahead) is some(later) { records.prefetch(later) }
+    key(records[positions[i]])
+  })
+
   numbers.sort_ints(edit sample)
+  sample
+}
+
+// Aims for `bucket_count` buckets of equal size. There are at most twice that many splitters.
+pub fn choose(sample: [Int], bucket_count: Size) -> Splitters {
+  require bucket_count > 0
+
   from_sample(sample, share: sample.size.ceil_div(bucket_count))
+}
+
+// Returns how many of a sorted sample's keys are in each bucket.
+pub fn Splitters.shares(self, sample: [Int]) -> List<Size> {
+  var shares = List<Size>.filled(@bucket_count(), 0), bucket = 0
+  for key in sample {
+    while bucket < @keys.size and @keys[bucket] < key { bucket += 1 }
+    shares[bucket] += 1
+  }
+
+  shares
 }
 
 // Returns a random position in each of some equal stretches, so that neither a long run of one key

@@ -24,13 +24,14 @@ test "common keys may be neighbors, or the lowest and highest Ints" {
 test "the sample finds the key that makes up half the data" (seed: Int) {
   var keys = plain.keys(:uniform, 2000, seed)
   for at in 0..keys.size by 2 { keys[at] = 42 }
-  expect only_keys(choose(keys, 16, key => key)) == [42]
+  expect only_keys(choose(sample_keys(keys, 16, key => key), 16)) == [42]
 }
 
 test "there are at most two splitters for each bucket" (shape: Shape, count: u8, seed: Int) {
   bucket_count = Int(count) + 1
   keys = plain.keys(shape, 700, seed)
-  expect choose(keys, bucket_count, key => key).keys.size <= 2 * bucket_count
+  expect choose(sample_keys(keys, bucket_count, key => key), bucket_count).keys.size
+    <= 2 * bucket_count
 }
 
 test "a sample has one position in each stretch, or all of a short input" {
@@ -42,4 +43,9 @@ test "added splitters are kept in order, without repeats" (keys: List<Int>) {
   var splitters = Splitters {}
   for key in keys { splitters.add(key) }
   expect splitters.keys == Set.of(keys).keys().sorted()
+}
+
+test "a bucket's share is the sampled keys that it would hold" {
+  sample = [10, 20, 20, 20, 30, 30, 40, 50]
+  expect from_sample(sample, share: 3).shares(sample) == [1, 3, 3, 1]
 }

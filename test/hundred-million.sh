@@ -1,5 +1,5 @@
 #!/bin/sh
-# Sorts as many records as the spec speaks of, with one key in half of them. It needs 3.3 GB.
+# Sorts as many records as the spec speaks of, with one key in half of them. It needs 1.8 GB.
 set -e
 
 work=$(mktemp -d)

@@ -11,6 +11,8 @@ for threads in 1 2 3 4 16; do
   export STET_CORES=$threads
   {
     "$work/bench" 2000003 all
+    # This many are sorted in place.
+    "$work/bench" 5000011 all
     # These limits are too small for one split to reach, so the threads also split buckets again.
     "$work/bench" 1000003 all 200
     "$work/bench" 50021 all 1
