@@ -34,3 +34,15 @@ pub simd fn range_of<T: Plain>(records: [T], key: pure fn(T) -> Int) -> Range {
 
   Range { low, high }
 }
+
+pub fn range_of_pieces<T: Plain>(pieces: [[T]], key: pure fn(T) -> Int) -> Range {
+  require pieces.size > 0
+
+  var low = Int.max_value(), high = Int.min_value()
+  for piece in pieces {
+    range = range_of(piece, key)
+    (low, high) = (min(low, range.low), max(high, range.high))
+  }
+
+  Range { low, high }
+}

@@ -8,4 +8,5 @@ test "a range runs from the lowest key to the highest" (first: Int, rest: List<I
   keys = [first] + rest
   range = range_of(keys, key => key)
   expect range.low == keys.min() and range.high == keys.max()
+  expect range_of_pieces(keys.chunks(3).list(), key => key) == range
 }

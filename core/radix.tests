@@ -1,10 +1,20 @@
-import ../tests/plain { Shape }
+import ../tests/plain { Record, Shape }
 
 fn expect_plain_result(input: [Int]) {
   var records = plain.numbered(input)
   expected = plain.sorted(records)
-  sort(edit records, record => record.key)
+  sort_in_place(edit records, record => record.key)
   expect records == expected
+}
+
+test "it sorts pieces of any size, in a range that may be far too wide" (shape: Shape, seed: Int) {
+  input = plain.keys(shape, 200, seed)
+  records = plain.numbered(input)
+  exact = keys.range_of(input, key => key)
+  range = each(exact, Range { low: exact.low.saturating_sub(20), high: Int.max_value() })
+  var sorted = List.filled(records.size, Record { key: 0, id: -1 })
+  sort(records.chunks(each(1, 7)).list(), edit sorted, range, record => record.key)
+  expect sorted == plain.sorted(records)
 }
 
 test "it agrees with the plain sort on any keys" (input: List<Int>) { expect_plain_result(input) }

@@ -3,6 +3,8 @@
 import random
 import sorted/numbers
 
+import ./keys { Range }
+
 // With this many samples for each bucket, few buckets reach twice the size that was aimed for.
 const samples_per_bucket = 16
 
@@ -34,6 +36,12 @@ pub fn Splitters.only_key(self, bucket: Size) -> Int? {
   }
 
   if is_alone { high } else { none }
+}
+
+// Returns the keys that a bucket can hold, unless it's the first or the last, which are unbounded.
+pub fn Splitters.between(self, bucket: Size) -> Range? {
+  if not (0 < bucket < @keys.size) { return none }
+  Range { low: @keys[bucket - 1] + 1, high: @keys[bucket] }
 }
 
 // Returns the sorted keys of a sample that's large enough for `bucket_count` buckets.

@@ -14,6 +14,8 @@ test "a common key gets a bucket of its own" {
   splitters = from_sample([10, 20, 20, 20, 30, 30, 40, 50], share: 3)
   expect splitters.keys == [19, 20, 40]
   expect only_keys(splitters) == [20]
+  expect splitters.between(2) == Range { low: 21, high: 40 }
+  expect splitters.between(each(0, 3)) is none
 }
 
 test "common keys may be neighbors, or the lowest and highest Ints" {

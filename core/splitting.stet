@@ -42,7 +42,8 @@ pub fn sort<T: Plain>(edit records: [T], limit: Size, key: pure fn(T) -> Int) ->
   place = Place { start: 0, depth: 0 }
   if records.is_empty() { return Report { buckets: [], limit, resplit_count: 0 } }
   if records.size <= limit {
-    range = sort_bucket(edit records, key)
+    radix.sort_in_place(edit records, key)
+    range = range_of_sorted(records, key)
     return Report { buckets: [place.bucket(records.size, range)], limit, resplit_count: 0 }
   }
 
@@ -102,9 +103,19 @@ fn distribute_and_sort<T: Plain>(
   scattered = spare.scatter(edit records, routes, layout, key)
   bounds = copy scattered.bounds
   var ranges = scattered.drain(edit records, (number, pieces, edit bucket) => {
-    spare.join(pieces, edit bucket)
-    if dividers.only_key(number) is some(only) { return Range { low: only, high: only } }
-    if bucket.size <= limit { sort_bucket(edit bucket, key) } else { keys.range_of(bucket, key) }
+    if dividers.only_key(number) is some(only) {
+      spare.join(pieces, edit bucket)
+      return Range { low: only, high: only }
+    }
+
+    if bucket.size > limit {
+      spare.join(pieces, edit bucket)
+      return keys.range_of(bucket, key)
+    }
+
+    range = dividers.between(number) else keys.range_of_pieces(pieces, key)
+    radix.sort(pieces, edit bucket, range, key)
+    range_of_sorted(bucket, key)
   })
 
   if routes.dominant is some(dominant) {
@@ -138,10 +149,9 @@ fn routes_for(dividers: Splitters, sample: [Int], group_count: Size) -> Routes {
   Routes.new(dividers.keys, dominant, groups)
 }
 
-fn sort_bucket<T: Plain>(edit records: [T], key: pure fn(T) -> Int) -> Range {
+fn range_of_sorted<T: Plain>(records: [T], key: pure fn(T) -> Int) -> Range {
   require records.size > 0
 
-  radix.sort(edit records, key)
   Range { low: key(records[0]), high: key(records[records.size - 1]) }
 }
 
