@@ -90,12 +90,8 @@ pub fn scatter<T: Plain>(
 
 // Writes every bucket to its place. The dominant key's is copied. For any other that isn't empty,
 // `fill` is given its number, its records in their first order, and its place. The records come in
-// pieces of at most a block. Returns what `fill` returned for each bucket.
-pub fn Spare.drain<T: Plain, R: Plain>(
-  take self,
-  edit records: [T],
-  fill: pure fn(Size, [[T]], edit [T]) -> R,
-) -> List<R?> {
+// pieces of at most a block.
+pub fn Spare.drain<T: Plain>(take self, edit records: [T], fill: pure fn(Size, [[T]], edit [T])) {
   waves = @waves()
   pages_by_wave = @plan(waves)
   slot_count = records.size / @layout.page_size
@@ -104,7 +100,6 @@ pub fn Spare.drain<T: Plain, R: Plain>(
     end: min((wave.start + wave.size).ceil_div(@layout.page_size), slot_count),
   })
 
-  var results = List<R?>.filled(@bounds.size - 1, none)
   var outside_by_wave = List.filled(waves.size, List<Size>())
   for number, page in pages_by_wave {
     if page.slot is none { outside_by_wave[page.wave].push(number) }
@@ -120,18 +115,9 @@ pub fn Spare.drain<T: Plain, R: Plain>(
 
     wave = waves[number]
     end = wave.start + wave.size
-    @write(
-      wave,
-      records[..wave.start],
-      edit records[wave.start..end],
-      records[end..],
-      edit results,
-      fill,
-    )
+    @write(wave, records[..wave.start], edit records[wave.start..end], records[end..], fill)
     for page in outside_by_wave[number] { @pages[page].place = :outside([]) }
   }
-
-  results
 }
 
 // Returns the waves in the order that they're written.
@@ -239,14 +225,13 @@ fn copy_pages<T: Plain>(
   })
 }
 
-fn Spare.write<T: Plain, R: Plain>(
+fn Spare.write<T: Plain>(
   self,
   wave: Wave,
   before: [T],
   edit target: [T],
   after: [T],
-  edit results: [R?],
-  fill: pure fn(Size, [[T]], edit [T]) -> R,
+  fill: pure fn(Size, [[T]], edit [T]),
 ) {
   source = Surroundings { before, after, after_start: before.size + target.size }
   if wave.work is :dominant_pages {
@@ -254,18 +239,14 @@ fn Spare.write<T: Plain, R: Plain>(
   }
 
   bounds = @bounds[wave.first..wave.end + 1].map(bound => bound - wave.start)
-  filled: List<R?> = parallel.map_parts(edit target, bounds, (number, edit place) => {
+  parallel.parts(edit target, bounds, (number, edit place) => {
     bucket = wave.first + number
-    if place.is_empty() { return none }
-    if bucket != @routes.dominant?.bucket {
-      return some(fill(bucket, @pieces(bucket, source), edit place))
+    if bucket == @routes.dominant?.bucket {
+      @copy_dominant(0, @dominant_pages.size, source, edit place)
+    } else if not place.is_empty() {
+      fill(bucket, @pieces(bucket, source), edit place)
     }
-
-    @copy_dominant(0, @dominant_pages.size, source, edit place)
-    none
   })
-
-  results[wave.first..wave.end].copy_from(filled)
 }
 
 fn Spare.copy_dominant(self, first: Size, end: Size, source: Surroundings<T>, edit target: [T]) {

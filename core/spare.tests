@@ -17,17 +17,14 @@ fn expect_plain_buckets(keys: [Int], splitters: [Int], dominant: Dominant?, layo
   routes = Routes.new(splitters, dominant, groups)
   spare = scatter(edit records, routes, layout, record => record.key)
   bounds = copy spare.bounds
-  sizes = spare.drain(edit records, (_, pieces, edit place) => {
+  expect bounds == List.filled_by(splitters.size + 2, end => buckets.count(bucket => bucket < end))
+
+  spare.drain(edit records, (bucket, pieces, edit place) => {
+    if place.size != bounds[bucket + 1] - bounds[bucket] { panic("that's another bucket's place") }
     join(pieces, edit place)
-    place.size
   })
 
   expect records == expected
-  for bucket, size in sizes {
-    expect bounds[bucket] == buckets.count(other => other < bucket)
-    count = buckets.count(other => other == bucket)
-    expect size == if count == 0 or bucket == dominant?.bucket { none } else { some(count) }
-  }
 }
 
 test "each bucket gets its records in their first order" (

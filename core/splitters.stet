@@ -16,6 +16,9 @@ const read_ahead = 16
 pub type Splitters { pub readonly keys: List<Int> = [] }
   claim every i in 1..@keys.size { @keys[i - 1] < @keys[i] }
 
+// With no splitters, there is one bucket.
+pub fn Splitters.new() -> Splitters { Splitters {} }
+
 pub fn Splitters.bucket_count(self) -> Int { @keys.size + 1 }
 
 // Adds a splitter, unless it's there already.

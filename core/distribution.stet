@@ -1,0 +1,136 @@
+// Moves records to their buckets, and sorts those buckets that are within the size limit.
+
+import ./keys
+import ./radix
+import ./spare { Spare }
+import ./splitters { Splitters }
+import ./stripes { Dominant, Layout, Routes }
+
+// Enough to share among threads, unless that would make them too long for 32-bit addresses.
+const stripe_count = 32
+const max_stripe_size = 1 << 28
+
+const page_size = 1024
+const max_block_size = 32
+
+// A smaller input is quicker to copy, since it stays in the cache.
+const min_size_in_place = 1 << 21
+
+// Setting a key's records aside pays if it has at least one record in this many.
+const dominant_one_in = 8
+
+// If there are too few buckets to keep the threads busy, they're cut into about this many bins,
+// which are sorted separately. Bins below the least size aren't worth it.
+const bin_count = 32
+const min_bin_size = 2048
+
+// Returns where each bucket starts, and then where the last one ends. A bucket that's over the
+// limit is left in its first order. `sample` is the one that the splitters came from.
+pub fn distribute<T: Plain>(
+  edit records: [T],
+  dividers: Splitters,
+  sample: [Int],
+  limit: Size,
+  key: pure fn(T) -> Int,
+) -> List<Int> {
+  if sort_in_bins(edit records, dividers, limit, key) is some(bounds) { return bounds }
+
+  layout = layout_for(records.size, dividers.bucket_count(), records.size >= min_size_in_place)
+  routes = routes_for(dividers, sample, if layout.is_in_place { spare.wave_count } else { 1 })
+  scattered = spare.scatter(edit records, routes, layout, key)
+  bounds = copy scattered.bounds
+  gather_and_sort(scattered, edit records, dividers, limit, key)
+  bounds
+}
+
+// Sorts records that are within the limit, and so are all one bucket.
+pub fn sort_whole<T: Plain>(edit records: [T], key: pure fn(T) -> Int) {
+  if sort_in_bins(edit records, Splitters.new(), records.size, key) is none {
+    radix.sort_in_place(edit records, key)
+  }
+}
+
+// Does what `distribute` does, with more tasks. It returns none and changes nothing if bins
+// wouldn't help, or if a bucket has to be split again, since its bins don't keep its first order.
+fn sort_in_bins<T: Plain>(
+  edit records: [T],
+  dividers: Splitters,
+  limit: Size,
+  key: pure fn(T) -> Int,
+) -> List<Int>? {
+  count = min(records.size / min_bin_size, bin_count)
+  if count < 8 or count <= dividers.bucket_count() or records.size >= min_size_in_place {
+    return none
+  }
+
+  sample = splitters.sample_keys(records, count, key)
+  var bins = splitters.choose(sample, count)
+  for splitter in dividers.keys { bins.add(splitter) }
+
+  layout = layout_for(records.size, bins.bucket_count(), is_in_place: false)
+  routes = routes_for(bins, sample, 1)
+  scattered = spare.scatter(edit records, routes, layout, key)
+  var bounds: List<Int> = [0]
+  for splitter in dividers.keys {
+    bounds.push(scattered.bounds[bins.keys.partition_point(other => other <= splitter)])
+  }
+
+  bounds.push(records.size)
+  for bucket in 0..dividers.bucket_count() {
+    is_over = bounds[bucket + 1] - bounds[bucket] > limit
+    if is_over and dividers.only_key(bucket) is none { return none }
+  }
+
+  gather_and_sort(scattered, edit records, bins, limit, key)
+  bounds
+}
+
+fn gather_and_sort<T: Plain>(
+  take scattered: Spare<T>,
+  edit records: [T],
+  dividers: Splitters,
+  limit: Size,
+  key: pure fn(T) -> Int,
+) {
+  scattered.drain(edit records, (number, pieces, edit bucket) => {
+    if bucket.size > limit or dividers.only_key(number) is not none {
+      return spare.join(pieces, edit bucket)
+    }
+
+    range = dividers.between(number) else keys.range_of_pieces(pieces, key)
+    radix.sort(pieces, edit bucket, range, key)
+  })
+}
+
+// Picks the dominant key, and puts the other buckets in about `group_count` groups of equal size.
+fn routes_for(dividers: Splitters, sample: [Int], group_count: Size) -> Routes {
+  shares = dividers.shares(sample)
+  var dominant: Dominant? = none, largest = sample.size / dominant_one_in
+  for bucket, share in shares {
+    if share > largest and bucket < dividers.keys.size and dividers.only_key(bucket) is some(key) {
+      (dominant, largest) = (Dominant { key, bucket }, share)
+    }
+  }
+
+  var groups = List<Size>(), group = 0, filled = 0
+  for bucket, share in shares {
+    is_at_dominant = bucket == dominant?.bucket or bucket - 1 == dominant?.bucket
+    if bucket > 0 and (is_at_dominant or (filled + share) * group_count > sample.size) {
+      (group, filled) = (group + 1, 0)
+    }
+
+    groups.push(group)
+    filled += share
+  }
+
+  Routes.new(dividers.keys, dominant, groups)
+}
+
+fn layout_for(record_count: Size, buckets: Size, is_in_place: Bool) -> Layout {
+  stripe_size =
+    min(max(record_count.ceil_div(stripe_count), 4 * buckets), max_stripe_size).round_up(page_size)
+
+  // Each stripe ends with a part-filled block for each bucket, which mustn't add up to much.
+  block_bits = max((min(stripe_size, record_count) / buckets / 4).bit_width() - 1, 0)
+  Layout { stripe_size, page_size, block_size: min(1 << block_bits, max_block_size), is_in_place }
+}
