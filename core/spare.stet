@@ -291,7 +291,11 @@ inline fn Spare.page_records(self, number: Size, source: Surroundings<T>) -> [T]
 simd fn copy_records<T: Plain>(source: [T], edit target: [T]) {
   require source.size == target.size
 
-  target.copy_from(source)
+  for i, record in source {
+    source.prefetch(i + 128)
+    target.prefetch(i + 128)
+    target[i] = record
+  }
 }
 
 // Copies the pieces one after another, on several threads if there are many.
