@@ -6,12 +6,15 @@ import ./spare { Spare }
 import ./splitters { Splitters }
 import ./stripes { Dominant, Layout, Routes }
 
-// Enough to share among threads, unless that would make them too long for 32-bit addresses.
-const stripe_count = 32
+// Enough stripes to share among threads, unless they would be too long for 32-bit addresses. Each
+// has a cost of its own, so a smaller input gets fewer.
+const stripe_count = 24
+const small_stripe_count = 12
 const max_stripe_size = 1 << 28
 
-const page_size = 1024
-const max_block_size = 32
+// Larger pages and blocks are quicker to move, but leave more room unused.
+const max_page_size = 2048
+const max_block_size = 64
 
 // A smaller input is quicker to copy, since it stays in the cache.
 const min_size_in_place = 1 << 21
@@ -127,10 +130,15 @@ fn routes_for(dividers: Splitters, sample: [Int], group_count: Size) -> Routes {
 }
 
 fn layout_for(record_count: Size, buckets: Size, is_in_place: Bool) -> Layout {
-  stripe_size =
-    min(max(record_count.ceil_div(stripe_count), 4 * buckets), max_stripe_size).round_up(page_size)
+  count = if is_in_place { stripe_count } else { small_stripe_count }
+  size = min(max(record_count.ceil_div(count), 4 * buckets), min(record_count, max_stripe_size))
 
-  // Each stripe ends with a part-filled block for each bucket, which mustn't add up to much.
-  block_bits = max((min(stripe_size, record_count) / buckets / 4).bit_width() - 1, 0)
-  Layout { stripe_size, page_size, block_size: min(1 << block_bits, max_block_size), is_in_place }
+  // Each stripe ends with a part-filled block for each bucket and a part-filled page for each
+  // group, which mustn't add up to much.
+  block_size = min(power_of_two_up_to(size / buckets / 4), max_block_size)
+  page_size = max(min(power_of_two_up_to(size / 32), max_page_size), block_size)
+  Layout { stripe_size: size.round_up(page_size), page_size, block_size, is_in_place }
 }
+
+// It's at least 1.
+fn power_of_two_up_to(size: Size) -> Size { 1 << (max(size, 1).bit_width() - 1) }

@@ -1,59 +1,62 @@
-// Holds one stripe's scattered records in pages, each for one group of buckets.
+// Shares out one stripe's room in pages, each for one group of buckets.
 //
-// A page goes in a slot of the stripe whose records have all been read, where it costs no memory
-// and is still in the cache. If there's no such slot yet, it gets a list of its own.
+// The first pages lie in a list of their own, the stripe's head. That gives the reading enough of
+// a lead that the rest can go in the stripe's own slots, from its start, over records that have
+// been read. There they cost no memory, and are still in the cache.
 
-pub type Place<T: Plain> = slot(Size) | outside(List<T>)
+// A slot is a page's worth of the input. Pages that aren't in one are in some other list.
+pub type Place = slot(Size) | outside(list: Size, start: Size)
 
-pub data Page<T: Plain> { group: Size, size: Size, place: Place<T> }
+pub data Page { group: Size, size: Size, place: Place }
 
-pub type Writer<T: Plain> {
+// Room for some records. `address` is its place in all the pages laid end to end. `at` is its place
+// in the stripe, followed by the head.
+pub data Room { address: Size, at: Size }
+
+pub type Allocator {
   page_size: Size where it > 0,
-  pages: List<Page<T>> = [],
-  // For each group, its last page if that has room.
-  open_pages: List<Size?>,
-  used_slots: Size = 0,
+  stripe_size: Size,
+  head_size: Size,
+  pages: List<Page> = [],
+  // For each group, the room that follows what it was given last.
+  next: List<Room>,
 }
 
-pub fn Writer.new(page_size: Size, group_count: Size) -> Writer<T> {
-  require page_size > 0
+pub fn Allocator.new(
+  page_size: Size,
+  stripe_size: Size,
+  head_size: Size,
+  group_count: Size,
+) -> Allocator {
+  require page_size.is_power_of_two(), head_size % page_size == 0
 
-  Writer { page_size, open_pages: List.filled(group_count, none) }
+  Allocator {
+    page_size,
+    stripe_size,
+    head_size,
+    next: List.filled(group_count, Room { address: 0, at: 0 }),
+  }
 }
 
-// Adds records to a group's pages, and returns the first one's address, which is its place in all
-// the pages laid end to end. `free` is the start of the stripe, as far as it may be overwritten.
-pub inline fn Writer.append(edit self, group: Size, records: [T], edit free: [T]) -> Size {
-  number = @open_pages[group] else @open(group, free.size)
-  edit page = @pages[number]
-  offset = page.size
-  match edit page.place {
-    :slot(slot) => free[slot * @page_size + offset..][..records.size].copy_from(records)
-    :outside(list) => list.extend(records)
+// A group has to ask for the same size each time, and that has to divide a page.
+pub inline fn Allocator.allocate(edit self, group: Size, size: Size) -> Room {
+  var room = @next[group]
+  if room.address & (@page_size - 1) == 0 { room = @open(group) }
+  @next[group] = Room { address: room.address + size, at: room.at + size }
+  room
+}
+
+// Returns the pages, with the head as list 0. Each counts as full.
+pub fn Allocator.finish(take self) -> List<Page> { take @pages }
+
+fn Allocator.open(edit self, group: Size) -> Room {
+  address = @pages.size * @page_size
+  if address < @head_size {
+    @pages.push(Page { group, size: @page_size, place: :outside(list: 0, start: address) })
+    return Room { address, at: @stripe_size + address }
   }
 
-  page.size += records.size
-  if page.size == @page_size { @open_pages[group] = none }
-  number * @page_size + offset
-}
-
-// How many records can be appended to a group at once.
-pub fn Writer.room(self, group: Size) -> Size {
-  if @open_pages[group] is some(number) { @page_size - @pages[number].size } else { @page_size }
-}
-
-pub fn Writer.finish(take self) -> List<Page<T>> { take @pages }
-
-fn Writer.open(edit self, group: Size, free_size: Size) -> Size {
-  if (@used_slots + 1) * @page_size <= free_size {
-    @pages.push(Page { group, size: 0, place: :slot(@used_slots) })
-    @used_slots += 1
-  } else {
-    var list = List<T>()
-    list.reserve_exact(@page_size)
-    @pages.push(Page { group, size: 0, place: :outside(list) })
-  }
-
-  @open_pages[group] = @pages.size - 1
-  @pages.size - 1
+  at = address - @head_size
+  @pages.push(Page { group, size: @page_size, place: :slot(at / @page_size) })
+  Room { address, at }
 }

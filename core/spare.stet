@@ -21,7 +21,10 @@ pub type Spare<T: Plain> {
   layout: Layout,
   routes: read Routes,
   // Slots are numbered through the whole list.
-  pages: List<Page<T>>,
+  pages: List<Page>,
+  // Where the pages outside the input are: first each stripe's head, and then a list for each page
+  // that had to be moved out.
+  lists: List<List<T>>,
   // Each stripe's directory, and the number of its first page.
   directories: List<(Directory, Size)>,
   // Where each bucket starts in the output, and then where the last one ends.
@@ -60,7 +63,7 @@ pub fn scatter<T: Plain>(
     stripes.scatter(edit stripe, routes, layout, key)
   })
 
-  var all_pages = List<Page<T>>(), directories = List<(Directory, Size)>()
+  var all_pages = List<Page>(), lists = List<List<T>>(), directories = List<(Directory, Size)>()
   var bounds = List.filled(routes.groups.size + 1, 0)
   all_pages.reserve_exact(scattered.sum(stripe => stripe.pages.size))
   for stripe in take scattered {
@@ -68,9 +71,15 @@ pub fn scatter<T: Plain>(
     for bucket, count in stripe.directory.counts { bounds[bucket + 1] += count }
     directories.push((take stripe.directory, all_pages.size))
     for page in take stripe.pages {
-      all_pages.push(page)
-      if edit all_pages[all_pages.size - 1].place is :slot(slot) { slot += first_slot }
+      place: Place = match page.place {
+        :slot(slot) => :slot(first_slot + slot)
+        :outside(_, start) => :outside(list: lists.size, start)
+      }
+
+      all_pages.push(Page { ..page, place })
     }
+
+    lists.push(take stripe.head)
   }
 
   for bucket in 1..bounds.size { bounds[bucket] += bounds[bucket - 1] }
@@ -85,7 +94,16 @@ pub fn scatter<T: Plain>(
     }
   }
 
-  Spare { layout, routes, pages: all_pages, directories, bounds, dominant_pages, dominant_bounds }
+  Spare {
+    layout,
+    routes,
+    pages: all_pages,
+    lists,
+    directories,
+    bounds,
+    dominant_pages,
+    dominant_bounds,
+  }
 }
 
 // Writes every bucket to its place. The dominant key's is copied. For any other that isn't empty,
@@ -100,23 +118,19 @@ pub fn Spare.drain<T: Plain>(take self, edit records: [T], fill: pure fn(Size, [
     end: min((wave.start + wave.size).ceil_div(@layout.page_size), slot_count),
   })
 
-  var outside_by_wave = List.filled(waves.size, List<Size>())
-  for number, page in pages_by_wave {
-    if page.slot is none { outside_by_wave[page.wave].push(number) }
-  }
-
+  var lists_by_wave = List.filled(waves.size, List<Size>())
   for number, moves in schedule.moves(spans, pages_by_wave, slot_count) {
     @make_moves(edit records, spans[number], moves)
     for move in moves {
-      if move.slot is none {
-        outside_by_wave[pages_by_wave[move.page].wave].push(move.page)
+      if @pages[move.page].place is :outside(list, _) {
+        lists_by_wave[pages_by_wave[move.page].wave].push(list)
       }
     }
 
     wave = waves[number]
     end = wave.start + wave.size
     @write(wave, records[..wave.start], edit records[wave.start..end], records[end..], fill)
-    for page in outside_by_wave[number] { @pages[page].place = :outside([]) }
+    for list in lists_by_wave[number] { @lists[list] = [] }
   }
 }
 
@@ -178,13 +192,14 @@ fn Spare.plan(self, waves: [Wave]) -> List<schedule.Page> {
 
 fn Spare.make_moves(edit self, edit records: [T], span: Span, moves: [Move]) {
   page_size = @layout.page_size
-  var down = List<PageCopy>(), up = List<PageCopy>(), leaving = List<(Size, Size)>()
+  var down = List<PageCopy>(), up = List<PageCopy>(), leaving = List<Size>()
   for move in moves {
     edit place = @pages[move.page].place
     :slot(old_slot) = place else panic("only a page in a slot is moved")
     source = (old_slot - span.first) * page_size
     slot = move.slot else {
-      leaving.push((move.page, source))
+      place = :outside(list: @lists.size + leaving.size, start: 0)
+      leaving.push(source)
       continue
     }
 
@@ -199,8 +214,7 @@ fn Spare.make_moves(edit self, edit records: [T], span: Span, moves: [Move]) {
   (start, end) = (span.first * page_size, span.end * page_size)
   copy_pages(down, page_size, records[start..end], edit records[..start])
   copy_pages(up, page_size, records[start..end], edit records[end..])
-  var lists = parallel.map(leaving, ((_, source)) => copy records[start + source..][..page_size])
-  for number, (page, _) in leaving { @pages[page].place = :outside(lists[number].take()) }
+  @lists.append(parallel.map(leaving, source => copy records[start + source..][..page_size]))
 }
 
 type PageCopy { source: Size, target: Size }
@@ -276,7 +290,7 @@ fn Spare.pieces(self, bucket: Size, source: Surroundings<T>) -> List<[T]> {
 inline fn Spare.page_records(self, number: Size, source: Surroundings<T>) -> [T] {
   page = @pages[number]
   match page.place {
-    :outside(list) => list[..page.size]
+    :outside(list, start) => @lists[list][start..start + page.size]
     :slot(slot) => {
       start = slot * @layout.page_size
       if start < source.after_start {

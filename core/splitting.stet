@@ -13,7 +13,7 @@ import ./splitters
 // A bucket of this size and its scratch space fit in one core's cache, if the records are small.
 const preferred_bucket_size = 1 << 15
 
-// With more, the buckets' buffers would be too large for one core's cache.
+// With more, the blocks that a thread is filling wouldn't fit in its cache.
 const max_bucket_count = 4096
 
 // Where some records are in the whole input, and how many splits they've been through.

@@ -1,11 +1,11 @@
 // Counts one stripe of the input, and scatters its records by bucket.
 //
-// Each bucket has a small buffer, which is written to its group's page as a block whenever it
-// fills. A bucket's blocks are listed in the order that they were written, which is what keeps
-// equal keys in order. Records with the dominant key skip all that, and go to pages of their own.
+// Each bucket fills one small block after another, which it takes from its group's page. Its blocks
+// are listed in that order, which is what keeps equal keys in order. Records with the dominant key
+// aren't classified, and fill whole pages.
 
 import ./classifier { Classifier }
-import ./pages { Page, Writer }
+import ./pages { Allocator, Page }
 
 // How many records are classified at a time, and how far ahead of those to fetch.
 const batch_size = 256
@@ -52,14 +52,36 @@ pub data Layout {
 // has no blocks.
 pub data Directory { counts: List<u32>, starts: List<u32>, blocks: List<u32> }
 
-pub data Stripe<T: Plain> { pages: List<Page<T>>, directory: Directory }
+pub data Stripe<T: Plain> { head: List<T>, pages: List<Page>, directory: Directory }
 
 type Block { bucket: u16, address: u32 }
 
-// What has been written so far.
-type Output<T: Plain> { writer: Writer<T>, blocks: List<Block>, counts: List<u32> }
+// The records of one batch that don't have the dominant key.
+type Batch {
+  size: Size where it <= batch_size,
+  keys: [Int; batch_size],
+  positions: [u8; batch_size],
+  classes: [Int; batch_size],
+}
 
-pub simd fn scatter<T: Plain>(
+// A place to write is an index into the stripe, followed by its head. The head starts at
+// `head_start`, which is a whole number of pages.
+type Scatter<T: Plain> {
+  routes: read Routes,
+  layout: Layout,
+  head: List<T>,
+  head_start: Size,
+  allocator: Allocator,
+  blocks: List<Block>,
+  // Where each class's next record goes. At a multiple of the block size, it needs a new block.
+  cursors: List<u32>,
+  // The dominant key's last page, where its next record goes, and where that page ends.
+  dominant_page: Size = 0,
+  dominant_cursor: Size = 0,
+  dominant_end: Size = 0,
+}
+
+pub fn scatter<T: Plain>(
   edit records: [T],
   routes: Routes,
   layout: Layout,
@@ -67,161 +89,148 @@ pub simd fn scatter<T: Plain>(
 ) -> Stripe<T> {
   require records.size > 0
 
-  block_size = layout.block_size
-  class_count = routes.classifier.bucket_count
-  var output = Output<T> {
-    writer: Writer.new(layout.page_size, routes.groups[routes.groups.size - 1] + 1),
-    blocks: [],
-    counts: List.filled(routes.groups.size, 0),
+  var state = Scatter.new(records, routes, layout)
+  var batch = Batch {
+    size: 0,
+    keys: [0; batch_size],
+    positions: [0; batch_size],
+    classes: [0; batch_size],
   }
 
-  var buffers = List.filled(class_count * block_size, records[0])
-  var ends = List.filled_by(class_count, class => u32(class * block_size))
-  var held = List.filled(batch_size, records[0])
-  var keys = [0; batch_size], classes = [0; batch_size], positions = [u8(0); batch_size]
   for start in 0..records.size by batch_size {
-    records.edit_split(start, (edit behind, edit ahead) => {
-      edit free = behind[..if layout.is_in_place { start } else { 0 }]
-      batch = ahead.first_items(batch_size)
-      var count = batch.size
-      if routes.dominant is some(dominant) {
-        count = sift(ahead, dominant.key, edit held, edit keys, edit positions, key)
-        output.add_dominant(held[..batch.size - count], dominant.bucket, routes, edit free)
-      } else {
-        for i, record in batch {
-          ahead.prefetch(i + read_ahead)
-          (keys[i], positions[i]) = (key(record), u8(i))
-        }
-      }
+    if routes.dominant is some(dominant) {
+      state.sift(dominant, edit records[..start], records[start..], edit batch, key)
+    } else {
+      batch.take_all(records[start..], key)
+    }
 
-      routes.classifier.classify(keys[..count], edit classes[..count])
-      var done = 0
-      loop {
-        done = fill_buffers(
-          batch,
-          positions[..count],
-          classes[..count],
-          done,
-          edit buffers,
-          edit ends,
-          block_size,
-        )
-        if done == count { break }
-        class = classes[done]
-        output.add_block(
-          buffers.chunk(class, block_size),
-          block_size,
-          routes.bucket_of(class),
-          routes,
-          edit free,
-        )
-        ends[class] = u32(class * block_size)
-        done += 1
-      }
-    })
+    routes.classifier.classify(batch.keys[..batch.size], edit batch.classes[..batch.size])
+    state.place(batch, edit records[..start], records[start..])
   }
 
-  edit free = records[..if layout.is_in_place { records.size } else { 0 }]
-  for class, end in ends {
-    size = Int(end) - class * block_size
-    if size > 0 {
-      output.add_block(
-        buffers.chunk(class, block_size),
-        size,
-        routes.bucket_of(class),
-        routes,
-        edit free,
-      )
+  state.finish(records.size)
+}
+
+fn Scatter.new(records: [T], routes: Routes, layout: Layout) -> Scatter<T> {
+  from routes
+  require records.size > 0
+
+  // The pages can be ahead of the reading by a batch, and by what's unused in blocks and pages.
+  class_count = routes.classifier.bucket_count
+  group_count = routes.groups[routes.groups.size - 1] + 1
+  unused = class_count * (layout.block_size - 1) + group_count * layout.page_size
+  head_size =
+    (unused + if layout.is_in_place { batch_size } else { records.size }).round_up(layout.page_size)
+  head_start = records.size.round_up(layout.page_size)
+
+  Scatter {
+    routes,
+    layout,
+    head: List.filled(head_size, records[0]),
+    head_start,
+    allocator: Allocator.new(layout.page_size, head_start, head_size, group_count),
+    blocks: [],
+    cursors: List.filled(class_count, 0),
+  }
+}
+
+simd fn Batch.take_all<T: Plain>(edit self, unread: [T], key: pure fn(T) -> Int) {
+  @size = min(unread.size, batch_size)
+  for i in 0..@size {
+    unread.prefetch(i + read_ahead)
+    (@keys[i], @positions[i]) = (key(unread[i]), u8(i))
+  }
+}
+
+// Goes through the next batch. Records with the dominant key are written to its pages, and the
+// others are listed. `behind` is the part of the stripe that has been read.
+simd fn Scatter.sift(
+  edit self,
+  dominant: Dominant,
+  edit behind: [T],
+  unread: [T],
+  edit batch: Batch,
+  key: pure fn(T) -> Int,
+) {
+  page_size = @layout.page_size
+  size = min(unread.size, batch_size)
+  var done: Size = 0, count: Size = 0
+  while done < size {
+    if @dominant_cursor == @dominant_end {
+      page = @allocator.allocate(@routes.groups[dominant.bucket], page_size)
+      (@dominant_cursor, @dominant_end) = (page.at, page.at + page_size)
+      @dominant_page = page.address / page_size
+    }
+
+    (at, end) = (@dominant_cursor, @dominant_end)
+    edit room = if at < @head_start {
+      behind[at..end]
+    } else {
+      @head[at - @head_start..end - @head_start]
+    }
+
+    // Each record is written both ways and kept by one, since a branch would often be mispredicted.
+    var used = 0
+    while done < size and used < room.size {
+      unread.prefetch(done + read_ahead)
+      record = unread[done]
+      room[used] = record
+      (batch.keys[count], batch.positions[count]) = (key(record), u8(done))
+      is_other = Int(key(record) != dominant.key)
+      (count, used, done) = (count + is_other, used + 1 - is_other, done + 1)
+    }
+
+    @dominant_cursor += used
+  }
+
+  batch.size = count
+}
+
+// Writes each of a batch's records to its bucket's block.
+simd fn Scatter.place(edit self, batch: Batch, edit behind: [T], unread: [T]) {
+  mask = @layout.block_size - 1
+  for i in 0..batch.size {
+    class = batch.classes[i]
+    var at = Int(@cursors[class])
+    if at & mask == 0 { at = @open_block(class) }
+    @cursors[class] = u32(at + 1)
+    record = unread[batch.positions[i]]
+    if at < behind.size {
+      behind[at] = record
+      behind.prefetch(at + 1)
+    } else {
+      @head[at - @head_start] = record
     }
   }
-
-  directory = directory_of(output.blocks, take output.counts)
-  Stripe { pages: (take output.writer).finish(), directory }
 }
 
-// Goes through the first batch of records. Those with the dominant key are copied to `held`, and
-// the keys and positions of the others are listed. Returns how many others there are. Each record
-// is written both ways and kept by one, since a branch would be mispredicted half of the time.
-inline fn sift<T: Plain>(
-  records: [T],
-  dominant_key: Int,
-  edit held: [T],
-  edit keys: [Int; batch_size],
-  edit positions: [u8; batch_size],
-  key: pure fn(T) -> Int,
-) -> Size {
-  require held.size == batch_size
+inline fn Scatter.open_block(edit self, class: Size) -> Size {
+  bucket = @routes.bucket_of(class)
+  room = @allocator.allocate(@routes.groups[bucket], @layout.block_size)
+  @blocks.push(Block { bucket: u16(bucket), address: u32(room.address) })
+  room.at
+}
 
-  var count = 0
-  for i in 0..min(records.size, batch_size) {
-    records.prefetch(i + read_ahead)
-    found = key(records[i])
-    held[i - count] = records[i]
-    (keys[count], positions[count]) = (found, u8(i))
-    count += Int(found != dominant_key)
+fn Scatter.finish(take self, record_count: Size) -> Stripe<T> {
+  (starts, blocks) = by_bucket(@blocks, @routes.groups.size)
+  var counts = List<u32>.filled(@routes.groups.size, 0), pages = (take @allocator).finish()
+  for class, cursor in @cursors {
+    bucket = @routes.bucket_of(class)
+    unused = Int(cursor).round_up(@layout.block_size) - cursor
+    counts[bucket] = u32((starts[bucket + 1] - starts[bucket]) * @layout.block_size - unused)
   }
 
-  count
-}
-
-// Copies records to their buffers, starting with the one listed at `from`. Stops at one that fills
-// its buffer and returns where it's listed, or returns the number listed if none does.
-inline fn fill_buffers<T: Plain>(
-  batch: [T],
-  positions: [u8],
-  classes: [Int],
-  from: Size,
-  edit buffers: [T],
-  edit ends: [u32],
-  block_size: Size,
-) -> Size {
-  require classes.size == positions.size, block_size > 0
-
-  for i in from..classes.size {
-    end = Int(ends[classes[i]]) + 1
-    buffers[end - 1] = batch[positions[i]]
-    if end & (block_size - 1) == 0 { return i }
-    buffers.prefetch(end)
-    ends[classes[i]] = u32(end)
+  if @routes.dominant is some(dominant) {
+    counts[dominant.bucket] = u32(record_count - counts.sum(count => Int(count)))
+    pages[@dominant_page].size -= @dominant_end - @dominant_cursor
   }
 
-  classes.size
+  Stripe { head: take @head, pages, directory: Directory { counts, starts, blocks } }
 }
 
-// Only the first `size` records count, but the whole block is written so that none crosses a page.
-inline fn Output.add_block(
-  edit self,
-  block: [T],
-  size: Size,
-  bucket: Size,
-  routes: Routes,
-  edit free: [T],
-) {
-  address = @writer.append(routes.groups[bucket], block, edit free)
-  @blocks.push(Block { bucket: u16(bucket), address: u32(address) })
-  @counts[bucket] += u32(size)
-}
-
-inline fn Output.add_dominant(
-  edit self,
-  records: [T],
-  bucket: Size,
-  routes: Routes,
-  edit free: [T],
-) {
-  group = routes.groups[bucket]
-  var rest = records
-  while not rest.is_empty() {
-    part = rest.first_items(@writer.room(group))
-    _ = @writer.append(group, part, edit free)
-    rest = rest[part.size..]
-  }
-
-  @counts[bucket] += u32(records.size)
-}
-
-fn directory_of(written: [Block], take counts: List<u32>) -> Directory {
-  var starts = List<u32>.filled(counts.size + 1, 0)
+// Returns a directory's starts and blocks.
+fn by_bucket(written: [Block], bucket_count: Size) -> (List<u32>, List<u32>) {
+  var starts = List<u32>.filled(bucket_count + 1, 0)
   for block in written { starts[block.bucket + 1] += 1 }
   for bucket in 1..starts.size { starts[bucket] += starts[bucket - 1] }
 
@@ -231,5 +240,5 @@ fn directory_of(written: [Block], take counts: List<u32>) -> Directory {
     next[block.bucket] += 1
   }
 
-  Directory { counts, starts, blocks }
+  (starts, blocks)
 }
