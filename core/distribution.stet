@@ -1,5 +1,6 @@
 // Moves records to their buckets, and sorts those buckets that are within the size limit.
 
+import ./copying
 import ./keys
 import ./radix
 import ./spare { Spare }
@@ -97,7 +98,7 @@ fn gather_and_sort<T: Plain>(
 ) {
   scattered.drain(edit records, (number, pieces, edit bucket) => {
     if bucket.size > limit or dividers.only_key(number) is not none {
-      return spare.join(pieces, edit bucket)
+      return copying.join(pieces, edit bucket)
     }
 
     range = dividers.between(number) else keys.range_of_pieces(pieces, key)

@@ -7,6 +7,10 @@
 // A slot is a page's worth of the input. Pages that aren't in one are in some other list.
 pub type Place = slot(Size) | outside(list: Size, start: Size)
 
+pub fn Place.slot_number(self) -> Size? {
+  if self is :slot(slot) { slot } else { none }
+}
+
 pub data Page { group: Size, size: Size, place: Place }
 
 // Room for some records. `address` is its place in all the pages laid end to end. `at` is its place

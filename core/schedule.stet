@@ -12,8 +12,11 @@ pub data Page { slot: Size?, wave: Size }
 
 pub data Move { page: Size, slot: Size? }
 
-type Board {
+// Where each page is. Each wave in turn has to `clear` its slots, and then `finish`.
+pub type Board {
+  waves: List<Span>,
   pages: List<Page>,
+  pages_by_wave: List<List<Size>>,
   // For each slot, the first wave that writes to it, and the page that it holds.
   deadlines: List<Size>,
   occupants: List<Size?>,
@@ -21,27 +24,15 @@ type Board {
   holes: List<List<Size>>,
 }
 
-// Returns the moves to make before each wave, given the slots that each writes to. Neighboring
-// waves may share a slot. No move is to a slot that this wave or an earlier one writes to.
-pub fn moves(waves: [Span], take pages: List<Page>, slot_count: Size) -> List<List<Move>> {
-  var used_by = List.filled(waves.size, List<Size>())
-  for number, page in pages { used_by[page.wave].push(number) }
-
-  var board = Board.new(waves, pages, slot_count), all = List<List<Move>>()
-  for wave, span in waves {
-    all.push(board.clear(span, wave))
-    for number in used_by[wave] { board.use_up(number) }
-  }
-
-  all
-}
-
-fn Board.new(waves: [Span], take pages: List<Page>, slot_count: Size) -> Board {
+// `waves` has the slots that each wave writes to. Neighbors may share a slot.
+pub fn Board.new(take waves: List<Span>, take pages: List<Page>, slot_count: Size) -> Board {
   var deadlines = List<Size>.filled(slot_count, 0)
   for wave, span in reverse waves { deadlines[span.first..span.end].fill(wave) }
 
   var occupants = List<Size?>.filled(slot_count, none)
+  var pages_by_wave = List.filled(waves.size, List<Size>())
   for number, page in pages {
+    pages_by_wave[page.wave].push(number)
     if page.slot is some(slot) { occupants[slot] = number }
   }
 
@@ -50,18 +41,33 @@ fn Board.new(waves: [Span], take pages: List<Page>, slot_count: Size) -> Board {
     if occupant is none { holes[deadlines[slot]].push(slot) }
   }
 
-  Board { pages, deadlines, occupants, holes }
+  Board { waves, pages, pages_by_wave, deadlines, occupants, holes }
 }
 
-fn Board.use_up(edit self, page: Size) {
-  slot = @pages[page].slot else return
-  @occupants[slot] = none
-  @holes[@deadlines[slot]].push(slot)
+// Gives the page in `slot`, if there is one, the slot of a page that the coming wave will use. The
+// wave has to make that move itself, once it has read its page.
+pub fn Board.trade(edit self, slot: Size, partner: Size) -> Move? {
+  page = try @occupants[slot].take()
+  @moved(page, @pages[partner].slot.take() else panic("a partner has a slot"))
 }
 
-// Moves every page out of a wave's span. Only as many go outside the list as there are no holes
-// for. A page that can be put where it will be used before the slot is needed won't move again.
-fn Board.clear(edit self, span: Span, wave: Size) -> List<Move> {
+// Frees the slots of the pages that a wave has used, and returns those pages.
+pub fn Board.finish(edit self, wave: Size) -> List<Size> {
+  used = @pages_by_wave[wave].take()
+  for page in used {
+    slot = @pages[page].slot else continue
+    @occupants[slot] = none
+    @holes[@deadlines[slot]].push(slot)
+  }
+
+  used
+}
+
+// Returns moves that take every page out of a wave's slots, to slots that only later waves write.
+// Only as many go outside the list as there are no holes for. If possible, a page goes where it
+// will be used before the slot is needed, so that it won't move again.
+pub fn Board.clear(edit self, wave: Size) -> List<Move> {
+  span = @waves[wave]
   var by_wave = List.filled(@holes.size, List<Size>()), excess = 0
   for edit occupant in @occupants[span.first..span.end] {
     page = occupant.take() else continue

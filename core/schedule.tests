@@ -6,7 +6,9 @@ data Cost { move_count: Size, most_outside: Size }
 fn played(waves: [Span], first_pages: [Page], slot_count: Size) -> Cost {
   var pages = copy first_pages, is_written = List.filled(slot_count, false)
   var cost = Cost { move_count: 0, most_outside: 0 }
-  for wave, made in moves(waves, pages, slot_count) {
+  var board = Board.new(waves, pages, slot_count)
+  for wave in 0..waves.size {
+    made = board.clear(wave)
     is_written[waves[wave].first..waves[wave].end].fill(true)
 
     // The moves are made at the same time, so none may be to a slot that another is leaving.
@@ -26,6 +28,8 @@ fn played(waves: [Span], first_pages: [Page], slot_count: Size) -> Cost {
     expect needed.filter_map(page => page.slot).all(slot => not is_written[slot])
     cost.move_count += made.size
     cost.most_outside = max(cost.most_outside, needed.count(page => page.slot is none))
+    expect board.finish(wave).map(number => pages[number])
+      == pages.filter(page => page.wave == wave)
   }
 
   cost
@@ -62,4 +66,12 @@ test "only one wave's worth of pages is ever outside the list" {
 
 test "when the waves' pages are evenly mixed, little more than half of them move" {
   expect cost_of_even_waves(slot => slot % 20).move_count < 600
+}
+
+test "a page that's traded isn't moved again, and its new slot isn't a hole" {
+  waves = List.filled_by(3, wave => Span { first: wave, end: wave + 1 })
+  var board = Board.new(waves, [Page { slot: 0, wave: 2 }, Page { slot: 2, wave: 0 }], 3)
+  expect board.trade(0, partner: 1) == Move { page: 0, slot: 2 }
+  expect board.clear(0) == [] and board.finish(0) == [1]
+  expect board.holes[2] == [] and board.occupants[2] == 0
 }

@@ -6,16 +6,15 @@
 
 import parallel
 
+import ./copying { PageCopy }
 import ./pages { Page, Place }
-import ./schedule { Move, Span }
+import ./schedule { Board, Move, Span }
 import ./stripes { Directory, Layout, Routes }
+import ./trading
 
 // A wave's worth of pages is outside the list at any time. More waves would make that less, but
 // leave threads idle more often.
 pub const wave_count = 32
-
-// How many tasks share a wave's moves, or the copying of one large bucket.
-const copier_count = 32
 
 pub type Spare<T: Plain> {
   layout: Layout,
@@ -111,27 +110,43 @@ pub fn scatter<T: Plain>(
 // pieces of at most a block.
 pub fn Spare.drain<T: Plain>(take self, edit records: [T], fill: pure fn(Size, [[T]], edit [T])) {
   waves = @waves()
-  pages_by_wave = @plan(waves)
   slot_count = records.size / @layout.page_size
   spans = waves.map(wave => Span {
     first: wave.start / @layout.page_size,
     end: min((wave.start + wave.size).ceil_div(@layout.page_size), slot_count),
   })
 
-  var lists_by_wave = List.filled(waves.size, List<Size>())
-  for number, moves in schedule.moves(spans, pages_by_wave, slot_count) {
-    @make_moves(edit records, spans[number], moves)
-    for move in moves {
-      if @pages[move.page].place is :outside(list, _) {
-        lists_by_wave[pages_by_wave[move.page].wave].push(list)
-      }
+  var board = Board.new(spans, @pages_with_waves(waves), slot_count)
+  for number, wave in waves {
+    traded = @plan_trades(wave, edit board)
+    @make_moves(edit records, spans[number], board.clear(number))
+    if traded is some(plan) {
+      plan.run(edit records, @lists)
+    } else {
+      end = wave.start + wave.size
+      @write(wave, records[..wave.start], edit records[wave.start..end], records[end..], fill)
     }
 
-    wave = waves[number]
-    end = wave.start + wave.size
-    @write(wave, records[..wave.start], edit records[wave.start..end], records[end..], fill)
-    for list in lists_by_wave[number] { @lists[list] = [] }
+    for page in board.finish(number) {
+      if @pages[page].place is :outside(list, _) and list >= @directories.size { @lists[list] = [] }
+    }
   }
+}
+
+// If a wave can move the pages in its way as it goes, returns its plan and notes where they'll be.
+fn Spare.plan_trades(edit self, wave: Wave, edit board: Board) -> trading.Plan? {
+  if wave.work is :buckets { return none }
+  numbers = @dominant_pages[wave.first..wave.end]
+  bounds = @dominant_bounds[wave.first..wave.end + 1]
+  plan = try trading.plan(numbers.map(number => @pages[number]), bounds, @layout.page_size)
+  for trade in plan.trades() {
+    partner = numbers[trade.partner]
+    if board.trade(trade.slot, partner) is some(move) {
+      @pages[move.page].place = @pages[partner].place
+    }
+  }
+
+  plan
 }
 
 // Returns the waves in the order that they're written.
@@ -170,14 +185,14 @@ fn Spare.dominant_center(self) -> Int {
 }
 
 // Says where each page is, and which wave uses it.
-fn Spare.plan(self, waves: [Wave]) -> List<schedule.Page> {
+fn Spare.pages_with_waves(self, waves: [Wave]) -> List<schedule.Page> {
   var wave_of_group = List<Size>.filled(@routes.groups.size, 0)
   for number, wave in waves {
     if wave.work is :buckets { wave_of_group[@routes.groups[wave.first]] = number }
   }
 
   var planned = @pages.map(page => schedule.Page {
-    slot: if page.place is :slot(slot) { slot } else { none },
+    slot: page.place.slot_number(),
     wave: wave_of_group[page.group],
   })
 
@@ -212,31 +227,9 @@ fn Spare.make_moves(edit self, edit records: [T], span: Span, moves: [Move]) {
   }
 
   (start, end) = (span.first * page_size, span.end * page_size)
-  copy_pages(down, page_size, records[start..end], edit records[..start])
-  copy_pages(up, page_size, records[start..end], edit records[end..])
+  copying.copy_pages(down, page_size, records[start..end], edit records[..start])
+  copying.copy_pages(up, page_size, records[start..end], edit records[end..])
   @lists.append(parallel.map(leaving, source => copy records[start + source..][..page_size]))
-}
-
-type PageCopy { source: Size, target: Size }
-
-fn copy_pages<T: Plain>(
-  take copies: List<PageCopy>,
-  page_size: Size,
-  source: [T],
-  edit target: [T],
-) {
-  if copies.is_empty() { return }
-  copies.sort_by_int(page => page.target)
-  batches = copies.chunks(copies.size.ceil_div(copier_count)).list()
-  bounds = batches.map(batch => Int(batch[0].target)) + [target.size]
-  parallel.parts(edit target, bounds, (number, edit part) => {
-    for page in batches[number] {
-      copy_records(
-        source[page.source..][..page_size],
-        edit part[page.target - bounds[number]..][..page_size],
-      )
-    }
-  })
 }
 
 fn Spare.write<T: Plain>(
@@ -266,7 +259,7 @@ fn Spare.write<T: Plain>(
 fn Spare.copy_dominant(self, first: Size, end: Size, source: Surroundings<T>, edit target: [T]) {
   bounds = @dominant_bounds[first..end + 1].map(bound => bound - @dominant_bounds[first])
   parallel.parts(edit target, bounds, (number, edit place) => {
-    copy_records(@page_records(@dominant_pages[first + number], source), edit place)
+    copying.copy_records(@page_records(@dominant_pages[first + number], source), edit place)
   })
 }
 
@@ -300,32 +293,4 @@ inline fn Spare.page_records(self, number: Size, source: Surroundings<T>) -> [T]
       }
     }
   }
-}
-
-simd fn copy_records<T: Plain>(source: [T], edit target: [T]) {
-  require source.size == target.size
-
-  for i, record in source {
-    source.prefetch(i + 128)
-    target.prefetch(i + 128)
-    target[i] = record
-  }
-}
-
-// Copies the pieces one after another, on several threads if there are many.
-pub fn join<T: Plain>(pieces: [[T]], edit target: [T]) {
-  batches = pieces.chunks(1024).list()
-  var bounds: List<Int> = [0]
-  for number, batch in batches { bounds.push(bounds[number] + batch.sum(piece => piece.size)) }
-  parallel.parts(edit target, bounds, (number, edit part) => {
-    var at = 0
-    for i, piece in batches[number] {
-      if batches[number].get(i + 4) is some(later) {
-        for j in 0..later.size by 4 { later.prefetch(j) }
-      }
-
-      part[at..at + piece.size].copy_from(piece)
-      at += piece.size
-    }
-  })
 }

@@ -1,3 +1,4 @@
+import ./copying
 import ./stripes { Dominant }
 import ../tests/plain { Record, Shape }
 
@@ -21,7 +22,7 @@ fn expect_plain_buckets(keys: [Int], splitters: [Int], dominant: Dominant?, layo
 
   spare.drain(edit records, (bucket, pieces, edit place) => {
     if place.size != bounds[bucket + 1] - bounds[bucket] { panic("that's another bucket's place") }
-    join(pieces, edit place)
+    copying.join(pieces, edit place)
   })
 
   expect records == expected
@@ -62,11 +63,4 @@ test "the dominant key may be lowest or highest, in any part of the input, or ne
   var keys = plain.keys(:uniform, 2001, 1)
   for at in start..end by step { keys[at] = common }
   expect_plain_in_place(keys, common)
-}
-
-test "a bucket that several threads join keeps its order too" {
-  numbers = List.filled_by(9000, i => i)
-  var joined = List.filled(numbers.size, -1)
-  join(numbers.chunks(2).list(), edit joined)
-  expect joined == numbers
 }
