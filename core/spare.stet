@@ -21,8 +21,8 @@ pub type Spare<T: Plain> {
   routes: read Routes,
   // Slots are numbered through the whole list.
   pages: List<Page>,
-  // Where the pages outside the input are: first each stripe's head, and then a list for each page
-  // that had to be moved out.
+  // Where the pages outside the input are: first each stripe's overflow, and then a list for each
+  // page that had to be moved out.
   lists: List<List<T>>,
   // Each stripe's directory, and the number of its first page.
   directories: List<(Directory, Size)>,
@@ -78,7 +78,7 @@ pub fn scatter<T: Plain>(
       all_pages.push(Page { ..page, place })
     }
 
-    lists.push(take stripe.head)
+    lists.push(take stripe.overflow)
   }
 
   for bucket in 1..bounds.size { bounds[bucket] += bounds[bucket - 1] }

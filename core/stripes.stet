@@ -4,12 +4,16 @@
 // are listed in that order, which is what keeps equal keys in order. Records with the dominant key
 // aren't classified, and fill whole pages.
 
+import hint
 import ./classifier { Classifier }
-import ./pages { Allocator, Page }
+import ./pages { Allocator, Page, Room }
 
 // How many records are classified at a time, and how far ahead of those to fetch.
 const batch_size = 256
-const read_ahead = 512
+const read_ahead = 256
+
+// How many records ahead to fetch the page that the dominant key is filling.
+const write_ahead = 32
 
 // The key that has far more records than any other, and the bucket that it has to itself.
 pub data Dominant { key: Int, bucket: Size }
@@ -52,29 +56,29 @@ pub data Layout {
 // has no blocks.
 pub data Directory { counts: List<u32>, starts: List<u32>, blocks: List<u32> }
 
-pub data Stripe<T: Plain> { head: List<T>, pages: List<Page>, directory: Directory }
+pub data Stripe<T: Plain> { overflow: List<T>, pages: List<Page>, directory: Directory }
 
 type Block { bucket: u16, address: u32 }
 
 // The records of one batch that don't have the dominant key.
 type Batch {
-  size: Size where it <= batch_size,
-  keys: [Int; batch_size],
-  positions: [u8; batch_size],
-  classes: [Int; batch_size],
+  size: Size where it <= batch_size = 0,
+  keys: [Int; batch_size] = [0; batch_size],
+  positions: [u8; batch_size] = [0; batch_size],
+  classes: [Int; batch_size] = [0; batch_size],
 }
 
-// A place to write is an index into the stripe, followed by its head. The head starts at
-// `head_start`, which is a whole number of pages.
+// A cursor is a place in the stripe followed by its overflow, as a Room's `at` is.
 type Scatter<T: Plain> {
   routes: read Routes,
   layout: Layout,
-  head: List<T>,
-  head_start: Size,
   allocator: Allocator,
-  blocks: List<Block>,
+  overflow: List<T>,
+  // Any record, to fill new pages of the overflow with.
+  filler: T,
+  blocks: List<Block> = [],
   // Where each class's next record goes. At a multiple of the block size, it needs a new block.
-  cursors: List<u32>,
+  cursors: List<Int>,
   // The dominant key's last page, where its next record goes, and where that page ends.
   dominant_page: Size = 0,
   dominant_cursor: Size = 0,
@@ -89,23 +93,17 @@ pub fn scatter<T: Plain>(
 ) -> Stripe<T> {
   require records.size > 0
 
-  var state = Scatter.new(records, routes, layout)
-  var batch = Batch {
-    size: 0,
-    keys: [0; batch_size],
-    positions: [0; batch_size],
-    classes: [0; batch_size],
-  }
-
+  var state = Scatter.new(records, routes, layout), batch = Batch {}
   for start in 0..records.size by batch_size {
+    free = if layout.is_in_place { start } else { 0 }
     if routes.dominant is some(dominant) {
-      state.sift(dominant, edit records[..start], records[start..], edit batch, key)
+      state.sift(dominant, edit records[..start][..free], records[start..], edit batch, key)
     } else {
-      batch.take_all(records[start..], key)
+      batch.list_all(records[start..], key)
     }
 
     routes.classifier.classify(batch.keys[..batch.size], edit batch.classes[..batch.size])
-    state.place(batch, edit records[..start], records[start..])
+    state.place(batch, edit records[..start][..free], records[start..])
   }
 
   state.finish(records.size)
@@ -118,23 +116,21 @@ fn Scatter.new(records: [T], routes: Routes, layout: Layout) -> Scatter<T> {
   // The pages can be ahead of the reading by a batch, and by what's unused in blocks and pages.
   class_count = routes.classifier.bucket_count
   group_count = routes.groups[routes.groups.size - 1] + 1
-  unused = class_count * (layout.block_size - 1) + group_count * layout.page_size
-  head_size =
-    (unused + if layout.is_in_place { batch_size } else { records.size }).round_up(layout.page_size)
-  head_start = records.size.round_up(layout.page_size)
+  unused = class_count * (layout.block_size - 1) + (group_count + 1) * layout.page_size
+  var overflow = List<T>()
+  overflow.reserve_exact(unused + if layout.is_in_place { batch_size } else { records.size })
 
   Scatter {
     routes,
     layout,
-    head: List.filled(head_size, records[0]),
-    head_start,
-    allocator: Allocator.new(layout.page_size, head_start, head_size, group_count),
-    blocks: [],
+    allocator: Allocator.new(layout.page_size, records.size, group_count),
+    overflow,
+    filler: records[0],
     cursors: List.filled(class_count, 0),
   }
 }
 
-simd fn Batch.take_all<T: Plain>(edit self, unread: [T], key: pure fn(T) -> Int) {
+simd fn Batch.list_all<T: Plain>(edit self, unread: [T], key: pure fn(T) -> Int) {
   @size = min(unread.size, batch_size)
   for i in 0..@size {
     unread.prefetch(i + read_ahead)
@@ -143,72 +139,94 @@ simd fn Batch.take_all<T: Plain>(edit self, unread: [T], key: pure fn(T) -> Int)
 }
 
 // Goes through the next batch. Records with the dominant key are written to its pages, and the
-// others are listed. `behind` is the part of the stripe that has been read.
+// others are listed. `free` is the start of the stripe, as far as it may be overwritten.
 simd fn Scatter.sift(
   edit self,
   dominant: Dominant,
-  edit behind: [T],
+  edit free: [T],
   unread: [T],
   edit batch: Batch,
   key: pure fn(T) -> Int,
 ) {
-  page_size = @layout.page_size
+  batch.size = 0
   size = min(unread.size, batch_size)
-  var done: Size = 0, count: Size = 0
+  var done = 0
   while done < size {
     if @dominant_cursor == @dominant_end {
-      page = @allocator.allocate(@routes.groups[dominant.bucket], page_size)
-      (@dominant_cursor, @dominant_end) = (page.at, page.at + page_size)
-      @dominant_page = page.address / page_size
+      page = @allocate(dominant.bucket, @layout.page_size, free.size)
+      (@dominant_cursor, @dominant_end) = (page.at, page.at + @layout.page_size)
+      @dominant_page = page.address / @layout.page_size
     }
 
-    (at, end) = (@dominant_cursor, @dominant_end)
-    edit room = if at < @head_start {
-      behind[at..end]
-    } else {
-      @head[at - @head_start..end - @head_start]
-    }
+    (at, end, offset) = (@dominant_cursor, @dominant_end, @allocator.overflow_start)
+    edit room = if at < offset { free[at..end] } else { @overflow[at - offset..end - offset] }
+    stop = min(size, done + room.size)
+    @dominant_cursor += batch.sift(unread[..stop], done, dominant.key, edit room, key)
+    done = stop
+  }
+}
 
-    // Each record is written both ways and kept by one, since a branch would often be mispredicted.
-    var used = 0
-    while done < size and used < room.size {
-      unread.prefetch(done + read_ahead)
-      record = unread[done]
-      room[used] = record
-      (batch.keys[count], batch.positions[count]) = (key(record), u8(done))
-      is_other = Int(key(record) != dominant.key)
-      (count, used, done) = (count + is_other, used + 1 - is_other, done + 1)
-    }
+// Sifts the records after the first `done`, and returns how many it has put in `room`. Each is
+// written both ways and kept by one, since a branch would often be mispredicted.
+inline fn Batch.sift<T: Plain>(
+  edit self,
+  records: [T],
+  done: Size,
+  dominant_key: Int,
+  edit room: [T],
+  key: pure fn(T) -> Int,
+) -> Size {
+  require @size <= done <= records.size <= batch_size, records.size - done <= room.size
 
-    @dominant_cursor += used
+  var used = 0, count = Int(@size)
+  for i in done..records.size {
+    records.prefetch(i + read_ahead)
+    record = records[i]
+    found = key(record)
+    room.prefetch(used + write_ahead)
+    room[used] = record
+    (@keys[count], @positions[count]) = (found, u8(i))
+    used += Int(found == dominant_key)
+    count += Int(found != dominant_key)
   }
 
-  batch.size = count
+  @size = count
+  used
 }
 
 // Writes each of a batch's records to its bucket's block.
-simd fn Scatter.place(edit self, batch: Batch, edit behind: [T], unread: [T]) {
+simd fn Scatter.place(edit self, batch: Batch, edit free: [T], unread: [T]) {
   mask = @layout.block_size - 1
   for i in 0..batch.size {
     class = batch.classes[i]
-    var at = Int(@cursors[class])
-    if at & mask == 0 { at = @open_block(class) }
-    @cursors[class] = u32(at + 1)
+    var at = @cursors[class]
+    if at & mask == 0 {
+      hint.cold_path()
+      at = @open_block(class, free.size)
+    }
+
+    @cursors[class] = at + 1
     record = unread[batch.positions[i]]
-    if at < behind.size {
-      behind[at] = record
-      behind.prefetch(at + 1)
+    if at < free.size {
+      free[at] = record
+      free.prefetch(at + 1)
     } else {
-      @head[at - @head_start] = record
+      @overflow[at - @allocator.overflow_start] = record
     }
   }
 }
 
-inline fn Scatter.open_block(edit self, class: Size) -> Size {
+fn Scatter.open_block(edit self, class: Size, free_size: Size) -> Size {
   bucket = @routes.bucket_of(class)
-  room = @allocator.allocate(@routes.groups[bucket], @layout.block_size)
+  room = @allocate(bucket, @layout.block_size, free_size)
   @blocks.push(Block { bucket: u16(bucket), address: u32(room.address) })
   room.at
+}
+
+inline fn Scatter.allocate(edit self, bucket: Size, size: Size, free_size: Size) -> Room {
+  room = @allocator.allocate(@routes.groups[bucket], size, free_size)
+  @overflow.grow_to(@allocator.overflow_size, @filler)
+  room
 }
 
 fn Scatter.finish(take self, record_count: Size) -> Stripe<T> {
@@ -225,7 +243,7 @@ fn Scatter.finish(take self, record_count: Size) -> Stripe<T> {
     pages[@dominant_page].size -= @dominant_end - @dominant_cursor
   }
 
-  Stripe { head: take @head, pages, directory: Directory { counts, starts, blocks } }
+  Stripe { overflow: take @overflow, pages, directory: Directory { counts, starts, blocks } }
 }
 
 // Returns a directory's starts and blocks.

@@ -1,9 +1,9 @@
 import ../tests/plain { Record, Shape }
 
-fn page_records(page: Page, records: [Record], head: [Record], layout: Layout) -> List<Record> {
+fn page_records(page: Page, records: [Record], overflow: [Record], layout: Layout) -> List<Record> {
   match page.place {
     :slot(slot) => copy records[slot * layout.page_size..][..page.size]
-    :outside(_, start) => copy head[start..start + page.size]
+    :outside(_, start) => copy overflow[start..start + page.size]
   }
 }
 
@@ -20,7 +20,7 @@ fn checked_scatter(
   stripe = scatter(edit records, routes, layout, record => record.key)
   expect layout.is_in_place or records == input
 
-  contents = stripe.pages.map(page => page_records(page, records, stripe.head, layout))
+  contents = stripe.pages.map(page => page_records(page, records, stripe.overflow, layout))
   Directory { counts, starts, blocks } = stripe.directory
   for bucket in 0..=splitters.size {
     var found = List<Record>()
@@ -63,8 +63,8 @@ test "that holds over several batches, with or without a dominant key" (shape: S
   _ = checked_scatter(keys, splitters, each(none, some(dominant)), layout)
 }
 
-test "in place, the head is small however long the stripe is" {
+test "in place, the overflow is small however long the stripe is" {
   keys = plain.keys(:uniform, each(1000, 10_000), 1)
   stripe = checked_scatter(keys, keys[..3].sorted(), none, layout_of(4, true))
-  expect stripe.head.size == batch_size + 5 * 16
+  expect stripe.overflow.size <= batch_size + 5 * 16
 }
