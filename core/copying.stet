@@ -6,7 +6,7 @@ import parallel
 pub const task_count = 32
 
 // How far ahead to fetch, in records and in the short pieces of a bucket.
-const records_ahead = 128
+const records_ahead = 64
 const pieces_ahead = 4
 
 // Each task joins this many pieces.

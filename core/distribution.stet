@@ -20,6 +20,12 @@ const max_block_size = 64
 // A smaller input is quicker to copy, since it stays in the cache.
 const min_size_in_place = 1 << 21
 
+// A wave's worth of pages is outside the list at any time, so more waves take less memory. But each
+// needs enough buckets that threads are seldom left idle at its end.
+const min_wave_count = 4
+const max_wave_count = 32
+const records_per_wave = 1_500_000
+
 // Setting a key's records aside pays if it has at least one record in this many.
 const dominant_one_in = 8
 
@@ -39,8 +45,8 @@ pub fn distribute<T: Plain>(
 ) -> List<Int> {
   if sort_in_bins(edit records, dividers, limit, key) is some(bounds) { return bounds }
 
-  layout = layout_for(records.size, dividers.bucket_count(), records.size >= min_size_in_place)
-  routes = routes_for(dividers, sample, if layout.is_in_place { spare.wave_count } else { 1 })
+  layout = layout_for(records.size, dividers.bucket_count())
+  routes = routes_for(dividers, sample, layout.wave_count)
   scattered = spare.scatter(edit records, routes, layout, key)
   bounds = copy scattered.bounds
   gather_and_sort(scattered, edit records, dividers, limit, key)
@@ -71,8 +77,8 @@ fn sort_in_bins<T: Plain>(
   var bins = splitters.choose(sample, count)
   for splitter in dividers.keys { bins.add(splitter) }
 
-  layout = layout_for(records.size, bins.bucket_count(), is_in_place: false)
-  routes = routes_for(bins, sample, 1)
+  layout = layout_for(records.size, bins.bucket_count())
+  routes = routes_for(bins, sample, layout.wave_count)
   scattered = spare.scatter(edit records, routes, layout, key)
   var bounds: List<Int> = [0]
   for splitter in dividers.keys {
@@ -130,15 +136,22 @@ fn routes_for(dividers: Splitters, sample: [Int], group_count: Size) -> Routes {
   Routes.new(dividers.keys, dominant, groups)
 }
 
-fn layout_for(record_count: Size, buckets: Size, is_in_place: Bool) -> Layout {
+fn layout_for(record_count: Size, buckets: Size) -> Layout {
+  is_in_place = record_count >= min_size_in_place
   count = if is_in_place { stripe_count } else { small_stripe_count }
   size = min(max(record_count.ceil_div(count), 4 * buckets), min(record_count, max_stripe_size))
 
   // Each stripe ends with a part-filled block for each bucket and a part-filled page for each
   // group, which mustn't add up to much.
   block_size = min(power_of_two_up_to(size / buckets / 4), max_block_size)
-  page_size = max(min(power_of_two_up_to(size / 32), max_page_size), block_size)
-  Layout { stripe_size: size.round_up(page_size), page_size, block_size, is_in_place }
+  page_size = max(min(power_of_two_up_to(size / 16), max_page_size), block_size)
+  waves = (record_count / records_per_wave).clamp(min_wave_count, max_wave_count)
+  Layout {
+    stripe_size: size.round_up(page_size),
+    page_size,
+    block_size,
+    wave_count: if is_in_place { waves } else { 1 },
+  }
 }
 
 // It's at least 1.

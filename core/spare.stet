@@ -12,10 +12,6 @@ import ./schedule { Board, Move, Span }
 import ./stripes { Directory, Layout, Routes }
 import ./trading
 
-// A wave's worth of pages is outside the list at any time. More waves would make that less, but
-// leave threads idle more often.
-pub const wave_count = 32
-
 pub type Spare<T: Plain> {
   layout: Layout,
   routes: read Routes,
@@ -152,7 +148,7 @@ fn Spare.plan_trades(edit self, wave: Wave, edit board: Board) -> trading.Plan? 
 // Returns the waves in the order that they're written.
 fn Spare.waves(self) -> List<Wave> {
   bucket_count = @routes.groups.size
-  if not @layout.is_in_place { return [Wave.new(:buckets, 0, bucket_count, @bounds)] }
+  if not @layout.is_in_place() { return [Wave.new(:buckets, 0, bucket_count, @bounds)] }
 
   var waves = List<Wave>(), first = 0
   for group in @routes.groups.chunks_by(group => group) {
@@ -161,7 +157,7 @@ fn Spare.waves(self) -> List<Wave> {
     first = wave.end
   }
 
-  step = max(@bounds[bucket_count] / wave_count / @layout.page_size, 1)
+  step = max(@bounds[bucket_count] / @layout.wave_count / @layout.page_size, 1)
   for page in 0..@dominant_pages.size by step {
     end = min(page + step, @dominant_pages.size)
     waves.push(Wave.new(:dominant_pages, page, end, @dominant_bounds))

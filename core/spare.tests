@@ -38,7 +38,7 @@ test "each bucket gets its records in their first order" (
     stripe_size: 3 * size,
     page_size: size,
     block_size: size,
-    is_in_place: each(false, true),
+    wave_count: each(1, 32),
   }
 
   expect_plain_buckets([first] + keys, splitters.sorted(), none, layout)
@@ -48,7 +48,7 @@ test "each bucket gets its records in their first order" (
 fn expect_plain_in_place(keys: [Int], common: Int) {
   splitters = Set.of(keys[..12] + [common.saturating_sub(1), common]).keys().sorted()
   dominant = Dominant { key: common, bucket: splitters.count(key => key < common) }
-  layout = Layout { stripe_size: 800, page_size: 8, block_size: 2, is_in_place: true }
+  layout = Layout { stripe_size: 800, page_size: 8, block_size: 2, wave_count: each(3, 32) }
   expect_plain_buckets(keys, splitters, each(none, some(dominant)), layout)
 }
 

@@ -42,14 +42,17 @@ pub data Layout {
   stripe_size: Size,
   page_size: Size,
   block_size: Size,
-  // Whether pages may overwrite the input.
-  is_in_place: Bool,
+  // About how many waves the output is written in. With one, the input is left as it is till then.
+  wave_count: Size where it > 0,
 }
   where block_size.is_power_of_two(),
     page_size > 0,
     page_size % block_size == 0,
     stripe_size > 0,
     stripe_size % page_size == 0
+
+// Whether pages may overwrite the input.
+pub fn Layout.is_in_place(self) -> Bool { @wave_count > 1 }
 
 // Bucket `b` has `counts[b]` records, in blocks at the addresses
 // `blocks[starts[b]..starts[b + 1]]`. Only its last block may be short. The dominant key's bucket
@@ -95,7 +98,7 @@ pub fn scatter<T: Plain>(
 
   var state = Scatter.new(records, routes, layout), batch = Batch {}
   for start in 0..records.size by batch_size {
-    free = if layout.is_in_place { start } else { 0 }
+    free = if layout.is_in_place() { start } else { 0 }
     if routes.dominant is some(dominant) {
       state.sift(dominant, edit records[..start][..free], records[start..], edit batch, key)
     } else {
@@ -118,7 +121,7 @@ fn Scatter.new(records: [T], routes: Routes, layout: Layout) -> Scatter<T> {
   group_count = routes.groups[routes.groups.size - 1] + 1
   unused = class_count * (layout.block_size - 1) + (group_count + 1) * layout.page_size
   var overflow = List<T>()
-  overflow.reserve_exact(unused + if layout.is_in_place { batch_size } else { records.size })
+  overflow.reserve_exact(unused + if layout.is_in_place() { batch_size } else { records.size })
 
   Scatter {
     routes,

@@ -18,7 +18,7 @@ fn checked_scatter(
   var records = copy input
   routes = Routes.new(splitters, dominant, List.filled_by(splitters.size + 1, bucket => bucket))
   stripe = scatter(edit records, routes, layout, record => record.key)
-  expect layout.is_in_place or records == input
+  expect layout.is_in_place() or records == input
 
   contents = stripe.pages.map(page => page_records(page, records, stripe.overflow, layout))
   Directory { counts, starts, blocks } = stripe.directory
@@ -43,7 +43,12 @@ fn checked_scatter(
 }
 
 fn layout_of(block_size: Size, is_in_place: Bool) -> Layout {
-  Layout { stripe_size: 1 << 20, page_size: 16, block_size, is_in_place }
+  Layout {
+    stripe_size: 1 << 20,
+    page_size: 16,
+    block_size,
+    wave_count: if is_in_place { 2 } else { 1 },
+  }
 }
 
 test "each bucket gets its records in their first order" (
