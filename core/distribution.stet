@@ -11,7 +11,11 @@ import ./stripes { Dominant, Layout, Routes }
 // has a cost of its own, so a smaller input gets fewer.
 const stripe_count = 24
 const small_stripe_count = 12
+const min_stripe_size = 2048
 const max_stripe_size = 1 << 28
+
+// A stripe has at least this many records for each bucket, or its blocks would be too short.
+const min_records_per_bucket = 32
 
 // Larger pages and blocks are quicker to move, but leave more room unused.
 const max_page_size = 2048
@@ -139,7 +143,8 @@ fn routes_for(dividers: Splitters, sample: [Int], group_count: Size) -> Routes {
 fn layout_for(record_count: Size, buckets: Size) -> Layout {
   is_in_place = record_count >= min_size_in_place
   count = if is_in_place { stripe_count } else { small_stripe_count }
-  size = min(max(record_count.ceil_div(count), 4 * buckets), min(record_count, max_stripe_size))
+  least = max(min_stripe_size, buckets * min_records_per_bucket)
+  size = min(max(record_count.ceil_div(count), least), min(record_count, max_stripe_size))
 
   // Each stripe ends with a part-filled block for each bucket and a part-filled page for each
   // group, which mustn't add up to much.
