@@ -38,11 +38,7 @@ pub fn Shape.key_of(self, id: Int) -> Int {
     :descending => -id
     :hot_and_tail => if noise % 2 == 0 { 4242 } else { zipf_rank(noise) }
     // The same, but a key's value says nothing about how common it is.
-    :hot_and_scattered_tail => if noise % 2 == 0 {
-      4242
-    } else {
-      zipf_rank(noise) * 7_654_321 % tail_key_count
-    }
+    :hot_and_scattered_tail => if noise % 2 == 0 { 4242 } else { scattered(zipf_rank(noise)) }
     :nulls_and_arrivals => if noise % 2 == 0 { Int.min_value() } else { arrival(id, noise) }
   }
 }
@@ -54,6 +50,8 @@ fn zipf_rank(noise: u64) -> Int {
   fraction = F64(noise >> 11) / F64(1 << 53)
   (fraction * F64(tail_key_count).ln()).exp().to_int_clamped(1, tail_key_count)
 }
+
+fn scattered(rank: Int) -> Int { Int(scrambled(rank) % tail_key_count) }
 
 // In microseconds. Most are a few dozen places from where they belong, and 1% are far later.
 fn arrival(id: Int, noise: u64) -> Int {
