@@ -1,12 +1,12 @@
 // Finds the bucket for each key, without a branch that depends on the key.
 //
-// A binary search of thousands of splitters takes a dozen steps. So a grid first gives the few
-// splitters that are near the key, usually one, and only those are searched. The grid's cells may
-// be evenly spaced, or widen as a long tail thins out. Several grids are tried, and the one that
-// spreads the splitters best is kept.
+// A binary search of thousands of splitters takes a dozen steps. So a grid first gives a window of
+// splitters that are near the key, which is usually narrow enough to compare all at once. The
+// grid's cells may be evenly spaced, or widen as a long tail thins out. Several grids are tried,
+// and the one that spreads the splitters best is kept.
 //
 // The answer is right as long as a higher key never has a lower cell. If the splitters crowd into
-// one cell anyway, the search just takes more steps.
+// one cell anyway, the window is wider, and is searched by halves.
 
 import cpu/simd512
 
@@ -16,8 +16,11 @@ type Shift = Int where 0 <= it < 64
 
 // The grids that are tried have this many more bits than it takes to count the splitters, and
 // their cells double in width this many times from the first to the last.
-const extra_cell_bits = [2, 3, 4]
+const extra_cell_bits = [0, 2, 4]
 const doublings = [0, 3, 6, 10, 15, 20, 30, 52]
+
+// A narrower window would be no quicker.
+const min_window = 4
 
 // A float holds a number of this many bits exactly.
 const float_bits = 52
@@ -34,15 +37,15 @@ pub type Classifier {
   first_buckets: List<u16>,
   // The splitters, followed by enough of the highest Int that a search can't run off the end.
   padded_splitters: List<Int>,
-  // A search's first step, which is a power of two.
-  first_step: u16,
+  // A power of two, which is more than the splitters in any one cell.
+  window: Size,
   pub readonly bucket_count: Size,
 }
 
 pub fn Classifier.new(splitters: [Int]) -> Classifier {
   require splitters.is_sorted(), splitters.size <= u16.max_value()
 
-  (grid, steps) = best_grid(splitters)
+  (grid, window) = best_grid(splitters)
   first_cell = grid.cell_of(grid.low)
   var first_buckets = List<u16>()
   for number, key in splitters {
@@ -53,62 +56,84 @@ pub fn Classifier.new(splitters: [Int]) -> Classifier {
   Classifier {
     grid,
     first_buckets,
-    padded_splitters: splitters + List.filled(1 << steps, Int.max_value()),
-    first_step: u16(1 << (steps - 1)),
+    padded_splitters: splitters + List.filled(window, Int.max_value()),
+    window,
     bucket_count: splitters.size + 1,
   }
 }
 
-// Gives each key's bucket, which is the number of splitters that are below it. Each step is a loop
-// of its own, so pass few enough keys that they stay in the first-level cache.
+// Gives each key's bucket, which is the number of splitters that are below it. It goes through
+// them more than once, so pass few enough keys that they stay in the first-level cache.
 pub simd fn Classifier.classify(self, keys: [Int], edit buckets: [Int]) {
   require buckets.size == keys.size
 
   simd512.enable()
-  (grid, first_buckets, splitters) = (@grid, @first_buckets[..], @padded_splitters[..])
+  grid = @grid
   for i, key in keys { buckets[i] = grid.cell_of(key) }
 
-  first_cell = grid.cell_of(grid.low)
-  var step = @first_step
-  if step == 1 {
-    for i, key in keys {
-      bucket = first_buckets[buckets[i] - first_cell]
-      buckets[i] = Int(bucket) + Int(key > splitters[bucket])
+  match @window {
+    4 => @compare_all<4>(keys, edit buckets)
+    8 => @compare_all<8>(keys, edit buckets)
+    else => @search_by_halves(keys, edit buckets)
+  }
+}
+
+// Replaces each key's cell with its bucket, in a form that compiles to one vector comparison.
+inline fn Classifier.compare_all<width>(self, keys: [Int], edit cells: [Int]) {
+  require cells.size == keys.size
+
+  (first_buckets, splitters) = (@first_buckets[..], @padded_splitters[..])
+  first_cell = @grid.cell_of(@grid.low)
+  for i, key in keys {
+    first = Int(first_buckets[cells[i] - first_cell])
+    nearby = splitters[first..first + width]
+    var below: u32 = 0
+    for k in 0..width {
+      below |= if nearby[k] < key { u32(1) << k } else { 0 }
     }
 
-    return
+    cells[i] = first + below.count_ones()
   }
+}
 
-  for edit bucket in buckets { bucket = first_buckets[bucket - first_cell] }
+// Does the same for a wider window. Each step is taken for all the keys, so that they overlap.
+inline fn Classifier.search_by_halves(self, keys: [Int], edit cells: [Int]) {
+  require cells.size == keys.size
+
+  (first_buckets, splitters) = (@first_buckets[..], @padded_splitters[..])
+  first_cell = @grid.cell_of(@grid.low)
+  for edit cell in cells { cell = first_buckets[cell - first_cell] }
+
+  var step = @window / 2
   while step > 0 {
     for i, key in keys {
-      further = buckets[i] + step
-      buckets[i] = if key > splitters[further - 1] { further } else { buckets[i] }
+      further = cells[i] + step
+      cells[i] = if key > splitters[further - 1] { further } else { cells[i] }
     }
 
     step >>= 1
   }
 }
 
-// Returns the grid that needs the fewest steps, and how many that is.
+// Returns the grid that needs the narrowest window, and how wide that is.
 fn best_grid(splitters: [Int]) -> (Grid, Int) {
   // With no splitters, every cell leads to the only bucket, so any range will do.
   whole = Range { low: splitters.first() else 0, high: splitters.last() else 0 }
-  var best = Grid.new(whole, 0, 0), fewest = max(splitters.size.bit_width(), 1)
+  var best = Grid.new(whole, 0, 0), window = max(1 << splitters.size.bit_width(), min_window)
   for extra_bits in extra_cell_bits {
     cell_bits = splitters.size.bit_width() + extra_bits
     for range in [whole, without_outliers(splitters) else whole] {
       for count in doublings {
-        if fewest == 1 { return (best, fewest) }
+        if window == min_window { return (best, window) }
         grid = Grid.new(range, count, cell_bits)
-        while fewest > 1 and grid.has_steps_enough(fewest - 1, splitters) {
-          (best, fewest) = (grid, fewest - 1)
+        while window > min_window and grid.fits_window(window / 2, splitters) {
+          (best, window) = (grid, window / 2)
         }
       }
     }
   }
 
-  (best, fewest)
+  (best, window)
 }
 
 // A null key is often far from the rest, and so are the two splitters around it. This range stops
@@ -138,9 +163,11 @@ inline fn Grid.cell_of(self, key: Int) -> Int {
   Int(biased.bits() >> @cell_shift)
 }
 
-// Whether a search of this many steps can get past all the splitters in any one cell.
-fn Grid.has_steps_enough(self, steps: Size, splitters: [Int]) -> Bool {
-  reach = (1 << steps) - 1
+// Whether every cell has fewer splitters than `window`.
+fn Grid.fits_window(self, window: Size, splitters: [Int]) -> Bool {
+  require window > 0
+
+  reach = window - 1
   for at in reach..splitters.size {
     if @cell_of(splitters[at - reach]) == @cell_of(splitters[at]) { return false }
   }
