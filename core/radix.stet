@@ -66,6 +66,8 @@ pub fn sort<T: Plain>(pieces: [[T]], edit target: [T], range: Range, key: pure f
   if done == target.size { return }
   for at in done..target.size { target[at] = records[order[at]] }
   _ = take records
+
+  // allow(may-not-terminate): each level settles at least 10 of a key's 64 bits.
   sort_unordered_runs(edit target, prefix, key)
 }
 
@@ -73,8 +75,6 @@ pub fn sort<T: Plain>(pieces: [[T]], edit target: [T], range: Range, key: pure f
 pub fn sort_in_place<T: Plain>(edit records: [T], key: pure fn(T) -> Int) {
   if records.size <= insertion_limit { return insertion_sort(edit records, key) }
   source = copy records
-
-  // allow(may-not-terminate): each level settles at least 10 of a key's 64 bits.
   sort([source[..]], edit records, keys.range_of(source, key), key)
 }
 
