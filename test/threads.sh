@@ -16,6 +16,8 @@ for threads in 1 2 3 4 16; do
     # These limits are too small for one split to reach, so the threads also split buckets again.
     "$work/bench" 1000003 all 200
     "$work/bench" 50021 all 1
+    # Here the first split is in place, and the later ones aren't.
+    "$work/bench" 2100001 all 200
   } > "$work/reports-$threads"
   diff "$work/reports-1" "$work/reports-$threads"
 done
