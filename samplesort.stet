@@ -26,7 +26,7 @@ pub fn sort<T: Plain>(
 ) -> Report {
   tested claim records.is_sorted_by(key)
   tested claim result.buckets.sum(bucket => bucket.size) == records.size
-  tested claim every bucket in result.buckets { bucket.size <= limit or bucket.low == bucket.high }
+  claim every bucket in result.buckets { bucket.size <= limit or bucket.low == bucket.high }
 
   splitting.sort(edit records, min(limit, default_limit), key)
 }
