@@ -4,7 +4,6 @@
 // are listed in that order, which is what keeps equal keys in order. Records with the dominant key
 // aren't classified, and fill whole pages.
 
-import hint
 import ./classifier { Classifier }
 import ./pages { Allocator, Page, Room }
 
@@ -203,11 +202,7 @@ simd fn Scatter.place(edit self, batch: Batch, edit free: [T], unread: [T]) {
   for i in 0..batch.size {
     class = batch.classes[i]
     var at = @cursors[class]
-    if at & mask == 0 {
-      hint.cold_path()
-      at = @open_block(class, free.size)
-    }
-
+    if at & mask == 0 { at = @open_block(class, free.size) }
     @cursors[class] = at + 1
     record = unread[batch.positions[i]]
     if at < free.size {
