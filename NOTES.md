@@ -4,7 +4,10 @@
 - **What is a key?** The spec doesn't say. It's an Int that the caller's function reads from a
   record. A key of more than 64 bits takes one sort for each part, the least significant first.
 - **Does "one spare array" allow working buffers?** We take it to mean one copy of the records.
-  Tables of counts, and a buffer for the bucket or stripe that each thread is working on, are extra.
+  Tables, the unused room in that copy's blocks and pages, and a buffer for the bucket that each
+  thread is sorting are extra.
+- **Must the spare array be an array of its own, and counting a pass of its own?** We take it that
+  they needn't. Threads count as they scatter, and a large input holds most of its own spare array.
 - **Who sets the size limit?** The caller may lower it from 131,072 records. Larger buckets are split
   whatever the caller asks, so that the threads' buffers can't add up to a second spare array.
 
@@ -18,8 +21,8 @@
 7. It never holds more than one spare copy of my records.
 
 ## Other rules
-- An input that's within the limit is sorted on one thread, as one bucket of depth 0. An empty input
-  has no buckets.
+- An input that's within the limit is reported as one bucket of depth 0, though from 16,384 records
+  up it's sorted on several threads. An empty input has no buckets.
 - The report leaves out empty buckets, and no key is in two buckets.
 - A key is common if it fills an average bucket's share of the sample. A key that has more records
   than the limit always ends up in a bucket of its own, even if the sample missed it.

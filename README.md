@@ -42,34 +42,62 @@ fn main() {
   default, 131,072, is also the highest: a larger limit acts as that.
 - **Threads** are those of your program, which `STET_CORES` or `cores.at_most` sets. Like any
   parallel loop, the sort uses one thread inside a server's request.
-- **Memory** is one spare copy of the records, plus about 1% for tables, and on each thread 1 MB and
-  a copy of the bucket that it's sorting. The report takes 40 bytes for each bucket, which adds up
-  if the limit is tiny.
+- **Memory** depends on the size. From 2,097,152 records up, most of the spare array lies in the
+  input itself. At 100 million that takes 4% to 11% more than the input, at 10 million 30%, and at 2
+  million 60%. A smaller input takes one spare copy, with some unused room in it: about a tenth
+  more, or a quarter if the limit is tiny. Each thread also needs a copy of the bucket that it's
+  sorting, and 8 bytes for each record in it. The report takes 40 bytes for each bucket, which adds
+  up if the limit is tiny.
 
 demo/main.stet is a longer example. Build it with `stet build demo/main.stet -o tmp/demo`.
 
 ## How it works
-1. A sorted sample gives the splitters (core/splitters.stet).
-2. Threads each take a stripe of the input, find its records' buckets (core/classifier.stet), count
-   them, and scatter them into that stripe of the spare array (core/spare.stet).
-3. Threads each gather a bucket back into place, and radix-sort it while it's in the cache
-   (core/radix.stet). A bucket with one key is only gathered.
-4. A bucket over the limit goes through the same steps, with the middle of its range as an extra
+1. A sorted sample gives the splitters (core/splitters.stet). The commonest key is *dominant* if it
+   has over an eighth of the sample. A small input's few buckets are cut into bins, so that every
+   thread has work (core/distribution.stet).
+2. Threads each take a stripe of the input, find its records' buckets (core/classifier.stet), and
+   count and scatter them in one pass (core/stripes.stet). The spare array is held in pages, which
+   for a large input overwrite the part of the stripe that has been read (core/pages.stet). The
+   dominant key's records skip the search, and fill pages of their own.
+3. The output is written in waves (core/spare.stet). Each first moves the pages that are in its way
+   (core/schedule.stet), or for the dominant key, moves them as it goes (core/trading.stet).
+4. In a wave, threads each radix-sort a bucket from its pages straight to its place
+   (core/radix.stet). A bucket with one key is only copied (core/copying.stet).
+5. A bucket over the limit goes through the same steps, with the middle of its range as an extra
    splitter, so even keys that fool every sample are split at most 65 times (core/splitting.stet).
 
 ## Speed
-These are for 100 million records of 16 bytes (1.6 GB), on a shared virtual machine with four cores.
-The peak memory was 3.23 GB. Times were up to twice as long when the machine was busy.
+These are medians on a shared virtual machine with four cores and AVX-512. "Untuned" is the first
+version, which scattered into a whole spare array. The two give the same records and reports.
 
-| Keys | Four threads | One thread | `parallel.sort_by_int`, four threads |
+A data team's nightly sorts (bench/nightly.stet), while the machine was quiet:
+
+| Records | Keys | Now | Untuned |
 |-|-|-|-|
-| Uniform | 0.75 s | 2.9 s | 2.1 s |
-| One key in half the records | 0.54 s | 2.1 s | 1.5 s |
-| One key in 99% of them | 0.40 s | 1.5 s | |
-| A long tail | 0.58 s | 2.2 s | |
-| A thousand tight clusters | 0.78 s | 3.0 s | |
+| 100 million of 16 bytes | Half one key, and a long tail | 0.25 s | 0.43 s |
+| 100 million of 16 bytes | Half null, and times nearly in order | 0.25 s | 0.45 s |
+| 100 million of 16 bytes | Half one key, and hashes | 0.28 s | 0.46 s |
+| 20 million of 64 bytes | Half one key, and a long tail | 0.14 s | 0.26 s |
+| 500 batches of 50,000 to 500,000 | Half one key, and a long tail | 0.40 s | 0.70 s |
+| All five, three times over | | 4.1 s | 7.1 s |
+| Peak memory, with 1.6 GB of input | | 1.76 GB | 3.33 GB |
 
-To time it yourself, run `stet build bench/main.stet -o tmp/bench`, then `tmp/bench 100000000 all`.
+Other keys, for 100 million records of 16 bytes (bench/main.stet). The machine was busy, which makes
+every time about 1.6 times as long.
+
+| Keys | Four threads | One thread | Untuned, four threads |
+|-|-|-|-|
+| Uniform | 0.79 s | 2.6 s | 1.01 s |
+| One key in half the records | 0.51 s | 1.6 s | 0.81 s |
+| One key in 99% of them | 0.26 s | 0.9 s | 0.61 s |
+| A long tail | 0.67 s | 2.1 s | 0.89 s |
+| A thousand tight clusters | 0.82 s | 2.5 s | 1.06 s |
+
+The sort is tuned for the default limit. With a limit of 200 or less, most kinds of keys take longer
+than they did untuned, by up to a third.
+
+To time it yourself, run `stet build bench/nightly.stet -o tmp/nightly`, then `tmp/nightly`. For
+other keys, build bench/main.stet as tmp/bench, and run `tmp/bench 100000000 all`.
 
 ## What's proved, checked and tested
 **Proved** are only some small pieces: splitters are always in strictly ascending order, the
@@ -77,13 +105,17 @@ distance between two keys is exact, a range's middle cuts it in half, and `u64_k
 The sort itself isn't proved, and its indexes and sums keep their run-time checks.
 
 **Checked on every call:** no bucket in the report is over the limit, unless its lowest and highest
-keys are equal.
+keys are equal. The claim that says so is proved only because of that check.
 
 **Tested:**
 - The output is exactly that of a plain stable merge sort, and the report agrees with it. The tests
   use generated keys, ten shapes of data, limits down to 1, and keys that are made to fool the sample.
-- The records and the report are the same on 1, 2, 3, 4 and 16 real threads (test/threads.sh).
+- Those inputs are too small to be sorted in place. So the scatter and the waves are also compared
+  with the plain sort by themselves, on tiny pages (core/spare.tests).
+- The records and the report are the same on 1, 2, 3, 4 and 16 real threads, in place or not
+  (test/threads.sh).
 - 100 million records, half with one key, come out right and balanced (test/hundred-million.sh).
+  The nightly sorts come out right at their full size (test/nightly.sh).
 - `float_key` keeps the order.
 
 **Measured by hand:** the times and the memory above.
