@@ -4,12 +4,11 @@
 - **What is a key?** The spec doesn't say. It's an Int that the caller's function reads from a
   record. A key of more than 64 bits takes one sort for each part, the least significant first.
 - **Does "one spare array" allow working buffers?** We take it to mean one copy of the records.
-  Tables, the unused room in that copy's blocks and pages, and a buffer for the bucket that each
-  thread is sorting are extra.
+  Tables, and the unused room in that copy's blocks and pages, are extra.
 - **Must the spare array be an array of its own, and counting a pass of its own?** We take it that
   they needn't. Threads count as they scatter, and a large input holds most of its own spare array.
 - **Who sets the size limit?** The caller may lower it from 131,072 records. Larger buckets are split
-  whatever the caller asks, so that the threads' buffers can't add up to a second spare array.
+  whatever the caller asks, so that each thread's tables stay small.
 
 ## Rules that must always hold
 1. My records come back in order of their keys, with none lost, repeated or changed.

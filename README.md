@@ -45,8 +45,8 @@ fn main() {
 - **Memory** depends on the size. From 2,097,152 records up, most of the spare array lies in the
   input itself. At 100 million that takes 4% to 11% more than the input, at 10 million 30%, and at 2
   million 60%. A smaller input takes one spare copy, with some unused room in it: about a tenth
-  more, or a quarter if the limit is tiny. Each thread also needs a copy of the bucket that it's
-  sorting, and 8 bytes for each record in it. The report takes 40 bytes for each bucket, which adds
+  to three tenths more. Each thread also needs 8 bytes for each record in the bucket that it's
+  sorting. The report takes 40 bytes for each bucket, which adds
   up if the limit is tiny.
 
 demo/main.stet is a longer example. Build it with `stet build demo/main.stet -o tmp/demo`.

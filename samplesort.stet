@@ -13,8 +13,8 @@ pub type Report = report.Report
 // The most records that a bucket may have, unless all its keys are equal.
 pub type Limit = Size where it > 0
 
-// Larger buckets are split whatever the limit is, since each thread needs scratch space as large
-// as the bucket that it's sorting.
+// Larger buckets are split whatever the limit is, since each thread needs tables as long as the
+// bucket that it's sorting.
 pub const default_limit = 1 << 17
 
 // Sorts the records by ascending key, keeping those with equal keys in their order. `key` is called

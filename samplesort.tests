@@ -1,3 +1,5 @@
+import sim
+
 import ./core/splitters
 import ./tests/plain { Record, Shape }
 
@@ -105,6 +107,17 @@ test "a limit above the default acts as the default" {
   set_time_limit(120s)
   balance = checked_sort(plain.keys(:uniform, default_limit + 1, 1), 1 << 40)
   expect balance.limit == default_limit and balance.buckets.size > 1
+}
+
+// This counts all that's allocated, freed or not, so it's a bound on the peak with any threads.
+// Each stripe reserves up to a quarter more for part-filled blocks, and a quarter for part-filled
+// pages.
+test "an input within the limit takes one spare copy, with some unused room if it's sorted in bins" {
+  set_time_limit(120s)
+  (count, percent) = each((2000, 110), (16_384, 150))
+  var records = plain.widened(plain.keys(each(Shape.all), count, 1))
+  used = sim.bytes_allocated(() => _ = sort(edit records, record => record.key))
+  expect used * 100 <= count * plain.wide_bytes * percent
 }
 
 data Wide { name: [u8; 90], score: u16 }

@@ -13,6 +13,7 @@ pub type Shape =
   | hot_and_tail
   | hot_and_scattered_tail
   | nulls_and_arrivals
+  | nested_outliers
 
 // SplitMix64's output function, so that any record's key can be worked out from its id alone.
 pub fn scrambled(id: Int) -> u64 {
@@ -40,6 +41,9 @@ pub fn Shape.key_of(self, id: Int) -> Int {
     // The same, but a key's value says nothing about how common it is.
     :hot_and_scattered_tail => if noise % 2 == 0 { 4242 } else { scattered(zipf_rank(noise)) }
     :nulls_and_arrivals => if noise % 2 == 0 { Int.min_value() } else { arrival(id, noise) }
+    // A few keys at each of four scales, so that each radix pass leaves nearly all the rest
+    // together.
+    :nested_outliers => if id < 16 { 1 << (62 - id % 4 * 14) } else { Int(noise % 200) }
   }
 }
 

@@ -60,7 +60,7 @@ pub fn distribute<T: Plain>(
 // Sorts records that are within the limit, and so are all one bucket.
 pub fn sort_whole<T: Plain>(edit records: [T], key: pure fn(T) -> Int) {
   if sort_in_bins(edit records, Splitters.new(), records.size, key) is none {
-    radix.sort_in_place(edit records, key)
+    radix.sort_by_copying(edit records, key)
   }
 }
 

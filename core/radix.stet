@@ -4,6 +4,9 @@
 // passes order the records' positions by just the top bits in which their keys may differ. Those
 // bits have many more values than there are records, so usually few records are left out of order,
 // and those are only a place or two from where they belong.
+//
+// No record is copied to a buffer. The pieces are already the one spare copy that the sort may
+// hold.
 
 import ./keys { Range, distance }
 
@@ -21,9 +24,11 @@ const low_mask = (1 << digit_bits) - 1
 const position_mask = (1 << position_bits) - 1
 pub const max_size = 1 << position_bits
 
-// How far ahead to fetch: pieces that will be read, and places that will be written.
+// How far ahead to fetch: pieces that will be read, or read again, and places that will be written.
 const pieces_ahead = 6
+const cached_pieces_ahead = 2
 const write_ahead = 16
+const place_ahead = 24
 
 type Shift = Int where 0 <= it < 64
 type DigitBits = Int where 1 <= it <= digit_bits
@@ -31,6 +36,13 @@ type Counts = [u32; 1 << digit_bits]
 
 // The top bits of a key's distance from `origin`, which make two digits of `bits` each.
 type Prefix { origin: Int, shift: Shift, bits: DigitBits }
+
+// There are at least 16 prefixes for each record, unless the range or the cache forbids it.
+fn Prefix.new(range: Range, record_count: Size) -> Prefix {
+  width = max(range.bit_width(), 1)
+  bits = min(min(width, record_count.bit_width() + 4).ceil_div(2), digit_bits)
+  Prefix { origin: range.low, shift: max(width - 2 * bits, 0), bits }
+}
 
 inline fn Prefix.of(self, key: Int) -> u64 { distance(@origin, key) >> @shift }
 
@@ -48,34 +60,32 @@ pub fn sort<T: Plain>(pieces: [[T]], edit target: [T], range: Range, key: pure f
     return insertion_sort(edit target, key)
   }
 
-  width = range.bit_width()
-  if width <= min(target.size.bit_width(), max_single_digit_bits) {
+  if range.bit_width() <= min(target.size.bit_width(), max_single_digit_bits) {
     return sort_by_one_digit(pieces, edit target, range, key)
   }
 
-  // There are at least 16 prefixes for each record, unless the range or the cache forbids it.
-  bits = min(min(width, target.size.bit_width() + 4).ceil_div(2), digit_bits)
-  prefix = Prefix { origin: range.low, shift: max(width - 2 * bits, 0), bits }
-  var lower: Counts = [0; 1 << digit_bits], upper: Counts = [0; 1 << digit_bits]
-  var records = List<T>(), order = List<u32>.filled(target.size, 0)
-  records.reserve_exact(target.size)
-  gather(pieces, prefix, edit records, edit order, edit lower, edit upper, key)
-  order_by_prefix(edit order, bits, edit lower, edit upper, target)
-
-  done = copy_while_nearly_sorted(records, order, edit target, key)
-  if done == target.size { return }
-  for at in done..target.size { target[at] = records[order[at]] }
-  _ = take records
-
-  // allow(may-not-terminate): each level settles at least 10 of a key's 64 bits.
-  sort_unordered_runs(edit target, prefix, key)
+  prefix = Prefix.new(range, target.size)
+  place(pieces, ranks_by_prefix(pieces, prefix, target, key), edit target)
+  finish(edit target, prefix, key)
 }
 
-// Sorts records where they are.
-pub fn sort_in_place<T: Plain>(edit records: [T], key: pure fn(T) -> Int) {
+// Sorts records that have no spare copy yet, by making one.
+pub fn sort_by_copying<T: Plain>(edit records: [T], key: pure fn(T) -> Int) {
   if records.size <= insertion_limit { return insertion_sort(edit records, key) }
   source = copy records
   sort([source[..]], edit records, keys.range_of(source, key), key)
+}
+
+// Sorts records where they are, which is slower but needs no copy.
+fn sort_in_place<T: Plain>(edit records: [T], key: pure fn(T) -> Int) {
+  require records.size <= max_size
+
+  if records.size <= insertion_limit { return insertion_sort(edit records, key) }
+  prefix = Prefix.new(keys.range_of(records, key), records.size)
+  permute(edit records, ranks_by_prefix([records[..]], prefix, records, key))
+
+  // allow(may-not-terminate): each level settles at least 10 of a key's 64 bits.
+  finish(edit records, prefix, key)
 }
 
 simd fn sort_by_one_digit<T: Plain>(
@@ -106,20 +116,34 @@ simd fn sort_by_one_digit<T: Plain>(
   }
 }
 
-// Copies the pieces to `records`, lists their prefixes, and counts the values of each digit.
-simd fn gather<T: Plain>(
+// Returns each record's place in order of the prefixes.
+fn ranks_by_prefix<T: Plain>(
   pieces: [[T]],
   prefix: Prefix,
-  edit records: List<T>,
+  target: [T],
+  key: pure fn(T) -> Int,
+) -> List<u32> {
+  var lower: Counts = [0; 1 << digit_bits], upper: Counts = [0; 1 << digit_bits]
+  var listed = List<u32>.filled(target.size, 0)
+  list_prefixes(pieces, prefix, edit listed, edit lower, edit upper, key)
+  rank(edit listed, prefix.bits, edit lower, edit upper, target)
+  listed
+}
+
+// Lists the records' prefixes, and counts the values of each digit.
+simd fn list_prefixes<T: Plain>(
+  pieces: [[T]],
+  prefix: Prefix,
   edit prefixes: [u32],
   edit lower: Counts,
   edit upper: Counts,
   key: pure fn(T) -> Int,
 ) {
   mask = (u64(1) << prefix.bits) - 1
+  var done = 0
   for number, piece in pieces {
     later = pieces.get(number + pieces_ahead) else piece
-    edit listed = prefixes[records.size..records.size + piece.size]
+    edit listed = prefixes[done..done + piece.size]
     for i, record in piece {
       later.prefetch(i)
       found = prefix.of(key(record))
@@ -129,13 +153,13 @@ simd fn gather<T: Plain>(
       listed[i] = u32((high << position_bits) | low)
     }
 
-    records.extend(piece)
+    done += piece.size
   }
 }
 
-// Replaces the prefixes with their positions, in order of the prefixes. It uses up the counts, and
-// fetches `target` while the memory has nothing else to do.
-simd fn order_by_prefix<T: Plain>(
+// Replaces each prefix with its place in their order. It uses up the counts, and fetches `target`
+// while the memory has nothing else to do.
+simd fn rank<T: Plain>(
   edit prefixes: [u32],
   bits: DigitBits,
   edit lower: Counts,
@@ -162,11 +186,8 @@ simd fn order_by_prefix<T: Plain>(
     at = upper[entry >> position_bits]
     upper[entry >> position_bits] = at + 1
     target.prefetch(i)
-    if entries.get(i + write_ahead) is some(later) {
-      prefixes.prefetch(upper[later >> position_bits])
-    }
-
-    prefixes[at] = entry & position_mask
+    if entries.get(i + write_ahead) is some(later) { prefixes.prefetch(later & position_mask) }
+    prefixes[entry & position_mask] = at
   }
 }
 
@@ -176,30 +197,59 @@ fn counts_to_starts(edit counts: [u32]) {
   for edit count in counts { (count, total) = (total, total + count) }
 }
 
-// Copies the records in the given order, inserting each before any that have higher keys. It stops
-// at one that would have to go back a long way, and returns how many it copied.
-simd fn copy_while_nearly_sorted<T: Plain>(
-  records: [T],
-  order: [u32],
-  edit target: [T],
-  key: pure fn(T) -> Int,
-) -> Size {
-  require order.size == target.size
+// Copies each record to the place that its rank gives.
+simd fn place<T: Plain>(pieces: [[T]], ranks: [u32], edit target: [T]) {
+  require ranks.size > 0
 
+  var done = 0
+  for number, piece in pieces {
+    later = pieces.get(number + cached_pieces_ahead) else piece
+    places = ranks[done..done + piece.size]
+    for i, record in piece {
+      later.prefetch(i)
+      target.prefetch(ranks[min(done + i + place_ahead, ranks.size - 1)])
+      target[places[i]] = record
+    }
+
+    done += piece.size
+  }
+}
+
+// Moves each record to the place that its rank gives. Each swap puts one record there.
+fn permute<T: Plain>(edit records: [T], take ranks: List<u32>) {
+  for at in 0..records.size {
+    while ranks[at] != at {
+      home = Int(ranks[at])
+      records.swap(at, home)
+      ranks.swap(at, home)
+    }
+  }
+}
+
+// Sorts records that are in order of their prefixes.
+fn finish<T: Plain>(edit records: [T], prefix: Prefix, key: pure fn(T) -> Int) {
+  if prefix.shift == 0 or sort_if_nearly_sorted(edit records, key) { return }
+  sort_unordered_runs(edit records, prefix, key)
+}
+
+// An insertion sort, which gives up at a record that would have to go back a long way.
+simd fn sort_if_nearly_sorted<T: Plain>(edit records: [T], key: pure fn(T) -> Int) -> Bool {
   var highest = Int.min_value()
-  for next, position in order {
-    record = records[position]
-    if key(record) >= highest {
-      highest = key(record)
-      target[next] = record
+  for next in 0..records.size {
+    if key(records[next]) >= highest {
+      highest = key(records[next])
       continue
     }
 
-    if next > insertion_limit and key(target[next - insertion_limit]) > key(record) { return next }
-    insert(edit target, next, record, key)
+    record = records[next]
+    if next > insertion_limit and key(records[next - insertion_limit]) > key(record) {
+      return false
+    }
+
+    insert(edit records, next, record, key)
   }
 
-  target.size
+  true
 }
 
 // The records are in order of their prefixes, so only those that share one can be out of order.

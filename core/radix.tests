@@ -1,10 +1,13 @@
+import sim
+
 import ../tests/plain { Record, Shape }
 
 fn expect_plain_result(input: [Int]) {
-  var records = plain.numbered(input)
-  expected = plain.sorted(records)
-  sort_in_place(edit records, record => record.key)
-  expect records == expected
+  var copied = plain.numbered(input), swapped = plain.numbered(input)
+  expected = plain.sorted(copied)
+  sort_by_copying(edit copied, record => record.key)
+  sort_in_place(edit swapped, record => record.key)
+  expect copied == expected and swapped == expected
 }
 
 test "it sorts pieces of any size, in a range that may be far too wide" (shape: Shape, seed: Int) {
@@ -37,4 +40,12 @@ test "counts become starts" {
   var counts: List<u32> = [2, 0, 3, 1]
   counts_to_starts(edit counts)
   expect counts == [0, 2, 2, 5]
+}
+
+test "it makes no copy of the records, however many levels their keys take" {
+  records = plain.widened(plain.keys(each(Shape.all), 2000, 1))
+  range = keys.range_of(records, record => record.key)
+  var sorted = copy records
+  used = sim.bytes_allocated(() => sort([records[..]], edit sorted, range, record => record.key))
+  expect used < records.size * plain.wide_bytes / 10
 }

@@ -9,6 +9,14 @@ pub fn numbered(keys: [Int]) -> List<Record> {
   List.filled_by(keys.size, id => Record { key: keys[id], id })
 }
 
+// A record that's so wide that a sort's tables take little memory beside a copy of it.
+pub const wide_bytes = 1024
+pub data WideRecord { key: Int, payload: [u8; wide_bytes - 8] }
+
+pub fn widened(keys: [Int]) -> List<WideRecord> {
+  keys.map(key => WideRecord { key, payload: [0; wide_bytes - 8] })
+}
+
 // A merge sort, which takes from the earlier half when keys are equal.
 pub fn sorted(records: [Record]) -> List<Record> {
   if records.size <= 1 { return copy records }
@@ -37,6 +45,7 @@ pub type Shape =
   | dense
   | every_magnitude
   | nested_clusters
+  | nested_outliers
   | extremes
   | ascending
   | descending
@@ -52,6 +61,7 @@ pub fn keys(shape: Shape, count: Size, seed: Int) -> List<Int> {
     :dense => base + rng.below(count)
     :every_magnitude => Int.wrap(rng.next()) >> rng.below(64)
     :nested_clusters => Int.wrap(rng.next() & 0x8000_0100_0002_001f)
+    :nested_outliers => if i < 16 { 1 << (62 - i % 4 * 14) } else { rng.below(200) }
     :extremes => [Int.min_value(), -1, Int.max_value() - 2][rng.below(3)] + rng.below(3)
     :ascending => base + i / 3
     :descending => base - i / 3

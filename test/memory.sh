@@ -1,0 +1,29 @@
+#!/bin/sh
+# The sort may hold one spare copy of the records. Each run fails if the sort adds more than the
+# given percentage of the input's size to the peak memory.
+set -e
+
+work=$(mktemp -d)
+trap 'rm -rf "$work"' EXIT
+stet build bench/memory.stet -o "$work/memory"
+
+# With 32 threads, every bucket of a small input can be sorted at the same time.
+for threads in 1 4 32; do
+  export STET_CORES=$threads
+  for shape in uniform nested_outliers half_one_key clusters; do
+    "$work/memory" wide 16000 $shape 131072 115
+
+    # These copies are in blocks and pages, which have some unused room.
+    "$work/memory" wide 16384 $shape 131072 135
+    "$work/memory" wide 131073 $shape 131072 135
+  done
+
+  # Buckets that are split again mustn't add their copies to the first one.
+  "$work/memory" wide 50000 uniform 1 135
+  "$work/memory" wide 100000 long_tail 20 135
+
+  # A large input holds most of its own spare array.
+  for shape in uniform half_one_key descending; do
+    "$work/memory" narrow 20000000 $shape 131072 30
+  done
+done
