@@ -4,6 +4,7 @@
 
 pub module
 
+import ./core/distribution { Settings }
 import ./core/report
 import ./core/splitting
 
@@ -28,7 +29,7 @@ pub fn sort<T: Plain>(
   tested claim result.buckets.sum(bucket => bucket.size) == records.size
   claim every bucket in result.buckets { bucket.size <= limit or bucket.low == bucket.high }
 
-  splitting.sort(edit records, min(limit, default_limit), key)
+  splitting.sort(edit records, Settings { limit: min(limit, default_limit) }, key)
 }
 
 // Returns a key that sorts as the u64 does. Narrower integers are keys already.

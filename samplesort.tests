@@ -1,28 +1,14 @@
 import sim
 
 import ./core/splitters
-import ./tests/plain { Record, Shape }
+import ./tests/plain { Shape }
+import ./tests/rules
 
 // Sorts records with these keys, and checks every rule against the records themselves.
 fn checked_sort(keys: [Int], limit: Limit) -> Report {
   var records = plain.numbered(keys)
-  expected = plain.sorted(records)
   balance = sort(edit records, record => record.key, limit)
-  expect records == expected
-
-  var at = 0
-  for bucket in balance.buckets {
-    expect bucket.start == at
-    inside = records[at..at + bucket.size].map(record => record.key)
-    expect bucket.low == inside.min() and bucket.high == inside.max()
-    expect bucket.size <= limit or inside.all(key => key == inside[0])
-    expect at == 0 or records[at - 1].key < bucket.low
-    expect (bucket.depth == 0) == (keys.size <= balance.limit) and bucket.depth <= 65
-    at += bucket.size
-  }
-
-  expect at == keys.size
-  expect (balance.resplit_count > 0) == balance.buckets.any(bucket => bucket.depth > 1)
+  rules.expect_all(keys, records, balance, limit)
   balance
 }
 
@@ -107,6 +93,12 @@ test "a limit above the default acts as the default" {
   set_time_limit(120s)
   balance = checked_sort(plain.keys(:uniform, default_limit + 1, 1), 1 << 40)
   expect balance.limit == default_limit and balance.buckets.size > 1
+}
+
+test "the smallest input that's sorted in place keeps every rule" {
+  set_time_limit(300s)
+  count = Settings { limit: default_limit }.min_size_in_place
+  _ = checked_sort(plain.keys(:half_one_key, count, 1), default_limit)
 }
 
 // This counts all that's allocated, freed or not, so it's a bound on the peak with any threads.

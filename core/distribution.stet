@@ -21,14 +21,10 @@ const min_records_per_bucket = 32
 const max_page_size = 2048
 const max_block_size = 64
 
-// A smaller input is quicker to copy, since it stays in the cache.
-const min_size_in_place = 1 << 21
-
 // A wave's worth of pages is outside the list at any time, so more waves take less memory. But each
 // needs enough buckets that threads are seldom left idle at its end.
 const min_wave_count = 4
 const max_wave_count = 32
-const records_per_wave = 1_500_000
 
 // Setting a key's records aside pays if it has at least one record in this many.
 const dominant_one_in = 8
@@ -38,28 +34,37 @@ const dominant_one_in = 8
 const bin_count = 32
 const min_bin_size = 2048
 
+// Only tests change the defaults, so that a short input takes the paths of a long one.
+pub data Settings {
+  // The most records that a bucket may have, unless all its keys are equal.
+  limit: Size where it > 0,
+  // A smaller input is quicker to copy, since it stays in the cache.
+  min_size_in_place: Size = 1 << 21,
+  records_per_wave: Size where it > 0 = 1_500_000,
+}
+
 // Returns where each bucket starts, and then where the last one ends. A bucket that's over the
 // limit is left in its first order. `sample` is the one that the splitters came from.
 pub fn distribute<T: Plain>(
   edit records: [T],
   dividers: Splitters,
   sample: [Int],
-  limit: Size,
+  settings: Settings,
   key: pure fn(T) -> Int,
 ) -> List<Int> {
-  if sort_in_bins(edit records, dividers, limit, key) is some(bounds) { return bounds }
+  if sort_in_bins(edit records, dividers, settings, key) is some(bounds) { return bounds }
 
-  layout = layout_for(records.size, dividers.bucket_count())
+  layout = layout_for(records.size, dividers.bucket_count(), settings)
   routes = routes_for(dividers, sample, layout.wave_count)
   scattered = spare.scatter(edit records, routes, layout, key)
   bounds = copy scattered.bounds
-  gather_and_sort(scattered, edit records, dividers, limit, key)
+  gather_and_sort(scattered, edit records, dividers, settings.limit, key)
   bounds
 }
 
 // Sorts records that are within the limit, and so are all one bucket.
-pub fn sort_whole<T: Plain>(edit records: [T], key: pure fn(T) -> Int) {
-  if sort_in_bins(edit records, Splitters.new(), records.size, key) is none {
+pub fn sort_whole<T: Plain>(edit records: [T], settings: Settings, key: pure fn(T) -> Int) {
+  if sort_in_bins(edit records, Splitters.new(), settings, key) is none {
     radix.sort_by_copying(edit records, key)
   }
 }
@@ -69,11 +74,11 @@ pub fn sort_whole<T: Plain>(edit records: [T], key: pure fn(T) -> Int) {
 fn sort_in_bins<T: Plain>(
   edit records: [T],
   dividers: Splitters,
-  limit: Size,
+  settings: Settings,
   key: pure fn(T) -> Int,
 ) -> List<Int>? {
   count = min(records.size / min_bin_size, bin_count)
-  if count < 8 or count <= dividers.bucket_count() or records.size >= min_size_in_place {
+  if count < 8 or count <= dividers.bucket_count() or records.size >= settings.min_size_in_place {
     return none
   }
 
@@ -81,7 +86,7 @@ fn sort_in_bins<T: Plain>(
   var bins = splitters.choose(sample, count)
   for splitter in dividers.keys { bins.add(splitter) }
 
-  layout = layout_for(records.size, bins.bucket_count())
+  layout = layout_for(records.size, bins.bucket_count(), settings)
   routes = routes_for(bins, sample, layout.wave_count)
   scattered = spare.scatter(edit records, routes, layout, key)
   var bounds: List<Int> = [0]
@@ -91,11 +96,11 @@ fn sort_in_bins<T: Plain>(
 
   bounds.push(records.size)
   for bucket in 0..dividers.bucket_count() {
-    is_over = bounds[bucket + 1] - bounds[bucket] > limit
+    is_over = bounds[bucket + 1] - bounds[bucket] > settings.limit
     if is_over and dividers.only_key(bucket) is none { return none }
   }
 
-  gather_and_sort(scattered, edit records, bins, limit, key)
+  gather_and_sort(scattered, edit records, bins, settings.limit, key)
   bounds
 }
 
@@ -140,8 +145,8 @@ fn routes_for(dividers: Splitters, sample: [Int], group_count: Size) -> Routes {
   Routes.new(dividers.keys, dominant, groups)
 }
 
-fn layout_for(record_count: Size, buckets: Size) -> Layout {
-  is_in_place = record_count >= min_size_in_place
+fn layout_for(record_count: Size, buckets: Size, settings: Settings) -> Layout {
+  is_in_place = record_count >= settings.min_size_in_place
   count = if is_in_place { stripe_count } else { small_stripe_count }
   least = max(min_stripe_size, buckets * min_records_per_bucket)
   size = min(max(record_count.ceil_div(count), least), min(record_count, max_stripe_size))
@@ -150,7 +155,7 @@ fn layout_for(record_count: Size, buckets: Size) -> Layout {
   // group, which mustn't add up to much.
   block_size = min(power_of_two_up_to(size / buckets / 4), max_block_size)
   page_size = max(min(power_of_two_up_to(size / 16), max_page_size), block_size)
-  waves = (record_count / records_per_wave).clamp(min_wave_count, max_wave_count)
+  waves = (record_count / settings.records_per_wave).clamp(min_wave_count, max_wave_count)
   Layout {
     stripe_size: size.round_up(page_size),
     page_size,

@@ -6,7 +6,12 @@ test "a single bucket is sorted in bins, whatever its shape" {
   set_time_limit(120s)
   var records = plain.numbered(plain.keys(each(Shape.all), least_binned, 1))
   expected = plain.sorted(records)
-  bounds = sort_in_bins(edit records, Splitters.new(), records.size, record => record.key)
+  bounds = sort_in_bins(
+    edit records,
+    Splitters.new(),
+    Settings { limit: records.size },
+    record => record.key,
+  )
   expect bounds == [0, least_binned] and records == expected
 }
 
@@ -23,14 +28,15 @@ fn around_zero() -> Splitters {
 
 test "bins add up to their buckets, and one with a single key may be over the limit" {
   var records = half_zeros()
-  bounds = sort_in_bins(edit records, around_zero(), 8000, record => record.key)
+  bounds = sort_in_bins(edit records, around_zero(), Settings { limit: 8000 }, record => record.key)
   expect bounds == [0, 0, least_binned / 2, least_binned / 2 + 1000, least_binned]
   expect records == plain.sorted(half_zeros())
 }
 
 test "bins change nothing if a bucket will have to be split again" {
   var records = half_zeros()
-  expect sort_in_bins(edit records, around_zero(), 7000, record => record.key) is none
+  expect sort_in_bins(edit records, around_zero(), Settings { limit: 7000 }, record => record.key)
+    is none
   expect records == half_zeros()
 }
 

@@ -5,7 +5,7 @@
 
 import parallel
 
-import ./distribution
+import ./distribution { Settings }
 import ./keys { Range }
 import ./report { Bucket, Report }
 import ./splitters
@@ -21,18 +21,17 @@ type Place { start: Size, depth: Size }
 
 type Outcome { buckets: List<Bucket> = [], split_count: Size = 0 }
 
-pub fn sort<T: Plain>(edit records: [T], limit: Size, key: pure fn(T) -> Int) -> Report {
-  require limit > 0
-
+pub fn sort<T: Plain>(edit records: [T], settings: Settings, key: pure fn(T) -> Int) -> Report {
+  limit = settings.limit
   place = Place { start: 0, depth: 0 }
   if records.is_empty() { return Report { buckets: [], limit, resplit_count: 0 } }
   if records.size <= limit {
-    distribution.sort_whole(edit records, key)
+    distribution.sort_whole(edit records, settings, key)
     range = range_of_sorted(records, key)
     return Report { buckets: [place.bucket(records.size, range)], limit, resplit_count: 0 }
   }
 
-  outcome = split(edit records, none, place, limit, key)
+  outcome = split(edit records, none, place, settings, key)
 
   // allow(slow-guard): it checks the size limit once for each bucket, and not for each record.
   Report { buckets: outcome.buckets, limit, resplit_count: outcome.split_count - 1 }
@@ -42,14 +41,15 @@ fn split<T: Plain>(
   edit records: [T],
   extra_splitter: Int?,
   place: Place,
-  limit: Size,
+  settings: Settings,
   key: pure fn(T) -> Int,
 ) -> Outcome {
+  limit = settings.limit
   count = bucket_count(records.size, limit)
   sample = splitters.sample_keys(records, count, key)
   var dividers = splitters.choose(sample, count)
   if extra_splitter is some(extra) { dividers.add(extra) }
-  bounds = distribution.distribute(edit records, dividers, sample, limit, key)
+  bounds = distribution.distribute(edit records, dividers, sample, settings, key)
 
   // The spare array has been freed by now, so those of the next splits don't add to it.
   parts = parallel.map_parts(edit records, bounds, (number, edit bucket) => {
@@ -64,7 +64,7 @@ fn split<T: Plain>(
     // A sample may be unlucky, or the input may be made to fool it. Cutting the range in half as
     // well means that no record is split more than 65 times, whatever the sample was.
     // allow(may-not-terminate): each level halves a range of at most 2^64 keys.
-    split(edit bucket, range.middle(), inner, limit, key)
+    split(edit bucket, range.middle(), inner, settings, key)
   })
 
   var whole = Outcome { split_count: 1 }

@@ -1,0 +1,23 @@
+// The rules that any sort's records and report have to keep.
+import samplesort { Report }
+
+import ./plain { Record }
+
+// `records` were numbered from `keys`, and then sorted.
+pub fn expect_all(keys: [Int], records: [Record], balance: Report, limit: Size) {
+  expect records == plain.sorted(plain.numbered(keys))
+
+  var at = 0
+  for bucket in balance.buckets {
+    expect bucket.start == at
+    inside = records[at..at + bucket.size].map(record => record.key)
+    expect bucket.low == inside.min() and bucket.high == inside.max()
+    expect bucket.size <= limit or inside.all(key => key == inside[0])
+    expect at == 0 or records[at - 1].key < bucket.low
+    expect (bucket.depth == 0) == (keys.size <= balance.limit) and bucket.depth <= 65
+    at += bucket.size
+  }
+
+  expect at == keys.size
+  expect (balance.resplit_count > 0) == balance.buckets.any(bucket => bucket.depth > 1)
+}
