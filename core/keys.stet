@@ -1,5 +1,7 @@
 // Arithmetic on keys, which may be any Int.
 
+import ./order { is_within, joined }
+
 // The keys from `low` to `high`, including both.
 pub data Range { low: Int, high: Int } where low <= high
 
@@ -25,6 +27,9 @@ pub fn Range.middle(self) -> Int {
 // Returns the lowest and the highest of the records' keys.
 pub simd fn range_of<T: Plain>(records: [T], key: pure fn(T) -> Int) -> Range {
   require records.size > 0
+  claim is_within(records, result.low, result.high, key)
+  claim any record in records { key(record) == result.low }
+  claim any record in records { key(record) == result.high }
 
   var low = key(records[0]), high = low
   for record in records {
@@ -37,9 +42,13 @@ pub simd fn range_of<T: Plain>(records: [T], key: pure fn(T) -> Int) -> Range {
 
 pub fn range_of_pieces<T: Plain>(pieces: [[T]], key: pure fn(T) -> Int) -> Range {
   require pieces.size > 0
+  claim is_within(joined(pieces), result.low, result.high, key)
 
   var low = Int.max_value(), high = Int.min_value()
-  for piece in pieces {
+  for number, piece in pieces {
+    invariant is_within(joined(pieces[..number]), low, high, key)
+
+    proof order.joined_around(pieces, number)
     range = range_of(piece, key)
     (low, high) = (min(low, range.low), max(high, range.high))
   }

@@ -8,7 +8,12 @@
 // No record is copied to a buffer. The pieces are already the one spare copy that the sort may
 // hold.
 
+part proofs/radix
+
+import ./copying
+import ./counting { are_digits, is_next, is_ranking, is_tally, ranking }
 import ./keys { Range, distance }
+import ./order { ascends, is_within, joined, keeps }
 
 // Up to this many records, an insertion sort is quicker than counting.
 const insertion_limit = 24
@@ -39,24 +44,53 @@ type Prefix { origin: Int, shift: Shift, bits: DigitBits }
 
 // There are at least 16 prefixes for each record, unless the range or the cache forbids it.
 fn Prefix.new(range: Range, record_count: Size) -> Prefix {
+  claim result.origin == range.low and result.value(range.high) < 1 << (2 * result.bits)
+  claim result.shift == 0 or result.shift < range.bit_width()
+
   width = max(range.bit_width(), 1)
   bits = min(min(width, record_count.bit_width() + 4).ceil_div(2), digit_bits)
-  Prefix { origin: range.low, shift: max(width - 2 * bits, 0), bits }
+  prefix = Prefix { origin: range.low, shift: max(width - 2 * bits, 0), bits }
+  proof unfold prefix.value(range.high)
+  prefix
 }
 
-inline fn Prefix.of(self, key: Int) -> u64 { distance(@origin, key) >> @shift }
+inline fn Prefix.of(self, key: Int) -> u64 {
+  claim if @origin <= key { result == @value(key) }
+
+  proof unfold @value(key)
+  distance(@origin, key) >> @shift
+}
+
+spec fn Prefix.value(self, key: Int) -> Int {
+  opaque
+  (key - @origin) >> @shift
+}
+
+spec fn Prefix.values<T: Exact>(self, records: [T], key: fn(T) -> Int) -> [Int] {
+  opaque
+
+  claim result.size == records.size
+  claim every k in 0..records.size { result[k] == @value(key(records[k])) }
+
+  records.map(record => @value(key(record)))
+}
+
+// Whether the records are in order of their prefixes.
+spec fn Prefix.orders<T: Exact>(self, records: [T], key: fn(T) -> Int) -> Bool {
+  (every record in records { @origin <= key(record) }) and every j in 0..records.size {
+    every i in 0..j { @value(key(records[i])) <= @value(key(records[j])) }
+  }
+}
 
 // Every key has to be in `range`. The sort is quickest if that's not much wider than it need be.
 pub fn sort<T: Plain>(pieces: [[T]], edit target: [T], range: Range, key: pure fn(T) -> Int) {
   require target.size <= max_size
+  proved require joined(pieces).size == target.size
+  proved require is_within(joined(pieces), range.low, range.high, key)
+  claim ascends(target, key) and keeps(target, joined(pieces), key)
 
   if target.size <= insertion_limit {
-    var at = 0
-    for piece in pieces {
-      target[at..at + piece.size].copy_from(piece)
-      at += piece.size
-    }
-
+    copying.join_here(pieces, edit target)
     return insertion_sort(edit target, key)
   }
 
@@ -65,27 +99,47 @@ pub fn sort<T: Plain>(pieces: [[T]], edit target: [T], range: Range, key: pure f
   }
 
   prefix = Prefix.new(range, target.size)
-  place(pieces, ranks_by_prefix(pieces, prefix, target, key), edit target)
+  ranks = ranks_by_prefix(pieces, prefix, range, target, key)
+  place(pieces, ranks, edit target)
+  proof ranked_by_prefix(target, joined(pieces), numbers(ranks), prefix, key)
+  spec placed = target
   finish(edit target, prefix, key)
+  proof order.keeps_twice(target, placed, joined(pieces), key)
 }
 
 // Sorts records that have no spare copy yet, by making one.
 pub fn sort_by_copying<T: Plain>(edit records: [T], key: pure fn(T) -> Int) {
+  require records.size <= max_size
+  claim ascends(records, key) and keeps(records, old records, key)
+
   if records.size <= insertion_limit { return insertion_sort(edit records, key) }
   source = copy records
+  proof order.joined_one(source)
   sort([source[..]], edit records, keys.range_of(source, key), key)
 }
 
 // Sorts records where they are, which is slower but needs no copy.
-fn sort_in_place<T: Plain>(edit records: [T], key: pure fn(T) -> Int) {
+fn sort_in_place<T: Plain>(edit records: [T], range: Range, key: pure fn(T) -> Int) {
   require records.size <= max_size
+  proved require is_within(records, range.low, range.high, key)
+  claim ascends(records, key) and keeps(records, old records, key)
+  decreases (range.bit_width(), 0)
 
   if records.size <= insertion_limit { return insertion_sort(edit records, key) }
-  prefix = Prefix.new(keys.range_of(records, key), records.size)
-  permute(edit records, ranks_by_prefix([records[..]], prefix, records, key))
+  prefix = Prefix.new(range, records.size)
+  proof order.joined_one(records)
+  ranks = ranks_by_prefix([records[..]], prefix, range, records, key)
+  spec places = numbers(ranks)
+  permute(edit records, ranks)
+  proof ranked_by_prefix(records, old records, places, prefix, key)
+  spec placed = records
+  if prefix.shift == 0 {
+    proof exact_prefixes_ascend(records, prefix, key)
+    return
+  }
 
-  // allow(may-not-terminate): each level settles at least 10 of a key's 64 bits.
   finish(edit records, prefix, key)
+  proof order.keeps_twice(records, placed, old records, key)
 }
 
 simd fn sort_by_one_digit<T: Plain>(
@@ -94,39 +148,88 @@ simd fn sort_by_one_digit<T: Plain>(
   range: Range,
   key: pure fn(T) -> Int,
 ) {
+  proved require joined(pieces).size == target.size
+  proved require is_within(joined(pieces), range.low, range.high, key)
+  claim ascends(target, key) and keeps(target, joined(pieces), key)
+
   origin = range.low
+  spec records = joined(pieces)
+  spec var digits = List<Int>()
   var next = List<u32>.filled(range.high - origin + 1, 0)
   for number, piece in pieces {
+    spec done = joined(pieces[..number]).size
+
+    invariant digits.size == done and is_tally(next, digits, digits.size)
+    invariant every k in 0..done { digits[k] == key(records[k]) - origin }
+
+    proof order.joined_around(pieces, number)
     later = pieces.get(number + pieces_ahead) else piece
     for i, record in piece {
+      invariant digits.size == done + i and is_tally(next, digits, digits.size)
+      invariant every k in 0..done + i { digits[k] == key(records[k]) - origin }
+
       later.prefetch(i)
-      next[key(record) - origin] += 1
+      digit = key(record) - origin
+      next[digit] += 1
+      spec digits += [digit]
     }
   }
 
-  counts_to_starts(edit next)
-  for piece in pieces {
-    for record in piece {
-      digit = key(record) - origin
-      at = next[digit]
-      next[digit] = at + 1
+  spec ranks = ranking(digits)
+  proof counting.ranking_is_stable(digits)
+  counting.counts_to_starts(edit next, proof_only(digits))
+  for number, piece in pieces {
+    spec done = joined(pieces[..number]).size
+
+    invariant is_next(next, digits, done)
+    invariant every k in 0..done { identical(target[ranks[k]], records[k]) }
+
+    proof order.joined_around(pieces, number)
+    for i, record in piece {
+      invariant is_next(next, digits, done + i)
+      invariant every k in 0..done + i { identical(target[ranks[k]], records[k]) }
+
+      at = counting.take_place(
+        edit next,
+        key(record) - origin,
+        proof_only(digits),
+        proof_only(done + i),
+      )
       target.prefetch(Int(at) + 4)
       target[at] = record
     }
   }
+
+  proof order.keeps_ranked(target, records, ranks, key)
+  proof counting.ranked_ascend(target, records, ranks, digits, key)
 }
 
 // Returns each record's place in order of the prefixes.
 fn ranks_by_prefix<T: Plain>(
   pieces: [[T]],
   prefix: Prefix,
+  range: Range,
   target: [T],
   key: pure fn(T) -> Int,
 ) -> List<u32> {
+  require target.size <= max_size
+  proved require joined(pieces).size == target.size
+  proved require is_within(joined(pieces), range.low, range.high, key)
+  proved require prefix.origin == range.low and prefix.value(range.high) < 1 << (2 * prefix.bits)
+  claim is_ranking(numbers(result), prefix.values(joined(pieces), key))
+
+  prove every record in joined(pieces) {
+    0 <= prefix.value(key(record)) < 1 << (2 * prefix.bits)
+  } by {
+    prefixes_rise(prefix, key(record), range.high)
+  }
+
   var lower: Counts = [0; 1 << digit_bits], upper: Counts = [0; 1 << digit_bits]
   var listed = List<u32>.filled(target.size, 0)
   list_prefixes(pieces, prefix, edit listed, edit lower, edit upper, key)
-  rank(edit listed, prefix.bits, edit lower, edit upper, target)
+  spec values = listed.map(both => Int(both) / max_size * (1 << prefix.bits) + Int(both) % max_size)
+  proof unpacked(values, prefix.values(joined(pieces), key), listed, prefix.bits)
+  rank(edit listed, prefix.bits, edit lower, edit upper, target, proof_only(values))
   listed
 }
 
@@ -139,75 +242,209 @@ simd fn list_prefixes<T: Plain>(
   edit upper: Counts,
   key: pure fn(T) -> Int,
 ) {
-  mask = (u64(1) << prefix.bits) - 1
+  spec values = prefix.values(joined(pieces), key)
+  spec lows = low_digits(values, prefix.bits)
+  spec highs = high_digits(values, prefix.bits)
+  proved require joined(pieces).size == prefixes.size
+  proved require every record in joined(pieces) { prefix.origin <= key(record) }
+  proved require are_digits(values, 1 << (2 * prefix.bits))
+  proved require is_tally(lower, lows, 0), is_tally(upper, highs, 0)
+  claim is_tally(lower, lows, lows.size) and is_tally(upper, highs, highs.size)
+  claim every k in 0..prefixes.size { prefixes[k] == packed(highs[k], lows[k]) }
+
   var done = 0
   for number, piece in pieces {
+    invariant done == joined(pieces[..number]).size
+    invariant is_tally(lower, lows, done) and is_tally(upper, highs, done)
+    invariant every k in 0..done { prefixes[k] == packed(highs[k], lows[k]) }
+
+    proof order.joined_around(pieces, number)
     later = pieces.get(number + pieces_ahead) else piece
+    spec before = prefixes
     edit listed = prefixes[done..done + piece.size]
     for i, record in piece {
+      invariant is_tally(lower, lows, done + i) and is_tally(upper, highs, done + i)
+      invariant every k in 0..i { listed[k] == packed(highs[done + k], lows[done + k]) }
+
       later.prefetch(i)
-      found = prefix.of(key(record))
-      (high, low) = (found >> prefix.bits, found & mask)
-      upper[Int(high)] += 1
-      lower[Int(low)] += 1
-      listed[i] = u32((high << position_bits) | low)
+      prove identical(record, joined(pieces)[done + i])
+      (high, low) = split(prefix.of(key(record)), prefix.bits)
+      prove high == highs[done + i] and low == lows[done + i]
+      upper[high] += 1
+      lower[low] += 1
+      listed[i] = pack(high, low)
+    }
+
+    prove every k in done..done + piece.size { prefixes[k] == packed(highs[k], lows[k]) } by {
+      prove prefixes[k] == prefixes[done..done + piece.size][k - done]
     }
 
     done += piece.size
   }
 }
 
+// Returns a prefix's two digits.
+inline fn split(value: u64, bits: DigitBits) -> (Int, Int) {
+  claim result.0 == value >> bits and result.1 == value % (1 << bits)
+
+  (Int(value >> bits), Int(value & ((u64(1) << bits) - 1)))
+}
+
+// Puts a high digit in a u32, above a low digit or a position.
+inline fn pack(high: Int, low: Int) -> u32 {
+  proved require 0 <= high <= low_mask and 0 <= low <= position_mask
+  claim result == packed(high, low)
+
+  u32((high << position_bits) | low)
+}
+
+spec fn packed(high: Int, low: Int) -> Int { high * max_size + low }
+
+spec fn low_digits(values: [Int], bits: DigitBits) -> [Int] {
+  values.map(value => value % (1 << bits))
+}
+
+spec fn high_digits(values: [Int], bits: DigitBits) -> [Int] { values.map(value => value >> bits) }
+spec fn numbers(ranks: [u32]) -> [Int] { ranks.map(rank => Int(rank)) }
+
 // Replaces each prefix with its place in their order. It uses up the counts, and fetches `target`
 // while the memory has nothing else to do.
-simd fn rank<T: Plain>(
+fn rank<T: Plain>(
   edit prefixes: [u32],
   bits: DigitBits,
   edit lower: Counts,
   edit upper: Counts,
   target: [T],
+  values: ProofOnly<List<Int>>,
 ) {
+  spec lows = low_digits(values, bits)
+  spec highs = high_digits(values, bits)
   require prefixes.size <= max_size
+  proved require values.size == prefixes.size, are_digits(values, 1 << (2 * bits))
+  proved require is_tally(lower, lows, lows.size), is_tally(upper, highs, highs.size)
+  proved require every k in 0..prefixes.size { prefixes[k] == packed(highs[k], lows[k]) }
+  claim is_ranking(numbers(prefixes), values)
 
-  counts_to_starts(edit lower[..1 << bits])
-  counts_to_starts(edit upper[..1 << bits])
-
-  var entries = List<u32>.filled(prefixes.size, 0)
-  for position, prefix in prefixes {
-    at = lower[prefix & low_mask]
-    lower[prefix & low_mask] = at + 1
-    if prefixes.get(position + write_ahead) is some(later) {
-      entries.prefetch(lower[later & low_mask])
-    }
-
-    entries[at] = (prefix & ~u32(position_mask)) | u32(position)
+  proof digits_fit(values, bits)
+  entries =
+    order_by_low_digit(prefixes, edit lower[..1 << bits], proof_only(highs), proof_only(lows))
+  spec first = ranking(lows)
+  proof counting.ranking_is_stable(lows)
+  spec moved = entries.map(entry => Int(entry) / max_size)
+  spec positions = entries.map(entry => Int(entry) % max_size)
+  prove every k in 0..first.size { moved[first[k]] == highs[k] and positions[first[k]] == k }
+  proof counting.ranked_positions(positions, first)
+  prove every k in 0..first.size { moved[k] == highs[positions[k]] }
+  prove every digit in 0..1 << bits {
+    counting.tally(moved, digit) == counting.tally(highs, digit)
+  } by {
+    counting.ranked_tally(moved, highs, first, digit)
   }
 
-  for i, entry in entries {
-    at = upper[entry >> position_bits]
-    upper[entry >> position_bits] = at + 1
-    target.prefetch(i)
-    if entries.get(i + write_ahead) is some(later) { prefixes.prefetch(later & position_mask) }
-    prefixes[entry & position_mask] = at
-  }
+  rank_by_high_digit(
+    entries,
+    edit upper[..1 << bits],
+    edit prefixes,
+    target,
+    proof_only(moved),
+    proof_only(positions),
+  )
+  proof counting.ranking_is_stable(moved)
+  prove every k in 0..first.size { numbers(prefixes)[k] == ranking(moved)[first[k]] }
+  proof two_digits_rank(numbers(prefixes), values, bits, first, moved, ranking(moved))
 }
 
-// Replaces each count with the sum of those before it.
-fn counts_to_starts(edit counts: [u32]) {
-  var total: u32 = 0
-  for edit count in counts { (count, total) = (total, total + count) }
+// Returns each prefix's high digit and position, in order of the low digits.
+simd fn order_by_low_digit(
+  prefixes: [u32],
+  edit counts: [u32],
+  highs: ProofOnly<List<Int>>,
+  lows: ProofOnly<List<Int>>,
+) -> List<u32> {
+  require prefixes.size <= max_size
+  proved require highs.size == prefixes.size, lows.size == prefixes.size
+  proved require are_digits(highs, low_mask + 1), are_digits(lows, low_mask + 1)
+  proved require is_tally(counts, lows, lows.size)
+  proved require every k in 0..prefixes.size { prefixes[k] == packed(highs[k], lows[k]) }
+  claim result.size == prefixes.size
+  claim every k in 0..prefixes.size {
+    result.get(ranking(lows)[k]) is some(entry) and entry == packed(highs[k], k)
+  }
+
+  proof counting.ranking_is_stable(lows)
+  counting.counts_to_starts(edit counts, lows)
+  var entries = List<u32>.filled(prefixes.size, 0)
+  for position, prefix in prefixes {
+    invariant is_next(counts, lows, position) and entries.size == prefixes.size
+    invariant every k in 0..position { entries[ranking(lows)[k]] == packed(highs[k], k) }
+
+    prove prefix & low_mask == lows[position] and prefix >> position_bits == highs[position]
+    at = counting.take_place(edit counts, prefix & low_mask, lows, proof_only(position))
+    if prefixes.get(position + write_ahead) is some(later) {
+      entries.prefetch(counts[later & low_mask])
+    }
+
+    entries[at] = pack(prefix >> position_bits, position)
+  }
+
+  entries
+}
+
+// Gives each entry's position the entry's place in order of the high digits.
+simd fn rank_by_high_digit<T: Plain>(
+  entries: [u32],
+  edit counts: [u32],
+  edit ranks: [u32],
+  target: [T],
+  highs: ProofOnly<List<Int>>,
+  positions: ProofOnly<List<Int>>,
+) {
+  proved require highs.size == entries.size, positions.size == entries.size
+  proved require every k in 0..entries.size {
+    highs[k] == entries[k] / max_size and positions[k] == entries[k] % max_size
+  }
+
+  proved require are_digits(positions, ranks.size),
+    every j in 0..positions.size {
+      every i in 0..j { positions[i] != positions[j] }
+    }
+
+  proved require is_tally(counts, highs, highs.size)
+  claim every k in 0..entries.size { ranks[positions[k]] == ranking(highs)[k] }
+
+  counting.counts_to_starts(edit counts, highs)
+  for i, entry in entries {
+    invariant is_next(counts, highs, i)
+    invariant every k in 0..i { ranks[positions[k]] == ranking(highs)[k] }
+
+    prove entry & position_mask == positions[i] and entry >> position_bits == highs[i]
+    at = counting.take_place(edit counts, entry >> position_bits, highs, proof_only(i))
+    target.prefetch(i)
+    if entries.get(i + write_ahead) is some(later) { ranks.prefetch(later & position_mask) }
+    ranks[entry & position_mask] = at
+  }
 }
 
 // Copies each record to the place that its rank gives.
 simd fn place<T: Plain>(pieces: [[T]], ranks: [u32], edit target: [T]) {
   require ranks.size > 0
+  proved require joined(pieces).size == ranks.size, are_places(ranks, target.size)
+  claim every k in 0..ranks.size { identical(target[ranks[k]], joined(pieces)[k]) }
 
   var done = 0
   for number, piece in pieces {
+    invariant done == joined(pieces[..number]).size and done <= ranks.size
+    invariant every k in 0..done { identical(target[ranks[k]], joined(pieces)[k]) }
+
+    proof order.joined_around(pieces, number)
     later = pieces.get(number + cached_pieces_ahead) else piece
     places = ranks[done..done + piece.size]
     for i, record in piece {
+      invariant every k in 0..done + i { identical(target[ranks[k]], joined(pieces)[k]) }
+
       later.prefetch(i)
       target.prefetch(ranks[min(done + i + place_ahead, ranks.size - 1)])
+      prove identical(record, joined(pieces)[done + i]) and places[i] == ranks[done + i]
       target[places[i]] = record
     }
 
@@ -215,71 +452,208 @@ simd fn place<T: Plain>(pieces: [[T]], ranks: [u32], edit target: [T]) {
   }
 }
 
+// Whether the ranks are all different, and below `size`.
+spec fn are_places(ranks: [u32], size: Int) -> Bool {
+  every j in 0..ranks.size {
+    ranks[j] < size and every i in 0..j { ranks[i] != ranks[j] }
+  }
+}
+
 // Moves each record to the place that its rank gives. Each swap puts one record there.
 fn permute<T: Plain>(edit records: [T], take ranks: List<u32>) {
+  require ranks.size == records.size
+  proved require are_places(ranks, records.size)
+  claim every k in 0..ranks.size { identical(records[ranks[k]], (old records)[k]) }
+
+  spec first = ranks
+  var homes = take ranks
+  spec var sources = range_list(0, first.size)
   for at in 0..records.size {
-    while ranks[at] != at {
-      home = Int(ranks[at])
+    invariant homes.size == records.size
+      and sources.size == records.size
+      and are_places(homes, records.size)
+    invariant every i in 0..at { homes[i] == i }
+    invariant every i in 0..records.size {
+      0 <= sources[i] < records.size
+        and homes[i] == first[sources[i]]
+        and identical(records[i], (old records)[sources[i]])
+    }
+
+    while homes[at] != at {
+      invariant homes.size == records.size
+        and sources.size == records.size
+        and are_places(homes, records.size)
+      invariant every i in 0..at { homes[i] == i }
+      invariant every i in 0..records.size {
+        0 <= sources[i] < records.size
+          and homes[i] == first[sources[i]]
+          and identical(records[i], (old records)[sources[i]])
+      }
+
+      decreases misplaced(homes)
+
+      home = Int(homes[at])
+      proof swap_places_one(homes, at)
       records.swap(at, home)
-      ranks.swap(at, home)
+      homes.swap(at, home)
+      spec sources = sources.with_item_at(at, sources[home]).with_item_at(home, sources[at])
+    }
+  }
+
+  prove every k in 0..first.size { sources[first[k]] == k }
+}
+
+// Sorts records that are in order of their prefixes, so that only those which share one can be out
+// of order.
+fn finish<T: Plain>(edit records: [T], prefix: Prefix, key: pure fn(T) -> Int) {
+  require records.size <= max_size
+  proved require prefix.orders(records, key)
+  claim ascends(records, key) and keeps(records, old records, key)
+  decreases (prefix.shift, 2)
+
+  if prefix.shift == 0 {
+    proof exact_prefixes_ascend(records, prefix, key)
+    proof order.keeps_itself(records, key)
+    return
+  }
+
+  if sort_if_nearly_sorted(edit records, proof_only(prefix), key) { return }
+  var at = 1
+  while at < records.size {
+    invariant at > 0 and ascends(records[..min(at, records.size)], key)
+    invariant prefix.orders(records, key) and keeps(records, old records, key)
+    decreases records.size - at
+
+    if key(records[at]) < key(records[at - 1]) {
+      spec before = records
+      at = sort_run(edit records, at, prefix, key)
+      proof order.keeps_twice(records, before, old records, key)
+    } else {
+      at += 1
     }
   }
 }
 
-// Sorts records that are in order of their prefixes.
-fn finish<T: Plain>(edit records: [T], prefix: Prefix, key: pure fn(T) -> Int) {
-  if prefix.shift == 0 or sort_if_nearly_sorted(edit records, key) { return }
-  sort_unordered_runs(edit records, prefix, key)
+// Sorts the records that share a prefix with the one at `at`, and returns where they end.
+fn sort_run<T: Plain>(edit records: [T], at: Size, prefix: Prefix, key: pure fn(T) -> Int) -> Size {
+  require at < records.size <= max_size
+  proved require prefix.orders(records, key), ascends(records[..at], key)
+  claim at < result <= records.size and ascends(records[..result], key)
+  claim prefix.orders(records, key) and keeps(records, old records, key)
+  decreases (prefix.shift, 1)
+
+  shared = prefix.of(key(records[at]))
+  var start = Int(at), end = at + 1
+  while start > 0 and prefix.of(key(records[start - 1])) == shared {
+    invariant 0 <= start <= at and prefix.value(key(records[start])) == shared
+
+    start -= 1
+  }
+
+  while end < records.size and prefix.of(key(records[end])) == shared {
+    invariant at < end <= records.size and prefix.value(key(records[end - 1])) == shared
+
+    end += 1
+  }
+
+  prove every record in records[start..end] {
+    prefix.origin <= key(record) and prefix.value(key(record)) == shared
+  }
+
+  range = keys.range_of(records[start..end], key)
+  proof shared_prefix_is_narrow(prefix, range)
+  sort_in_place(edit records[start..end], range, key)
+  proof order.keeps_part(records, old records, start, end, key)
+  proof run_is_sorted(records, old records, start, end, shared, prefix, key)
+  end
 }
 
 // An insertion sort, which gives up at a record that would have to go back a long way.
-simd fn sort_if_nearly_sorted<T: Plain>(edit records: [T], key: pure fn(T) -> Int) -> Bool {
+simd fn sort_if_nearly_sorted<T: Plain>(
+  edit records: [T],
+  prefix: ProofOnly<Prefix>,
+  key: pure fn(T) -> Int,
+) -> Bool {
+  proved require prefix.orders(records, key)
+  claim if result { ascends(records, key) }
+  claim prefix.orders(records, key) and keeps(records, old records, key)
+
+  proof order.keeps_itself(records, key)
   var highest = Int.min_value()
   for next in 0..records.size {
+    invariant ascends(records[..next], key), every i in 0..next { key(records[i]) <= highest }
+    invariant prefix.orders(records, key) and keeps(records, old records, key)
+
     if key(records[next]) >= highest {
       highest = key(records[next])
       continue
     }
 
-    record = records[next]
-    if next > insertion_limit and key(records[next - insertion_limit]) > key(record) {
+    if next > insertion_limit and key(records[next - insertion_limit]) > key(records[next]) {
       return false
     }
 
-    insert(edit records, next, record, key)
+    spec before = records
+    _at = insert(edit records, next, key)
+    proof order.keeps_twice(records, before, old records, key)
+    prove every i in _at..next {
+      prefix.value(key(before[i])) == prefix.value(key(before[next]))
+    } by {
+      prefixes_rise(prefix, key(before[next]), key(before[i]))
+    }
+
+    prove every i in 0..records.size {
+      prefix.value(key(records[i])) == prefix.value(key(before[i]))
+    }
   }
 
   true
 }
 
-// The records are in order of their prefixes, so only those that share one can be out of order.
-fn sort_unordered_runs<T: Plain>(edit records: [T], prefix: Prefix, key: pure fn(T) -> Int) {
-  var at = 1
-  while at < records.size {
-    if key(records[at]) < key(records[at - 1]) {
-      shared = prefix.of(key(records[at]))
-      var start = at - 1, end = at + 1
-      while start > 0 and prefix.of(key(records[start - 1])) == shared { start -= 1 }
-      while end < records.size and prefix.of(key(records[end])) == shared { end += 1 }
-      sort_in_place(edit records[start..end], key)
-      at = end
-    }
+inline fn insertion_sort<T: Plain>(edit records: [T], key: pure fn(T) -> Int) {
+  claim ascends(records, key) and keeps(records, old records, key)
 
-    at += 1
+  proof order.keeps_itself(records, key)
+  for next in 0..records.size {
+    invariant ascends(records[..next], key) and keeps(records, old records, key)
+
+    spec before = records
+    _ = insert(edit records, next, key)
+    proof order.keeps_twice(records, before, old records, key)
   }
 }
 
-inline fn insertion_sort<T: Plain>(edit records: [T], key: pure fn(T) -> Int) {
-  for next in 1..records.size { insert(edit records, next, records[next], key) }
-}
+// Moves the record at `next` back past those with higher keys, and returns its new place.
+inline fn insert<T: Plain>(edit records: [T], next: Size, key: pure fn(T) -> Int) -> Size {
+  require next < records.size
+  proved require ascends(records[..next], key)
+  claim ascends(records[..next + 1], key) and keeps(records, old records, key)
+  claim result <= next and identical(records[result], (old records)[next])
+  claim every i in result..next { key((old records)[i]) > key((old records)[next]) }
+  claim every i in 0..records.size {
+    i == result or identical(records[i], (old records)[if result < i <= next { i - 1 } else { i }])
+  }
 
-// Adds a record to the first `size`, which are sorted, after any that have the same key.
-inline fn insert<T: Plain>(edit records: [T], size: Size, record: T, key: pure fn(T) -> Int) {
-  var at = size
+  record = records[next]
+  var at = next
   while at > 0 and key(records[at - 1]) > key(record) {
+    invariant at <= next and every i in at..next { key((old records)[i]) > key(record) }
+    invariant every i in 0..records.size {
+      identical(records[i], (old records)[if at < i <= next { i - 1 } else { i }])
+    }
+
     records[at] = records[at - 1]
     at -= 1
   }
 
   records[at] = record
+  proof {
+    (front, passed) = ((old records)[..at], (old records)[at..next])
+    order.keeps_inserted(front, passed, record, key)
+    prove identical(records[0..next + 1], front + [record] + passed)
+    prove identical((old records)[0..next + 1], front + passed + [record])
+    order.keeps_part(records, old records, 0, next + 1, key)
+  }
+
+  at
 }

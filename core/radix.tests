@@ -6,7 +6,11 @@ fn expect_plain_result(input: [Int]) {
   var copied = plain.numbered(input), swapped = plain.numbered(input)
   expected = plain.sorted(copied)
   sort_by_copying(edit copied, record => record.key)
-  sort_in_place(edit swapped, record => record.key)
+  sort_in_place(
+    edit swapped,
+    Range { low: input.min() else 0, high: input.max() else 0 },
+    record => record.key,
+  )
   expect copied == expected and swapped == expected
 }
 
@@ -34,12 +38,6 @@ test "it sorts on both sides of the insertion limit, and with the widest digits"
 test "it sorts keys that differ in any number of bits" {
   width = each(1..=64)
   expect_plain_result(plain.keys(:uniform, 300, width).map(key => key >> (64 - width)))
-}
-
-test "counts become starts" {
-  var counts: List<u32> = [2, 0, 3, 1]
-  counts_to_starts(edit counts)
-  expect counts == [0, 2, 2, 5]
 }
 
 test "it makes no copy of the records, however many levels their keys take" {

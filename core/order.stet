@@ -1,0 +1,252 @@
+// What it means to sort records stably, in the words that the other modules' claims use.
+
+// The records that have one key, in their order.
+pub spec fn with_key<T: Exact>(records: [T], wanted: Int, key: fn(T) -> Int) -> [T] {
+  records.filter(record => key(record) == wanted)
+}
+
+// Whether `after` has exactly the records of `before`, with equal keys still in their order.
+pub spec fn keeps<T: Exact>(after: [T], before: [T], key: fn(T) -> Int) -> Bool {
+  opaque
+
+  claim if result { after.size == before.size }
+
+  after.size == before.size and every record in after + before {
+    identical(with_key(after, key(record), key), with_key(before, key(record), key))
+  }
+}
+
+pub spec fn ascends<T: Exact>(records: [T], key: fn(T) -> Int) -> Bool {
+  every j in 0..records.size {
+    every i in 0..j { key(records[i]) <= key(records[j]) }
+  }
+}
+
+// Whether every key is from `low` to `high`.
+pub spec fn is_within<T: Exact>(records: [T], low: Int, high: Int, key: fn(T) -> Int) -> Bool {
+  every record in records { low <= key(record) <= high }
+}
+
+// The pieces, laid end to end.
+pub spec fn joined<T: Exact>(pieces: [[T]]) -> [T] {
+  if pieces.size == 0 { [] } else { joined(pieces[..pieces.size - 1]) + pieces[pieces.size - 1] }
+}
+
+pub proof fn joined_one<T: Exact>(piece: [T]) { claim identical(joined([piece]), piece) }
+
+pub proof fn joined_join<T: Exact>(a: [[T]], b: [[T]]) {
+  claim identical(joined(a + b), joined(a) + joined(b))
+  decreases b.size
+
+  if b.size > 0 { joined_join(a, b[..b.size - 1]) }
+}
+
+pub proof fn joined_between<T: Exact>(pieces: [[T]], start: Int, end: Int) {
+  require 0 <= start <= end <= pieces.size
+  claim identical(joined(pieces[..end]), joined(pieces[..start]) + joined(pieces[start..end]))
+
+  joined_join(pieces[..start], pieces[start..end])
+}
+
+pub proof fn joined_around<T: Exact>(pieces: [[T]], number: Int) {
+  require 0 <= number < pieces.size
+  claim identical(joined(pieces[..number + 1]), joined(pieces[..number]) + pieces[number])
+  claim joined(pieces[..number + 1]).size <= joined(pieces).size
+  claim identical(joined(pieces)[..joined(pieces[..number + 1]).size], joined(pieces[..number + 1]))
+  decreases pieces.size
+
+  if number + 1 < pieces.size { joined_around(pieces[..pieces.size - 1], number) }
+}
+
+pub proof fn with_key_joined<T: Exact>(a: [T], b: [T], wanted: Int, key: fn(T) -> Int) {
+  claim identical(with_key(a + b, wanted, key), with_key(a, wanted, key) + with_key(b, wanted, key))
+}
+
+pub proof fn without_key<T: Exact>(records: [T], wanted: Int, key: fn(T) -> Int) {
+  require every record in records { key(record) != wanted }
+  claim with_key(records, wanted, key).size == 0
+}
+
+pub proof fn keeps_itself<T: Exact>(records: [T], key: fn(T) -> Int) {
+  claim keeps(records, records, key)
+
+  unfold keeps(records, records, key)
+}
+
+pub proof fn keeps_key<T: Exact>(after: [T], before: [T], wanted: Int, key: fn(T) -> Int) {
+  require keeps(after, before, key)
+  claim identical(with_key(after, wanted, key), with_key(before, wanted, key))
+
+  unfold keeps(after, before, key)
+  if (after + before).first_where(record => key(record) == wanted) is none {
+    filter_none(after, record => key(record) == wanted)
+    filter_none(before, record => key(record) == wanted)
+  }
+}
+
+pub proof fn keeps_twice<T: Exact>(last: [T], middle: [T], first: [T], key: fn(T) -> Int) {
+  require keeps(last, middle, key), keeps(middle, first, key)
+  claim keeps(last, first, key)
+
+  prove every record in last + first {
+    identical(with_key(last, key(record), key), with_key(first, key(record), key))
+  } by {
+    keeps_key(last, middle, key(record), key)
+    keeps_key(middle, first, key(record), key)
+  }
+
+  unfold keeps(last, first, key)
+}
+
+pub proof fn keeps_joined<T: Exact>(a: [T], old_a: [T], b: [T], old_b: [T], key: fn(T) -> Int) {
+  require keeps(a, old_a, key), keeps(b, old_b, key)
+  claim keeps(a + b, old_a + old_b, key)
+
+  prove every record in (a + b) + (old_a + old_b) {
+    identical(with_key(a + b, key(record), key), with_key(old_a + old_b, key(record), key))
+  } by {
+    keeps_key(a, old_a, key(record), key)
+    keeps_key(b, old_b, key(record), key)
+  }
+
+  unfold keeps(a + b, old_a + old_b, key)
+}
+
+// It's enough that one part keeps its records, if the rest is left alone.
+pub proof fn keeps_part<T: Exact>(
+  after: [T],
+  before: [T],
+  start: Int,
+  end: Int,
+  key: fn(T) -> Int,
+) {
+  require 0 <= start <= end <= after.size, after.size == before.size
+  require keeps(after[start..end], before[start..end], key)
+  require every i in 0..after.size { start <= i < end or identical(after[i], before[i]) }
+  claim keeps(after, before, key)
+
+  keeps_itself(before[..start], key)
+  keeps_itself(before[end..], key)
+  keeps_joined(before[..start], before[..start], after[start..end], before[start..end], key)
+  keeps_joined(
+    before[..start] + after[start..end],
+    before[..start] + before[start..end],
+    before[end..],
+    before[end..],
+    key,
+  )
+  prove identical(after, before[..start] + after[start..end] + before[end..])
+  prove identical(before, before[..start] + before[start..end] + before[end..])
+}
+
+pub proof fn keeps_every_record<T: Exact>(after: [T], before: [T], key: fn(T) -> Int) {
+  require keeps(after, before, key)
+  claim is_permutation(after, before)
+
+  prove every record in after + before { after.count_of(record) == before.count_of(record) } by {
+    keeps_key(after, before, key(record), key)
+    counted_by_key(after, record, key)
+    counted_by_key(before, record, key)
+  }
+}
+
+proof fn counted_by_key<T: Exact>(records: [T], record: T, key: fn(T) -> Int) {
+  claim with_key(records, key(record), key).count_of(record) == records.count_of(record)
+}
+
+pub proof fn keeps_within<T: Exact>(
+  after: [T],
+  before: [T],
+  low: Int,
+  high: Int,
+  key: fn(T) -> Int,
+) {
+  require keeps(after, before, key), is_within(before, low, high, key)
+  claim is_within(after, low, high, key)
+
+  keeps_every_record(after, before, key)
+  permutation_all(after, before, record => low <= key(record) <= high)
+}
+
+// A record may move back past any that have other keys.
+pub proof fn keeps_inserted<T: Exact>(front: [T], passed: [T], record: T, key: fn(T) -> Int) {
+  require every other in passed { key(other) != key(record) }
+  claim keeps(front + [record] + passed, front + passed + [record], key)
+
+  prove every other in (front + [record] + passed) + (front + passed + [record]) {
+    identical(
+      with_key(front + [record] + passed, key(other), key),
+      with_key(front + passed + [record], key(other), key),
+    )
+  } by {
+    wanted = key(other)
+    with_key_joined(front + [record], passed, wanted, key)
+    with_key_joined(front, [record], wanted, key)
+    with_key_joined(front + passed, [record], wanted, key)
+    with_key_joined(front, passed, wanted, key)
+    if wanted == key(record) {
+      without_key(passed, wanted, key)
+    } else {
+      without_key([record], wanted, key)
+    }
+  }
+
+  unfold keeps(front + [record] + passed, front + passed + [record], key)
+}
+
+// Records keep their order if they each go to a place of their own, and equal keys don't cross.
+pub proof fn keeps_ranked<T: Exact>(after: [T], before: [T], ranks: [Int], key: fn(T) -> Int) {
+  require after.size == before.size, ranks.size == before.size
+  require every i in 0..ranks.size {
+    0 <= ranks[i] < ranks.size and identical(after[ranks[i]], before[i])
+  }
+
+  require every j in 0..ranks.size {
+    every i in 0..j {
+      ranks[i] < ranks[j] or (ranks[i] > ranks[j] and key(before[i]) != key(before[j]))
+    }
+  }
+
+  claim keeps(after, before, key)
+  decreases ranks.size
+
+  if ranks.size == 0 {
+    unfold keeps(after, before, key)
+    return
+  }
+
+  last = ranks.size - 1
+  at = ranks[last]
+  (front, passed) = (after[..at], after[at + 1..])
+  ranks_fill(ranks)
+  prove every place in at + 1..after.size { key(after[place]) != key(before[last]) } by {
+    prove any i in 0..ranks.size { ranks[i] == place }
+  }
+
+  keeps_inserted(front, passed, before[last], key)
+  keeps_ranked(
+    front + passed,
+    before[..last],
+    ranks[..last].map(rank => if rank > at { rank - 1 } else { rank }),
+    key,
+  )
+  keeps_itself([before[last]], key)
+  keeps_joined(front + passed, before[..last], [before[last]], [before[last]], key)
+  prove identical(after, front + [before[last]] + passed)
+  prove identical(before, before[..last] + [before[last]])
+  keeps_twice(after, front + passed + [before[last]], before, key)
+}
+
+// If no two ranks are equal, every place has one.
+pub proof fn ranks_fill(ranks: [Int]) {
+  require every rank in ranks { 0 <= rank < ranks.size }
+  require every j in 0..ranks.size {
+    every i in 0..j { ranks[i] != ranks[j] }
+  }
+
+  claim every place in 0..ranks.size {
+    any i in 0..ranks.size { ranks[i] == place }
+  }
+
+  pigeonhole_in_range(ranks, rank => rank, 0, ranks.size)
+}
