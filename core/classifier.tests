@@ -27,18 +27,18 @@ test "one comparison is enough for even, long-tailed or far-off keys" {
   even = List.filled_by(4000, i => i * 1_000_003)
   long_tailed = List.filled_by(4000, i => 1_000_000_000_000 / (i + 1))
   after_null = [Int.min_value()] + even.map(key => key + 1_700_000_000_000)
-  expect Classifier.new(each(even, long_tailed, after_null).sorted()).window <= 8
+  expect Classifier.new(each(even, long_tailed, after_null).sorted()).window_bits <= 3
 }
 
 test "the window is the narrowest for even keys, even with a null far below them" {
   even = List.filled_by(1500, i => 1_700_000_000_000 + i * 1_000_003)
-  expect Classifier.new(each(even, [-1] + even)).window == min_window
+  expect Classifier.new(each(even, [-1] + even)).window_bits == min_window_bits
 }
 
 test "the window is just wide enough for a tight cluster of splitters" {
   window = each(4, 8, 16, 32)
   size = each(window / 2, window - 1)
   splitters = List.filled_by(20 * size, i => i / size * (1 << 40) + i % size * 10)
-  expect Classifier.new(splitters).window == window
+  expect 1 << Classifier.new(splitters).window_bits == window
   expect_plain_buckets(splitters, [])
 }

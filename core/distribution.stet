@@ -3,9 +3,10 @@
 import ./copying
 import ./keys
 import ./radix
+import ./routes { Dominant, Routes }
 import ./spare { Spare }
 import ./splitters { Splitters }
-import ./stripes { Dominant, Layout, Routes }
+import ./stripes { Layout }
 
 // Enough stripes to share among threads, unless they would be too long for 32-bit addresses. Each
 // has a cost of its own, so a smaller input gets fewer.
@@ -142,7 +143,7 @@ fn routes_for(dividers: Splitters, sample: [Int], group_count: Size) -> Routes {
     filled += share
   }
 
-  Routes.new(dividers.keys, dominant, groups)
+  Routes.new(dividers, dominant, groups)
 }
 
 fn layout_for(record_count: Size, buckets: Size, settings: Settings) -> Layout {

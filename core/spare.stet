@@ -8,8 +8,9 @@ import parallel
 
 import ./copying { PageCopy }
 import ./pages { Page, Place }
+import ./routes { Routes }
 import ./schedule { Board, Move, Span }
-import ./stripes { Directory, Layout, Routes }
+import ./stripes { Directory, Layout }
 import ./trading
 
 pub type Spare<T: Plain> {

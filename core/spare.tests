@@ -1,5 +1,6 @@
 import ./copying
-import ./stripes { Dominant }
+import ./routes { Dominant }
+import ../tests/dividing
 import ../tests/plain { Record, Shape }
 
 // Draining with no sort should leave the records in order of their buckets, and otherwise as given.
@@ -15,7 +16,7 @@ fn expect_plain_buckets(keys: [Int], splitters: [Int], dominant: Dominant?, layo
   buckets = keys.map(key => splitters.count(splitter => splitter < key))
   expected = plain.sorted(plain.numbered(buckets)).map(ranked => records[ranked.id])
 
-  routes = Routes.new(splitters, dominant, groups)
+  routes = Routes.new(dividing.at_keys(splitters), dominant, groups)
   spare = scatter(edit records, routes, layout, record => record.key)
   bounds = copy spare.bounds
   expect bounds == List.filled_by(splitters.size + 2, end => buckets.count(bucket => bucket < end))
@@ -41,7 +42,7 @@ test "each bucket gets its records in their first order" (
     wave_count: each(1, 32),
   }
 
-  expect_plain_buckets([first] + keys, splitters.sorted(), none, layout)
+  expect_plain_buckets([first] + keys, Set.of(splitters).keys().sorted(), none, layout)
 }
 
 // The stripes are long enough that most pages overwrite the input, and have to be moved.

@@ -14,7 +14,21 @@ const read_ahead = 16
 // Each splitter is the highest key that its bucket may hold, and one more bucket follows the last.
 // So `k - 1` and `k` give the key `k` a bucket of its own, with no test for equality.
 pub type Splitters { pub readonly keys: List<Int> = [] }
-  claim every i in 1..@keys.size { @keys[i - 1] < @keys[i] }
+  claim every j in 0..@keys.size {
+    every i in 0..j { @keys[i] < @keys[j] }
+  }
+
+// Whether a key belongs in a bucket.
+pub spec fn Splitters.holds(self, bucket: Int, key: Int) -> Bool {
+  0 <= bucket <= @keys.size
+    and (bucket == 0 or @keys[bucket - 1] < key)
+    and (bucket == @keys.size or key <= @keys[bucket])
+}
+
+// The records that belong in a bucket, in their order.
+pub spec fn Splitters.members<T: Exact>(self, records: [T], bucket: Int, key: fn(T) -> Int) -> [T] {
+  records.filter(record => @holds(bucket, key(record)))
+}
 
 // With no splitters, there is one bucket.
 pub fn Splitters.new() -> Splitters { Splitters {} }
@@ -23,6 +37,8 @@ pub fn Splitters.bucket_count(self) -> Int { @keys.size + 1 }
 
 // Adds a splitter, unless it's there already.
 pub fn Splitters.add(edit self, key: Int) {
+  claim @keys.has(key) and every other in old @keys { @keys.has(other) }
+
   at = @keys.partition_point(splitter => splitter < key)
   if at == @keys.size or @keys[at] != key { @keys.insert(at, key) }
 }
@@ -30,6 +46,9 @@ pub fn Splitters.add(edit self, key: Int) {
 // Returns a bucket's key if it can only hold one, in which case it needs no sorting.
 pub fn Splitters.only_key(self, bucket: Size) -> Int? {
   require bucket <= @keys.size
+  claim if result is some(only) {
+    every key: Int { @holds(bucket, key) == (key == only) }
+  }
 
   high = if bucket < @keys.size { @keys[bucket] } else { Int.max_value() }
   is_alone = if bucket == 0 {
@@ -43,6 +62,10 @@ pub fn Splitters.only_key(self, bucket: Size) -> Int? {
 
 // Returns the keys that a bucket can hold, unless it's the first or the last, which are unbounded.
 pub fn Splitters.between(self, bucket: Size) -> Range? {
+  claim if result is some(range) {
+    every key: Int { @holds(bucket, key) == (range.low <= key <= range.high) }
+  }
+
   if not (0 < bucket < @keys.size) { return none }
   Range { low: @keys[bucket - 1] + 1, high: @keys[bucket] }
 }

@@ -4,8 +4,8 @@
 // are listed in that order, which is what keeps equal keys in order. Records with the dominant key
 // aren't classified, and fill whole pages.
 
-import ./classifier { Classifier }
 import ./pages { Allocator, Page, Room }
+import ./routes { Dominant, Routes }
 
 // How many records are classified at a time, and how far ahead of those to fetch.
 const batch_size = 256
@@ -13,29 +13,6 @@ const read_ahead = 256
 
 // How many records ahead to fetch the page that the dominant key is filling.
 const write_ahead = 32
-
-// The key that has far more records than any other, and the bucket that it has to itself.
-pub data Dominant { key: Int, bucket: Size }
-
-// Where each key's records go.
-pub type Routes {
-  // It lacks the dominant key's splitter, so it doesn't count that key's bucket.
-  classifier: Classifier,
-  pub readonly dominant: Dominant?,
-  // Each bucket's group. These rise from 0 in steps of 1, and the dominant key's bucket is alone.
-  pub readonly groups: List<Size>,
-}
-
-pub fn Routes.new(splitters: [Int], dominant: Dominant?, take groups: List<Size>) -> Routes {
-  require groups.size == splitters.size + 1
-
-  others = splitters.filter(splitter => splitter != dominant?.key)
-  Routes { classifier: Classifier.new(others), dominant, groups }
-}
-
-inline fn Routes.bucket_of(self, class: Size) -> Size {
-  if @dominant is some(dominant) and class >= dominant.bucket { class + 1 } else { class }
-}
 
 pub data Layout {
   stripe_size: Size,
@@ -67,7 +44,7 @@ type Batch {
   size: Size where it <= batch_size = 0,
   keys: [Int; batch_size] = [0; batch_size],
   positions: [u8; batch_size] = [0; batch_size],
-  classes: [Int; batch_size] = [0; batch_size],
+  buckets: [Int; batch_size] = [0; batch_size],
 }
 
 // A cursor is a place in the stripe followed by its overflow, as a Room's `at` is.
@@ -79,7 +56,7 @@ type Scatter<T: Plain> {
   // Any record, to fill new pages of the overflow with.
   filler: T,
   blocks: List<Block> = [],
-  // Where each class's next record goes. At a multiple of the block size, it needs a new block.
+  // Where each bucket's next record goes. At a multiple of the block size, it needs a new block.
   cursors: List<Int>,
   // The dominant key's last page, where its next record goes, and where that page ends.
   dominant_page: Size = 0,
@@ -104,7 +81,7 @@ pub fn scatter<T: Plain>(
       batch.list_all(records[start..], key)
     }
 
-    routes.classifier.classify(batch.keys[..batch.size], edit batch.classes[..batch.size])
+    routes.classify(batch.keys[..batch.size], edit batch.buckets[..batch.size])
     state.place(batch, edit records[..start][..free], records[start..])
   }
 
@@ -116,9 +93,9 @@ fn Scatter.new(records: [T], routes: Routes, layout: Layout) -> Scatter<T> {
   require records.size > 0
 
   // The pages can be ahead of the reading by a batch, and by what's unused in blocks and pages.
-  class_count = routes.classifier.bucket_count
+  bucket_count = routes.groups.size
   group_count = routes.groups[routes.groups.size - 1] + 1
-  unused = class_count * (layout.block_size - 1) + (group_count + 1) * layout.page_size
+  unused = bucket_count * (layout.block_size - 1) + (group_count + 1) * layout.page_size
   var overflow = List<T>()
   overflow.reserve_exact(unused + if layout.is_in_place() { batch_size } else { records.size })
 
@@ -128,7 +105,7 @@ fn Scatter.new(records: [T], routes: Routes, layout: Layout) -> Scatter<T> {
     allocator: Allocator.new(layout.page_size, records.size, group_count),
     overflow,
     filler: records[0],
-    cursors: List.filled(class_count, 0),
+    cursors: List.filled(bucket_count, 0),
   }
 }
 
@@ -200,10 +177,10 @@ inline fn Batch.sift<T: Plain>(
 simd fn Scatter.place(edit self, batch: Batch, edit free: [T], unread: [T]) {
   mask = @layout.block_size - 1
   for i in 0..batch.size {
-    class = batch.classes[i]
-    var at = @cursors[class]
-    if at & mask == 0 { at = @open_block(class, free.size) }
-    @cursors[class] = at + 1
+    bucket = batch.buckets[i]
+    var at = @cursors[bucket]
+    if at & mask == 0 { at = @open_block(bucket, free.size) }
+    @cursors[bucket] = at + 1
     record = unread[batch.positions[i]]
     if at < free.size {
       free[at] = record
@@ -214,8 +191,7 @@ simd fn Scatter.place(edit self, batch: Batch, edit free: [T], unread: [T]) {
   }
 }
 
-fn Scatter.open_block(edit self, class: Size, free_size: Size) -> Size {
-  bucket = @routes.bucket_of(class)
+fn Scatter.open_block(edit self, bucket: Size, free_size: Size) -> Size {
   room = @allocate(bucket, @layout.block_size, free_size)
   @blocks.push(Block { bucket: u16(bucket), address: u32(room.address) })
   room.at
@@ -230,8 +206,7 @@ inline fn Scatter.allocate(edit self, bucket: Size, size: Size, free_size: Size)
 fn Scatter.finish(take self, record_count: Size) -> Stripe<T> {
   (starts, blocks) = by_bucket(@blocks, @routes.groups.size)
   var counts = List<u32>.filled(@routes.groups.size, 0), pages = (take @allocator).finish()
-  for class, cursor in @cursors {
-    bucket = @routes.bucket_of(class)
+  for bucket, cursor in @cursors {
     unused = Int(cursor).round_up(@layout.block_size) - cursor
     counts[bucket] = u32((starts[bucket + 1] - starts[bucket]) * @layout.block_size - unused)
   }

@@ -1,3 +1,4 @@
+import ../tests/dividing
 import ../tests/plain { Record, Shape }
 
 fn page_records(page: Page, records: [Record], overflow: [Record], layout: Layout) -> List<Record> {
@@ -16,7 +17,11 @@ fn checked_scatter(
 ) -> Stripe<Record> {
   input = plain.numbered(keys)
   var records = copy input
-  routes = Routes.new(splitters, dominant, List.filled_by(splitters.size + 1, bucket => bucket))
+  routes = Routes.new(
+    dividing.at_keys(splitters),
+    dominant,
+    List.filled_by(splitters.size + 1, bucket => bucket),
+  )
   stripe = scatter(edit records, routes, layout, record => record.key)
   expect layout.is_in_place() or records == input
 
@@ -56,7 +61,12 @@ test "each bucket gets its records in their first order" (
   keys: List<Int>,
   splitters: List<Int>,
 ) {
-  _ = checked_scatter([first] + keys, splitters.sorted(), none, layout_of(each(1, 4), true))
+  _ = checked_scatter(
+    [first] + keys,
+    Set.of(splitters).keys().sorted(),
+    none,
+    layout_of(each(1, 4), true),
+  )
 }
 
 test "that holds over several batches, with or without a dominant key" (shape: Shape, seed: Int) {

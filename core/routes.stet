@@ -1,0 +1,65 @@
+// Says where each key's records go.
+
+import ./classifier { Classifier }
+import ./splitters { Splitters }
+
+// The key that has far more records than any other, and the bucket that it has to itself.
+pub data Dominant { key: Int, bucket: Size }
+
+pub type Routes {
+  pub readonly dividers: Splitters,
+  // It lacks the dominant key's splitter, so it doesn't count that key's bucket.
+  classifier: Classifier,
+  pub readonly dominant: Dominant?,
+  // Each bucket's group. These rise from 0 in steps of 1, and the dominant key's bucket is alone.
+  pub readonly groups: List<Size>,
+} where groups.size > 0
+  claim @groups.size == @dividers.keys.size + 1
+  claim @classifier.splitters()
+    == if @dominant is some(dominant) and dominant.bucket < @dividers.keys.size {
+      @dividers.keys.without(dominant.bucket)
+    } else {
+      @dividers.keys
+    }
+  claim if @dominant is some(dominant) {
+    dominant.bucket < @dividers.keys.size and every key: Int {
+      @dividers.holds(dominant.bucket, key) == (key == dominant.key)
+    }
+  }
+
+pub fn Routes.new(dividers: Splitters, dominant: Dominant?, take groups: List<Size>) -> Routes {
+  require groups.size == dividers.keys.size + 1
+  require if dominant is some(one) {
+    one.bucket < dividers.keys.size and dividers.only_key(one.bucket) == one.key
+  }
+
+  claim identical(result.dividers, dividers)
+
+  var others = copy dividers.keys
+  if dominant is some(one) { _ = others.remove(one.bucket) }
+  Routes { dividers, classifier: Classifier.new(others), dominant, groups }
+}
+
+// Gives each key's bucket.
+pub simd fn Routes.classify(self, keys: [Int], edit buckets: [Int]) {
+  require buckets.size == keys.size
+  proved require every key in keys { key != @dominant?.key }
+  claim every i in 0..keys.size { @dividers.holds(buckets[i], keys[i]) }
+
+  @classifier.classify(keys, edit buckets)
+  dominant = @dominant else return
+  prove @dividers.holds(dominant.bucket, dominant.key)
+      and @dividers.keys[dominant.bucket] == dominant.key by {
+    prove @dividers.holds(dominant.bucket, @dividers.keys[dominant.bucket])
+  }
+
+  spec found = buckets
+  for i in 0..buckets.size {
+    invariant every k in 0..buckets.size {
+      if k < i { @dividers.holds(buckets[k], keys[k]) } else { buckets[k] == found[k] }
+    }
+
+    prove not @dividers.holds(dominant.bucket, keys[i])
+    buckets[i] += Int(buckets[i] >= dominant.bucket)
+  }
+}
