@@ -22,9 +22,7 @@ pub type Routes {
       @dividers.keys
     }
   claim if @dominant is some(dominant) {
-    dominant.bucket < @dividers.keys.size and every key: Int {
-      @dividers.holds(dominant.bucket, key) == (key == dominant.key)
-    }
+    dominant.bucket < @dividers.keys.size and @dividers.only_key(dominant.bucket) == dominant.key
   }
 
 pub fn Routes.new(dividers: Splitters, dominant: Dominant?, take groups: List<Size>) -> Routes {
@@ -48,10 +46,6 @@ pub simd fn Routes.classify(self, keys: [Int], edit buckets: [Int]) {
 
   @classifier.classify(keys, edit buckets)
   dominant = @dominant else return
-  prove @dividers.holds(dominant.bucket, dominant.key)
-      and @dividers.keys[dominant.bucket] == dominant.key by {
-    prove @dividers.holds(dominant.bucket, @dividers.keys[dominant.bucket])
-  }
 
   spec found = buckets
   for i in 0..buckets.size {
@@ -59,7 +53,12 @@ pub simd fn Routes.classify(self, keys: [Int], edit buckets: [Int]) {
       if k < i { @dividers.holds(buckets[k], keys[k]) } else { buckets[k] == found[k] }
     }
 
-    prove not @dividers.holds(dominant.bucket, keys[i])
+    proof @dominant_is_alone(dominant, keys[i])
     buckets[i] += Int(buckets[i] >= dominant.bucket)
   }
+}
+
+pub proof fn Routes.dominant_is_alone(self, dominant: Dominant, key: Int) {
+  require @dominant == dominant
+  claim @dividers.holds(dominant.bucket, key) == (key == dominant.key)
 }

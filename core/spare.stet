@@ -7,10 +7,11 @@
 import parallel
 
 import ./copying { PageCopy }
+import ./directory { Directory }
 import ./pages { Page, Place }
 import ./routes { Routes }
 import ./schedule { Board, Move, Span }
-import ./stripes { Directory, Layout }
+import ./stripes { Layout }
 import ./trading
 
 pub type Spare<T: Plain> {
@@ -61,18 +62,19 @@ pub fn scatter<T: Plain>(
 
   var all_pages = List<Page>(), lists = List<List<T>>(), directories = List<(Directory, Size)>()
   var bounds = List.filled(routes.groups.size + 1, 0)
-  all_pages.reserve_exact(scattered.sum(stripe => stripe.pages.size))
+  all_pages.reserve_exact(scattered.sum(stripe => stripe.page_groups.size))
   for stripe in take scattered {
     first_slot = edges[directories.size] / layout.page_size
     for bucket, count in stripe.directory.counts { bounds[bucket + 1] += count }
     directories.push((take stripe.directory, all_pages.size))
-    for page in take stripe.pages {
-      place: Place = match page.place {
-        :slot(slot) => :slot(first_slot + slot)
-        :outside(_, start) => :outside(list: lists.size, start)
+    for number, group in stripe.page_groups {
+      place: Place = if number < stripe.slot_count and group is not none {
+        :slot(first_slot + number)
+      } else {
+        :outside(list: lists.size, start: max(number - stripe.slot_count, 0) * layout.page_size)
       }
 
-      all_pages.push(Page { ..page, place })
+      all_pages.push(Page { group: group else 0, size: layout.page_size, place })
     }
 
     lists.push(take stripe.overflow)
@@ -83,10 +85,17 @@ pub fn scatter<T: Plain>(
   var dominant_pages = List<Size>(), dominant_bounds = List<Int>()
   if routes.dominant is some(dominant) {
     dominant_bounds.push(bounds[dominant.bucket])
-    for number, page in all_pages {
-      if page.group != routes.groups[dominant.bucket] { continue }
-      dominant_bounds.push(dominant_bounds[dominant_pages.size] + page.size)
-      dominant_pages.push(number)
+    for (listed, first_page) in directories {
+      var left = Int(listed.counts[dominant.bucket])
+      for address in listed.blocks[
+        listed.starts[dominant.bucket]..listed.starts[dominant.bucket + 1]
+      ] {
+        number = first_page + Int(address) / layout.page_size
+        all_pages[number].size = min(left, layout.page_size)
+        dominant_bounds.push(dominant_bounds[dominant_pages.size] + all_pages[number].size)
+        dominant_pages.push(number)
+        left -= layout.page_size
+      }
     }
   }
 
@@ -265,9 +274,9 @@ fn Spare.pieces(self, bucket: Size, source: Surroundings<T>) -> List<[T]> {
   page_bits = page_size.trailing_zeros()
   var found = List<[T]>()
   found.reserve_exact((@bounds[bucket + 1] - @bounds[bucket]) / block_size + @directories.size)
-  for (directory, first_page) in @directories {
-    var left = Int(directory.counts[bucket])
-    for address in directory.blocks[directory.starts[bucket]..directory.starts[bucket + 1]] {
+  for (listed, first_page) in @directories {
+    var left = Int(listed.counts[bucket])
+    for address in listed.blocks[listed.starts[bucket]..listed.starts[bucket + 1]] {
       page = @page_records(first_page + (Int(address) >> page_bits), source)
       found.push(page[Int(address) & (page_size - 1)..][..min(left, block_size)])
       left -= block_size

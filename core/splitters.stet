@@ -21,6 +21,7 @@ pub type Splitters { pub readonly keys: List<Int> = [] }
 // Whether a key belongs in a bucket.
 pub spec fn Splitters.holds(self, bucket: Int, key: Int) -> Bool {
   0 <= bucket <= @keys.size
+    and Int.min_value() <= key <= Int.max_value()
     and (bucket == 0 or @keys[bucket - 1] < key)
     and (bucket == @keys.size or key <= @keys[bucket])
 }

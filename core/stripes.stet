@@ -2,9 +2,13 @@
 //
 // Each bucket fills one small block after another, which it takes from its group's page. Its blocks
 // are listed in that order, which is what keeps equal keys in order. Records with the dominant key
-// aren't classified, and fill whole pages.
+// aren't classified, and their blocks are whole pages.
 
-import ./pages { Allocator, Page, Room }
+part proofs/stripes
+
+import ./directory { Block, Directory, Lane }
+import ./order { joined }
+import ./pages { Allocator, Room }
 import ./routes { Dominant, Routes }
 
 // How many records are classified at a time, and how far ahead of those to fetch.
@@ -21,8 +25,8 @@ pub data Layout {
   // About how many waves the output is written in. With one, the input is left as it is till then.
   wave_count: Size where it > 0,
 }
-  where block_size.is_power_of_two(),
-    page_size > 0,
+  where 0 < block_size <= page_size,
+    page_size.is_power_of_two(),
     page_size % block_size == 0,
     stripe_size > 0,
     stripe_size % page_size == 0
@@ -30,14 +34,43 @@ pub data Layout {
 // Whether pages may overwrite the input.
 pub fn Layout.is_in_place(self) -> Bool { @wave_count > 1 }
 
-// Bucket `b` has `counts[b]` records, in blocks at the addresses
-// `blocks[starts[b]..starts[b + 1]]`. Only its last block may be short. The dominant key's bucket
-// has no blocks.
-pub data Directory { counts: List<u32>, starts: List<u32>, blocks: List<u32> }
+pub fn Layout.block_size_for(self, bucket: Size, routes: Routes) -> Size {
+  if bucket == routes.dominant?.bucket { @page_size } else { @block_size }
+}
 
-pub data Stripe<T: Plain> { overflow: List<T>, pages: List<Page>, directory: Directory }
+// Its pages are the stripe's first `slot_count` slots, and then those of the overflow.
+pub data Stripe<T: Plain> {
+  slot_count: Size,
+  overflow: List<T>,
+  page_groups: List<Size?>,
+  directory: Directory,
+  lanes: ProofOnly<List<Lane<T>>>,
+}
 
-type Block { bucket: u16, address: u32 }
+// Whether the directory says where each bucket's records are. `after` is what's left in the stripe.
+pub spec fn Stripe.is_sound(self, after: [T], routes: Routes, layout: Layout) -> Bool {
+  @slot_count * layout.page_size <= after.size
+    and @page_groups.size * layout.page_size == @slot_count * layout.page_size + @overflow.size
+    and @lanes.size == routes.groups.size
+    and @directory.counts.size == @lanes.size
+    and every bucket in 0..@lanes.size {
+      @lanes[bucket].size == layout.block_size_for(bucket, routes)
+        and @directory.lists(bucket, @lanes[bucket])
+        and @lanes[bucket].is_in(after[..@slot_count * layout.page_size] + @overflow)
+    }
+}
+
+// Whether each bucket's lane has its records from `input`, in their order.
+pub spec fn has_members<T: Plain>(
+  lanes: [Lane<T>],
+  input: [T],
+  routes: Routes,
+  key: fn(T) -> Int,
+) -> Bool {
+  every bucket in 0..lanes.size {
+    identical(joined(lanes[bucket].pieces), routes.dividers.members(input, bucket, key))
+  }
+}
 
 // The records of one batch that don't have the dominant key.
 type Batch {
@@ -47,21 +80,24 @@ type Batch {
   buckets: [Int; batch_size] = [0; batch_size],
 }
 
-// A cursor is a place in the stripe followed by its overflow, as a Room's `at` is.
+// Whether the batch has just these records, from among the unread ones.
+spec fn Batch.lists<T: Exact>(self, listed: [T], unread: [T], key: fn(T) -> Int) -> Bool {
+  listed.size == @size and every i in 0..@size {
+    @positions[i] < unread.size
+      and identical(unread[@positions[i]], listed[i])
+      and @keys[i] == key(listed[i])
+  }
+}
+
 type Scatter<T: Plain> {
-  routes: read Routes,
-  layout: Layout,
   allocator: Allocator,
   overflow: List<T>,
   // Any record, to fill new pages of the overflow with.
   filler: T,
   blocks: List<Block> = [],
-  // Where each bucket's next record goes. At a multiple of the block size, it needs a new block.
-  cursors: List<Int>,
-  // The dominant key's last page, where its next record goes, and where that page ends.
-  dominant_page: Size = 0,
-  dominant_cursor: Size = 0,
-  dominant_end: Size = 0,
+  // What's left of each bucket's last block.
+  cursors: List<Room>,
+  lanes: ProofOnly<List<Lane<T>>>,
 }
 
 pub fn scatter<T: Plain>(
@@ -71,100 +107,260 @@ pub fn scatter<T: Plain>(
   key: pure fn(T) -> Int,
 ) -> Stripe<T> {
   require records.size > 0
+  claim result.is_sound(records, routes, layout)
+    and has_members(result.lanes, old records, routes, key)
+  claim layout.is_in_place() or identical(records, old records)
 
-  var state = Scatter.new(records, routes, layout), batch = Batch {}
-  for start in 0..records.size by batch_size {
-    free = if layout.is_in_place() { start } else { 0 }
-    if routes.dominant is some(dominant) {
-      state.sift(dominant, edit records[..start][..free], records[start..], edit batch, key)
-    } else {
-      batch.list_all(records[start..], key)
+  slot_count = if layout.is_in_place() { records.size / layout.page_size } else { 0 }
+  slots_end = slot_count * layout.page_size
+  var state = Scatter.new(records, slot_count, routes, layout), batch = Batch {}, start = 0
+  while start < records.size {
+    invariant 0 <= start <= records.size and identical(records[start..], (old records)[start..])
+    invariant slots_end > 0 or identical(records, old records)
+    invariant state.allocator.overflow_start == slots_end
+    invariant state.is_sound(records[..min(start, slots_end)], routes, layout)
+    invariant has_members(state.lanes, (old records)[..start], routes, key)
+
+    (free, size) = (min(start, slots_end), min(records.size - start, batch_size))
+    spec lanes = state.lanes
+    state.scatter_batch(
+      edit records[..start][..free],
+      records[start..],
+      edit batch,
+      routes,
+      layout,
+      key,
+    )
+    prove every bucket in 0..lanes.size {
+      identical(
+        joined(state.lanes[bucket].pieces),
+        routes.dividers.members((old records)[..start + size], bucket, key),
+      )
+    } by {
+      prove identical(
+        (old records)[..start + size],
+        (old records)[..start] + records[start..][..size],
+      )
+      members_joined(routes, (old records)[..start], records[start..][..size], bucket, key)
     }
 
-    routes.classify(batch.keys[..batch.size], edit batch.buckets[..batch.size])
-    state.place(batch, edit records[..start][..free], records[start..])
+    proof more_is_free(
+      state,
+      records[..free],
+      records[..min(start + size, slots_end)],
+      routes,
+      layout,
+    )
+    start += size
   }
 
-  state.finish(records.size)
+  prove identical((old records)[..start], old records)
+  state.finish(records, slot_count, routes, layout)
 }
 
-fn Scatter.new(records: [T], routes: Routes, layout: Layout) -> Scatter<T> {
-  from routes
+fn Scatter.new(records: [T], slot_count: Size, routes: Routes, layout: Layout) -> Scatter<T> {
   require records.size > 0
+  claim result.allocator.overflow_start == slot_count * layout.page_size
+  claim result.is_sound(records[..0], routes, layout)
+  claim every lane in result.lanes { lane.pieces.size == 0 }
 
   // The pages can be ahead of the reading by a batch, and by what's unused in blocks and pages.
   bucket_count = routes.groups.size
-  group_count = routes.groups[routes.groups.size - 1] + 1
+  group_count = routes.groups[bucket_count - 1] + 1
   unused = bucket_count * (layout.block_size - 1) + (group_count + 1) * layout.page_size
   var overflow = List<T>()
   overflow.reserve_exact(unused + if layout.is_in_place() { batch_size } else { records.size })
 
   Scatter {
-    routes,
-    layout,
-    allocator: Allocator.new(layout.page_size, records.size, group_count),
+    allocator: Allocator.new(layout.page_size, slot_count, group_count),
     overflow,
     filler: records[0],
-    cursors: List.filled(bucket_count, 0),
+    cursors: List.filled(bucket_count, Room { start: 0, end: 0 }),
+    lanes: proof_only(
+      range_list(0, bucket_count).map(bucket => Lane<T> {
+        size: block_size_of(bucket, routes, layout),
+        rooms: [],
+        pieces: [],
+      })
+    ),
   }
 }
 
-simd fn Batch.list_all<T: Plain>(edit self, unread: [T], key: pure fn(T) -> Int) {
+// `free` is the start of the stripe, as far as it may be overwritten.
+fn Scatter.scatter_batch(
+  edit self,
+  edit free: [T],
+  unread: [T],
+  edit batch: Batch,
+  routes: Routes,
+  layout: Layout,
+  key: pure fn(T) -> Int,
+) {
+  proved require @is_sound(free, routes, layout)
+  claim @is_sound(free, routes, layout)
+    and @allocator.overflow_start == old @allocator.overflow_start
+  claim every bucket in 0..routes.groups.size {
+    identical(
+      joined(@lanes[bucket].pieces),
+      joined((old @lanes)[bucket].pieces)
+        + routes.dividers.members(unread[..min(unread.size, batch_size)], bucket, key),
+    )
+  }
+
+  spec all = unread[..min(unread.size, batch_size)]
+  listed = if routes.dominant is some(dominant) {
+    @sift(dominant, edit free, unread, edit batch, routes, layout, key)
+  } else {
+    batch.list_all(unread, key)
+  }
+
+  prove every bucket in 0..routes.groups.size {
+    identical(
+      joined(@lanes[bucket].pieces) + routes.dividers.members(listed, bucket, key),
+      joined((old @lanes)[bucket].pieces) + routes.dividers.members(all, bucket, key),
+    )
+  } by {
+    if routes.dominant is some(dominant) { sifted_members(routes, dominant, all, bucket, key) }
+  }
+
+  prove every i in 0..batch.size {
+    batch.keys[i] == key(listed[i]) and key(listed[i]) != routes.dominant?.key
+  }
+
+  routes.classify(batch.keys[..batch.size], edit batch.buckets[..batch.size])
+  @place(batch, edit free, unread, routes, layout, listed, key)
+}
+
+simd fn Batch.list_all<T: Plain>(
+  edit self,
+  unread: [T],
+  key: pure fn(T) -> Int,
+) -> ProofOnly<List<T>> {
+  claim identical(result, unread[..min(unread.size, batch_size)]) and @lists(result, unread, key)
+
   @size = min(unread.size, batch_size)
   for i in 0..@size {
     unread.prefetch(i + read_ahead)
     (@keys[i], @positions[i]) = (key(unread[i]), u8(i))
   }
+
+  proof_only(unread[..@size])
 }
 
 // Goes through the next batch. Records with the dominant key are written to its pages, and the
-// others are listed. `free` is the start of the stripe, as far as it may be overwritten.
+// others are listed.
 simd fn Scatter.sift(
   edit self,
   dominant: Dominant,
   edit free: [T],
   unread: [T],
   edit batch: Batch,
+  routes: Routes,
+  layout: Layout,
   key: pure fn(T) -> Int,
-) {
+) -> ProofOnly<List<T>> {
+  proved require @is_sound(free, routes, layout), dominant.bucket < routes.groups.size
+  spec all = unread[..min(unread.size, batch_size)]
+  claim @is_sound(free, routes, layout)
+    and @allocator.overflow_start == old @allocator.overflow_start
+  claim identical(result, other_keys(all, dominant.key, key)) and batch.lists(result, unread, key)
+  claim @has_added(old self, dominant.bucket, order.with_key(all, dominant.key, key))
+
   batch.size = 0
   size = min(unread.size, batch_size)
-  var done = 0
+  var done = 0, listed: ProofOnly<List<T>> = proof_only([])
   while done < size {
-    if @dominant_cursor == @dominant_end {
-      page = @allocate(dominant.bucket, @layout.page_size, free.size)
-      (@dominant_cursor, @dominant_end) = (page.at, page.at + @layout.page_size)
-      @dominant_page = page.address / @layout.page_size
+    invariant 0 <= done <= size and batch.size <= done
+    invariant @is_sound(free, routes, layout)
+      and @allocator.overflow_start == old @allocator.overflow_start
+    invariant identical(listed, other_keys(unread[..done], dominant.key, key))
+      and batch.lists(listed, unread, key)
+    invariant @has_added(
+      old self,
+      dominant.bucket,
+      order.with_key(unread[..done], dominant.key, key),
+    )
+    decreases size - done
+
+    if @cursors[dominant.bucket].start == @cursors[dominant.bucket].end {
+      @open_block(dominant.bucket, free, routes, layout)
     }
 
-    (at, end, offset) = (@dominant_cursor, @dominant_end, @allocator.overflow_start)
-    edit room = if at < offset { free[at..end] } else { @overflow[at - offset..end - offset] }
-    stop = min(size, done + room.size)
-    @dominant_cursor += batch.sift(unread[..stop], done, dominant.key, edit room, key)
+    Room { start, end } = @cursors[dominant.bucket]
+    offset = @allocator.overflow_start
+    stop = min(size, done + end - start)
+    spec (opened, was_free) = (self, free)
+    proof cursor_is_in_pages(self, free, dominant.bucket, routes, layout)
+    used = if start < offset {
+      batch.sift(unread, done, stop, dominant.key, edit free[start..end], edit listed, key)
+    } else {
+      batch.sift(
+        unread,
+        done,
+        stop,
+        dominant.key,
+        edit @overflow[start - offset..end - offset],
+        edit listed,
+        key,
+      )
+    }
+
+    spec added = if start < offset {
+      free[start..end][..used]
+    } else {
+      @overflow[start - offset..end - offset][..used]
+    }
+
+    @cursors[dominant.bucket].start += u32(used)
+    @lanes = proof_only(extended(@lanes, dominant.bucket, added))
+    proof wrote_at_cursor(self, free, opened, was_free, dominant.bucket, added, routes, layout)
+    proof order.with_key_joined(unread[..done], unread[done..stop], dominant.key, key)
+    prove identical(unread[..stop], unread[..done] + unread[done..stop])
     done = stop
   }
+
+  listed
 }
 
-// Sifts the records after the first `done`, and returns how many it has put in `room`. Each is
+// Sifts the records from `start` up to `end`, and returns how many it has put in `room`. Each is
 // written both ways and kept by one, since a branch would often be mispredicted.
 inline fn Batch.sift<T: Plain>(
   edit self,
-  records: [T],
-  done: Size,
+  unread: [T],
+  start: Size,
+  end: Size,
   dominant_key: Int,
   edit room: [T],
+  edit listed: ProofOnly<List<T>>,
   key: pure fn(T) -> Int,
 ) -> Size {
-  require @size <= done <= records.size <= batch_size, records.size - done <= room.size
+  require @size <= start <= end <= min(unread.size, batch_size), end - start <= room.size
+  proved require identical(listed, other_keys(unread[..start], dominant_key, key))
+    and @lists(listed, unread, key)
+  claim identical(listed, other_keys(unread[..end], dominant_key, key))
+    and @lists(listed, unread, key)
+    and @size <= end
+  claim result <= room.size
+    and identical(room[..result], order.with_key(unread[start..end], dominant_key, key))
 
   var used = 0, count = Int(@size)
-  for i in done..records.size {
-    records.prefetch(i + read_ahead)
-    record = records[i]
+  for i in start..end {
+    invariant 0 <= used <= i - start and 0 <= count <= i
+    invariant identical(room[..used], order.with_key(unread[start..i], dominant_key, key))
+    invariant identical(listed, other_keys(unread[..i], dominant_key, key)) and listed.size == count
+    invariant every k in 0..count {
+      @positions[k] < unread.size
+        and identical(unread[@positions[k]], listed[k])
+        and @keys[k] == key(listed[k])
+    }
+
+    unread.prefetch(i + read_ahead)
+    record = unread[i]
     found = key(record)
     room.prefetch(used + write_ahead)
     room[used] = record
     (@keys[count], @positions[count]) = (found, u8(i))
+    listed = proof_only(if found == dominant_key { listed } else { listed + [record] })
     used += Int(found == dominant_key)
     count += Int(found != dominant_key)
   }
@@ -174,62 +370,127 @@ inline fn Batch.sift<T: Plain>(
 }
 
 // Writes each of a batch's records to its bucket's block.
-simd fn Scatter.place(edit self, batch: Batch, edit free: [T], unread: [T]) {
-  mask = @layout.block_size - 1
+simd fn Scatter.place(
+  edit self,
+  batch: Batch,
+  edit free: [T],
+  unread: [T],
+  routes: Routes,
+  layout: Layout,
+  listed: ProofOnly<List<T>>,
+  key: pure fn(T) -> Int,
+) {
+  proved require @is_sound(free, routes, layout), batch.lists(listed, unread, key)
+  proved require every i in 0..batch.size { routes.dividers.holds(batch.buckets[i], batch.keys[i]) }
+  claim @is_sound(free, routes, layout)
+    and @allocator.overflow_start == old @allocator.overflow_start
+  claim every bucket in 0..routes.groups.size {
+    identical(
+      joined(@lanes[bucket].pieces),
+      joined((old @lanes)[bucket].pieces) + routes.dividers.members(listed, bucket, key),
+    )
+  }
+
   for i in 0..batch.size {
+    invariant @is_sound(free, routes, layout)
+      and @allocator.overflow_start == old @allocator.overflow_start
+    invariant every bucket in 0..routes.groups.size {
+      identical(
+        joined(@lanes[bucket].pieces),
+        joined((old @lanes)[bucket].pieces) + routes.dividers.members(listed[..i], bucket, key),
+      )
+    }
+
     bucket = batch.buckets[i]
-    var at = @cursors[bucket]
-    if at & mask == 0 { at = @open_block(bucket, free.size) }
-    @cursors[bucket] = at + 1
-    record = unread[batch.positions[i]]
-    if at < free.size {
-      free[at] = record
-      free.prefetch(at + 1)
-    } else {
-      @overflow[at - @allocator.overflow_start] = record
+    if @cursors[bucket].start == @cursors[bucket].end { @open_block(bucket, free, routes, layout) }
+    @put(bucket, unread[batch.positions[i]], edit free, routes, layout)
+    prove every other in 0..routes.groups.size {
+      identical(
+        routes.dividers.members(listed[..i + 1], other, key),
+        routes.dividers.members(listed[..i], other, key)
+          + if other == bucket { [listed[i]] } else { [] },
+      )
+    } by {
+      one_more_member(routes, listed, i, bucket, other, key)
     }
   }
 }
 
-fn Scatter.open_block(edit self, bucket: Size, free_size: Size) -> Size {
-  room = @allocate(bucket, @layout.block_size, free_size)
-  @blocks.push(Block { bucket: u16(bucket), address: u32(room.address) })
-  room.at
+inline fn Scatter.put(
+  edit self,
+  bucket: Size,
+  record: T,
+  edit free: [T],
+  _routes: Routes,
+  _layout: Layout,
+) {
+  proved require @is_sound(free, _routes, _layout),
+    bucket < @cursors.size and @cursors[bucket].start < @cursors[bucket].end
+  claim @is_sound(free, _routes, _layout)
+    and @allocator.overflow_start == old @allocator.overflow_start
+  claim @has_added(old self, bucket, [record])
+
+  at = Int(@cursors[bucket].start)
+  @cursors[bucket].start = u32.wrap(at + 1)
+  if at < free.size {
+    free[at] = record
+    free.prefetch(at + 1)
+  } else {
+    @overflow[at - @allocator.overflow_start] = record
+  }
+
+  @lanes = proof_only(extended(@lanes, bucket, [record]))
+  proof wrote_at_cursor(self, free, old self, old free, bucket, [record], _routes, _layout)
 }
 
-inline fn Scatter.allocate(edit self, bucket: Size, size: Size, free_size: Size) -> Room {
-  room = @allocator.allocate(@routes.groups[bucket], size, free_size)
+fn Scatter.open_block(edit self, bucket: Size, free: [T], routes: Routes, layout: Layout) {
+  require bucket < @cursors.size
+  proved require @is_sound(free, routes, layout), @cursors[bucket].start == @cursors[bucket].end
+  claim @is_sound(free, routes, layout)
+    and @allocator.overflow_start == old @allocator.overflow_start
+  claim @cursors.size == old @cursors.size and @cursors[bucket].start < @cursors[bucket].end
+  claim @has_added(old self, bucket, [])
+
+  room =
+    @allocator.allocate(routes.groups[bucket], layout.block_size_for(bucket, routes), free.size)
   @overflow.grow_to(@allocator.overflow_size, @filler)
-  room
+  block = Block { bucket: u16(bucket), address: room.start }
+  @blocks.push(block)
+  @cursors[bucket] = room
+  @lanes = proof_only(opened(@lanes, bucket, room))
+  proof opened_block(self, old self, free, block, room, routes, layout)
 }
 
-fn Scatter.finish(take self, record_count: Size) -> Stripe<T> {
-  (starts, blocks) = by_bucket(@blocks, @routes.groups.size)
-  var counts = List<u32>.filled(@routes.groups.size, 0), pages = (take @allocator).finish()
+fn Scatter.finish(
+  take self,
+  records: [T],
+  slot_count: Size,
+  routes: Routes,
+  layout: Layout,
+) -> Stripe<T> {
+  proved require @allocator.overflow_start == slot_count * layout.page_size <= records.size
+  proved require @is_sound(records[..@allocator.overflow_start], routes, layout)
+  claim result.is_sound(records, routes, layout) and identical(result.lanes, @lanes)
+
+  (starts, blocks) = directory.by_bucket(@blocks, @cursors.size)
+  var counts = List<u32>()
   for bucket, cursor in @cursors {
-    unused = Int(cursor).round_up(@layout.block_size) - cursor
-    counts[bucket] = u32((starts[bucket + 1] - starts[bucket]) * @layout.block_size - unused)
+    invariant counts.size == bucket
+      and every done in 0..bucket { counts[done] == joined(@lanes[done].pieces).size }
+
+    proof counted(self, records[..@allocator.overflow_start], bucket, routes, layout)
+    block_count = Int(starts[bucket + 1] - starts[bucket])
+    counts.push(
+      u32(block_count * layout.block_size_for(bucket, routes) - (cursor.end - cursor.start))
+    )
   }
 
-  if @routes.dominant is some(dominant) {
-    counts[dominant.bucket] = u32(record_count - counts.sum(count => Int(count)))
-    pages[@dominant_page].size -= @dominant_end - @dominant_cursor
+  proof finished(self, records[..@allocator.overflow_start], routes, layout)
+  Stripe {
+    slot_count,
+    page_groups: @allocator.page_groups,
+    lanes: @lanes,
+    overflow: take @overflow,
+    directory: Directory { counts, starts, blocks },
   }
-
-  Stripe { overflow: take @overflow, pages, directory: Directory { counts, starts, blocks } }
-}
-
-// Returns a directory's starts and blocks.
-fn by_bucket(written: [Block], bucket_count: Size) -> (List<u32>, List<u32>) {
-  var starts = List<u32>.filled(bucket_count + 1, 0)
-  for block in written { starts[block.bucket + 1] += 1 }
-  for bucket in 1..starts.size { starts[bucket] += starts[bucket - 1] }
-
-  var blocks = List<u32>.filled(written.size, 0), next = copy starts
-  for block in written {
-    blocks[next[block.bucket]] = block.address
-    next[block.bucket] += 1
-  }
-
-  (starts, blocks)
 }

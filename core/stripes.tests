@@ -1,13 +1,6 @@
 import ../tests/dividing
 import ../tests/plain { Record, Shape }
 
-fn page_records(page: Page, records: [Record], overflow: [Record], layout: Layout) -> List<Record> {
-  match page.place {
-    :slot(slot) => copy records[slot * layout.page_size..][..page.size]
-    :outside(_, start) => copy overflow[start..start + page.size]
-  }
-}
-
 // Scatters the keys with a group for each bucket, and reads each bucket back.
 fn checked_scatter(
   keys: [Int],
@@ -25,23 +18,21 @@ fn checked_scatter(
   stripe = scatter(edit records, routes, layout, record => record.key)
   expect layout.is_in_place() or records == input
 
-  contents = stripe.pages.map(page => page_records(page, records, stripe.overflow, layout))
+  image = records[..stripe.slot_count * layout.page_size] + stripe.overflow
   Directory { counts, starts, blocks } = stripe.directory
   for bucket in 0..=splitters.size {
+    size = if bucket == dominant?.bucket { layout.page_size } else { layout.block_size }
     var found = List<Record>()
     for address in blocks[starts[bucket]..starts[bucket + 1]] {
-      (page, offset) = (Int(address) / layout.page_size, Int(address) % layout.page_size)
-      expect stripe.pages[page].group == bucket
-      found.extend(contents[page][offset..offset + layout.block_size])
-    }
-
-    for number, page in stripe.pages {
-      if page.group == bucket and bucket == dominant?.bucket { found.extend(contents[number]) }
+      expect stripe.page_groups[Int(address) / layout.page_size] == bucket
+      found.extend(image[address..Int(address) + size])
     }
 
     expected = input.filter(record => splitters.count(key => key < record.key) == bucket)
     expect counts[bucket] == expected.size and found[..expected.size] == expected
-    expect found.size < expected.size + layout.block_size
+
+    // The dominant key's next page is opened before there's a record for it.
+    expect found.size < expected.size + size + Int(bucket == dominant?.bucket)
   }
 
   stripe
