@@ -5,6 +5,7 @@
 pub module
 
 import ./core/distribution { Settings }
+import ./core/order
 import ./core/report
 import ./core/splitting
 
@@ -25,11 +26,56 @@ pub fn sort<T: Plain>(
   key: pure fn(T) -> Int,
   limit: Limit = default_limit,
 ) -> Report {
-  tested claim records.is_sorted_by(key)
-  tested claim result.buckets.sum(bucket => bucket.size) == records.size
-  claim every bucket in result.buckets { bucket.size <= limit or bucket.low == bucket.high }
+  // The records come back in order of their keys, with none lost, repeated or changed.
+  claim records.is_sorted_by(key) and is_permutation(records, old records)
 
-  splitting.sort(edit records, Settings { limit: min(limit, default_limit) }, key)
+  // Records with equal keys stay in the order that they were given.
+  claim every wanted: Int {
+    identical(
+      records.filter(record => key(record) == wanted),
+      (old records).filter(record => key(record) == wanted),
+    )
+  }
+
+  // The buckets cover the records exactly, one after another, and no key is in two of them.
+  claim result.buckets.sum(bucket => bucket.size) == records.size
+  claim every k, bucket in result.buckets {
+    if k == 0 {
+      bucket.start == 0
+    } else {
+      previous = result.buckets[k - 1]
+      bucket.start == previous.start + previous.size and previous.high < bucket.low
+    }
+  }
+
+  // A bucket's `low` and `high` are its real keys. It's within the limit unless all those are
+  // equal.
+  claim every bucket in result.buckets {
+    bucket.start + bucket.size <= records.size
+      and bucket.low == key(records[bucket.start])
+      and bucket.high == key(records[bucket.start + bucket.size - 1])
+  }
+
+  claim every bucket in result.buckets { bucket.size <= limit or bucket.low == bucket.high }
+  claim every bucket in result.buckets {
+    bucket.size <= min(limit, default_limit)
+      or every record in records[bucket.start..bucket.start + bucket.size] {
+        key(record) == bucket.low
+      }
+  }
+
+  // However the keys are arranged, no record is split more than 65 times.
+  claim every bucket in result.buckets { bucket.depth <= 65 }
+
+  balance = splitting.sort(edit records, Settings { limit: min(limit, default_limit) }, key)
+  proof order.keeps_every_record(records, old records, key)
+  prove every wanted: Int {
+    identical(order.with_key(records, wanted, key), order.with_key(old records, wanted, key))
+  } by {
+    order.keeps_key(records, old records, wanted, key)
+  }
+
+  balance
 }
 
 // Returns a key that sorts as the u64 does. Narrower integers are keys already.

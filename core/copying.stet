@@ -4,9 +4,6 @@ import parallel
 
 import ./order { joined }
 
-// How many tasks share a list of copies.
-pub const task_count = 32
-
 // How far ahead to fetch, in records and in the short pieces of a bucket.
 const records_ahead = 64
 const pieces_ahead = 4
@@ -26,25 +23,156 @@ pub simd fn copy_records<T: Plain>(source: [T], edit target: [T]) {
   }
 }
 
-// Where a page starts in the list that it's copied from, and in the one that it's copied to.
+// Whether the `size` records at `at` in `target` are those at `start` in `source`.
+pub spec fn is_copy<T: Exact>(target: [T], at: Int, source: [T], start: Int, size: Int) -> Bool {
+  size >= 0
+    and 0 <= at <= target.size - size
+    and 0 <= start <= source.size - size
+    and identical(target[at..at + size], source[start..start + size])
+}
+
+// Where a page starts in the list before it's copied, and where its copy starts.
 pub data PageCopy { source: Size, target: Size }
 
+// Whether any of the copies writes to a place.
+pub spec fn overwrites(copies: [PageCopy], page_size: Int, at: Int) -> Bool {
+  any page in copies { page.target <= at < page.target + page_size }
+}
+
+// Copies pages from between `start` and `end` to other parts of the list.
 pub fn copy_pages<T: Plain>(
-  take copies: List<PageCopy>,
+  copies: [PageCopy],
+  page_size: Size,
+  edit records: [T],
+  start: Size,
+  end: Size,
+) {
+  require start <= end <= records.size
+  claim every page in copies {
+    is_copy(records, page.target, old records, page.source, page_size)
+  }
+
+  claim every at in 0..records.size {
+    identical(records[at], (old records)[at]) or overwrites(copies, page_size, at)
+  }
+
+  sorted = by_target(copies, page_size)
+  middle = sorted.partition_point(page => page.target < start)
+  (down, up) = (sorted[..middle], sorted[middle..])
+  copy_sorted(down, page_size, records[start..end], start, edit records[..start], 0)
+  spec halfway = records
+  copy_sorted(up, page_size, records[start..end], start, edit records[end..], end)
+  prove every k in 0..sorted.size {
+    is_copy(records, sorted[k].target, old records, sorted[k].source, page_size)
+  } by {
+    if k < middle { prove down[k] == sorted[k] } else { prove up[k - middle] == sorted[k] }
+  }
+
+  prove every at in 0..records.size {
+    identical(records[at], (old records)[at]) or overwrites(sorted, page_size, at)
+  } by {
+    if at < start {
+      prove identical(records[at], halfway[..start][at])
+    } else if at >= end {
+      prove identical(records[at], records[end..][at - end])
+    }
+  }
+}
+
+spec fn are_apart(copies: [PageCopy], page_size: Int) -> Bool {
+  every j in 0..copies.size {
+    every i in 0..j { copies[i].target + page_size <= copies[j].target }
+  }
+}
+
+fn by_target(copies: [PageCopy], page_size: Size) -> List<PageCopy> {
+  claim are_apart(result, page_size)
+  claim (every page in copies { result.has(page) }) and every page in result { copies.has(page) }
+
+  var sorted = copy copies
+  sorted.sort_by_int(page => page.target)
+  for k in 1..sorted.size {
+    invariant are_apart(sorted[..min(k, sorted.size)], page_size)
+
+    if sorted[k].target - sorted[k - 1].target < page_size {
+      panic("no two pages are copied to one place")
+    }
+  }
+
+  sorted
+}
+
+// `source` and `target` are the parts of the list that begin at `source_start` and `target_start`.
+fn copy_sorted<T: Plain>(
+  copies: [PageCopy],
   page_size: Size,
   source: [T],
+  source_start: Size,
   edit target: [T],
+  target_start: Size,
 ) {
+  proved require are_apart(copies, page_size)
+  claim every page in copies {
+    is_copy(target, page.target - target_start, source, page.source - source_start, page_size)
+  }
+
+  claim every at in 0..target.size {
+    identical(target[at], (old target)[at]) or overwrites(copies, page_size, target_start + at)
+  }
+
   if copies.is_empty() { return }
-  copies.sort_by_int(page => page.target)
-  batches = copies.chunks(copies.size.ceil_div(task_count)).list()
-  bounds = batches.map(batch => Int(batch[0].target)) + [target.size]
+  bounds = copies.map(page => page.target - target_start) + [target.size]
   parallel.parts(edit target, bounds, (number, edit part) => {
-    for page in batches[number] {
-      start = page.target - bounds[number]
-      copy_records(source[page.source..][..page_size], edit part[start..start + page_size])
+    invariant target.size == old target.size
+    invariant every k in 0..number {
+      is_copy(
+        target,
+        copies[k].target - target_start,
+        source,
+        copies[k].source - source_start,
+        page_size,
+      )
     }
+
+    invariant every at in 0..target.size {
+      identical(target[at], (old target)[at]) or overwrites(copies, page_size, target_start + at)
+    }
+
+    copy_records(
+      source[copies[number].source - source_start..][..page_size],
+      edit part[..page_size],
+    )
   })
+}
+
+// Copies long pieces one after another, with a task for each.
+pub fn join_pages<T: Plain>(pieces: [[T]], edit target: [T]) {
+  proved require joined(pieces).size == target.size
+  claim identical(target, joined(pieces))
+
+  bounds = piece_bounds(pieces)
+  parallel.parts(edit target, bounds, (number, edit part) => {
+    invariant number < bounds.size and identical(target[..bounds[number]], joined(pieces[..number]))
+
+    proof order.joined_around(pieces, number)
+    copy_records(pieces[number], edit part)
+  })
+}
+
+fn piece_bounds<T: Plain>(pieces: [[T]]) -> List<Int> {
+  claim result.size == pieces.size + 1
+  claim every number in 0..result.size { result[number] == joined(pieces[..number]).size }
+
+  var bounds: List<Int> = [0]
+  for number, piece in pieces {
+    invariant bounds.size == number + 1
+      and every done in 0..bounds.size { bounds[done] == joined(pieces[..done]).size }
+
+    proof order.joined_around(pieces, number)
+    bounds.push(bounds[number] + piece.size)
+  }
+
+  bounds
 }
 
 // Copies the pieces one after another, on several threads if there are many.
@@ -114,4 +242,17 @@ pub simd fn join_here<T: Plain>(pieces: [[T]], edit target: [T]) {
 
     at += piece.size
   }
+}
+
+pub proof fn part_of_copy<T: Exact>(
+  target: [T],
+  at: Int,
+  source: [T],
+  start: Int,
+  size: Int,
+  offset: Int,
+  part: Int,
+) {
+  require is_copy(target, at, source, start, size), offset >= 0, part >= 0, offset + part <= size
+  claim is_copy(target, at + offset, source, start + offset, part)
 }

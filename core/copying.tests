@@ -6,8 +6,8 @@ test "a bucket that several threads join keeps its order too" {
 }
 
 test "pages are copied to their places, in whatever order they're listed" {
-  var target = List.filled(7, 0)
-  copies = [PageCopy { source: 0, target: 5 }, PageCopy { source: 2, target: 1 }]
-  copy_pages(copies, 2, [1, 2, 3, 4], edit target)
-  expect target == [0, 3, 4, 0, 0, 1, 2]
+  var records = [0, 0, 0, 1, 2, 3, 4, 0, 0, 0]
+  copies = [PageCopy { source: 3, target: 8 }, PageCopy { source: 5, target: 1 }]
+  copy_pages(copies, 2, edit records, 3, 7)
+  expect records == [0, 3, 4, 1, 2, 3, 4, 0, 1, 2]
 }

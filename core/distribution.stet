@@ -1,12 +1,15 @@
 // Moves records to their buckets, and sorts those buckets that are within the size limit.
 
-import ./copying
-import ./keys
+part proofs/distribution
+
+import ./draining
+import ./order { ascends, keeps }
 import ./radix
 import ./routes { Dominant, Routes }
 import ./spare { Spare }
 import ./splitters { Splitters }
 import ./stripes { Layout }
+import ./waves { are_bounds }
 
 // Enough stripes to share among threads, unless they would be too long for 32-bit addresses. Each
 // has a cost of its own, so a smaller input gets fewer.
@@ -44,6 +47,30 @@ pub data Settings {
   records_per_wave: Size where it > 0 = 1_500_000,
 }
 
+// Whether the splitters divide the records at the bounds, and the buckets within the limit are
+// sorted.
+pub spec fn is_divided<T: Exact>(
+  records: [T],
+  bounds: [Int],
+  dividers: Splitters,
+  limit: Int,
+  key: fn(T) -> Int,
+) -> Bool {
+  bounds.size == dividers.keys.size + 2
+    and are_bounds(bounds)
+    and bounds[0] == 0
+    and bounds[bounds.size - 1] == records.size
+    and (every k in 0..dividers.keys.size {
+      every at in 0..records.size {
+        (at < bounds[k + 1]) == (key(records[at]) <= dividers.keys[k])
+      }
+    })
+    and every bucket in 0..bounds.size - 1 {
+      bounds[bucket + 1] - bounds[bucket] > limit
+        or ascends(records[bounds[bucket]..bounds[bucket + 1]], key)
+    }
+}
+
 // Returns where each bucket starts, and then where the last one ends. A bucket that's over the
 // limit is left in its first order. `sample` is the one that the splitters came from.
 pub fn distribute<T: Plain>(
@@ -53,19 +80,25 @@ pub fn distribute<T: Plain>(
   settings: Settings,
   key: pure fn(T) -> Int,
 ) -> List<Int> {
+  claim is_divided(records, result, dividers, settings.limit, key)
+    and keeps(records, old records, key)
+
   if sort_in_bins(edit records, dividers, settings, key) is some(bounds) { return bounds }
 
   layout = layout_for(records.size, dividers.bucket_count(), settings)
   routes = routes_for(dividers, sample, layout.wave_count)
   scattered = spare.scatter(edit records, routes, layout, key)
-  bounds = copy scattered.bounds
-  gather_and_sort(scattered, edit records, dividers, settings.limit, key)
-  bounds
+  gather_and_sort(scattered, edit records, settings.limit, key)
 }
 
 // Sorts records that are within the limit, and so are all one bucket.
 pub fn sort_whole<T: Plain>(edit records: [T], settings: Settings, key: pure fn(T) -> Int) {
-  if sort_in_bins(edit records, Splitters.new(), settings, key) is none {
+  require records.size <= settings.limit
+  claim ascends(records, key) and keeps(records, old records, key)
+
+  if sort_in_bins(edit records, Splitters.new(), settings, key) is some(_bounds) {
+    prove identical(records[_bounds[0].._bounds[1]], records)
+  } else {
     radix.sort_by_copying(edit records, key)
   }
 }
@@ -78,6 +111,12 @@ fn sort_in_bins<T: Plain>(
   settings: Settings,
   key: pure fn(T) -> Int,
 ) -> List<Int>? {
+  claim if result is some(bounds) {
+    is_divided(records, bounds, dividers, settings.limit, key) and keeps(records, old records, key)
+  } else {
+    identical(records, old records)
+  }
+
   count = min(records.size / min_bin_size, bin_count)
   if count < 8 or count <= dividers.bucket_count() or records.size >= settings.min_size_in_place {
     return none
@@ -85,45 +124,76 @@ fn sort_in_bins<T: Plain>(
 
   sample = splitters.sample_keys(records, count, key)
   var bins = splitters.choose(sample, count)
-  for splitter in dividers.keys { bins.add(splitter) }
+  for done, splitter in dividers.keys {
+    invariant every k in 0..done { bins.keys.has(dividers.keys[k]) }
+
+    bins.add(splitter)
+  }
 
   layout = layout_for(records.size, bins.bucket_count(), settings)
   routes = routes_for(bins, sample, layout.wave_count)
   scattered = spare.scatter(edit records, routes, layout, key)
-  var bounds: List<Int> = [0]
-  for splitter in dividers.keys {
-    bounds.push(scattered.bounds[bins.keys.partition_point(other => other <= splitter)])
-  }
-
-  bounds.push(records.size)
+  firsts = first_bins(dividers, bins)
+  bounds = firsts.map(bin => scattered.index.bounds[bin])
   for bucket in 0..dividers.bucket_count() {
     is_over = bounds[bucket + 1] - bounds[bucket] > settings.limit
     if is_over and dividers.only_key(bucket) is none { return none }
   }
 
-  gather_and_sort(scattered, edit records, bins, settings.limit, key)
+  _bin_bounds = gather_and_sort(scattered, edit records, settings.limit, key)
+  proof bins_add_up(records, bounds, dividers, _bin_bounds, bins, firsts, settings.limit, key)
   bounds
 }
 
+// Whether `firsts` has each bucket's first bin, and then the number of bins.
+spec fn are_first_bins(firsts: [Int], dividers: Splitters, bins: Splitters) -> Bool {
+  firsts.size == dividers.keys.size + 2
+    and firsts[0] == 0
+    and firsts[firsts.size - 1] == bins.keys.size + 1
+    and every k in 0..dividers.keys.size {
+      0 < firsts[k + 1] <= bins.keys.size and bins.keys[firsts[k + 1] - 1] == dividers.keys[k]
+    }
+}
+
+fn first_bins(dividers: Splitters, bins: Splitters) -> List<Int> {
+  proved require every splitter in dividers.keys { bins.keys.has(splitter) }
+  claim are_first_bins(result, dividers, bins)
+
+  var firsts: List<Int> = [0]
+  for done, splitter in dividers.keys {
+    invariant firsts.size == done + 1 and firsts[0] == 0
+    invariant every k in 0..done {
+      0 < firsts[k + 1] <= bins.keys.size and bins.keys[firsts[k + 1] - 1] == dividers.keys[k]
+    }
+
+    firsts.push(bins.keys.partition_point(other => other <= splitter))
+  }
+
+  firsts + [bins.bucket_count()]
+}
+
+// Returns the buckets' bounds.
 fn gather_and_sort<T: Plain>(
   take scattered: Spare<T>,
   edit records: [T],
-  dividers: Splitters,
   limit: Size,
   key: pure fn(T) -> Int,
-) {
-  scattered.drain(edit records, (number, pieces, edit bucket) => {
-    if bucket.size > limit or dividers.only_key(number) is not none {
-      return copying.join(pieces, edit bucket)
-    }
+) -> List<Int> {
+  proved require scattered.is_sound(records, key)
+  claim result == scattered.index.bounds and keeps(records, scattered.index.input, key)
+  claim is_divided(records, result, scattered.index.routes.dividers, limit, key)
 
-    range = dividers.between(number) else keys.range_of_pieces(pieces, key)
-    radix.sort(pieces, edit bucket, range, key)
-  })
+  bounds = copy scattered.index.bounds
+  spec (input, dividers) = (scattered.index.input, scattered.index.routes.dividers)
+  draining.drain(scattered, edit records, limit, key)
+  proof filled_buckets_divide(records, input, bounds, dividers, limit, key)
+  bounds
 }
 
 // Picks the dominant key, and puts the other buckets in about `group_count` groups of equal size.
 fn routes_for(dividers: Splitters, sample: [Int], group_count: Size) -> Routes {
+  claim identical(result.dividers, dividers)
+
   shares = dividers.shares(sample)
   var dominant: Dominant? = none, largest = sample.size / dominant_one_in
   for bucket, share in shares {
@@ -147,6 +217,8 @@ fn routes_for(dividers: Splitters, sample: [Int], group_count: Size) -> Routes {
 }
 
 fn layout_for(record_count: Size, buckets: Size, settings: Settings) -> Layout {
+  claim result.is_in_place() == (record_count >= settings.min_size_in_place)
+
   is_in_place = record_count >= settings.min_size_in_place
   count = if is_in_place { stripe_count } else { small_stripe_count }
   least = max(min_stripe_size, buckets * min_records_per_bucket)

@@ -32,6 +32,17 @@ pub spec fn joined<T: Exact>(pieces: [[T]]) -> [T] {
   if pieces.size == 0 { [] } else { joined(pieces[..pieces.size - 1]) + pieces[pieces.size - 1] }
 }
 
+// The same, for a proof that has to know that each record fits its type.
+pub spec fn joined_records<T: Plain>(pieces: [[T]]) -> [T] {
+  claim identical(result, joined(pieces))
+
+  if pieces.size == 0 {
+    []
+  } else {
+    joined_records(pieces[..pieces.size - 1]) + pieces[pieces.size - 1]
+  }
+}
+
 pub proof fn joined_one<T: Exact>(piece: [T]) { claim identical(joined([piece]), piece) }
 
 pub proof fn joined_join<T: Exact>(a: [[T]], b: [[T]]) {
@@ -56,6 +67,23 @@ pub proof fn joined_around<T: Exact>(pieces: [[T]], number: Int) {
   decreases pieces.size
 
   if number + 1 < pieces.size { joined_around(pieces[..pieces.size - 1], number) }
+}
+
+// If the bounds are as far apart as the pieces are long, they say where each piece is.
+pub proof fn joined_at_bounds<T: Exact>(pieces: [[T]], bounds: [Int]) {
+  require bounds.size == pieces.size + 1,
+    every k in 0..pieces.size { bounds[k + 1] - bounds[k] == pieces[k].size }
+  claim every k in 0..bounds.size { 0 <= bounds[k] - bounds[0] <= joined(pieces).size }
+  claim joined(pieces).size == bounds[pieces.size] - bounds[0]
+  claim every k in 0..pieces.size {
+    identical(joined(pieces)[bounds[k] - bounds[0]..bounds[k + 1] - bounds[0]], pieces[k])
+  }
+
+  decreases pieces.size
+
+  if pieces.size > 0 {
+    joined_at_bounds(pieces[..pieces.size - 1], bounds[..pieces.size])
+  }
 }
 
 pub proof fn with_key_joined<T: Exact>(a: [T], b: [T], wanted: Int, key: fn(T) -> Int) {

@@ -105,4 +105,15 @@ pub fn Place.slot_number(self) -> Size? {
   if self is :slot(slot) { slot } else { none }
 }
 
-pub data Page { group: Size, size: Size, place: Place }
+// Some records that are side by side in one page. `address` is their place in all the pages of all
+// the stripes, laid end to end.
+pub data Piece { address: Size, size: Size }
+
+// What each piece holds, if `spare` is what all the pages hold.
+pub spec fn contents_of<T: Exact>(pieces: [Piece], spare: [T]) -> [[T]] {
+  pieces.map(piece => piece.contents(spare))
+}
+
+pub spec fn Piece.contents<T: Exact>(self, spare: [T]) -> [T] {
+  if @address + @size <= spare.size { spare[@address..@address + @size] } else { [] }
+}

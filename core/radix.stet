@@ -123,7 +123,7 @@ fn sort_in_place<T: Plain>(edit records: [T], range: Range, key: pure fn(T) -> I
   require records.size <= max_size
   proved require is_within(records, range.low, range.high, key)
   claim ascends(records, key) and keeps(records, old records, key)
-  decreases (range.bit_width(), 0)
+  decreases 3 * range.bit_width()
 
   if records.size <= insertion_limit { return insertion_sort(edit records, key) }
   prefix = Prefix.new(range, records.size)
@@ -242,7 +242,7 @@ simd fn list_prefixes<T: Plain>(
   edit upper: Counts,
   key: pure fn(T) -> Int,
 ) {
-  spec values = prefix.values(joined(pieces), key)
+  spec values = prefix.values(order.joined_records(pieces), key)
   spec lows = low_digits(values, prefix.bits)
   spec highs = high_digits(values, prefix.bits)
   proved require joined(pieces).size == prefixes.size
@@ -509,7 +509,8 @@ fn finish<T: Plain>(edit records: [T], prefix: Prefix, key: pure fn(T) -> Int) {
   require records.size <= max_size
   proved require prefix.orders(records, key)
   claim ascends(records, key) and keeps(records, old records, key)
-  decreases (prefix.shift, 2)
+  claim terminates
+  decreases 3 * prefix.shift + 2
 
   if prefix.shift == 0 {
     proof exact_prefixes_ascend(records, prefix, key)
@@ -540,7 +541,7 @@ fn sort_run<T: Plain>(edit records: [T], at: Size, prefix: Prefix, key: pure fn(
   proved require prefix.orders(records, key), ascends(records[..at], key)
   claim at < result <= records.size and ascends(records[..result], key)
   claim prefix.orders(records, key) and keeps(records, old records, key)
-  decreases (prefix.shift, 1)
+  decreases 3 * prefix.shift + 1
 
   shared = prefix.of(key(records[at]))
   var start = Int(at), end = at + 1

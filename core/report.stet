@@ -69,3 +69,24 @@ fn tally(records: Int, buckets: Int) -> Text {
 fn counted(count: Int, noun: Str) -> Text {
   "{count.with_commas()} {noun}{if count == 1 { "" } else { "s" }}"
 }
+
+// Whether the buckets cover the records exactly and in order, give their first and last keys, and
+// have no key in common. The records are those from `start` in the whole output.
+pub spec fn are_true<T: Exact>(
+  buckets: [Bucket],
+  records: [T],
+  start: Int,
+  key: fn(T) -> Int,
+) -> Bool {
+  buckets.sum(bucket => bucket.size) == records.size
+    and (buckets.size == 0
+      or buckets[buckets.size - 1].start + buckets[buckets.size - 1].size == start + records.size)
+    and every k, bucket in buckets {
+      start <= bucket.start <= start + records.size - bucket.size
+        and bucket.start
+          == (if k == 0 { start } else { buckets[k - 1].start + buckets[k - 1].size })
+        and bucket.low == key(records[bucket.start - start])
+        and bucket.high == key(records[bucket.start - start + bucket.size - 1])
+        and (k == 0 or buckets[k - 1].high < bucket.low)
+    }
+}

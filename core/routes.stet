@@ -25,6 +25,10 @@ pub type Routes {
     dominant.bucket < @dividers.keys.size and @dividers.only_key(dominant.bucket) == dominant.key
   }
 
+pub spec fn Routes.is_dominant(self, bucket: Int) -> Bool {
+  @dominant is some(dominant) and dominant.bucket == bucket
+}
+
 pub fn Routes.new(dividers: Splitters, dominant: Dominant?, take groups: List<Size>) -> Routes {
   require groups.size == dividers.keys.size + 1
   require if dominant is some(one) {

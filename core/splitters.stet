@@ -135,3 +135,72 @@ fn from_sample(sample: [Int], share: Size) -> Splitters {
 
   splitters
 }
+
+pub proof fn Splitters.members_joined<T: Exact>(
+  self,
+  a: [T],
+  b: [T],
+  bucket: Int,
+  key: fn(T) -> Int,
+) {
+  claim identical(@members(a + b, bucket, key), @members(a, bucket, key) + @members(b, bucket, key))
+}
+
+pub proof fn Splitters.members_belong<T: Exact>(
+  self,
+  records: [T],
+  bucket: Int,
+  key: fn(T) -> Int,
+) {
+  claim every record in @members(records, bucket, key) { @holds(bucket, key(record)) }
+}
+
+// The first `count` buckets have every record up to their last splitter, so all of them have all.
+pub proof fn Splitters.all_are_members<T: Exact>(
+  self,
+  records: [T],
+  bounds: [Int],
+  count: Int,
+  key: fn(T) -> Int,
+) {
+  require 0 < count <= @keys.size + 1, bounds.size == @keys.size + 2, bounds[0] == 0
+  require every record in records { Int.min_value() <= key(record) <= Int.max_value() }
+  require every bucket in 0..@keys.size + 1 {
+    bounds[bucket + 1] - bounds[bucket] == @members(records, bucket, key).size
+  }
+
+  claim bounds[count]
+    == if count > @keys.size {
+      records.size
+    } else {
+      records.count(record => key(record) <= @keys[count - 1])
+    }
+
+  decreases count
+
+  if count > 1 { @all_are_members(records, bounds, count - 1, key) }
+  @counted_members(records, count - 1, key)
+}
+
+proof fn Splitters.counted_members<T: Exact>(self, records: [T], bucket: Int, key: fn(T) -> Int) {
+  require 0 <= bucket <= @keys.size,
+    every record in records { Int.min_value() <= key(record) <= Int.max_value() }
+
+  spec through = if bucket == @keys.size {
+    records.size
+  } else {
+    records.count(record => key(record) <= @keys[bucket])
+  }
+
+  spec earlier = if bucket == 0 {
+    0
+  } else {
+    records.count(record => key(record) <= @keys[bucket - 1])
+  }
+
+  claim @members(records, bucket, key).size == through - earlier
+
+  decreases records.size
+
+  if records.size > 0 { @counted_members(records[..records.size - 1], bucket, key) }
+}

@@ -3,12 +3,16 @@
 // Nothing here asks how many threads there are. The work is divided by the records alone, so the
 // result is the same on any number.
 
+part proofs/splitting
+
 import parallel
 
-import ./distribution { Settings }
+import ./distribution { Settings, is_divided }
 import ./keys { Range }
+import ./order { ascends, is_within, keeps }
 import ./report { Bucket, Report }
-import ./splitters
+import ./splitters { Splitters }
+import ./waves
 
 // A bucket of this size and its scratch space fit in one core's cache, if the records are small.
 const preferred_bucket_size = 1 << 15
@@ -16,14 +20,43 @@ const preferred_bucket_size = 1 << 15
 // With more, the blocks that a thread is filling wouldn't fit in its cache.
 const max_bucket_count = 4096
 
+// The first split is by the sample alone, and each later one halves a range of at most 2^64 keys.
+pub const deepest = 65
+
 // Where some records are in the whole input, and how many splits they've been through.
 type Place { start: Size, depth: Size }
 
+// Whether keys from `low` to `high` are as close as a bucket's have to be at this depth.
+spec fn are_close(low: Int, high: Int, depth: Int) -> Bool {
+  0 < depth <= deepest and high - low < 1 << (deepest - depth)
+}
+
 type Outcome { buckets: List<Bucket> = [], split_count: Size = 0 }
 
+// Whether `after` is the stable sort of `before`, and the buckets say how it was divided.
+pub spec fn is_finished<T: Exact>(
+  after: [T],
+  before: [T],
+  buckets: [Bucket],
+  start: Int,
+  limit: Int,
+  key: fn(T) -> Int,
+) -> Bool {
+  ascends(after, key)
+    and keeps(after, before, key)
+    and report.are_true(buckets, after, start, key)
+    and every bucket in buckets {
+      (bucket.size <= limit or bucket.low == bucket.high) and bucket.depth <= deepest
+    }
+}
+
 pub fn sort<T: Plain>(edit records: [T], settings: Settings, key: pure fn(T) -> Int) -> Report {
+  claim is_finished(records, old records, result.buckets, 0, settings.limit, key)
+  claim result.limit == settings.limit
+
   limit = settings.limit
   place = Place { start: 0, depth: 0 }
+  proof order.keeps_itself(records, key)
   if records.is_empty() { return Report { buckets: [], limit, resplit_count: 0 } }
   if records.size <= limit {
     distribution.sort_whole(edit records, settings, key)
@@ -31,44 +64,163 @@ pub fn sort<T: Plain>(edit records: [T], settings: Settings, key: pure fn(T) -> 
     return Report { buckets: [place.bucket(records.size, range)], limit, resplit_count: 0 }
   }
 
-  outcome = split(edit records, none, place, settings, key)
+  outcome = split(edit records, none, place, settings, key) catch _ { too_deep() }
 
   // allow(slow-guard): it checks the size limit once for each bucket, and not for each record.
   Report { buckets: outcome.buckets, limit, resplit_count: outcome.split_count - 1 }
 }
 
+// `range` is that of the records' keys, unless this is the first split.
 fn split<T: Plain>(
   edit records: [T],
-  extra_splitter: Int?,
+  range: Range?,
   place: Place,
   settings: Settings,
   key: pure fn(T) -> Int,
 ) -> Outcome {
-  limit = settings.limit
-  count = bucket_count(records.size, limit)
+  proved require place.depth < deepest
+  proved require if range is some(known) {
+    known.low < known.high
+      and is_within(records, known.low, known.high, key)
+      and are_close(known.low, known.high, place.depth)
+  } else {
+    place.depth == 0
+  }
+
+  claim if succeeds {
+    is_finished(records, old records, result.buckets, place.start, settings.limit, key)
+  }
+
+  max_depth deepest
+
+  count = bucket_count(records.size, settings.limit)
   sample = splitters.sample_keys(records, count, key)
   var dividers = splitters.choose(sample, count)
-  if extra_splitter is some(extra) { dividers.add(extra) }
+
+  // A sample may be unlucky, or the input may be made to fool it. Cutting the range in half as well
+  // limits how often a record is split, whatever the sample was.
+  if range is some(known) { dividers.add(known.middle()) }
   bounds = distribution.distribute(edit records, dividers, sample, settings, key)
+  spec divided = records
+  inner = Place { start: place.start, depth: place.depth + 1 }
+  proof if range is some(known) {
+    order.keeps_within(records, old records, known.low, known.high, key)
+    halves_are_narrow(records, bounds, dividers, known, place.depth, settings.limit, key)
+  }
+
+  sorted = List.filled_by(
+    dividers.bucket_count(),
+    k => bounds[k + 1] - bounds[k] <= settings.limit or dividers.only_key(k) is not none,
+  )
+  prove every k in 0..sorted.size {
+    is_ready(records[bounds[k]..bounds[k + 1]], sorted[k], inner.depth, settings.limit, key)
+  } by {
+    one_key_ascends(records, bounds, dividers, k, settings.limit, key)
+    unfold is_ready(records[bounds[k]..bounds[k + 1]], sorted[k], inner.depth, settings.limit, key)
+  }
 
   // The spare array has been freed by now, so those of the next splits don't add to it.
-  parts = parallel.map_parts(edit records, bounds, (number, edit bucket) => {
-    if bucket.is_empty() { return Outcome {} }
-    is_sorted = bucket.size <= limit or dividers.only_key(number) is not none
-    range = if is_sorted { range_of_sorted(bucket, key) } else { keys.range_of(bucket, key) }
-    inner = Place { start: place.start + bounds[number], depth: place.depth + 1 }
-    if not must_split(bucket.size, range, limit) {
-      return Outcome { buckets: [inner.bucket(bucket.size, range)] }
-    }
+  parts = finish_buckets(edit records, bounds, sorted, inner, settings, key)
+  whole = combined(parts)
+  proof parts_combine(
+    records, divided, parts, parts.size, bounds, dividers, place.start, settings.limit, key,
+  )
+  prove identical(records[..bounds[parts.size]], records)
+    and identical(divided[..bounds[parts.size]], divided)
+    and identical(parts[..parts.size], parts)
+  proof order.keeps_twice(records, divided, old records, key)
+  whole
+}
 
-    // A sample may be unlucky, or the input may be made to fool it. Cutting the range in half as
-    // well means that no record is split more than 65 times, whatever the sample was.
-    // allow(may-not-terminate): each level halves a range of at most 2^64 keys.
-    split(edit bucket, range.middle(), inner, settings, key)
+// Whether a bucket is sorted or over the limit, and its keys are as close as its depth demands.
+spec fn is_ready<T: Exact>(
+  bucket: [T],
+  is_sorted: Bool,
+  depth: Int,
+  limit: Int,
+  key: fn(T) -> Int,
+) -> Bool {
+  opaque
+  (if is_sorted { ascends(bucket, key) } else { bucket.size > limit })
+    and is_narrow(bucket, depth, key)
+}
+
+spec fn is_narrow<T: Exact>(records: [T], depth: Int, key: fn(T) -> Int) -> Bool {
+  every a in records {
+    every b in records { are_close(key(a), key(b), depth) }
+  }
+}
+
+fn finish_buckets<T: Plain>(
+  edit records: [T],
+  bounds: [Int],
+  sorted: [Bool],
+  place: Place,
+  settings: Settings,
+  key: pure fn(T) -> Int,
+) -> List<Outcome> {
+  require bounds.size == sorted.size + 1
+  proved require waves.are_bounds(bounds), bounds[sorted.size] <= records.size
+  proved require every k in 0..sorted.size {
+    is_ready(records[bounds[k]..bounds[k + 1]], sorted[k], place.depth, settings.limit, key)
+  }
+
+  claim result.size == sorted.size
+  claim every k in 0..result.size {
+    is_finished(
+      records[bounds[k]..bounds[k + 1]],
+      (old records)[bounds[k]..bounds[k + 1]],
+      result[k].buckets,
+      place.start + bounds[k],
+      settings.limit,
+      key,
+    )
+  }
+
+  parallel.map_parts(edit records, bounds, (number, edit bucket) => {
+    finish_bucket(
+      edit bucket,
+      sorted[number],
+      Place { start: place.start + bounds[number], depth: place.depth },
+      settings,
+      key,
+    )
   })
+}
+
+// Describes a bucket, or splits it again if it's too large and has more than one key.
+fn finish_bucket<T: Plain>(
+  edit bucket: [T],
+  is_sorted: Bool,
+  place: Place,
+  settings: Settings,
+  key: pure fn(T) -> Int,
+) -> Outcome {
+  proved require is_ready(bucket, is_sorted, place.depth, settings.limit, key)
+  claim is_finished(bucket, old bucket, result.buckets, place.start, settings.limit, key)
+
+  proof unfold is_ready(bucket, is_sorted, place.depth, settings.limit, key)
+  proof order.keeps_itself(bucket, key)
+  if bucket.is_empty() { return Outcome {} }
+  range = if is_sorted { range_of_sorted(bucket, key) } else { keys.range_of(bucket, key) }
+  if must_split(bucket.size, range, settings.limit) {
+    return split(edit bucket, range, place, settings, key) catch _ { too_deep() }
+  }
+
+  Outcome { buckets: [place.bucket(bucket.size, range)] }
+}
+
+// `split` is proved to be called only at depths that its `max_depth` allows.
+fn too_deep() -> never { panic("each split halves its range of keys") }
+
+fn combined(parts: [Outcome]) -> Outcome {
+  claim result.buckets == parts.flat_map(part => part.buckets) and result.split_count > 0
 
   var whole = Outcome { split_count: 1 }
-  for part in parts {
+  for done, part in parts {
+    invariant whole.buckets == parts[..done].flat_map(each => each.buckets)
+      and whole.split_count > 0
+
     whole.buckets.extend(part.buckets)
     whole.split_count += part.split_count
   }

@@ -34,6 +34,14 @@ pub data Layout {
 // Whether pages may overwrite the input.
 pub fn Layout.is_in_place(self) -> Bool { @wave_count > 1 }
 
+pub spec fn block_size_of(bucket: Int, routes: Routes, layout: Layout) -> Int {
+  if routes.dominant is some(dominant) and dominant.bucket == bucket {
+    layout.page_size
+  } else {
+    layout.block_size
+  }
+}
+
 pub fn Layout.block_size_for(self, bucket: Size, routes: Routes) -> Size {
   if bucket == routes.dominant?.bucket { @page_size } else { @block_size }
 }
@@ -54,7 +62,7 @@ pub spec fn Stripe.is_sound(self, after: [T], routes: Routes, layout: Layout) ->
     and @lanes.size == routes.groups.size
     and @directory.counts.size == @lanes.size
     and every bucket in 0..@lanes.size {
-      @lanes[bucket].size == layout.block_size_for(bucket, routes)
+      @lanes[bucket].size == block_size_of(bucket, routes, layout)
         and @directory.lists(bucket, @lanes[bucket])
         and @lanes[bucket].is_in(after[..@slot_count * layout.page_size] + @overflow)
     }
@@ -141,7 +149,7 @@ pub fn scatter<T: Plain>(
         (old records)[..start + size],
         (old records)[..start] + records[start..][..size],
       )
-      members_joined(routes, (old records)[..start], records[start..][..size], bucket, key)
+      routes.dividers.members_joined((old records)[..start], records[start..][..size], bucket, key)
     }
 
     proof more_is_free(

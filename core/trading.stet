@@ -6,148 +6,486 @@
 
 import parallel
 
-import ./copying { PageCopy }
-import ./pages { Page, Place }
+import ./copying { is_copy }
+import ./pages { Place }
 
-// The page in `slot` goes to the slot of the one at `partner` in the wave's list.
-pub data Trade { slot: Size, partner: Size }
+// How many tasks share a wave's steps.
+const halvings = 5
+const task_count = 1 << halvings
 
-// One page to copy to `target`, after making the trade that clears the way for it.
-type Step { page: Page, target: Size, trade: Trade? }
-
-// Each task edits a part of the output, and the part of the list that its pages are in. The bounds
-// of those parts are places in the whole list.
-pub type Plan {
-  page_size: Size,
-  tasks: List<List<Step>>,
-  target_bounds: List<Int>,
-  source_bounds: List<Int>,
+// Copies `size` records from the start of a page to `target`. If the page has a slot, that runs
+// from `source_start` to `source_end`. Those are equal if it doesn't, and say where tasks may
+// divide.
+pub data Step {
+  place: Place,
+  source_start: Size,
+  source_end: Size,
+  target: Size,
+  size: Size,
+  // Where the page starts that then moves to this one's slot, to clear the way for the next step.
+  traded: Size?,
 }
 
-// Plans the copying of `pages` to the places between `bounds`. It returns none unless the pages
-// that have slots are in order, and all on one side of the slots that will be written.
-pub fn plan(pages: [Page], bounds: [Int], page_size: Size) -> Plan? {
-  require bounds.size == pages.size + 1, page_size > 0
+// Whether no step reads what an earlier one has written.
+pub spec fn are_in_order(steps: [Step]) -> Bool {
+  (every step in steps { step.is_sound() }) and every j in 0..steps.size {
+    every i in 0..j {
+      steps[i].target + steps[i].size <= steps[j].target
+        and steps[i].source_end <= steps[j].source_start
+    }
+  }
+}
 
-  slots = pages.filter_map(page => page.place.slot_number())
-  (first, last) = (try slots.first(), try slots.last())
-  is_apart = (last + 1) * page_size <= bounds[0] or first * page_size >= bounds[pages.size]
-  if not (is_apart and slots.is_sorted()) { return none }
+spec fn Step.is_sound(self) -> Bool {
+  @source_start <= @source_end
+    and if @traded is some(start) { @target + @size <= start } else { true }
+}
 
-  var result = Plan {
-    page_size,
-    tasks: [],
-    target_bounds: [bounds[0]],
-    source_bounds: [first * page_size],
+pub spec fn is_source(steps: [Step], at: Int) -> Bool {
+  any step in steps { step.source_start <= at < step.source_end }
+}
+
+// Whether a step's copies have been made from `before`. `target` and `source` are the parts of the
+// list that begin at `target_start` and `source_start`.
+pub spec fn Step.is_done<T: Exact>(
+  self,
+  target: [T],
+  target_start: Int,
+  source: [T],
+  source_start: Int,
+  before: [T],
+  lists: [List<T>],
+) -> Bool {
+  (match @place {
+    :slot(_) => @size <= @source_end - @source_start
+      and is_copy(target, @target - target_start, before, @source_start, @size)
+    :outside(list, start) =>
+      list < lists.size and is_copy(target, @target - target_start, lists[list], start, @size)
+  })
+    and if @traded is some(start) {
+      is_copy(source, @source_start - source_start, before, start, @source_end - @source_start)
+    } else {
+      true
+    }
+}
+
+// Plans the copying of the pages at `places` to the output between `bounds`. It returns none unless
+// the pages that have slots are in order, and all on one side of the slots that will be written.
+pub fn plan(places: [Place], bounds: [Int], page_size: Size) -> List<Step>? {
+  require bounds.size == places.size + 1, page_size > 0
+  proved require every j in 0..bounds.size {
+    every i in 0..j { bounds[i] <= bounds[j] }
   }
 
-  var source_end = first * page_size
-  task_size = pages.size.ceil_div(copying.task_count)
-  for start in 0..pages.size by task_size {
-    end = min(start + task_size, pages.size)
-    result.tasks.push(List.filled_by(end - start, i => {
-      number = start + i
+  claim if result is some(steps) {
+    steps.size == places.size
+      and steps.size > 0
+      and are_in_order(steps)
+      and every k in 0..steps.size {
+        steps[k].place == places[k]
+          and steps[k].target == bounds[k]
+          and steps[k].size == bounds[k + 1] - bounds[k]
+          and steps[k].fits(page_size)
+      }
+  }
 
-      // No earlier page has written to this slot, and no other task will.
-      slot = bounds[number].ceil_div(page_size)
-      is_first_to_reach = slot * page_size < bounds[number + 1]
-      is_own = (slot + 1) * page_size <= bounds[end]
-      can_trade = is_first_to_reach and is_own and i > 0 and pages[number - 1].place is :slot(_)
-      trade = if can_trade { some(Trade { slot, partner: number - 1 }) } else { none }
-      Step { page: pages[number], target: bounds[number], trade }
-    }))
-
-    for page in pages[start..end] {
-      if page.place is :slot(slot) { source_end = (slot + 1) * page_size }
+  first = try places.first_where(place => place is :slot(_))
+  source_start = (try first.slot_number()) * page_size
+  task_size = places.size.ceil_div(task_count)
+  var steps = List<Step>(), source_end = source_start
+  for number, place in places {
+    invariant steps.size == number and are_in_order(steps),
+      every step in steps { step.source_end <= source_end }
+    invariant every k in 0..steps.size {
+      steps[k].place == places[k]
+        and steps[k].target == bounds[k]
+        and steps[k].size == bounds[k + 1] - bounds[k]
+        and steps[k].fits(page_size)
     }
 
-    result.target_bounds.push(bounds[end])
-    result.source_bounds.push(source_end)
+    (target, size) = (bounds[number], bounds[number + 1] - bounds[number])
+    :slot(slot) = place else {
+      steps.push(Step { place, source_start: source_end, source_end, target, size, traded: none })
+      continue
+    }
+
+    if slot * page_size < source_end { return none }
+    source_end = slot * page_size + page_size
+    task_end = min((number / task_size + 1) * task_size, places.size)
+    traded = next_in_the_way(bounds[number + 1..task_end + 1], page_size)
+    steps.push(Step { place, source_start: slot * page_size, source_end, target, size, traded })
   }
 
-  result
+  if source_end <= bounds[0] or source_start >= bounds[places.size] { steps } else { none }
 }
 
-pub fn Plan.trades(self) -> List<Trade> {
-  @tasks.flat_map(steps => steps.filter_map(step => step.trade))
+// Whether the step's source is its page's slot, and what it trades is a slot too.
+pub spec fn Step.fits(self, page_size: Size) -> Bool {
+  page_size > 0
+    and match @place {
+      :slot(slot) => @source_start == slot * page_size and @source_end == @source_start + page_size
+      :outside(_, _) => @source_start == @source_end and @traded is none
+    }
+    and if @traded is some(start) { start / page_size * page_size == start } else { true }
+}
+
+// Returns the start of the slot that a task's next step is the first to reach, if no other task
+// will. `bounds` are those of the steps that the task has left.
+fn next_in_the_way(bounds: [Int], page_size: Size) -> Size? {
+  require page_size > 0
+  claim if result is some(start) {
+    bounds.size > 0 and start >= bounds[0] and start / page_size * page_size == start
+  }
+
+  [next, after, ..] = bounds else return none
+  start = next.ceil_div(page_size) * page_size
+  if start < after and start + page_size <= bounds[bounds.size - 1] { start } else { none }
 }
 
 // Any other page that's in the way has to have been moved. `lists` has the pages that have no slot.
-pub fn Plan.run<T: Plain>(self, edit records: [T], lists: [List<T>]) {
-  count = @tasks.size
-  (target_start, target_end) = (@target_bounds[0], @target_bounds[count])
-  (source_start, source_end) = (@source_bounds[0], @source_bounds[count])
+pub fn run<T: Plain>(steps: [Step], edit records: [T], lists: [List<T>]) {
+  require steps.size > 0
+  proved require are_in_order(steps)
+  spec last = steps[steps.size - 1]
+  claim every step in steps { step.is_done(records, 0, records, 0, old records, lists) }
+  claim every at in 0..records.size {
+    identical(records[at], (old records)[at])
+      or steps[0].target <= at < last.target + last.size
+      or is_source(steps, at)
+  }
+
+  (first, final) = (steps[0], steps[steps.size - 1])
+  (target_start, target_end) = (first.target, final.target + final.size)
+  (source_start, source_end) = (first.source_start, final.source_end)
+  task = Task {
+    size: steps.size.ceil_div(task_count),
+    halvings_left: halvings,
+    target_start,
+    source_start,
+  }
+
+  before: ProofOnly<List<T>> = proof_only(records)
   if target_end <= source_start {
-    @run_tasks(
-      0,
-      count,
+    task.run(
+      steps,
       edit records[..source_start][target_start..target_end],
       edit records[source_start..source_end],
       lists,
+      before,
     )
   } else {
-    @run_tasks(
-      0,
-      count,
+    task.run(
+      steps,
       edit records[source_end..][target_start - source_end..target_end - source_end],
       edit records[source_start..source_end],
       lists,
+      before,
+    )
+  }
+
+  spec (target, source) = (records[target_start..target_end], records[source_start..source_end])
+  prove every step in steps { step.is_done(records, 0, records, 0, before, lists) } by {
+    done_in_part(
+      step,
+      records,
+      0,
+      records,
+      0,
+      target_start,
+      target_end,
+      source_start,
+      source_end,
+      before,
+      lists,
+    )
+  }
+
+  prove every at in source_start..source_end {
+    identical(records[at], before[at]) or is_source(steps, at)
+  } by {
+    prove identical(records[at], source[at - source_start])
+  }
+}
+
+// How many steps a task takes, how often they may still be shared out, and where the parts of the
+// list that some tasks edit begin.
+type Task {
+  size: Size,
+  halvings_left: Int where 0 <= it <= halvings,
+  target_start: Size,
+  source_start: Size,
+}
+
+// Whether the steps can be taken on these parts of the list, which are still as they were.
+spec fn Task.is_ready<T: Exact>(
+  self,
+  steps: [Step],
+  target: [T],
+  source: [T],
+  before: [T],
+) -> Bool {
+  are_in_order(steps)
+    and is_copy(target, 0, before, @target_start, target.size)
+    and is_copy(source, 0, before, @source_start, source.size)
+}
+
+// No parallel loop edits uneven parts of two lists, so this halves them both. The prover can't
+// follow a `proved require` through `both_complete`, so its claims have a condition instead.
+fn Task.run<T: Plain>(
+  self,
+  steps: [Step],
+  edit target: [T],
+  edit source: [T],
+  lists: [List<T>],
+  before: ProofOnly<List<T>>,
+) {
+  claim if @is_ready(steps, old target, old source, before) {
+    every step in steps {
+      step.is_done(target, @target_start, source, @source_start, before, lists)
+    }
+  }
+
+  claim every at in 0..source.size {
+    identical(source[at], (old source)[at]) or is_source(steps, @source_start + at)
+  }
+
+  decreases @halvings_left
+
+  middle = (steps.size.ceil_div(@size) / 2) * @size
+  if @halvings_left == 0 or not (0 < middle < steps.size) {
+    return @run_here(steps, edit target, edit source, lists, before)
+  }
+
+  (low, high) = (steps[..middle], steps[middle..])
+  this = Task { ..self, halvings_left: @halvings_left - 1 }
+  next = Task { ..this, target_start: high[0].target, source_start: high[0].source_start }
+  (target_split, source_split) =
+    (next.target_start - @target_start, next.source_start - @source_start)
+  target.edit_split(target_split, (edit low_target, edit high_target) => {
+    source.edit_split(source_split, (edit low_source, edit high_source) => {
+      _ = parallel.both_complete(
+        () => this.run(low, edit low_target, edit low_source, lists, before),
+        () => next.run(high, edit high_target, edit high_source, lists, before),
+      )
+    })
+  })
+
+  prove if @is_ready(steps, old target, old source, before) {
+    every k in 0..steps.size {
+      steps[k].is_done(target, @target_start, source, @source_start, before, lists)
+    }
+  } by {
+    prove this.is_ready(low, (old target)[..target_split], (old source)[..source_split], before)
+    prove next.is_ready(high, (old target)[target_split..], (old source)[source_split..], before)
+    prove every k in 0..steps.size {
+      steps[k].is_done(target, @target_start, source, @source_start, before, lists)
+    } by {
+      if k < middle {
+        prove low[k] == steps[k]
+        done_in_part(
+          steps[k],
+          target,
+          @target_start,
+          source,
+          @source_start,
+          0,
+          target_split,
+          0,
+          source_split,
+          before,
+          lists,
+        )
+      } else {
+        prove high[k - middle] == steps[k]
+        done_in_part(
+          steps[k],
+          target,
+          @target_start,
+          source,
+          @source_start,
+          target_split,
+          target.size,
+          source_split,
+          source.size,
+          before,
+          lists,
+        )
+      }
+    }
+  }
+
+  prove every at in 0..source.size {
+    identical(source[at], (old source)[at]) or is_source(steps, @source_start + at)
+  } by {
+    if at < source_split {
+      prove identical(source[at], source[..source_split][at])
+    } else {
+      prove identical(source[at], source[source_split..][at - source_split])
+    }
+  }
+}
+
+fn Task.run_here<T: Plain>(
+  self,
+  steps: [Step],
+  edit target: [T],
+  edit source: [T],
+  lists: [List<T>],
+  before: ProofOnly<List<T>>,
+) {
+  spec is_ready = @is_ready(steps, old target, old source, before)
+  claim if is_ready {
+    every step in steps {
+      step.is_done(target, @target_start, source, @source_start, before, lists)
+    }
+  }
+
+  claim every at in 0..source.size {
+    identical(source[at], (old source)[at]) or is_source(steps, @source_start + at)
+  }
+
+  for number, step in steps {
+    invariant if is_ready {
+      every k in 0..number {
+        steps[k].is_done(target, @target_start, source, @source_start, before, lists)
+      }
+    }
+
+    invariant every at in 0..source.size {
+      identical(source[at], (old source)[at]) or is_source(steps[..number], @source_start + at)
+    }
+
+    invariant if is_ready {
+      every at in 0..target.size {
+        identical(target[at], (old target)[at])
+          or (number > 0 and @target_start + at < steps[number - 1].target + steps[number - 1].size)
+      }
+    }
+
+    spec (was_target, was_source) = (target, source)
+    prove if is_ready { @is_untouched(step, target, source, before) }
+    @run_step(step, edit target, edit source, lists, before)
+    prove every k in 0..number {
+      not is_ready or steps[k].is_done(target, @target_start, source, @source_start, before, lists)
+    } by {
+      still_done(
+        steps[k],
+        target,
+        was_target,
+        @target_start,
+        source,
+        was_source,
+        @source_start,
+        before,
+        lists,
+      )
+    }
+  }
+}
+
+// Whether all that a step reads is still as it was.
+spec fn Task.is_untouched<T: Exact>(
+  self,
+  step: Step,
+  target: [T],
+  source: [T],
+  before: [T],
+) -> Bool {
+  step.is_sound()
+    and @target_start + target.size <= before.size
+    and @source_start + source.size <= before.size
+    and (every at in 0..source.size {
+      @source_start + at < step.source_start or identical(source[at], before[@source_start + at])
+    })
+    and every at in 0..target.size {
+      @target_start + at < step.target or identical(target[at], before[@target_start + at])
+    }
+}
+
+inline fn Task.run_step<T: Plain>(
+  self,
+  step: Step,
+  edit target: [T],
+  edit source: [T],
+  lists: [List<T>],
+  _before: ProofOnly<List<T>>,
+) {
+  claim if @is_untouched(step, old target, old source, _before) {
+    step.is_done(target, @target_start, source, @source_start, _before, lists)
+  }
+
+  claim every at in 0..source.size {
+    identical(source[at], (old source)[at])
+      or step.source_start <= @source_start + at < step.source_end
+  }
+
+  claim every at in 0..target.size {
+    identical(target[at], (old target)[at])
+      or step.target <= @target_start + at < step.target + step.size
+  }
+
+  edit slot = source[step.source_start - @source_start..step.source_end - @source_start]
+  at = step.target - @target_start
+  match step.place {
+    :slot(_) => copying.copy_records(slot[..step.size], edit target[at..at + step.size])
+    :outside(list, start) =>
+      copying.copy_records(lists[list][start..start + step.size], edit target[at..at + step.size])
+  }
+
+  if step.traded is some(start) {
+    copying.copy_records(
+      target[start - @target_start..start - @target_start + slot.size],
+      edit slot,
     )
   }
 }
 
-// No parallel loop edits uneven parts of two lists, so this halves them both.
-fn Plan.run_tasks<T: Plain>(
-  self,
-  first: Size,
-  end: Size,
-  edit target: [T],
-  edit source: [T],
+// A step that's done in some parts of two lists is done in the whole of them.
+proof fn done_in_part<T: Exact>(
+  step: Step,
+  target: [T],
+  target_start: Int,
+  source: [T],
+  source_start: Int,
+  a: Int,
+  b: Int,
+  c: Int,
+  d: Int,
+  before: [T],
   lists: [List<T>],
 ) {
-  require first < end
-  decreases end - first
-
-  if end - first == 1 { return @run_task(first, edit target, edit source, lists) }
-  middle = (first + end) / 2
-  target.edit_split(
-    @target_bounds[middle] - @target_bounds[first],
-    (edit low_target, edit high_target) => {
-      source.edit_split(
-        @source_bounds[middle] - @source_bounds[first],
-        (edit low_source, edit high_source) => {
-          _ = parallel.both_complete(
-            () => @run_tasks(first, middle, edit low_target, edit low_source, lists),
-            () => @run_tasks(middle, end, edit high_target, edit high_source, lists),
-          )
-        },
-      )
-    },
+  require 0 <= a <= b <= target.size, 0 <= c <= d <= source.size
+  require step.is_done(
+    target[a..b],
+    target_start + a,
+    source[c..d],
+    source_start + c,
+    before,
+    lists,
   )
+  claim step.is_done(target, target_start, source, source_start, before, lists)
 }
 
-fn Plan.run_task<T: Plain>(
-  self,
-  number: Size,
-  edit target: [T],
-  edit source: [T],
+proof fn still_done<T: Exact>(
+  step: Step,
+  target: [T],
+  was_target: [T],
+  target_start: Int,
+  source: [T],
+  was_source: [T],
+  source_start: Int,
+  before: [T],
   lists: [List<T>],
 ) {
-  (target_start, source_start) = (@target_bounds[number], @source_bounds[number])
-  var last_read = 0
-  for step in @tasks[number] {
-    if step.trade is some(trade) {
-      in_the_way = target[trade.slot * @page_size - target_start..][..@page_size]
-      copying.copy_records(in_the_way, edit source[last_read..][..@page_size])
-    }
-
-    edit place = target[step.target - target_start..][..step.page.size]
-    match step.page.place {
-      :outside(list, start) => copying.copy_records(lists[list][start..][..place.size], edit place)
-      :slot(slot) => {
-        last_read = slot * @page_size - source_start
-        copying.copy_records(source[last_read..][..place.size], edit place)
-      }
-    }
+  require step.is_done(was_target, target_start, was_source, source_start, before, lists)
+  require target.size == was_target.size, source.size == was_source.size
+  require every at in 0..target.size {
+    target_start + at >= step.target + step.size or identical(target[at], was_target[at])
   }
+
+  require every at in 0..source.size {
+    source_start + at >= step.source_end or identical(source[at], was_source[at])
+  }
+
+  claim step.is_done(target, target_start, source, source_start, before, lists)
 }

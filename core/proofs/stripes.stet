@@ -2,14 +2,6 @@
 
 part of stripes
 
-spec fn block_size_of(bucket: Int, routes: Routes, layout: Layout) -> Int {
-  if routes.dominant is some(dominant) and dominant.bucket == bucket {
-    layout.page_size
-  } else {
-    layout.block_size
-  }
-}
-
 spec fn Scatter.is_sound(self, free: [T], routes: Routes, layout: Layout) -> Bool {
   @allocator.page_size == layout.page_size
     and @overflow.size == @allocator.overflow_size
@@ -120,13 +112,6 @@ spec fn extended<T: Plain>(lanes: [Lane<T>], bucket: Int, added: [T]) -> [Lane<T
     rooms: lane.rooms,
     pieces: lane.pieces.with_item_at(last, lane.pieces[last] + added),
   })
-}
-
-proof fn members_joined<T: Exact>(routes: Routes, a: [T], b: [T], bucket: Int, key: fn(T) -> Int) {
-  claim identical(
-    routes.dividers.members(a + b, bucket, key),
-    routes.dividers.members(a, bucket, key) + routes.dividers.members(b, bucket, key),
-  )
 }
 
 proof fn one_more_member<T: Exact>(

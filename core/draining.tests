@@ -1,9 +1,10 @@
-import ./copying
-import ./routes { Dominant }
+import ./routes { Dominant, Routes }
+import ./stripes { Layout }
 import ../tests/dividing
-import ../tests/plain { Record, Shape }
+import ../tests/plain { Shape }
 
-// Draining with no sort should leave the records in order of their buckets, and otherwise as given.
+// Draining with a limit of 0 sorts nothing. That should leave the records in order of their
+// buckets, and otherwise as given.
 fn expect_plain_buckets(keys: [Int], splitters: [Int], dominant: Dominant?, layout: Layout) {
   // Two buckets share each group, apart from the dominant key's.
   var groups: List<Size> = [0]
@@ -17,15 +18,11 @@ fn expect_plain_buckets(keys: [Int], splitters: [Int], dominant: Dominant?, layo
   expected = plain.sorted(plain.numbered(buckets)).map(ranked => records[ranked.id])
 
   routes = Routes.new(dividing.at_keys(splitters), dominant, groups)
-  spare = scatter(edit records, routes, layout, record => record.key)
-  bounds = copy spare.bounds
-  expect bounds == List.filled_by(splitters.size + 2, end => buckets.count(bucket => bucket < end))
+  scattered = spare.scatter(edit records, routes, layout, record => record.key)
+  expect scattered.index.bounds
+    == List.filled_by(splitters.size + 2, end => buckets.count(bucket => bucket < end))
 
-  spare.drain(edit records, (bucket, pieces, edit place) => {
-    if place.size != bounds[bucket + 1] - bounds[bucket] { panic("that's another bucket's place") }
-    copying.join(pieces, edit place)
-  })
-
+  drain(scattered, edit records, limit: 0, record => record.key)
   expect records == expected
 }
 

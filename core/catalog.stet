@@ -1,0 +1,142 @@
+// Says which pieces of the spare array hold each bucket's records.
+
+import ./directory { Directory, Lane }
+import ./order { joined }
+import ./pages { Piece, contents_of }
+
+// One stripe's directory, and the address of its first page.
+pub data Entry<T: Plain> { directory: Directory, start: Size, lanes: ProofOnly<List<Lane<T>>> }
+
+// Whether the entry says where a bucket's records are in `spare`, in blocks of `size`.
+pub spec fn Entry.finds(self, bucket: Int, size: Int, spare: [T]) -> Bool {
+  0 <= bucket < @lanes.size
+    and @start <= spare.size
+    and @lanes[bucket].size == size
+    and @directory.lists(bucket, @lanes[bucket])
+    and @lanes[bucket].is_in(spare[@start..])
+}
+
+// A bucket's records, from each stripe in turn.
+pub spec fn gathered<T: Plain>(entries: [Entry<T>], bucket: Int) -> [T] {
+  if entries.size == 0 { return [] }
+  last = entries[entries.size - 1]
+  gathered(entries[..entries.size - 1], bucket)
+    + if 0 <= bucket < last.lanes.size {
+      order.joined_records(last.lanes[bucket].pieces)
+    } else {
+      []
+    }
+}
+
+pub fn count<T: Plain>(
+  entries: [Entry<T>],
+  bucket: Size,
+  _size: ProofOnly<Int>,
+  _spare: ProofOnly<List<T>>,
+) -> Int {
+  proved require every entry in entries { entry.finds(bucket, _size, _spare) }
+  claim result == gathered(entries, bucket).size
+
+  var total = 0
+  for done, entry in entries {
+    invariant total == gathered(entries[..done], bucket).size
+
+    total += entry.directory.counts[bucket]
+  }
+
+  total
+}
+
+// Returns a bucket's pieces in order. `size` is the size of its blocks.
+pub fn pieces_of<T: Plain>(
+  entries: [Entry<T>],
+  bucket: Size,
+  size: Size,
+  spare: ProofOnly<List<T>>,
+) -> List<Piece> {
+  require size > 0
+  proved require every entry in entries { entry.finds(bucket, size, spare) }
+  claim identical(joined(contents_of(result, spare)), gathered(entries, bucket))
+  claim every piece in result { piece.contents(spare).size == piece.size }
+
+  var found = List<Piece>()
+  found.reserve_exact(count(entries, bucket, proof_only(size), spare) / size + entries.size)
+  for done, entry in entries {
+    invariant identical(joined(contents_of(found, spare)), gathered(entries[..done], bucket))
+    invariant every piece in found { piece.contents(spare).size == piece.size }
+
+    entry.add_pieces(bucket, size, edit found, spare)
+  }
+
+  found
+}
+
+inline fn Entry.add_pieces(
+  self,
+  bucket: Size,
+  size: Size,
+  edit found: List<Piece>,
+  spare: ProofOnly<List<T>>,
+) {
+  proved require @finds(bucket, size, spare),
+    every piece in found { piece.contents(spare).size == piece.size }
+  claim identical(
+    joined(contents_of(found, spare)),
+    joined(contents_of(old found, spare)) + joined(@lanes[bucket].pieces),
+  )
+  claim every piece in found { piece.contents(spare).size == piece.size }
+
+  spec lane = @lanes[bucket]
+  var left = Int(@directory.counts[bucket])
+  addresses = @directory.blocks[@directory.starts[bucket]..@directory.starts[bucket + 1]]
+  prove addresses.size == lane.pieces.size
+  for j, address in addresses {
+    invariant left == joined(lane.pieces).size - joined(lane.pieces[..j]).size
+    invariant identical(
+      joined(contents_of(found, spare)),
+      joined(contents_of(old found, spare)) + joined(lane.pieces[..j]),
+    )
+    invariant every piece in found { piece.contents(spare).size == piece.size }
+
+    proof order.joined_around(lane.pieces, j)
+    piece = Piece { address: @start + address, size: min(left, size) }
+    prove address == lane.rooms[j].start and piece.size == lane.pieces[j].size
+    proof piece_of_lane(piece, lane, j, @start, spare)
+    proof one_more_piece(found, piece, spare)
+    found.push(piece)
+    left -= piece.size
+  }
+}
+
+proof fn piece_of_lane<T: Plain>(piece: Piece, lane: Lane<T>, j: Int, start: Int, spare: [T]) {
+  require 0 <= start <= spare.size, lane.is_in(spare[start..]), 0 <= j < lane.pieces.size
+  require piece.address == start + lane.rooms[j].start, piece.size == lane.pieces[j].size
+  claim identical(piece.contents(spare), lane.pieces[j])
+
+  prove every k in 0..piece.size {
+    piece.address + k < spare.size and identical(spare[piece.address + k], lane.pieces[j][k])
+  } by {
+    prove lane.rooms[j].start + k < spare[start..].size
+      and identical(spare[start..][lane.rooms[j].start + k], lane.pieces[j][k])
+  }
+
+  if piece.size > 0 {
+    prove piece.address + (piece.size - 1) < spare.size
+      and identical(spare[piece.address + (piece.size - 1)], lane.pieces[j][piece.size - 1])
+  }
+}
+
+proof fn one_more_piece<T: Exact>(pieces: [Piece], piece: Piece, spare: [T]) {
+  claim identical(
+    joined(contents_of(pieces + [piece], spare)),
+    joined(contents_of(pieces, spare)) + piece.contents(spare),
+  )
+}
+
+// An entry stays true when more pages are added.
+pub proof fn Entry.still_finds(self, bucket: Int, size: Int, spare: [T], more: [T]) {
+  require @finds(bucket, size, spare), spare.size <= more.size, identical(more[..spare.size], spare)
+  claim @finds(bucket, size, more)
+
+  prove every at in 0..spare.size - @start { identical(more[@start..][at], spare[@start..][at]) }
+}

@@ -1,0 +1,712 @@
+// Writes the output from the spare array, and sorts the buckets that are within the size limit.
+//
+// It goes in waves, each of which first moves the pages that are in its way, and then gathers its
+// records on all threads. In place, the dominant key's records are written before any others.
+
+import parallel
+
+import ./catalog { gathered }
+import ./copying { is_copy }
+import ./keys
+import ./order { ascends, joined, keeps }
+import ./pages { Piece, contents_of }
+import ./radix
+import ./schedule { Board }
+import ./spare { Index, Spare }
+import ./store { Store, Surroundings }
+import ./trading
+import ./waves { Wave, are_bounds, covers }
+
+// The dominant key's pages in order, and where each goes in the output and the last one ends.
+type Run { pieces: List<Piece>, bounds: List<Int> }
+
+// Whether a bucket has its own records, which are sorted unless there are too many.
+pub spec fn is_filled<T: Exact>(bucket: [T], members: [T], limit: Int, key: fn(T) -> Int) -> Bool {
+  keeps(bucket, members, key) and (bucket.size > limit or ascends(bucket, key))
+}
+
+// Writes every bucket to its place. One that's over the limit is left in its first order.
+pub fn drain<T: Plain>(
+  take scattered: Spare<T>,
+  edit records: [T],
+  limit: Size,
+  key: pure fn(T) -> Int,
+) {
+  proved require scattered.is_sound(records, key)
+  spec bounds = (old scattered).index.bounds
+  claim every bucket in 0..bounds.size - 1 {
+    is_filled(
+      records[bounds[bucket]..bounds[bucket + 1]],
+      scattered.index.routes.dividers.members(scattered.index.input, bucket, key),
+      limit,
+      key,
+    )
+  }
+
+  Spare { index, store: first_pages } = take scattered
+  var pages = take first_pages
+  if index.layout.is_in_place() {
+    drain_in_place(index, edit pages, edit records, limit, key)
+  } else {
+    write_buckets(
+      Wave.new(0, index.routes.groups.size, index.bounds),
+      index,
+      edit pages,
+      edit records,
+      limit,
+      key,
+    )
+  }
+
+  prove every bucket in 0..index.routes.groups.size {
+    is_filled(
+      records[index.bounds[bucket]..index.bounds[bucket + 1]],
+      gathered(index.entries, bucket),
+      limit,
+      key,
+    )
+  } by {
+    prove is_written(bucket, index, pages, records, limit, key)
+    if index.bounds[bucket] == index.bounds[bucket + 1] {
+      order.keeps_itself(gathered(index.entries, bucket), key)
+    }
+  }
+}
+
+// Whether a bucket is in its place, where no page can move.
+spec fn is_written<T: Plain>(
+  bucket: Int,
+  index: Index<T>,
+  pages: Store<T>,
+  records: [T],
+  limit: Int,
+  key: fn(T) -> Int,
+) -> Bool {
+  0 <= bucket < index.bounds.size - 1
+    and is_reserved(pages, records, index.bounds[bucket], index.bounds[bucket + 1])
+    and (index.bounds[bucket] == index.bounds[bucket + 1]
+      or is_filled(
+        records[index.bounds[bucket]..index.bounds[bucket + 1]],
+        gathered(index.entries, bucket),
+        limit,
+        key,
+      ))
+}
+
+spec fn is_reserved<T: Plain>(pages: Store<T>, records: [T], start: Int, end: Int) -> Bool {
+  0 <= start <= end <= records.size and every at in start..end { pages.is_output(at) }
+}
+
+// Whether every page that's needed can still be read or is known to be lost, and the index is true.
+spec fn is_ready<T: Plain>(
+  index: Index<T>,
+  pages: Store<T>,
+  records: [T],
+  key: fn(T) -> Int,
+) -> Bool {
+  pages.is_sound(records) and index.is_sound(pages.spare, key) and index.input.size == records.size
+}
+
+fn drain_in_place<T: Plain>(
+  index: Index<T>,
+  edit pages: Store<T>,
+  edit records: [T],
+  limit: Size,
+  key: pure fn(T) -> Int,
+) {
+  proved require is_ready(index, pages, records, key)
+  claim every bucket in 0..index.routes.groups.size {
+    is_written(bucket, index, pages, records, limit, key)
+  }
+
+  run = dominant_run(index, pages, key)
+  center = run.center(pages)
+  step = max(records.size / index.layout.wave_count / pages.page_size, 1)
+  var page_waves = waves.of_pages(run.bounds, step)
+  var bucket_waves = waves.of_groups(index.routes, index.bounds)
+  waves.sort_outward(edit page_waves, center)
+  waves.sort_outward(edit bucket_waves, center)
+
+  var board = board_for(page_waves, bucket_waves, run, index, pages)
+  write_run(run, page_waves, index.entries.size, edit board, edit pages, edit records)
+  proof if index.routes.dominant is some(dominant) {
+    run_is_written(dominant.bucket, run, index, pages, records, limit, key)
+  }
+
+  write_groups(
+    bucket_waves,
+    page_waves.size,
+    index,
+    edit board,
+    edit pages,
+    edit records,
+    limit,
+    key,
+  )
+}
+
+spec fn Run.is_sound<T: Exact>(self, spare: [T], record_count: Int) -> Bool {
+  @bounds.size == @pieces.size + 1
+    and are_bounds(@bounds)
+    and @bounds[@pieces.size] <= record_count
+    and every k in 0..@pieces.size {
+      @bounds[k + 1] - @bounds[k] == @pieces[k].size
+        and @pieces[k].contents(spare).size == @pieces[k].size
+    }
+}
+
+// It's empty if no key is dominant.
+fn dominant_run<T: Plain>(index: Index<T>, pages: Store<T>, _key: pure fn(T) -> Int) -> Run {
+  proved require index.is_sound(pages.spare, _key)
+  claim result.is_sound(pages.spare, index.input.size)
+  claim if index.routes.dominant is some(dominant) {
+    result.bounds[0] == index.bounds[dominant.bucket]
+      and identical(
+        joined(contents_of(result.pieces, pages.spare)),
+        gathered(index.entries, dominant.bucket),
+      )
+  }
+
+  dominant = index.routes.dominant else return Run { pieces: [], bounds: [0] }
+  pieces = pieces_of(dominant.bucket, index, pages)
+  spec contents = contents_of(pieces, pages.spare)
+  var bounds: List<Int> = [index.bounds[dominant.bucket]]
+  for k, piece in pieces {
+    invariant bounds.size == k + 1
+      and are_bounds(bounds)
+      and bounds[0] == index.bounds[dominant.bucket]
+    invariant bounds[k] == bounds[0] + joined(contents[..k]).size
+    invariant every done in 0..k { bounds[done + 1] - bounds[done] == pieces[done].size }
+
+    proof order.joined_around(contents, k)
+    bounds.push(bounds[k] + piece.size)
+  }
+
+  Run { pieces, bounds }
+}
+
+fn pieces_of<T: Plain>(bucket: Size, index: Index<T>, pages: Store<T>) -> List<Piece> {
+  proved require bucket < index.routes.groups.size,
+    spare.finds_all(index.entries, pages.spare, index.routes, index.layout)
+  claim identical(joined(contents_of(result, pages.spare)), gathered(index.entries, bucket))
+  claim every piece in result { piece.contents(pages.spare).size == piece.size }
+
+  catalog.pieces_of(
+    index.entries,
+    bucket,
+    index.layout.block_size_for(bucket, index.routes),
+    pages.spare,
+  )
+}
+
+// The dominant key's records close up toward this place from both sides. If its waves spread out
+// from here, each one's pages are still further out, and none of them is moved twice.
+fn Run.center<T: Plain>(self, pages: Store<T>) -> Size {
+  var center = @bounds[0]
+  for k, piece in @pieces {
+    start = @bounds[k]
+    if pages.place_of(piece) is :slot(slot) and slot * pages.page_size <= start { center = start }
+  }
+
+  center
+}
+
+// Says where each page is, and which wave uses it. The dominant key's waves are numbered first.
+fn board_for<T: Plain>(
+  page_waves: [Wave],
+  bucket_waves: [Wave],
+  run: Run,
+  index: Index<T>,
+  pages: Store<T>,
+) -> Board {
+  var wave_of_group = List<Size>.filled(index.routes.groups.size, 0)
+  for number, wave in bucket_waves {
+    wave_of_group[index.routes.groups[wave.first]] = page_waves.size + number
+  }
+
+  var planned = List.filled_by(index.page_groups.size, number => {
+    group = index.page_groups[number] else return schedule.Page { slot: none, wave: 0 }
+    schedule.Page { slot: pages.places[number].slot_number(), wave: wave_of_group[group] }
+  })
+
+  for number, wave in page_waves {
+    for piece in run.pieces[wave.first..wave.end] {
+      planned[piece.address / pages.page_size].wave = number
+    }
+  }
+
+  spans = (page_waves + bucket_waves).map(wave => wave.span(pages.page_size, pages.slot_count()))
+  Board.new(spans, planned, pages.slot_count())
+}
+
+// Moves the pages that are in a wave's way.
+fn clear<T: Plain>(
+  wave: Wave,
+  number: Size,
+  edit board: Board,
+  edit pages: Store<T>,
+  edit records: [T],
+) {
+  proved require pages.is_sound(records)
+  claim pages.is_sound(records)
+    and pages.follows(old pages)
+    and (old pages).keeps_output(records, old records, 0, 0)
+
+  span = wave.span(pages.page_size, pages.slot_count())
+  pages.make_moves(
+    edit records,
+    span.first * pages.page_size,
+    span.end * pages.page_size,
+    board.clear(number),
+  )
+}
+
+// Frees the pages that a wave has used. The stripes' overflows hold other waves' pages too.
+fn release<T: Plain>(
+  number: Size,
+  stripe_count: Size,
+  edit board: Board,
+  edit pages: Store<T>,
+  records: [T],
+) {
+  proved require pages.is_sound(records)
+  claim pages.is_sound(records) and pages.follows(old pages)
+
+  for page in board.finish(number) {
+    invariant pages.is_sound(records) and pages.follows(old pages)
+
+    pages.release(page, stripe_count, records)
+  }
+}
+
+spec fn Run.is_written<T: Plain>(self, k: Int, pages: Store<T>, records: [T]) -> Bool {
+  0 <= k < @pieces.size
+    and k + 1 < @bounds.size
+    and is_reserved(pages, records, @bounds[k], @bounds[k + 1])
+    and identical(records[@bounds[k]..@bounds[k + 1]], @pieces[k].contents(pages.spare))
+}
+
+fn write_run<T: Plain>(
+  run: Run,
+  page_waves: [Wave],
+  stripe_count: Size,
+  edit board: Board,
+  edit pages: Store<T>,
+  edit records: [T],
+) {
+  proved require pages.is_sound(records),
+    run.is_sound(pages.spare, records.size),
+    every wave in page_waves { wave.fits(run.bounds) }
+  claim pages.is_sound(records) and pages.follows(old pages)
+  claim every k in 0..run.pieces.size {
+    if covers(page_waves, k) { run.is_written(k, pages, records) }
+  }
+
+  for number, wave in page_waves {
+    invariant pages.is_sound(records) and pages.follows(old pages)
+    invariant every k in 0..run.pieces.size {
+      if covers(page_waves[..number], k) { run.is_written(k, pages, records) }
+    }
+
+    spec (was, had) = (pages, records)
+    write_pages(wave, number, run, edit board, edit pages, edit records)
+    spec written = pages
+    release(number, stripe_count, edit board, edit pages, records)
+    prove every k in 0..run.pieces.size {
+      if covers(page_waves[..number + 1], k) { run.is_written(k, pages, records) }
+    } by {
+      if wave.first <= k < wave.end {
+        prove run.is_written(k, written, records)
+        still_reserved(pages, written, records, records, run.bounds[k], run.bounds[k + 1], 0, 0)
+      } else {
+        prove run.is_written(k, was, had)
+        still_reserved(
+          pages,
+          was,
+          records,
+          had,
+          run.bounds[k],
+          run.bounds[k + 1],
+          wave.start,
+          wave.start + wave.size,
+        )
+      }
+    }
+  }
+}
+
+// Writes some of the dominant key's pages. If it can, it moves the pages in their way as it goes.
+fn write_pages<T: Plain>(
+  wave: Wave,
+  number: Size,
+  run: Run,
+  edit board: Board,
+  edit pages: Store<T>,
+  edit records: [T],
+) {
+  proved require pages.is_sound(records),
+    run.is_sound(pages.spare, records.size),
+    wave.fits(run.bounds)
+  claim pages.is_sound(records) and pages.follows(old pages)
+  claim (old pages).keeps_output(records, old records, wave.start, wave.start + wave.size)
+  claim every k in wave.first..wave.end { run.is_written(k, pages, records) }
+
+  (pieces, bounds) = (run.pieces[wave.first..wave.end], run.bounds[wave.first..wave.end + 1])
+  plan = trading.plan(pieces.map(piece => pages.place_of(piece)), bounds, pages.page_size)
+  if plan is some(steps) { note_trades(steps, pieces, pages.page_size, edit board) }
+  clear(wave, number, edit board, edit pages, edit records)
+  spec (cleared, moved) = (pages, records)
+  if plan is some(steps) {
+    pages.trade(edit records, pieces, steps)
+  } else {
+    copy_pieces(pieces, bounds, edit pages, edit records)
+  }
+
+  proof store.keeps_output_twice(
+    old pages,
+    cleared,
+    records,
+    moved,
+    old records,
+    wave.start,
+    wave.start + wave.size,
+  )
+  prove every k in wave.first..wave.end { run.is_written(k, pages, records) } by {
+    prove is_copy(
+      records,
+      bounds[k - wave.first],
+      pieces[k - wave.first].contents(pages.spare),
+      0,
+      pieces[k - wave.first].size,
+    )
+  }
+}
+
+fn note_trades(steps: [trading.Step], pieces: [Piece], page_size: Size, edit board: Board) {
+  require steps.size == pieces.size, page_size > 0
+
+  for k, step in steps {
+    if step.traded is some(start) {
+      _ = board.trade(start / page_size, partner: pieces[k].address / page_size)
+    }
+  }
+}
+
+// Copies each piece to its place between `bounds`.
+fn copy_pieces<T: Plain>(pieces: [Piece], bounds: [Int], edit pages: Store<T>, edit records: [T]) {
+  require bounds.size == pieces.size + 1
+  proved require pages.is_sound(records), are_bounds(bounds), bounds[pieces.size] <= records.size
+  proved require every k in 0..pieces.size {
+    bounds[k + 1] - bounds[k] == pieces[k].size
+      and pieces[k].contents(pages.spare).size == pieces[k].size
+  }
+
+  claim pages.is_sound(records)
+    and pages.follows(old pages)
+    and (old pages).keeps_output(records, old records, bounds[0], bounds[pieces.size])
+  claim every at in bounds[0]..bounds[pieces.size] { pages.is_output(at) }
+  claim every k in 0..pieces.size {
+    is_copy(records, bounds[k], pieces[k].contents(pages.spare), 0, pieces[k].size)
+  }
+
+  (start, end) = (bounds[0], bounds[pieces.size])
+  if start == end { return }
+  pages.reserve_output(start, end, records)
+  spec contents = contents_of(pieces, pages.spare)
+  proof order.joined_at_bounds(contents, bounds)
+  proof pages.may_read(records, Surroundings {
+    before: records[..start],
+    after: records[end..],
+    after_start: end,
+  })
+
+  join_pages(pieces, pages, records[..start], edit records[start..end], records[end..])
+  proof pages.may_write(records, old records, start, end)
+  prove every k in 0..pieces.size {
+    is_copy(records, bounds[k], pieces[k].contents(pages.spare), 0, pieces[k].size)
+  } by {
+    prove identical(joined(contents)[bounds[k] - start..bounds[k + 1] - start], contents[k])
+  }
+}
+
+fn join_pages<T: Plain>(
+  pieces: [Piece],
+  pages: Store<T>,
+  before: [T],
+  edit target: [T],
+  after: [T],
+) {
+  proved require pages.is_readable(Surroundings {
+    before,
+    after,
+    after_start: before.size + target.size,
+  })
+
+  proved require joined(contents_of(pieces, pages.spare)).size == target.size
+  claim identical(target, joined(contents_of(pieces, pages.spare)))
+
+  source = Surroundings { before, after, after_start: before.size + target.size }
+  copying.join_pages(pages.read(pieces, source), edit target)
+}
+
+// Writes the waves of buckets, which the board numbers from `first_number`.
+fn write_groups<T: Plain>(
+  bucket_waves: [Wave],
+  first_number: Size,
+  index: Index<T>,
+  edit board: Board,
+  edit pages: Store<T>,
+  edit records: [T],
+  limit: Size,
+  key: pure fn(T) -> Int,
+) {
+  proved require is_ready(index, pages, records, key),
+    every wave in bucket_waves { wave.fits(index.bounds) }
+  claim every bucket in 0..index.routes.groups.size {
+    if covers(bucket_waves, bucket)
+        or is_written(bucket, index, old pages, old records, limit, key) {
+      is_written(bucket, index, pages, records, limit, key)
+    }
+  }
+
+  for number, wave in bucket_waves {
+    invariant pages.is_sound(records) and pages.follows(old pages)
+    invariant every bucket in 0..index.routes.groups.size {
+      if covers(bucket_waves[..number], bucket)
+          or is_written(bucket, index, old pages, old records, limit, key) {
+        is_written(bucket, index, pages, records, limit, key)
+      }
+    }
+
+    spec (was, had) = (pages, records)
+    clear(wave, first_number + number, edit board, edit pages, edit records)
+    spec (cleared, moved) = (pages, records)
+    write_buckets(wave, index, edit pages, edit records, limit, key)
+    proof store.keeps_output_twice(
+      was,
+      cleared,
+      records,
+      moved,
+      had,
+      wave.start,
+      wave.start + wave.size,
+    )
+    spec written = pages
+    release(first_number + number, index.entries.size, edit board, edit pages, records)
+    prove every bucket in 0..index.routes.groups.size {
+      if covers(bucket_waves[..number + 1], bucket)
+          or is_written(bucket, index, old pages, old records, limit, key) {
+        is_written(bucket, index, pages, records, limit, key)
+      }
+    } by {
+      if wave.first <= bucket < wave.end {
+        prove is_written(bucket, index, written, records, limit, key)
+        still_reserved(
+          pages,
+          written,
+          records,
+          records,
+          index.bounds[bucket],
+          index.bounds[bucket + 1],
+          0,
+          0,
+        )
+      } else {
+        prove is_written(bucket, index, was, had, limit, key)
+        still_reserved(
+          pages,
+          was,
+          records,
+          had,
+          index.bounds[bucket],
+          index.bounds[bucket + 1],
+          wave.start,
+          wave.start + wave.size,
+        )
+      }
+    }
+  }
+}
+
+fn write_buckets<T: Plain>(
+  wave: Wave,
+  index: Index<T>,
+  edit pages: Store<T>,
+  edit records: [T],
+  limit: Size,
+  key: pure fn(T) -> Int,
+) {
+  proved require is_ready(index, pages, records, key), wave.fits(index.bounds)
+  claim pages.is_sound(records) and pages.follows(old pages)
+  claim (old pages).keeps_output(records, old records, wave.start, wave.start + wave.size)
+  claim every bucket in wave.first..wave.end {
+    is_written(bucket, index, pages, records, limit, key)
+  }
+
+  (start, end) = (wave.start, wave.start + wave.size)
+  if start == end { return }
+  pages.reserve_output(start, end, records)
+  proof pages.may_read(records, Surroundings {
+    before: records[..start],
+    after: records[end..],
+    after_start: end,
+  })
+
+  fill_all(
+    wave,
+    index,
+    pages,
+    records[..start],
+    edit records[start..end],
+    records[end..],
+    limit,
+    key,
+  )
+  proof pages.may_write(records, old records, start, end)
+  prove every bucket in wave.first..wave.end {
+    is_written(bucket, index, pages, records, limit, key)
+  } by {
+    prove identical(
+      records[index.bounds[bucket]..index.bounds[bucket + 1]],
+      records[start..end][index.bounds[bucket] - start..index.bounds[bucket + 1] - start],
+    )
+  }
+}
+
+// Fills a wave's buckets, each on a thread of its own.
+fn fill_all<T: Plain>(
+  wave: Wave,
+  index: Index<T>,
+  pages: Store<T>,
+  before: [T],
+  edit target: [T],
+  after: [T],
+  limit: Size,
+  key: pure fn(T) -> Int,
+) {
+  proved require pages.is_readable(Surroundings {
+    before,
+    after,
+    after_start: before.size + target.size,
+  })
+
+  proved require index.is_sound(pages.spare, key), wave.fits(index.bounds), target.size == wave.size
+  claim every bucket in wave.first..wave.end {
+    is_filled(
+      target[index.bounds[bucket] - wave.start..index.bounds[bucket + 1] - wave.start],
+      gathered(index.entries, bucket),
+      limit,
+      key,
+    )
+  }
+
+  source = Surroundings { before, after, after_start: before.size + target.size }
+  bounds = index.bounds[wave.first..wave.end + 1].map(bound => bound - wave.start)
+  parallel.parts(edit target, bounds, (number, edit place) => {
+    invariant target.size == wave.size and every bucket in wave.first..wave.first + number {
+      is_filled(
+        target[index.bounds[bucket] - wave.start..index.bounds[bucket + 1] - wave.start],
+        gathered(index.entries, bucket),
+        limit,
+        key,
+      )
+    }
+
+    fill(wave.first + number, index, pages, source, edit place, limit, key)
+  })
+}
+
+fn fill<T: Plain>(
+  bucket: Size,
+  index: Index<T>,
+  pages: Store<T>,
+  source: Surroundings<T>,
+  edit place: [T],
+  limit: Size,
+  key: pure fn(T) -> Int,
+) {
+  proved require pages.is_readable(source), index.is_sound(pages.spare, key)
+  proved require bucket < index.routes.groups.size
+    and place.size == gathered(index.entries, bucket).size
+  claim is_filled(place, gathered(index.entries, bucket), limit, key)
+
+  spec members = gathered(index.entries, bucket)
+  proof order.keeps_itself(members, key)
+  if place.is_empty() { return }
+  dividers = index.routes.dividers
+  proof dividers.members_belong(index.input, bucket, key)
+  pieces = pages.read(pieces_of(bucket, index, pages), source)
+  if bucket == index.routes.dominant?.bucket { return copying.join_pages(pieces, edit place) }
+  if place.size > limit or dividers.only_key(bucket) is not none {
+    return copying.join(pieces, edit place)
+  }
+
+  range = dividers.between(bucket) else keys.range_of_pieces(pieces, key)
+  radix.sort(pieces, edit place, range, key)
+}
+
+// Output that's been written stays as it is, and where no page can move.
+proof fn still_reserved<T: Plain>(
+  pages: Store<T>,
+  was: Store<T>,
+  records: [T],
+  had: [T],
+  start: Int,
+  end: Int,
+  changed_start: Int,
+  changed_end: Int,
+) {
+  require pages.follows(was),
+    is_reserved(was, had, start, end),
+    was.keeps_output(records, had, changed_start, changed_end)
+  require end <= changed_start or changed_end <= start
+  claim is_reserved(pages, records, start, end) and identical(records[start..end], had[start..end])
+
+  prove every at in start..end { was.is_output(at) and identical(records[at], had[at]) }
+}
+
+proof fn run_is_written<T: Plain>(
+  bucket: Int,
+  run: Run,
+  index: Index<T>,
+  pages: Store<T>,
+  records: [T],
+  limit: Int,
+  key: fn(T) -> Int,
+) {
+  require is_ready(index, pages, records, key),
+    index.routes.is_dominant(bucket),
+    run.is_sound(pages.spare, records.size)
+  require run.bounds[0] == index.bounds[bucket],
+    identical(joined(contents_of(run.pieces, pages.spare)), gathered(index.entries, bucket))
+  require every k in 0..run.pieces.size { run.is_written(k, pages, records) }
+  claim is_written(bucket, index, pages, records, limit, key)
+
+  run_so_far(run, pages, records, run.pieces.size)
+  order.keeps_itself(gathered(index.entries, bucket), key)
+  index.routes.dividers.members_belong(index.input, bucket, key)
+  prove every record in gathered(index.entries, bucket) {
+    key(record) == index.routes.dominant?.key
+  } by {
+    if index.routes.dominant is some(dominant) {
+      index.routes.dominant_is_alone(dominant, key(record))
+    }
+  }
+}
+
+proof fn run_so_far<T: Plain>(run: Run, pages: Store<T>, records: [T], count: Int) {
+  require run.is_sound(pages.spare, records.size), 0 <= count <= run.pieces.size
+  require every k in 0..run.pieces.size { run.is_written(k, pages, records) }
+  claim is_reserved(pages, records, run.bounds[0], run.bounds[count])
+  claim identical(
+    records[run.bounds[0]..run.bounds[count]],
+    joined(contents_of(run.pieces, pages.spare)[..count]),
+  )
+  decreases count
+
+  if count > 0 {
+    run_so_far(run, pages, records, count - 1)
+    prove run.is_written(count - 1, pages, records)
+    order.joined_around(contents_of(run.pieces, pages.spare), count - 1)
+  }
+}
