@@ -1,6 +1,6 @@
 // Sorts one input, and fails if that took more memory than it's allowed.
 //
-//     memory WIDTH COUNT SHAPE LIMIT PERCENT
+//     memory COUNT SHAPE LIMIT PERCENT
 //
 // The sort may add PERCENT of the input's size to the process's peak memory. A process has only one
 // peak, so each input needs a run of its own.
@@ -11,18 +11,16 @@ import unix { Process }
 import ./shapes { Shape }
 import ./trial
 
-// Wide records dwarf the sort's tables, so what's measured is the copies of them.
-table Width | bytes: Size {
-  narrow    | 16
-  wide      | 1024
-}
+// test/memory.sh also builds this with records of 1 KB. They aren't a choice here, since
+// `stet prove` takes minutes over each type of record.
+const payload_words = 0
+const record_bytes = 16 + 8 * payload_words
 
-data Arguments { width: Width, count: Size, shape: Shape, limit: Limit, percent: Int }
+data Arguments { count: Size, shape: Shape, limit: Limit, percent: Int }
 
 fn read_arguments() -> Arguments? {
-  [width, count, shape, limit, percent] = Env.args() else return none
+  [count, shape, limit, percent] = Env.args() else return none
   Arguments {
-    width: try Width.from_name(width),
     count: try Size.of(try count.to_int()),
     shape: try Shape.from_name(shape),
     limit: try Limit.of(try limit.to_int()),
@@ -36,20 +34,16 @@ fn peak_bytes() -> Int {
 }
 
 fn main() -> u8 {
-  Arguments { width, count, shape, limit, percent } = read_arguments() else {
-    Log.line("usage: memory WIDTH COUNT SHAPE LIMIT PERCENT")
+  Arguments { count, shape, limit, percent } = read_arguments() else {
+    Log.line("usage: memory COUNT SHAPE LIMIT PERCENT")
     return 2
   }
 
   before = peak_bytes()
-  _ = match width {
-    :narrow => trial.run<0>(count, shape, limit)
-    :wide => trial.run<126>(count, shape, limit)
-  }
-
-  used = (peak_bytes() - before) * 100 / max(count * width.bytes, 1) - 100
+  _ = trial.run<payload_words>(count, shape, limit)
+  used = (peak_bytes() - before) * 100 / max(count * record_bytes, 1) - 100
   Console.print(
-    "{count} {width.name}, {shape.name}, limit {limit}: {used}% more, of {percent}% allowed"
+    "{count} of {record_bytes} bytes, {shape.name}, limit {limit}: {used}% more, of {percent}% allowed"
   )
   if used <= percent { 0 } else { 1 }
 }

@@ -5,25 +5,33 @@ set -e
 
 work=$(mktemp -d)
 trap 'rm -rf "$work"' EXIT
-stet build bench/memory.stet -o "$work/memory"
+stet build bench/memory.stet -o "$work/narrow"
+
+# Records of 1 KB dwarf the sort's tables, so what's measured is the copies of them.
+mkdir "$work/samplesort"
+cp -R package.stet samplesort.stet core bench "$work/samplesort"
+sed 's/^const payload_words = 0$/const payload_words = 126/' bench/memory.stet \
+  > "$work/samplesort/bench/memory.stet"
+(cd "$work/samplesort" && stet build bench/memory.stet -o "$work/wide")
+"$work/wide" 1000 uniform 1000 1000 | grep -q 'of 1024 bytes'
 
 # With 32 threads, every bucket of a small input can be sorted at the same time.
 for threads in 1 4 32; do
   export STET_CORES=$threads
   for shape in uniform nested_outliers half_one_key clusters; do
-    "$work/memory" wide 16000 $shape 131072 115
+    "$work/wide" 16000 $shape 131072 115
 
     # These copies are in blocks and pages, which have some unused room.
-    "$work/memory" wide 16384 $shape 131072 135
-    "$work/memory" wide 131073 $shape 131072 135
+    "$work/wide" 16384 $shape 131072 135
+    "$work/wide" 131073 $shape 131072 135
   done
 
   # Buckets that are split again mustn't add their copies to the first one.
-  "$work/memory" wide 50000 uniform 1 135
-  "$work/memory" wide 100000 long_tail 20 135
+  "$work/wide" 50000 uniform 1 135
+  "$work/wide" 100000 long_tail 20 135
 
   # A large input holds most of its own spare array.
   for shape in uniform half_one_key descending; do
-    "$work/memory" narrow 20000000 $shape 131072 30
+    "$work/narrow" 20000000 $shape 131072 30
   done
 done
