@@ -68,6 +68,7 @@ spec fn is_ascending(splitters: [Int]) -> Bool {
 pub fn Classifier.new(splitters: [Int]) -> Classifier {
   require splitters.is_sorted(), splitters.size <= u16.max_value()
   claim result.splitters() == splitters
+  claim never panics
 
   (grid, window_bits) = best_grid(splitters)
   padded_splitters = splitters + List.filled(1 << window_bits, Int.max_value())
@@ -86,6 +87,7 @@ pub fn Classifier.new(splitters: [Int]) -> Classifier {
 pub simd fn Classifier.classify(self, keys: [Int], edit buckets: [Int]) {
   require buckets.size == keys.size
   claim every i in 0..keys.size { is_bucket(@splitters(), buckets[i], keys[i]) }
+  claim never panics
 
   simd512.enable()
   grid = @grid
@@ -187,6 +189,7 @@ inline fn Classifier.search_by_halves(self, keys: [Int], edit cells: [Int]) {
 // Returns the grid that needs the narrowest window, and how many bits that takes.
 fn best_grid(splitters: [Int]) -> (Grid, WindowBits) {
   require splitters.size <= u16.max_value()
+  proved require is_ascending(splitters)
   claim result.0.fits(1 << result.1, splitters)
 
   // With no splitters, every cell leads to the only bucket, so any range will do.
@@ -212,6 +215,8 @@ fn best_grid(splitters: [Int]) -> (Grid, WindowBits) {
 // A null key is often far from the rest, and so are the two splitters around it. This range stops
 // a little way past the others.
 fn without_outliers(splitters: [Int]) -> Range? {
+  proved require is_ascending(splitters)
+
   [lowest, _, low, _, _, _, inner_low, ..] = splitters else return none
   [.., inner_high, _, _, _, high, _, highest] = splitters else return none
   Range {

@@ -48,6 +48,7 @@ pub spec fn is_next(next: [u32], digits: [Int], done: Int) -> Bool {
 // Replaces each count with the sum of those before it.
 pub fn counts_to_starts(edit counts: [u32], digits: ProofOnly<List<Int>>) {
   proved require is_tally(counts, digits, digits.size), every digit in digits { digit >= 0 }
+  proved require digits.size <= u32.max_value()
   claim is_next(counts, digits, 0)
 
   var total: u32 = 0
@@ -123,6 +124,7 @@ pub inline fn take_place(
   done: ProofOnly<Int>,
 ) -> u32 {
   proved require is_next(next, digits, done), done < digits.size and digits[done] == digit
+  proved require 0 <= digit < next.size and digits.size <= u32.max_value()
   claim is_next(next, digits, done + 1)
   claim result == ranking(digits)[done]
 

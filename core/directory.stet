@@ -48,6 +48,7 @@ pub spec fn addresses_of(written: [Block], bucket: Int) -> [u32] {
 
 // Returns a directory's starts and blocks.
 pub fn by_bucket(written: [Block], bucket_count: Size) -> (List<u32>, List<u32>) {
+  require written.size <= u32.max_value()
   spec starts = result.0
   claim starts.size == bucket_count + 1
   claim every bucket in 0..bucket_count {

@@ -41,7 +41,7 @@ pub simd fn range_of<T: Plain>(records: [T], key: pure fn(T) -> Int) -> Range {
 }
 
 pub fn range_of_pieces<T: Plain>(pieces: [[T]], key: pure fn(T) -> Int) -> Range {
-  require pieces.size > 0
+  proved require joined(pieces).size > 0
   claim is_within(joined(pieces), result.low, result.high, key)
 
   var low = Int.max_value(), high = Int.min_value()
@@ -49,6 +49,7 @@ pub fn range_of_pieces<T: Plain>(pieces: [[T]], key: pure fn(T) -> Int) -> Range
     invariant is_within(joined(pieces[..number]), low, high, key)
 
     proof order.joined_around(pieces, number)
+    if piece.is_empty() { continue }
     range = range_of(piece, key)
     (low, high) = (min(low, range.low), max(high, range.high))
   }

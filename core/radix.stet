@@ -88,6 +88,8 @@ pub fn sort<T: Plain>(pieces: [[T]], edit target: [T], range: Range, key: pure f
   proved require joined(pieces).size == target.size
   proved require is_within(joined(pieces), range.low, range.high, key)
   claim ascends(target, key) and keeps(target, joined(pieces), key)
+  claim terminates
+  claim never panics except ["deep recursion"]
 
   if target.size <= insertion_limit {
     copying.join_here(pieces, edit target)
@@ -111,6 +113,8 @@ pub fn sort<T: Plain>(pieces: [[T]], edit target: [T], range: Range, key: pure f
 pub fn sort_by_copying<T: Plain>(edit records: [T], key: pure fn(T) -> Int) {
   require records.size <= max_size
   claim ascends(records, key) and keeps(records, old records, key)
+  claim terminates
+  claim never panics except ["deep recursion"]
 
   if records.size <= insertion_limit { return insertion_sort(edit records, key) }
   source = copy records
@@ -123,6 +127,7 @@ fn sort_in_place<T: Plain>(edit records: [T], range: Range, key: pure fn(T) -> I
   require records.size <= max_size
   proved require is_within(records, range.low, range.high, key)
   claim ascends(records, key) and keeps(records, old records, key)
+  claim terminates
   decreases 3 * range.bit_width()
 
   if records.size <= insertion_limit { return insertion_sort(edit records, key) }
@@ -148,6 +153,7 @@ simd fn sort_by_one_digit<T: Plain>(
   range: Range,
   key: pure fn(T) -> Int,
 ) {
+  require target.size <= max_size, range.bit_width() <= max_single_digit_bits
   proved require joined(pieces).size == target.size
   proved require is_within(joined(pieces), range.low, range.high, key)
   claim ascends(target, key) and keeps(target, joined(pieces), key)
@@ -245,7 +251,7 @@ simd fn list_prefixes<T: Plain>(
   spec values = prefix.values(order.joined_records(pieces), key)
   spec lows = low_digits(values, prefix.bits)
   spec highs = high_digits(values, prefix.bits)
-  proved require joined(pieces).size == prefixes.size
+  proved require joined(pieces).size == prefixes.size <= max_size
   proved require every record in joined(pieces) { prefix.origin <= key(record) }
   proved require are_digits(values, 1 << (2 * prefix.bits))
   proved require is_tally(lower, lows, 0), is_tally(upper, highs, 0)
@@ -364,7 +370,7 @@ simd fn order_by_low_digit(
   require prefixes.size <= max_size
   proved require highs.size == prefixes.size, lows.size == prefixes.size
   proved require are_digits(highs, low_mask + 1), are_digits(lows, low_mask + 1)
-  proved require is_tally(counts, lows, lows.size)
+  proved require is_tally(counts, lows, lows.size), are_digits(lows, counts.size)
   proved require every k in 0..prefixes.size { prefixes[k] == packed(highs[k], lows[k]) }
   claim result.size == prefixes.size
   claim every k in 0..prefixes.size {
@@ -409,7 +415,9 @@ simd fn rank_by_high_digit<T: Plain>(
       every i in 0..j { positions[i] != positions[j] }
     }
 
-  proved require is_tally(counts, highs, highs.size)
+  proved require is_tally(counts, highs, highs.size),
+    are_digits(highs, counts.size),
+    entries.size <= max_size
   claim every k in 0..entries.size { ranks[positions[k]] == ranking(highs)[k] }
 
   counting.counts_to_starts(edit counts, highs)
@@ -541,6 +549,7 @@ fn sort_run<T: Plain>(edit records: [T], at: Size, prefix: Prefix, key: pure fn(
   proved require prefix.orders(records, key), ascends(records[..at], key)
   claim at < result <= records.size and ascends(records[..result], key)
   claim prefix.orders(records, key) and keeps(records, old records, key)
+  claim terminates
   decreases 3 * prefix.shift + 1
 
   shared = prefix.of(key(records[at]))

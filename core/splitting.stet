@@ -120,6 +120,7 @@ fn split<T: Plain>(
   }
 
   // The spare array has been freed by now, so those of the next splits don't add to it.
+  // allow(deep-input): the 65 levels come from the width of a key, and their frames are small.
   parts = finish_buckets(edit records, bounds, sorted, inner, settings, key)
   whole = combined(parts)
   proof parts_combine(
