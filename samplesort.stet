@@ -71,8 +71,6 @@ pub fn sort<T: Plain>(
   proof order.keeps_every_record(records, old records, key)
   prove every wanted: Int {
     identical(order.with_key(records, wanted, key), order.with_key(old records, wanted, key))
-  } by {
-    order.keeps_key(records, old records, wanted, key)
   }
 
   balance

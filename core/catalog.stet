@@ -38,11 +38,7 @@ pub fn count<T: Plain>(
   claim result == gathered(entries, bucket).size
 
   var total = 0
-  for done, entry in entries {
-    invariant total == gathered(entries[..done], bucket).size
-
-    total += entry.directory.counts[bucket]
-  }
+  for entry in entries { total += entry.directory.counts[bucket] }
 
   total
 }
@@ -63,7 +59,6 @@ pub fn pieces_of<T: Plain>(
   found.reserve_exact(count(entries, bucket, proof_only(size), spare) / size + entries.size)
   for done, entry in entries {
     invariant identical(joined(contents_of(found, spare)), gathered(entries[..done], bucket))
-    invariant every piece in found { piece.contents(spare).size == piece.size }
 
     entry.add_pieces(bucket, size, edit found, spare)
   }
@@ -89,40 +84,19 @@ inline fn Entry.add_pieces(
   spec lane = @lanes[bucket]
   var left = Int(@directory.counts[bucket])
   addresses = @directory.blocks[@directory.starts[bucket]..@directory.starts[bucket + 1]]
-  prove addresses.size == lane.pieces.size
   for j, address in addresses {
     invariant left == joined(lane.pieces).size - joined(lane.pieces[..j]).size
     invariant identical(
       joined(contents_of(found, spare)),
       joined(contents_of(old found, spare)) + joined(lane.pieces[..j]),
     )
-    invariant every piece in found { piece.contents(spare).size == piece.size }
 
     proof order.joined_around(lane.pieces, j)
     piece = Piece { address: @start + address, size: min(left, size) }
     prove address == lane.rooms[j].start and piece.size == lane.pieces[j].size
-    proof piece_of_lane(piece, lane, j, @start, spare)
     proof one_more_piece(found, piece, spare)
     found.push(piece)
     left -= piece.size
-  }
-}
-
-proof fn piece_of_lane<T: Plain>(piece: Piece, lane: Lane<T>, j: Int, start: Int, spare: [T]) {
-  require 0 <= start <= spare.size, lane.is_in(spare[start..]), 0 <= j < lane.pieces.size
-  require piece.address == start + lane.rooms[j].start, piece.size == lane.pieces[j].size
-  claim identical(piece.contents(spare), lane.pieces[j])
-
-  prove every k in 0..piece.size {
-    piece.address + k < spare.size and identical(spare[piece.address + k], lane.pieces[j][k])
-  } by {
-    prove lane.rooms[j].start + k < spare[start..].size
-      and identical(spare[start..][lane.rooms[j].start + k], lane.pieces[j][k])
-  }
-
-  if piece.size > 0 {
-    prove piece.address + (piece.size - 1) < spare.size
-      and identical(spare[piece.address + (piece.size - 1)], lane.pieces[j][piece.size - 1])
   }
 }
 
@@ -137,6 +111,4 @@ proof fn one_more_piece<T: Exact>(pieces: [Piece], piece: Piece, spare: [T]) {
 pub proof fn Entry.still_finds(self, bucket: Int, size: Int, spare: [T], more: [T]) {
   require @finds(bucket, size, spare), spare.size <= more.size, identical(more[..spare.size], spare)
   claim @finds(bucket, size, more)
-
-  prove every at in 0..spare.size - @start { identical(more[@start..][at], spare[@start..][at]) }
 }

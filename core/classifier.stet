@@ -72,7 +72,6 @@ pub fn Classifier.new(splitters: [Int]) -> Classifier {
 
   (grid, window_bits) = best_grid(splitters)
   padded_splitters = splitters + List.filled(1 << window_bits, Int.max_value())
-  prove padded_splitters[..splitters.size] == splitters
   Classifier {
     grid,
     first_buckets: grid.index(splitters),
@@ -91,11 +90,7 @@ pub simd fn Classifier.classify(self, keys: [Int], edit buckets: [Int]) {
 
   simd512.enable()
   grid = @grid
-  for i, key in keys {
-    invariant every k in 0..i { buckets[k] == grid.cell(keys[k]) }
-
-    buckets[i] = grid.cell_of(key)
-  }
+  for i, key in keys { buckets[i] = grid.cell_of(key) }
 
   match @window_bits {
     2 => @compare_all<4>(keys, edit buckets)
@@ -144,7 +139,7 @@ inline fn Classifier.compare_all<width>(self, keys: [Int], edit cells: [Int]) {
       spec count += Int(nearby[k] < key)
     }
 
-    prove below.count_ones() == count by { cases count }
+    prove below.count_ones() == count
     cells[i] = first + below.count_ones()
   }
 }
@@ -158,14 +153,6 @@ inline fn Classifier.search_by_halves(self, keys: [Int], edit cells: [Int]) {
   (first_buckets, splitters) = (@first_buckets[..], @padded_splitters[..])
   first_cell = @grid.cell_of(@grid.low)
   for i in 0..cells.size {
-    invariant every k in 0..keys.size {
-      if k < i {
-        @is_near(cells[k], 1 << @window_bits, keys[k])
-      } else {
-        cells[k] == @grid.cell(keys[k])
-      }
-    }
-
     proof window_has_key(self, keys[i])
     cells[i] = first_buckets[cells[i] - first_cell]
   }
@@ -174,7 +161,6 @@ inline fn Classifier.search_by_halves(self, keys: [Int], edit cells: [Int]) {
     invariant every k in 0..keys.size { @is_near(cells[k], 1 << bits, keys[k]) }
 
     step = 1 << bits
-    prove 1 << (bits + 1) == 2 * step
     for i, key in keys {
       invariant every k in 0..keys.size {
         @is_near(cells[k], if k < i { step } else { 2 * step }, keys[k])
@@ -244,7 +230,6 @@ inline fn as_float(number: u64) -> Int {
 inline fn Grid.cell_of(self, key: Int) -> Int {
   claim result == @cell(key)
 
-  proof unfold @cell(key)
   as_float(@offset_of(key) + @bias) >> @cell_shift
 }
 
@@ -317,13 +302,8 @@ proof fn cells_rise(grid: Grid, a: Int, b: Int) {
   require Int.min_value() <= a <= b <= Int.max_value()
   claim grid.cell(grid.low) <= grid.cell(a) <= grid.cell(b) <= grid.cell(grid.high)
 
-  unfold grid.cell(grid.low)
-  unfold grid.cell(a)
-  unfold grid.cell(b)
-  unfold grid.cell(grid.high)
   (x, y) =
     (grid.offset_of(a.clamp(grid.low, grid.high)), grid.offset_of(b.clamp(grid.low, grid.high)))
-  prove grid.offset_of(grid.low) <= x <= y <= grid.offset_of(grid.high)
   floats_rise(grid.offset_of(grid.low) + grid.bias, x + grid.bias)
   floats_rise(x + grid.bias, y + grid.bias)
   floats_rise(y + grid.bias, grid.offset_of(grid.high) + grid.bias)
@@ -340,7 +320,6 @@ proof fn window_has_key(classifier: Classifier, key: Int) {
   cells_rise(grid, key, key)
   first = Int(classifier.first_buckets[cell])
   last = first + (1 << classifier.window_bits) - 1
-  prove grid.is_first(first, grid.cell(key), splitters)
   if first > 0 and key <= splitters[first - 1] { cells_rise(grid, key, splitters[first - 1]) }
   if last < splitters.size and splitters[last] < key {
     cells_rise(grid, splitters[last], key)

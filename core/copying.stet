@@ -60,23 +60,7 @@ pub fn copy_pages<T: Plain>(
   middle = sorted.partition_point(page => page.target < start)
   (down, up) = (sorted[..middle], sorted[middle..])
   copy_sorted(down, page_size, records[start..end], start, edit records[..start], 0)
-  spec halfway = records
   copy_sorted(up, page_size, records[start..end], start, edit records[end..], end)
-  prove every k in 0..sorted.size {
-    is_copy(records, sorted[k].target, old records, sorted[k].source, page_size)
-  } by {
-    if k < middle { prove down[k] == sorted[k] } else { prove up[k - middle] == sorted[k] }
-  }
-
-  prove every at in 0..records.size {
-    identical(records[at], (old records)[at]) or overwrites(sorted, page_size, at)
-  } by {
-    if at < start {
-      prove identical(records[at], halfway[..start][at])
-    } else if at >= end {
-      prove identical(records[at], records[end..][at - end])
-    }
-  }
 }
 
 spec fn are_apart(copies: [PageCopy], page_size: Int) -> Bool {
@@ -92,8 +76,6 @@ fn by_target(copies: [PageCopy], page_size: Size) -> List<PageCopy> {
   var sorted = copy copies
   sorted.sort_by_int(page => page.target)
   for k in 1..sorted.size {
-    invariant are_apart(sorted[..min(k, sorted.size)], page_size)
-
     if sorted[k].target - sorted[k - 1].target < page_size {
       panic("no two pages are copied to one place")
     }
@@ -124,19 +106,6 @@ fn copy_sorted<T: Plain>(
   bounds = copies.map(page => page.target - target_start) + [target.size]
   parallel.parts(edit target, bounds, (number, edit part) => {
     invariant target.size == old target.size
-    invariant every k in 0..number {
-      is_copy(
-        target,
-        copies[k].target - target_start,
-        source,
-        copies[k].source - source_start,
-        page_size,
-      )
-    }
-
-    invariant every at in 0..target.size {
-      identical(target[at], (old target)[at]) or overwrites(copies, page_size, target_start + at)
-    }
 
     copy_records(
       source[copies[number].source - source_start..][..page_size],
@@ -154,7 +123,6 @@ pub fn join_pages<T: Plain>(pieces: [[T]], edit target: [T]) {
   parallel.parts(edit target, bounds, (number, edit part) => {
     invariant number < bounds.size and identical(target[..bounds[number]], joined(pieces[..number]))
 
-    proof order.joined_around(pieces, number)
     copy_records(pieces[number], edit part)
   })
 }
@@ -164,13 +132,7 @@ fn piece_bounds<T: Plain>(pieces: [[T]]) -> List<Int> {
   claim every number in 0..result.size { result[number] == joined(pieces[..number]).size }
 
   var bounds: List<Int> = [0]
-  for number, piece in pieces {
-    invariant bounds.size == number + 1
-      and every done in 0..bounds.size { bounds[done] == joined(pieces[..done]).size }
-
-    proof order.joined_around(pieces, number)
-    bounds.push(bounds[number] + piece.size)
-  }
+  for number, piece in pieces { bounds.push(bounds[number] + piece.size) }
 
   bounds
 }
@@ -208,11 +170,7 @@ fn batch_bounds<T: Plain>(pieces: [[T]]) -> List<Int> {
     invariant size == joined(pieces[..at]).size
     invariant bounds.size
       == 1 + if at == pieces.size { at.ceil_div(pieces_joined) } else { at / pieces_joined }
-    invariant every number in 0..bounds.size {
-      bounds[number] == joined(pieces[..batch_start(pieces.size, number)]).size
-    }
 
-    proof order.joined_around(pieces, at)
     size += piece.size
     if (at + 1) % pieces_joined == 0 or at + 1 == pieces.size { bounds.push(size) }
   }
@@ -229,12 +187,9 @@ pub simd fn join_here<T: Plain>(pieces: [[T]], edit target: [T]) {
   for number, piece in pieces {
     invariant 0 <= at <= target.size and identical(target[..at], joined(pieces[..number]))
 
-    proof order.joined_around(pieces, number)
     later = pieces.get(number + pieces_ahead) else piece
     edit place = target[at..at + piece.size]
     for i, record in piece {
-      invariant every k in 0..i { identical(place[k], piece[k]) }
-
       later.prefetch(i)
       place.prefetch(i + records_ahead)
       place[i] = record

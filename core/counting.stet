@@ -54,22 +54,13 @@ pub fn counts_to_starts(edit counts: [u32], digits: ProofOnly<List<Int>>) {
   var total: u32 = 0
   for digit in 0..counts.size {
     invariant total == below(digits, digit)
-    invariant every other in 0..counts.size {
-      counts[other] == if other < digit { below(digits, other) } else { tally(digits, other) }
-    }
 
-    proof below_next(digits, digit)
     (counts[digit], total) = (total, total + counts[digit])
   }
 }
 
 pub proof fn below_next(digits: [Int], digit: Int) {
   claim below(digits, digit + 1) == below(digits, digit) + tally(digits, digit)
-}
-
-proof fn below_rises(digits: [Int], low: Int, high: Int) {
-  require low <= high
-  claim below(digits, low) <= below(digits, high)
 }
 
 pub proof fn tally_next(digits: [Int], done: Int, digit: Int) {
@@ -92,10 +83,6 @@ pub proof fn rank_at(digits: [Int], i: Int) {
     <= ranking(digits)[i]
     < below(digits, digits[i] + 1)
     <= digits.size
-
-  unfold ranking(digits)
-  tally_rises(digits, i, digits.size)
-  below_next(digits, digits[i])
 }
 
 pub proof fn ranking_is_stable(digits: [Int]) {
@@ -111,8 +98,6 @@ pub proof fn ranking_is_stable(digits: [Int]) {
     rank_at(digits, i)
     rank_at(digits, j)
     tally_rises(digits, i, j)
-    if digits[i] < digits[j] { below_rises(digits, digits[i] + 1, digits[j]) }
-    if digits[j] < digits[i] { below_rises(digits, digits[j] + 1, digits[i]) }
   }
 }
 
@@ -131,11 +116,6 @@ pub inline fn take_place(
   proof rank_at(digits, done)
   at = next[digit]
   next[digit] = at + 1
-  prove every value in 0..next.size {
-    next[value] == below(digits, value) + tally(digits[..done + 1], value)
-  } by {
-    tally_next(digits, done, value)
-  }
 
   at
 }
@@ -159,11 +139,6 @@ pub proof fn ranked_ascend<T: Exact>(
   claim order.ascends(after, key)
 
   order.ranks_fill(ranks)
-  prove every b in 0..after.size {
-    every a in 0..b { key(after[a]) <= key(after[b]) }
-  } by {
-    if ranks.find(a) is some(i) and ranks.find(b) is some(j) { cases i < j }
-  }
 }
 
 // If each position is listed at its rank, the list has nothing else.

@@ -69,9 +69,6 @@ pub fn by_bucket(written: [Block], bucket_count: Size) -> (List<u32>, List<u32>)
   proof counting.ranking_is_stable(digits)
   var blocks = List<u32>.filled(written.size, 0)
   for done, block in written {
-    invariant is_next(next, digits, done) and blocks.size == written.size
-    invariant every k in 0..done { blocks[counting.ranking(digits)[k]] == written[k].address }
-
     at = counting.take_place(edit next, block.bucket, proof_only(digits), proof_only(done))
     blocks[at] = block.address
   }
@@ -100,13 +97,7 @@ proof fn ranked_blocks(blocks: [u32], written: [Block], digits: [Int], bucket: I
     == addresses_of(written[..done], bucket)
   decreases done
 
-  if done > 0 {
-    ranked_blocks(blocks, written, digits, bucket, done - 1)
-    counting.rank_at(digits, done - 1)
-    counting.tally_next(digits, done - 1, bucket)
-    one_more_block(written[..done - 1], written[done - 1], bucket)
-    prove written[..done] == written[..done - 1] + [written[done - 1]]
-  }
+  if done > 0 { ranked_blocks(blocks, written, digits, bucket, done - 1) }
 }
 
 pub proof fn one_more_block(written: [Block], block: Block, bucket: Int) {

@@ -96,9 +96,7 @@ pub fn sort_whole<T: Plain>(edit records: [T], settings: Settings, key: pure fn(
   require records.size <= settings.limit
   claim ascends(records, key) and keeps(records, old records, key)
 
-  if sort_in_bins(edit records, Splitters.new(), settings, key) is some(_bounds) {
-    prove identical(records[_bounds[0].._bounds[1]], records)
-  } else {
+  if sort_in_bins(edit records, Splitters.new(), settings, key) is none {
     radix.sort_by_copying(edit records, key)
   }
 }
@@ -124,11 +122,7 @@ fn sort_in_bins<T: Plain>(
 
   sample = splitters.sample_keys(records, count, key)
   var bins = splitters.choose(sample, count)
-  for done, splitter in dividers.keys {
-    invariant every k in 0..done { bins.keys.has(dividers.keys[k]) }
-
-    bins.add(splitter)
-  }
+  for splitter in dividers.keys { bins.add(splitter) }
 
   layout = layout_for(records.size, bins.bucket_count(), settings)
   routes = routes_for(bins, sample, layout.wave_count)

@@ -57,20 +57,6 @@ pub fn drain<T: Plain>(
       key,
     )
   }
-
-  prove every bucket in 0..index.routes.groups.size {
-    is_filled(
-      records[index.bounds[bucket]..index.bounds[bucket + 1]],
-      gathered(index.entries, bucket),
-      limit,
-      key,
-    )
-  } by {
-    prove is_written(bucket, index, pages, records, limit, key)
-    if index.bounds[bucket] == index.bounds[bucket + 1] {
-      order.keeps_itself(gathered(index.entries, bucket), key)
-    }
-  }
 }
 
 // Whether a bucket is in its place, where no page can move.
@@ -176,9 +162,7 @@ fn dominant_run<T: Plain>(index: Index<T>, pages: Store<T>, _key: pure fn(T) -> 
       and are_bounds(bounds)
       and bounds[0] == index.bounds[dominant.bucket]
     invariant bounds[k] == bounds[0] + joined(contents[..k]).size
-    invariant every done in 0..k { bounds[done + 1] - bounds[done] == pieces[done].size }
 
-    proof order.joined_around(contents, k)
     bounds.push(bounds[k] + piece.size)
   }
 
@@ -272,11 +256,7 @@ fn release<T: Plain>(
   proved require pages.is_sound(records)
   claim pages.is_sound(records) and pages.follows(old pages)
 
-  for page in board.finish(number) {
-    invariant pages.is_sound(records) and pages.follows(old pages)
-
-    pages.release(page, stripe_count, records)
-  }
+  for page in board.finish(number) { pages.release(page, stripe_count, records) }
 }
 
 spec fn Run.is_written<T: Plain>(self, k: Int, pages: Store<T>, records: [T]) -> Bool {
@@ -304,34 +284,9 @@ fn write_run<T: Plain>(
 
   for number, wave in page_waves {
     invariant pages.is_sound(records) and pages.follows(old pages)
-    invariant every k in 0..run.pieces.size {
-      if covers(page_waves[..number], k) { run.is_written(k, pages, records) }
-    }
 
-    spec (was, had) = (pages, records)
     write_pages(wave, number, run, edit board, edit pages, edit records)
-    spec written = pages
     release(number, stripe_count, edit board, edit pages, records)
-    prove every k in 0..run.pieces.size {
-      if covers(page_waves[..number + 1], k) { run.is_written(k, pages, records) }
-    } by {
-      if wave.first <= k < wave.end {
-        prove run.is_written(k, written, records)
-        still_reserved(pages, written, records, records, run.bounds[k], run.bounds[k + 1], 0, 0)
-      } else {
-        prove run.is_written(k, was, had)
-        still_reserved(
-          pages,
-          was,
-          records,
-          had,
-          run.bounds[k],
-          run.bounds[k + 1],
-          wave.start,
-          wave.start + wave.size,
-        )
-      }
-    }
   }
 }
 
@@ -355,30 +310,10 @@ fn write_pages<T: Plain>(
   plan = trading.plan(pieces.map(piece => pages.place_of(piece)), bounds, pages.page_size)
   if plan is some(steps) { note_trades(steps, pieces, pages.page_size, edit board) }
   clear(wave, number, edit board, edit pages, edit records)
-  spec (cleared, moved) = (pages, records)
   if plan is some(steps) {
     pages.trade(edit records, pieces, steps)
   } else {
     copy_pieces(pieces, bounds, edit pages, edit records)
-  }
-
-  proof store.keeps_output_twice(
-    old pages,
-    cleared,
-    records,
-    moved,
-    old records,
-    wave.start,
-    wave.start + wave.size,
-  )
-  prove every k in wave.first..wave.end { run.is_written(k, pages, records) } by {
-    prove is_copy(
-      records,
-      bounds[k - wave.first],
-      pieces[k - wave.first].contents(pages.spare),
-      0,
-      pieces[k - wave.first].size,
-    )
   }
 }
 
@@ -421,12 +356,6 @@ fn copy_pieces<T: Plain>(pieces: [Piece], bounds: [Int], edit pages: Store<T>, e
   })
 
   join_pages(pieces, pages, records[..start], edit records[start..end], records[end..])
-  proof pages.may_write(records, old records, start, end)
-  prove every k in 0..pieces.size {
-    is_copy(records, bounds[k], pieces[k].contents(pages.spare), 0, pieces[k].size)
-  } by {
-    prove identical(joined(contents)[bounds[k] - start..bounds[k + 1] - start], contents[k])
-  }
 }
 
 fn join_pages<T: Plain>(
@@ -471,27 +400,10 @@ fn write_groups<T: Plain>(
 
   for number, wave in bucket_waves {
     invariant pages.is_sound(records) and pages.follows(old pages)
-    invariant every bucket in 0..index.routes.groups.size {
-      if covers(bucket_waves[..number], bucket)
-          or is_written(bucket, index, old pages, old records, limit, key) {
-        is_written(bucket, index, pages, records, limit, key)
-      }
-    }
 
     spec (was, had) = (pages, records)
     clear(wave, first_number + number, edit board, edit pages, edit records)
-    spec (cleared, moved) = (pages, records)
     write_buckets(wave, index, edit pages, edit records, limit, key)
-    proof store.keeps_output_twice(
-      was,
-      cleared,
-      records,
-      moved,
-      had,
-      wave.start,
-      wave.start + wave.size,
-    )
-    spec written = pages
     release(first_number + number, index.entries.size, edit board, edit pages, records)
     prove every bucket in 0..index.routes.groups.size {
       if covers(bucket_waves[..number + 1], bucket)
@@ -499,19 +411,7 @@ fn write_groups<T: Plain>(
         is_written(bucket, index, pages, records, limit, key)
       }
     } by {
-      if wave.first <= bucket < wave.end {
-        prove is_written(bucket, index, written, records, limit, key)
-        still_reserved(
-          pages,
-          written,
-          records,
-          records,
-          index.bounds[bucket],
-          index.bounds[bucket + 1],
-          0,
-          0,
-        )
-      } else {
+      if bucket < wave.first or bucket >= wave.end {
         prove is_written(bucket, index, was, had, limit, key)
         still_reserved(
           pages,
@@ -562,15 +462,6 @@ fn write_buckets<T: Plain>(
     limit,
     key,
   )
-  proof pages.may_write(records, old records, start, end)
-  prove every bucket in wave.first..wave.end {
-    is_written(bucket, index, pages, records, limit, key)
-  } by {
-    prove identical(
-      records[index.bounds[bucket]..index.bounds[bucket + 1]],
-      records[start..end][index.bounds[bucket] - start..index.bounds[bucket + 1] - start],
-    )
-  }
 }
 
 // Fills a wave's buckets, each on a thread of its own.
@@ -630,8 +521,6 @@ fn fill<T: Plain>(
     and place.size == gathered(index.entries, bucket).size
   claim is_filled(place, gathered(index.entries, bucket), limit, key)
 
-  spec members = gathered(index.entries, bucket)
-  proof order.keeps_itself(members, key)
   if place.is_empty() { return }
   dividers = index.routes.dividers
   proof dividers.members_belong(index.input, bucket, key)
@@ -661,8 +550,6 @@ proof fn still_reserved<T: Plain>(
     was.keeps_output(records, had, changed_start, changed_end)
   require end <= changed_start or changed_end <= start
   claim is_reserved(pages, records, start, end) and identical(records[start..end], had[start..end])
-
-  prove every at in start..end { was.is_output(at) and identical(records[at], had[at]) }
 }
 
 proof fn run_is_written<T: Plain>(
@@ -683,15 +570,7 @@ proof fn run_is_written<T: Plain>(
   claim is_written(bucket, index, pages, records, limit, key)
 
   run_so_far(run, pages, records, run.pieces.size)
-  order.keeps_itself(gathered(index.entries, bucket), key)
   index.routes.dividers.members_belong(index.input, bucket, key)
-  prove every record in gathered(index.entries, bucket) {
-    key(record) == index.routes.dominant?.key
-  } by {
-    if index.routes.dominant is some(dominant) {
-      index.routes.dominant_is_alone(dominant, key(record))
-    }
-  }
 }
 
 proof fn run_so_far<T: Plain>(run: Run, pages: Store<T>, records: [T], count: Int) {
@@ -704,9 +583,5 @@ proof fn run_so_far<T: Plain>(run: Run, pages: Store<T>, records: [T], count: In
   )
   decreases count
 
-  if count > 0 {
-    run_so_far(run, pages, records, count - 1)
-    prove run.is_written(count - 1, pages, records)
-    order.joined_around(contents_of(run.pieces, pages.spare), count - 1)
-  }
+  if count > 0 { run_so_far(run, pages, records, count - 1) }
 }

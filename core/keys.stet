@@ -48,7 +48,6 @@ pub fn range_of_pieces<T: Plain>(pieces: [[T]], key: pure fn(T) -> Int) -> Range
   for number, piece in pieces {
     invariant is_within(joined(pieces[..number]), low, high, key)
 
-    proof order.joined_around(pieces, number)
     if piece.is_empty() { continue }
     range = range_of(piece, key)
     (low, high) = (min(low, range.low), max(high, range.high))

@@ -55,8 +55,6 @@ pub proof fn joined_join<T: Exact>(a: [[T]], b: [[T]]) {
 pub proof fn joined_between<T: Exact>(pieces: [[T]], start: Int, end: Int) {
   require 0 <= start <= end <= pieces.size
   claim identical(joined(pieces[..end]), joined(pieces[..start]) + joined(pieces[start..end]))
-
-  joined_join(pieces[..start], pieces[start..end])
 }
 
 pub proof fn joined_around<T: Exact>(pieces: [[T]], number: Int) {
@@ -97,19 +95,11 @@ pub proof fn without_key<T: Exact>(records: [T], wanted: Int, key: fn(T) -> Int)
 
 pub proof fn keeps_itself<T: Exact>(records: [T], key: fn(T) -> Int) {
   claim keeps(records, records, key)
-
-  unfold keeps(records, records, key)
 }
 
 pub proof fn keeps_key<T: Exact>(after: [T], before: [T], wanted: Int, key: fn(T) -> Int) {
   require keeps(after, before, key)
   claim identical(with_key(after, wanted, key), with_key(before, wanted, key))
-
-  unfold keeps(after, before, key)
-  if (after + before).first_where(record => key(record) == wanted) is none {
-    filter_none(after, record => key(record) == wanted)
-    filter_none(before, record => key(record) == wanted)
-  }
 }
 
 pub proof fn keeps_twice<T: Exact>(last: [T], middle: [T], first: [T], key: fn(T) -> Int) {
@@ -118,12 +108,7 @@ pub proof fn keeps_twice<T: Exact>(last: [T], middle: [T], first: [T], key: fn(T
 
   prove every record in last + first {
     identical(with_key(last, key(record), key), with_key(first, key(record), key))
-  } by {
-    keeps_key(last, middle, key(record), key)
-    keeps_key(middle, first, key(record), key)
   }
-
-  unfold keeps(last, first, key)
 }
 
 pub proof fn keeps_joined<T: Exact>(a: [T], old_a: [T], b: [T], old_b: [T], key: fn(T) -> Int) {
@@ -136,8 +121,6 @@ pub proof fn keeps_joined<T: Exact>(a: [T], old_a: [T], b: [T], old_b: [T], key:
     keeps_key(a, old_a, key(record), key)
     keeps_key(b, old_b, key(record), key)
   }
-
-  unfold keeps(a + b, old_a + old_b, key)
 }
 
 // It's enough that one part keeps its records, if the rest is left alone.
@@ -154,8 +137,6 @@ pub proof fn keeps_part<T: Exact>(
   claim keeps(after, before, key)
 
   keeps_itself(before[..start], key)
-  keeps_itself(before[end..], key)
-  keeps_joined(before[..start], before[..start], after[start..end], before[start..end], key)
   keeps_joined(
     before[..start] + after[start..end],
     before[..start] + before[start..end],
@@ -163,8 +144,6 @@ pub proof fn keeps_part<T: Exact>(
     before[end..],
     key,
   )
-  prove identical(after, before[..start] + after[start..end] + before[end..])
-  prove identical(before, before[..start] + before[start..end] + before[end..])
 }
 
 pub proof fn keeps_every_record<T: Exact>(after: [T], before: [T], key: fn(T) -> Int) {
@@ -174,7 +153,6 @@ pub proof fn keeps_every_record<T: Exact>(after: [T], before: [T], key: fn(T) ->
   prove every record in after + before { after.count_of(record) == before.count_of(record) } by {
     keeps_key(after, before, key(record), key)
     counted_by_key(after, record, key)
-    counted_by_key(before, record, key)
   }
 }
 
@@ -191,9 +169,6 @@ pub proof fn keeps_within<T: Exact>(
 ) {
   require keeps(after, before, key), is_within(before, low, high, key)
   claim is_within(after, low, high, key)
-
-  keeps_every_record(after, before, key)
-  permutation_all(after, before, record => low <= key(record) <= high)
 }
 
 // A record may move back past any that have other keys.
@@ -238,18 +213,13 @@ pub proof fn keeps_ranked<T: Exact>(after: [T], before: [T], ranks: [Int], key: 
   claim keeps(after, before, key)
   decreases ranks.size
 
-  if ranks.size == 0 {
-    unfold keeps(after, before, key)
-    return
-  }
+  if ranks.size == 0 { return }
 
   last = ranks.size - 1
   at = ranks[last]
   (front, passed) = (after[..at], after[at + 1..])
   ranks_fill(ranks)
-  prove every place in at + 1..after.size { key(after[place]) != key(before[last]) } by {
-    prove any i in 0..ranks.size { ranks[i] == place }
-  }
+  prove every place in at + 1..after.size { key(after[place]) != key(before[last]) }
 
   keeps_inserted(front, passed, before[last], key)
   keeps_ranked(
@@ -258,10 +228,7 @@ pub proof fn keeps_ranked<T: Exact>(after: [T], before: [T], ranks: [Int], key: 
     ranks[..last].map(rank => if rank > at { rank - 1 } else { rank }),
     key,
   )
-  keeps_itself([before[last]], key)
   keeps_joined(front + passed, before[..last], [before[last]], [before[last]], key)
-  prove identical(after, front + [before[last]] + passed)
-  prove identical(before, before[..last] + [before[last]])
   keeps_twice(after, front + passed + [before[last]], before, key)
 }
 

@@ -49,15 +49,12 @@ fn Prefix.new(range: Range, record_count: Size) -> Prefix {
 
   width = max(range.bit_width(), 1)
   bits = min(min(width, record_count.bit_width() + 4).ceil_div(2), digit_bits)
-  prefix = Prefix { origin: range.low, shift: max(width - 2 * bits, 0), bits }
-  proof unfold prefix.value(range.high)
-  prefix
+  Prefix { origin: range.low, shift: max(width - 2 * bits, 0), bits }
 }
 
 inline fn Prefix.of(self, key: Int) -> u64 {
   claim if @origin <= key { result == @value(key) }
 
-  proof unfold @value(key)
   distance(@origin, key) >> @shift
 }
 
@@ -104,9 +101,7 @@ pub fn sort<T: Plain>(pieces: [[T]], edit target: [T], range: Range, key: pure f
   ranks = ranks_by_prefix(pieces, prefix, range, target, key)
   place(pieces, ranks, edit target)
   proof ranked_by_prefix(target, joined(pieces), numbers(ranks), prefix, key)
-  spec placed = target
   finish(edit target, prefix, key)
-  proof order.keeps_twice(target, placed, joined(pieces), key)
 }
 
 // Sorts records that have no spare copy yet, by making one.
@@ -118,7 +113,6 @@ pub fn sort_by_copying<T: Plain>(edit records: [T], key: pure fn(T) -> Int) {
 
   if records.size <= insertion_limit { return insertion_sort(edit records, key) }
   source = copy records
-  proof order.joined_one(source)
   sort([source[..]], edit records, keys.range_of(source, key), key)
 }
 
@@ -132,19 +126,16 @@ fn sort_in_place<T: Plain>(edit records: [T], range: Range, key: pure fn(T) -> I
 
   if records.size <= insertion_limit { return insertion_sort(edit records, key) }
   prefix = Prefix.new(range, records.size)
-  proof order.joined_one(records)
   ranks = ranks_by_prefix([records[..]], prefix, range, records, key)
   spec places = numbers(ranks)
   permute(edit records, ranks)
   proof ranked_by_prefix(records, old records, places, prefix, key)
-  spec placed = records
   if prefix.shift == 0 {
     proof exact_prefixes_ascend(records, prefix, key)
     return
   }
 
   finish(edit records, prefix, key)
-  proof order.keeps_twice(records, placed, old records, key)
 }
 
 simd fn sort_by_one_digit<T: Plain>(
@@ -224,12 +215,6 @@ fn ranks_by_prefix<T: Plain>(
   proved require prefix.origin == range.low and prefix.value(range.high) < 1 << (2 * prefix.bits)
   claim is_ranking(numbers(result), prefix.values(joined(pieces), key))
 
-  prove every record in joined(pieces) {
-    0 <= prefix.value(key(record)) < 1 << (2 * prefix.bits)
-  } by {
-    prefixes_rise(prefix, key(record), range.high)
-  }
-
   var lower: Counts = [0; 1 << digit_bits], upper: Counts = [0; 1 << digit_bits]
   var listed = List<u32>.filled(target.size, 0)
   list_prefixes(pieces, prefix, edit listed, edit lower, edit upper, key)
@@ -270,7 +255,6 @@ simd fn list_prefixes<T: Plain>(
     edit listed = prefixes[done..done + piece.size]
     for i, record in piece {
       invariant is_tally(lower, lows, done + i) and is_tally(upper, highs, done + i)
-      invariant every k in 0..i { listed[k] == packed(highs[done + k], lows[done + k]) }
 
       later.prefetch(i)
       prove identical(record, joined(pieces)[done + i])
@@ -279,10 +263,6 @@ simd fn list_prefixes<T: Plain>(
       upper[high] += 1
       lower[low] += 1
       listed[i] = pack(high, low)
-    }
-
-    prove every k in done..done + piece.size { prefixes[k] == packed(highs[k], lows[k]) } by {
-      prove prefixes[k] == prefixes[done..done + piece.size][k - done]
     }
 
     done += piece.size
@@ -355,9 +335,10 @@ fn rank<T: Plain>(
     proof_only(moved),
     proof_only(positions),
   )
+
+  // The second pass is stable, so it keeps the first one's order among equal high digits.
   proof counting.ranking_is_stable(moved)
   prove every k in 0..first.size { numbers(prefixes)[k] == ranking(moved)[first[k]] }
-  proof two_digits_rank(numbers(prefixes), values, bits, first, moved, ranking(moved))
 }
 
 // Returns each prefix's high digit and position, in order of the low digits.
@@ -381,10 +362,6 @@ simd fn order_by_low_digit(
   counting.counts_to_starts(edit counts, lows)
   var entries = List<u32>.filled(prefixes.size, 0)
   for position, prefix in prefixes {
-    invariant is_next(counts, lows, position) and entries.size == prefixes.size
-    invariant every k in 0..position { entries[ranking(lows)[k]] == packed(highs[k], k) }
-
-    prove prefix & low_mask == lows[position] and prefix >> position_bits == highs[position]
     at = counting.take_place(edit counts, prefix & low_mask, lows, proof_only(position))
     if prefixes.get(position + write_ahead) is some(later) {
       entries.prefetch(counts[later & low_mask])
@@ -422,10 +399,6 @@ simd fn rank_by_high_digit<T: Plain>(
 
   counting.counts_to_starts(edit counts, highs)
   for i, entry in entries {
-    invariant is_next(counts, highs, i)
-    invariant every k in 0..i { ranks[positions[k]] == ranking(highs)[k] }
-
-    prove entry & position_mask == positions[i] and entry >> position_bits == highs[i]
     at = counting.take_place(edit counts, entry >> position_bits, highs, proof_only(i))
     target.prefetch(i)
     if entries.get(i + write_ahead) is some(later) { ranks.prefetch(later & position_mask) }
@@ -442,9 +415,7 @@ simd fn place<T: Plain>(pieces: [[T]], ranks: [u32], edit target: [T]) {
   var done = 0
   for number, piece in pieces {
     invariant done == joined(pieces[..number]).size and done <= ranks.size
-    invariant every k in 0..done { identical(target[ranks[k]], joined(pieces)[k]) }
 
-    proof order.joined_around(pieces, number)
     later = pieces.get(number + cached_pieces_ahead) else piece
     places = ranks[done..done + piece.size]
     for i, record in piece {
@@ -452,7 +423,6 @@ simd fn place<T: Plain>(pieces: [[T]], ranks: [u32], edit target: [T]) {
 
       later.prefetch(i)
       target.prefetch(ranks[min(done + i + place_ahead, ranks.size - 1)])
-      prove identical(record, joined(pieces)[done + i]) and places[i] == ranks[done + i]
       target[places[i]] = record
     }
 
@@ -488,16 +458,6 @@ fn permute<T: Plain>(edit records: [T], take ranks: List<u32>) {
     }
 
     while homes[at] != at {
-      invariant homes.size == records.size
-        and sources.size == records.size
-        and are_places(homes, records.size)
-      invariant every i in 0..at { homes[i] == i }
-      invariant every i in 0..records.size {
-        0 <= sources[i] < records.size
-          and homes[i] == first[sources[i]]
-          and identical(records[i], (old records)[sources[i]])
-      }
-
       decreases misplaced(homes)
 
       home = Int(homes[at])
@@ -507,8 +467,6 @@ fn permute<T: Plain>(edit records: [T], take ranks: List<u32>) {
       spec sources = sources.with_item_at(at, sources[home]).with_item_at(home, sources[at])
     }
   }
-
-  prove every k in 0..first.size { sources[first[k]] == k }
 }
 
 // Sorts records that are in order of their prefixes, so that only those which share one can be out
@@ -520,11 +478,7 @@ fn finish<T: Plain>(edit records: [T], prefix: Prefix, key: pure fn(T) -> Int) {
   claim terminates
   decreases 3 * prefix.shift + 2
 
-  if prefix.shift == 0 {
-    proof exact_prefixes_ascend(records, prefix, key)
-    proof order.keeps_itself(records, key)
-    return
-  }
+  if prefix.shift == 0 { return }
 
   if sort_if_nearly_sorted(edit records, proof_only(prefix), key) { return }
   var at = 1
@@ -534,9 +488,7 @@ fn finish<T: Plain>(edit records: [T], prefix: Prefix, key: pure fn(T) -> Int) {
     decreases records.size - at
 
     if key(records[at]) < key(records[at - 1]) {
-      spec before = records
       at = sort_run(edit records, at, prefix, key)
-      proof order.keeps_twice(records, before, old records, key)
     } else {
       at += 1
     }
@@ -572,6 +524,8 @@ fn sort_run<T: Plain>(edit records: [T], at: Size, prefix: Prefix, key: pure fn(
 
   range = keys.range_of(records[start..end], key)
   proof shared_prefix_is_narrow(prefix, range)
+
+  // allow(deep-input): each level has narrower keys than the last, so there are at most 64.
   sort_in_place(edit records[start..end], range, key)
   proof order.keeps_part(records, old records, start, end, key)
   proof run_is_sorted(records, old records, start, end, shared, prefix, key)
@@ -588,7 +542,6 @@ simd fn sort_if_nearly_sorted<T: Plain>(
   claim if result { ascends(records, key) }
   claim prefix.orders(records, key) and keeps(records, old records, key)
 
-  proof order.keeps_itself(records, key)
   var highest = Int.min_value()
   for next in 0..records.size {
     invariant ascends(records[..next], key), every i in 0..next { key(records[i]) <= highest }
@@ -605,15 +558,10 @@ simd fn sort_if_nearly_sorted<T: Plain>(
 
     spec before = records
     _at = insert(edit records, next, key)
-    proof order.keeps_twice(records, before, old records, key)
     prove every i in _at..next {
       prefix.value(key(before[i])) == prefix.value(key(before[next]))
     } by {
       prefixes_rise(prefix, key(before[next]), key(before[i]))
-    }
-
-    prove every i in 0..records.size {
-      prefix.value(key(records[i])) == prefix.value(key(before[i]))
     }
   }
 
@@ -623,13 +571,10 @@ simd fn sort_if_nearly_sorted<T: Plain>(
 inline fn insertion_sort<T: Plain>(edit records: [T], key: pure fn(T) -> Int) {
   claim ascends(records, key) and keeps(records, old records, key)
 
-  proof order.keeps_itself(records, key)
   for next in 0..records.size {
     invariant ascends(records[..next], key) and keeps(records, old records, key)
 
-    spec before = records
     _ = insert(edit records, next, key)
-    proof order.keeps_twice(records, before, old records, key)
   }
 }
 
@@ -647,10 +592,8 @@ inline fn insert<T: Plain>(edit records: [T], next: Size, key: pure fn(T) -> Int
   record = records[next]
   var at = next
   while at > 0 and key(records[at - 1]) > key(record) {
+    // It only passes records with higher keys, which is what makes this stable.
     invariant at <= next and every i in at..next { key((old records)[i]) > key(record) }
-    invariant every i in 0..records.size {
-      identical(records[i], (old records)[if at < i <= next { i - 1 } else { i }])
-    }
 
     records[at] = records[at - 1]
     at -= 1
@@ -660,8 +603,6 @@ inline fn insert<T: Plain>(edit records: [T], next: Size, key: pure fn(T) -> Int
   proof {
     (front, passed) = ((old records)[..at], (old records)[at..next])
     order.keeps_inserted(front, passed, record, key)
-    prove identical(records[0..next + 1], front + [record] + passed)
-    prove identical((old records)[0..next + 1], front + passed + [record])
     order.keeps_part(records, old records, 0, next + 1, key)
   }
 

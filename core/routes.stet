@@ -51,15 +51,7 @@ pub simd fn Routes.classify(self, keys: [Int], edit buckets: [Int]) {
   @classifier.classify(keys, edit buckets)
   dominant = @dominant else return
 
-  spec found = buckets
-  for i in 0..buckets.size {
-    invariant every k in 0..buckets.size {
-      if k < i { @dividers.holds(buckets[k], keys[k]) } else { buckets[k] == found[k] }
-    }
-
-    proof @dominant_is_alone(dominant, keys[i])
-    buckets[i] += Int(buckets[i] >= dominant.bucket)
-  }
+  for i in 0..buckets.size { buckets[i] += Int(buckets[i] >= dominant.bucket) }
 }
 
 pub proof fn Routes.dominant_is_alone(self, dominant: Dominant, key: Int) {

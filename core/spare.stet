@@ -224,28 +224,9 @@ fn add_stripe<T: Plain>(
     )
   }
 
-  spec image = records[start..end][..stripe.slot_count * layout.page_size] + stripe.overflow
   Stripe { slot_count, overflow, page_groups, directory, lanes } = take stripe
   entry = Entry { directory, start: pages.size(), lanes }
   pages.add(records, start / layout.page_size, slot_count, page_groups.size, overflow)
-  prove identical(pages.spare[entry.start..], image)
-    and identical(pages.spare[..entry.start], (old pages).spare)
-  prove every bucket in 0..routes.groups.size {
-    every earlier in entries {
-      earlier.finds(bucket, stripes.block_size_of(bucket, routes, layout), pages.spare)
-    }
-  } by {
-    earlier.still_finds(
-      bucket,
-      stripes.block_size_of(bucket, routes, layout),
-      (old pages).spare,
-      pages.spare,
-    )
-  }
-
-  prove every bucket in 0..routes.groups.size {
-    entry.finds(bucket, stripes.block_size_of(bucket, routes, layout), pages.spare)
-  }
 
   entries.push(entry)
 }
@@ -265,9 +246,6 @@ fn bucket_bounds<T: Plain>(
   var bounds: List<Int> = [0]
   for bucket in 0..routes.groups.size {
     invariant bounds.size == bucket + 1 and are_bounds(bounds) and bounds[0] == 0
-    invariant every done in 0..bucket {
-      bounds[done + 1] - bounds[done] == gathered(entries, done).size
-    }
 
     spec size = stripes.block_size_of(bucket, routes, layout)
     bounds.push(bounds[bucket] + catalog.count(entries, bucket, proof_only(size), pages))

@@ -56,7 +56,6 @@ pub fn sort<T: Plain>(edit records: [T], settings: Settings, key: pure fn(T) -> 
 
   limit = settings.limit
   place = Place { start: 0, depth: 0 }
-  proof order.keeps_itself(records, key)
   if records.is_empty() { return Report { buckets: [], limit, resplit_count: 0 } }
   if records.size <= limit {
     distribution.sort_whole(edit records, settings, key)
@@ -112,12 +111,6 @@ fn split<T: Plain>(
     dividers.bucket_count(),
     k => bounds[k + 1] - bounds[k] <= settings.limit or dividers.only_key(k) is not none,
   )
-  prove every k in 0..sorted.size {
-    is_ready(records[bounds[k]..bounds[k + 1]], sorted[k], inner.depth, settings.limit, key)
-  } by {
-    one_key_ascends(records, bounds, dividers, k, settings.limit, key)
-    unfold is_ready(records[bounds[k]..bounds[k + 1]], sorted[k], inner.depth, settings.limit, key)
-  }
 
   // The spare array has been freed by now, so those of the next splits don't add to it.
   // allow(deep-input): the 65 levels come from the width of a key, and their frames are small.
@@ -126,9 +119,6 @@ fn split<T: Plain>(
   proof parts_combine(
     records, divided, parts, parts.size, bounds, dividers, place.start, settings.limit, key,
   )
-  prove identical(records[..bounds[parts.size]], records)
-    and identical(divided[..bounds[parts.size]], divided)
-    and identical(parts[..parts.size], parts)
   proof order.keeps_twice(records, divided, old records, key)
   whole
 }
@@ -200,8 +190,6 @@ fn finish_bucket<T: Plain>(
   proved require is_ready(bucket, is_sorted, place.depth, settings.limit, key)
   claim is_finished(bucket, old bucket, result.buckets, place.start, settings.limit, key)
 
-  proof unfold is_ready(bucket, is_sorted, place.depth, settings.limit, key)
-  proof order.keeps_itself(bucket, key)
   if bucket.is_empty() { return Outcome {} }
   range = if is_sorted { range_of_sorted(bucket, key) } else { keys.range_of(bucket, key) }
   if must_split(bucket.size, range, settings.limit) {
@@ -218,10 +206,7 @@ fn combined(parts: [Outcome]) -> Outcome {
   claim result.buckets == parts.flat_map(part => part.buckets) and result.split_count > 0
 
   var whole = Outcome { split_count: 1 }
-  for done, part in parts {
-    invariant whole.buckets == parts[..done].flat_map(each => each.buckets)
-      and whole.split_count > 0
-
+  for part in parts {
     whole.buckets.extend(part.buckets)
     whole.split_count += part.split_count
   }

@@ -134,33 +134,11 @@ pub fn Store.add(
     and is_copy(extra, 0, @spare, was.size + end - start, extra.size)
   for number in 0..page_count {
     invariant @places.size == first_page + number and @slots.size == old @slots.size
-    invariant are_in_slots(@slots, records, @spare, @page_size)
-      and are_in_lists(@places, @lists, @spare, @page_size)
 
-    prove (number + 1) * @page_size <= page_count * @page_size
     if number < slot_count {
-      prove (number + 1) * @page_size <= slot_count * @page_size
-      proof copying.part_of_copy(
-        records,
-        start,
-        @spare,
-        was.size,
-        end - start,
-        number * @page_size,
-        @page_size,
-      )
       @slots[first_slot + number] = :page(u32(@places.size))
       @places.push(:slot(first_slot + number))
     } else {
-      proof copying.part_of_copy(
-        extra,
-        0,
-        @spare,
-        was.size + end - start,
-        extra.size,
-        (number - slot_count) * @page_size,
-        @page_size,
-      )
       @places.push(:outside(list, start: (number - slot_count) * @page_size))
     }
   }
@@ -202,7 +180,6 @@ inline fn Store.read_piece(self, piece: Piece, source: Surroundings<T>) -> [T] {
     }
   }
 
-  prove is_copy(whole, 0, @spare, page * @page_size, @page_size)
   whole[offset..offset + piece.size]
 }
 
@@ -226,16 +203,7 @@ pub fn Store.reserve_output(edit self, start: Size, end: Size, _records: [T]) {
 
   if start == end { return }
   (first, last) = (start / @page_size, (end - 1) / @page_size)
-  for slot in first..min(last + 1, @slots.size) {
-    invariant @slots.size == old @slots.size
-    invariant every other in 0..@slots.size {
-      @slots[other] == if first <= other < slot { Holding.output } else { (old @slots)[other] }
-    }
-
-    @slots[slot] = :output
-  }
-
-  prove every at in start..end { first <= at / @page_size <= last }
+  for slot in first..min(last + 1, @slots.size) { @slots[slot] = :output }
 }
 
 // Moves pages out of the slots between `start` and `end`.
@@ -249,7 +217,6 @@ pub fn Store.make_moves(edit self, edit records: [T], start: Size, end: Size, mo
   var copies = List<PageCopy>(), arrivals = List<Arrival>(), leaving = List<Arrival>()
   for move in moves {
     invariant @is_sound(records) and @follows(old self) and copies.size == arrivals.size
-    invariant every page in leaving { page.is_at(records, @spare, @page_size) }
     invariant every k in 0..copies.size {
       copies[k].target == arrivals[k].slot * @page_size
         and @is_vacant(arrivals[k].slot)
@@ -272,16 +239,9 @@ pub fn Store.make_moves(edit self, edit records: [T], start: Size, end: Size, mo
   copying.copy_pages(copies, @page_size, edit records, start, end)
   prove every at in 0..records.size {
     identical(records[at], (old records)[at]) or @is_vacant(at / @page_size)
-  } by {
-    if copies.find_where(page => page.target <= at < page.target + @page_size) is some(k) {
-      slot_of(at, arrivals[k].slot, @page_size)
-    }
   }
 
   proof @is_unharmed(records, old records)
-  prove every k in 0..copies.size { arrivals[k].is_at(records, @spare, @page_size) } by {
-    prove is_copy(records, copies[k].target, old records, copies[k].source, @page_size)
-  }
 
   @settle(arrivals, records)
 }
@@ -313,8 +273,6 @@ fn Store.settle(edit self, arrivals: [Arrival], records: [T]) {
   claim @is_sound(records) and @follows(old self)
 
   for arrival in arrivals {
-    invariant @is_sound(records) and @follows(old self)
-
     @vacate(arrival.slot, records)
     @slots[arrival.slot] = :page(u32(arrival.page))
     @places[arrival.page] = :slot(arrival.slot)
@@ -334,15 +292,8 @@ fn Store.move_out(edit self, leaving: [Arrival], records: [T]) {
       page => copy records[page.slot * page_size..page.slot * page_size + page_size],
     )
   )
-  prove @lists.size == first + leaving.size and every k in 0..leaving.size {
-    is_copy(@lists[first + k], 0, @spare, leaving[k].page * page_size, page_size)
-  }
 
-  for k, page in leaving {
-    invariant @places.size == old @places.size and are_in_lists(@places, @lists, @spare, page_size)
-
-    @places[page.page] = :outside(list: first + k, start: 0)
-  }
+  for k, page in leaving { @places[page.page] = :outside(list: first + k, start: 0) }
 }
 
 // Frees the memory of a page that's been used, unless that's in one of the first `kept` lists.
@@ -397,20 +348,6 @@ pub fn Store.trade(edit self, edit records: [T], pieces: [Piece], steps: [Step])
   }
 
   proof @is_unharmed(records, old records)
-  prove every k in 0..steps.size {
-    is_copy(records, steps[k].target, pieces[k].contents(@spare), 0, pieces[k].size)
-  } by {
-    prove steps[k].is_done(records, 0, records, 0, old records, @lists)
-    prove is_read_by(steps[k], pieces[k], old records, @lists, @spare, @page_size)
-    step_wrote(steps[k], pieces[k], records, old records, @lists, @spare, @page_size)
-  }
-
-  prove every arrival in arrivals { arrival.is_at(records, @spare, @page_size) } by {
-    if steps.first_where(step => is_traded_by(step, arrival, old records, @spare, @page_size))
-        is some(step) {
-      prove step.is_done(records, 0, records, 0, old records, @lists)
-    }
-  }
 
   @settle(arrivals, records)
 }
@@ -458,14 +395,6 @@ fn Store.traded_pages(self, pieces: [Piece], steps: [Step], _records: [T]) -> Li
 
   var arrivals = List<Arrival>()
   for done, step in steps {
-    invariant every k in 0..done {
-      is_read_by(steps[k], pieces[k], _records, @lists, @spare, @page_size)
-    }
-
-    invariant every arrival in arrivals {
-      any other in steps { is_traded_by(other, arrival, _records, @spare, @page_size) }
-    }
-
     Piece { address, size } = pieces[done]
     page = address / @page_size
     if address != page * @page_size or size > @page_size or @places[page] != step.place {
@@ -475,27 +404,11 @@ fn Store.traded_pages(self, pieces: [Piece], steps: [Step], _records: [T]) -> Li
     :slot(slot) = step.place else continue
     @confirm(page, slot)
     if step.traded is some(start) and @slots[start / @page_size] is :page(traded) {
-      prove is_traded_by(step, Arrival { page: Int(traded), slot }, _records, @spare, @page_size)
       arrivals.push(Arrival { page: Int(traded), slot })
     }
   }
 
   arrivals
-}
-
-proof fn step_wrote<T: Exact>(
-  step: Step,
-  piece: Piece,
-  after: [T],
-  before: [T],
-  lists: [List<T>],
-  spare: [T],
-  page_size: Int,
-) {
-  require step.size == piece.size,
-    step.is_done(after, 0, after, 0, before, lists),
-    is_read_by(step, piece, before, lists, spare, page_size)
-  claim is_copy(after, step.target, piece.contents(spare), 0, piece.size)
 }
 
 proof fn slot_of(at: Int, slot: Int, page_size: Int) {
@@ -508,18 +421,6 @@ proof fn Store.is_unharmed(self, after: [T], before: [T]) {
   require @is_sound(before), after.size == before.size
   require every at in 0..after.size { identical(after[at], before[at]) or not @has_page_at(at) }
   claim @is_sound(after)
-
-  prove every slot in 0..@slots.size {
-    if @slots[slot] is :page(page) {
-      is_copy(after, slot * @page_size, @spare, page * @page_size, @page_size)
-    }
-  } by {
-    prove every at in slot * @page_size..slot * @page_size + @page_size {
-      at < after.size and identical(after[at], before[at])
-    } by {
-      slot_of(at, slot, @page_size)
-    }
-  }
 }
 
 pub proof fn Store.may_write(self, after: [T], before: [T], start: Int, end: Int) {
@@ -547,7 +448,6 @@ pub proof fn Store.may_read(self, records: [T], source: Surroundings<T>) {
     at = max(slot * @page_size, source.before.size)
     if at < source.after_start and at < slot * @page_size + @page_size {
       slot_of(at, slot, @page_size)
-      prove @is_output(at)
     }
   }
 }
@@ -565,8 +465,4 @@ pub proof fn keeps_output_twice<T: Plain>(
     first.keeps_output(middle, before, 0, 0),
     second.keeps_output(last, middle, start, end)
   claim first.keeps_output(last, before, start, end)
-
-  prove every at in 0..last.size {
-    if first.is_output(at) { second.is_output(at) }
-  }
 }

@@ -123,10 +123,8 @@ pub fn scatter<T: Plain>(
   slots_end = slot_count * layout.page_size
   var state = Scatter.new(records, slot_count, routes, layout), batch = Batch {}, start = 0
   while start < records.size {
+    // Pages only overwrite records that have been read.
     invariant 0 <= start <= records.size and identical(records[start..], (old records)[start..])
-    invariant slots_end > 0 or identical(records, old records)
-    invariant state.allocator.overflow_start == slots_end
-    invariant state.is_sound(records[..min(start, slots_end)], routes, layout)
     invariant has_members(state.lanes, (old records)[..start], routes, key)
 
     (free, size) = (min(start, slots_end), min(records.size - start, batch_size))
@@ -162,7 +160,6 @@ pub fn scatter<T: Plain>(
     start += size
   }
 
-  prove identical((old records)[..start], old records)
   state.finish(records, slot_count, routes, layout)
 }
 
@@ -231,10 +228,6 @@ fn Scatter.scatter_batch(
     if routes.dominant is some(dominant) { sifted_members(routes, dominant, all, bucket, key) }
   }
 
-  prove every i in 0..batch.size {
-    batch.keys[i] == key(listed[i]) and key(listed[i]) != routes.dominant?.key
-  }
-
   routes.classify(batch.keys[..batch.size], edit batch.buckets[..batch.size])
   @place(batch, edit free, unread, routes, layout, listed, key)
 }
@@ -278,11 +271,8 @@ simd fn Scatter.sift(
   size = min(unread.size, batch_size)
   var done = 0, listed: ProofOnly<List<T>> = proof_only([])
   while done < size {
-    invariant 0 <= done <= size and batch.size <= done
     invariant @is_sound(free, routes, layout)
       and @allocator.overflow_start == old @allocator.overflow_start
-    invariant identical(listed, other_keys(unread[..done], dominant.key, key))
-      and batch.lists(listed, unread, key)
     invariant @has_added(
       old self,
       dominant.bucket,
@@ -354,13 +344,10 @@ inline fn Batch.sift<T: Plain>(
   var used = 0, count = Int(@size)
   for i in start..end {
     invariant 0 <= used <= i - start and 0 <= count <= i
+
+    // The dominant key's records are in the room and the others are listed, both in their order.
     invariant identical(room[..used], order.with_key(unread[start..i], dominant_key, key))
     invariant identical(listed, other_keys(unread[..i], dominant_key, key)) and listed.size == count
-    invariant every k in 0..count {
-      @positions[k] < unread.size
-        and identical(unread[@positions[k]], listed[k])
-        and @keys[k] == key(listed[k])
-    }
 
     unread.prefetch(i + read_ahead)
     record = unread[i]
@@ -400,8 +387,6 @@ simd fn Scatter.place(
   }
 
   for i in 0..batch.size {
-    invariant @is_sound(free, routes, layout)
-      and @allocator.overflow_start == old @allocator.overflow_start
     invariant every bucket in 0..routes.groups.size {
       identical(
         joined(@lanes[bucket].pieces),
@@ -412,15 +397,6 @@ simd fn Scatter.place(
     bucket = batch.buckets[i]
     if @cursors[bucket].start == @cursors[bucket].end { @open_block(bucket, free, routes, layout) }
     @put(bucket, unread[batch.positions[i]], edit free, routes, layout)
-    prove every other in 0..routes.groups.size {
-      identical(
-        routes.dividers.members(listed[..i + 1], other, key),
-        routes.dividers.members(listed[..i], other, key)
-          + if other == bucket { [listed[i]] } else { [] },
-      )
-    } by {
-      one_more_member(routes, listed, i, bucket, other, key)
-    }
   }
 }
 

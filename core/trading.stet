@@ -182,29 +182,6 @@ pub fn run<T: Plain>(steps: [Step], edit records: [T], lists: [List<T>]) {
       before,
     )
   }
-
-  spec (target, source) = (records[target_start..target_end], records[source_start..source_end])
-  prove every step in steps { step.is_done(records, 0, records, 0, before, lists) } by {
-    done_in_part(
-      step,
-      records,
-      0,
-      records,
-      0,
-      target_start,
-      target_end,
-      source_start,
-      source_end,
-      before,
-      lists,
-    )
-  }
-
-  prove every at in source_start..source_end {
-    identical(records[at], before[at]) or is_source(steps, at)
-  } by {
-    prove identical(records[at], source[at - source_start])
-  }
 }
 
 // How many steps a task takes, how often they may still be shared out, and where the parts of the
@@ -269,60 +246,6 @@ fn Task.run<T: Plain>(
       )
     })
   })
-
-  prove if @is_ready(steps, old target, old source, before) {
-    every k in 0..steps.size {
-      steps[k].is_done(target, @target_start, source, @source_start, before, lists)
-    }
-  } by {
-    prove this.is_ready(low, (old target)[..target_split], (old source)[..source_split], before)
-    prove next.is_ready(high, (old target)[target_split..], (old source)[source_split..], before)
-    prove every k in 0..steps.size {
-      steps[k].is_done(target, @target_start, source, @source_start, before, lists)
-    } by {
-      if k < middle {
-        prove low[k] == steps[k]
-        done_in_part(
-          steps[k],
-          target,
-          @target_start,
-          source,
-          @source_start,
-          0,
-          target_split,
-          0,
-          source_split,
-          before,
-          lists,
-        )
-      } else {
-        prove high[k - middle] == steps[k]
-        done_in_part(
-          steps[k],
-          target,
-          @target_start,
-          source,
-          @source_start,
-          target_split,
-          target.size,
-          source_split,
-          source.size,
-          before,
-          lists,
-        )
-      }
-    }
-  }
-
-  prove every at in 0..source.size {
-    identical(source[at], (old source)[at]) or is_source(steps, @source_start + at)
-  } by {
-    if at < source_split {
-      prove identical(source[at], source[..source_split][at])
-    } else {
-      prove identical(source[at], source[source_split..][at - source_split])
-    }
-  }
 }
 
 fn Task.run_here<T: Plain>(
@@ -345,12 +268,6 @@ fn Task.run_here<T: Plain>(
   }
 
   for number, step in steps {
-    invariant if is_ready {
-      every k in 0..number {
-        steps[k].is_done(target, @target_start, source, @source_start, before, lists)
-      }
-    }
-
     invariant every at in 0..source.size {
       identical(source[at], (old source)[at]) or is_source(steps[..number], @source_start + at)
     }
@@ -362,24 +279,7 @@ fn Task.run_here<T: Plain>(
       }
     }
 
-    spec (was_target, was_source) = (target, source)
-    prove if is_ready { @is_untouched(step, target, source, before) }
     @run_step(step, edit target, edit source, lists, before)
-    prove every k in 0..number {
-      not is_ready or steps[k].is_done(target, @target_start, source, @source_start, before, lists)
-    } by {
-      still_done(
-        steps[k],
-        target,
-        was_target,
-        @target_start,
-        source,
-        was_source,
-        @source_start,
-        before,
-        lists,
-      )
-    }
   }
 }
 
@@ -438,54 +338,4 @@ inline fn Task.run_step<T: Plain>(
       edit slot,
     )
   }
-}
-
-// A step that's done in some parts of two lists is done in the whole of them.
-proof fn done_in_part<T: Exact>(
-  step: Step,
-  target: [T],
-  target_start: Int,
-  source: [T],
-  source_start: Int,
-  a: Int,
-  b: Int,
-  c: Int,
-  d: Int,
-  before: [T],
-  lists: [List<T>],
-) {
-  require 0 <= a <= b <= target.size, 0 <= c <= d <= source.size
-  require step.is_done(
-    target[a..b],
-    target_start + a,
-    source[c..d],
-    source_start + c,
-    before,
-    lists,
-  )
-  claim step.is_done(target, target_start, source, source_start, before, lists)
-}
-
-proof fn still_done<T: Exact>(
-  step: Step,
-  target: [T],
-  was_target: [T],
-  target_start: Int,
-  source: [T],
-  was_source: [T],
-  source_start: Int,
-  before: [T],
-  lists: [List<T>],
-) {
-  require step.is_done(was_target, target_start, was_source, source_start, before, lists)
-  require target.size == was_target.size, source.size == was_source.size
-  require every at in 0..target.size {
-    target_start + at >= step.target + step.size or identical(target[at], was_target[at])
-  }
-
-  require every at in 0..source.size {
-    source_start + at >= step.source_end or identical(source[at], was_source[at])
-  }
-
-  claim step.is_done(target, target_start, source, source_start, before, lists)
 }

@@ -49,7 +49,6 @@ pub fn of_groups(routes: Routes, bounds: [Int]) -> List<Wave> {
   var waves = List<Wave>(), first = 0
   for last, group in routes.groups {
     invariant 0 <= first <= last and (last < routes.groups.size or first == last)
-    invariant every wave in waves { wave.fits(bounds) }
     invariant every bucket in 0..first {
       bounds[bucket] == bounds[bucket + 1] or routes.is_dominant(bucket) or covers(waves, bucket)
     }
@@ -74,9 +73,6 @@ pub fn of_pages(bounds: [Int], step: Size) -> List<Wave> {
 
   var waves = List<Wave>(), first = 0
   while first < bounds.size - 1 {
-    invariant first >= 0, every wave in waves { wave.fits(bounds) }
-    invariant every page in 0..first { covers(waves, page) }
-
     end = min(first + step, bounds.size - 1)
     waves.push(Wave.new(first, end, bounds))
     first = end

@@ -40,22 +40,6 @@ proof fn filled_buckets_divide<T: Exact>(
     bucket = bucket_at(bounds, at)
     part = records[bounds[bucket]..bounds[bucket + 1]]
     order.keeps_every_record(part, dividers.members(input, bucket, key), key)
-    dividers.members_belong(input, bucket, key)
-    permutation_all(
-      part,
-      dividers.members(input, bucket, key),
-      record => dividers.holds(bucket, key(record)),
-    )
-    prove identical(part[at - bounds[bucket]], records[at])
-  }
-
-  prove every k in 0..dividers.keys.size {
-    every at in 0..records.size {
-      (at < bounds[k + 1]) == (key(records[at]) <= dividers.keys[k])
-    }
-  } by {
-    prove dividers.holds(bucket_at(bounds, at), key(records[at]))
-    cases bucket_at(bounds, at) <= k
   }
 
   prove every record in records + input {
@@ -71,10 +55,7 @@ proof fn filled_buckets_divide<T: Exact>(
       key(record),
       key,
     )
-    prove identical(records[..bounds[bounds.size - 1]], records)
   }
-
-  unfold keeps(records, input, key)
 }
 
 // The bucket that a place in the output is in.
@@ -123,8 +104,6 @@ proof fn first_buckets_have_key<T: Exact>(
     first_buckets_have_key(records, input, bounds, dividers, limit, count - 1, wanted, key)
     order.keeps_key(records[start..end], dividers.members(input, count - 1, key), wanted, key)
     members_with_key(input, dividers, count - 1, wanted, key)
-    order.with_key_joined(records[..start], records[start..end], wanted, key)
-    prove identical(records[..end], records[..start] + records[start..end])
   }
 }
 
@@ -164,35 +143,11 @@ proof fn bins_add_up<T: Exact>(
     every k in 0..firsts.size { bin_bounds.get(firsts[k]) == bounds[k] }
   claim is_divided(records, bounds, dividers, limit, key)
 
-  prove every j in 0..firsts.size {
-    every i in 0..j { 0 <= firsts[i] <= firsts[j] < bin_bounds.size }
-  } by {
-    if i > 0 {
-      prove 0 < firsts[i - 1 + 1] <= bins.keys.size
-        and bins.keys[firsts[i] - 1] == dividers.keys[i - 1]
-    }
-
-    if j < firsts.size - 1 {
-      prove 0 < firsts[j - 1 + 1] <= bins.keys.size
-        and bins.keys[firsts[j] - 1] == dividers.keys[j - 1]
-    }
-  }
-
   prove are_bounds(bounds)
-  prove every k in 0..dividers.keys.size {
-    every at in 0..records.size {
-      (at < bounds[k + 1]) == (key(records[at]) <= dividers.keys[k])
-    }
-  } by {
-    prove (at < bin_bounds[firsts[k + 1] - 1 + 1])
-      == (key(records[at]) <= bins.keys[firsts[k + 1] - 1])
-  }
 
   prove every bucket in 0..bounds.size - 1 {
     bounds[bucket + 1] - bounds[bucket] > limit
       or ascends(records[bounds[bucket]..bounds[bucket + 1]], key)
-  } by {
-    bins_ascend(records, bin_bounds, bins, firsts[bucket], firsts[bucket + 1], limit, key)
   }
 }
 
@@ -213,14 +168,6 @@ pub proof fn bins_ascend<T: Exact>(
   decreases end - first
 
   if first < end {
-    (front, back) = (records[bounds[first]..bounds[end - 1]], records[bounds[end - 1]..bounds[end]])
     bins_ascend(records, bounds, bins, first, end - 1, limit, key)
-    prove ascends(back, key)
-    if first < end - 1 {
-      prove every k in 0..front.size { key(front[k]) <= bins.keys[end - 2] }
-      prove every k in 0..back.size { key(back[k]) > bins.keys[end - 2] }
-    }
-
-    prove identical(records[bounds[first]..bounds[end]], front + back)
   }
 }

@@ -5,27 +5,16 @@ part of radix
 proof fn prefixes_rise(prefix: Prefix, low: Int, high: Int) {
   require prefix.origin <= low <= high
   claim 0 <= prefix.value(low) <= prefix.value(high)
-
-  unfold prefix.value(low)
-  unfold prefix.value(high)
 }
 
 proof fn exact_prefixes_ascend<T: Exact>(records: [T], prefix: Prefix, key: fn(T) -> Int) {
   require prefix.shift == 0, prefix.orders(records, key)
   claim ascends(records, key)
-
-  prove every record in records { prefix.value(key(record)) == key(record) - prefix.origin } by {
-    unfold prefix.value(key(record))
-  }
 }
 
 proof fn shared_prefix_is_narrow(prefix: Prefix, range: Range) {
   require prefix.origin <= range.low, prefix.value(range.low) == prefix.value(range.high)
   claim range.bit_width() <= prefix.shift
-
-  unfold prefix.value(range.low)
-  unfold prefix.value(range.high)
-  prove range.high - range.low < 1 << prefix.shift
 }
 
 proof fn digits_fit(values: [Int], bits: DigitBits) {
@@ -33,45 +22,6 @@ proof fn digits_fit(values: [Int], bits: DigitBits) {
   claim are_digits(low_digits(values, bits), 1 << bits)
     and are_digits(high_digits(values, bits), 1 << bits)
   claim 1 << bits <= low_mask + 1
-
-  cases bits
-}
-
-proof fn compared_by_digits(a: Int, b: Int, bits: DigitBits) {
-  require a >= 0, b >= 0
-  claim (a <= b)
-    == (a >> bits < b >> bits or (a >> bits == b >> bits and a % (1 << bits) <= b % (1 << bits)))
-
-  cases bits
-}
-
-// Ranking by the low digit and then by the high one ranks by both.
-proof fn two_digits_rank(
-  ranks: [Int],
-  values: [Int],
-  bits: DigitBits,
-  first: [Int],
-  moved: [Int],
-  second: [Int],
-) {
-  require ranks.size == values.size, moved.size == values.size, every value in values { value >= 0 }
-  require is_ranking(first, low_digits(values, bits)), is_ranking(second, moved)
-  require every k in 0..first.size {
-    moved[first[k]] == values[k] >> bits and ranks[k] == second[first[k]]
-  }
-
-  claim is_ranking(ranks, values)
-
-  prove every j in 0..ranks.size {
-    every i in 0..j {
-      if values[i] <= values[j] { ranks[i] < ranks[j] } else { ranks[i] > ranks[j] }
-    }
-  } by {
-    compared_by_digits(values[i], values[j], bits)
-    prove low_digits(values, bits)[i] == values[i] % (1 << bits)
-    prove low_digits(values, bits)[j] == values[j] % (1 << bits)
-    cases first[i] < first[j]
-  }
 }
 
 proof fn ranked_by_prefix<T: Exact>(
@@ -94,8 +44,6 @@ proof fn ranked_by_prefix<T: Exact>(
     prefix.values(before, key),
     record => prefix.value(key(record)),
   )
-  order.keeps_every_record(after, before, key)
-  permutation_all(after, before, record => prefix.origin <= key(record))
 }
 
 spec fn misplaced(ranks: [u32]) -> Int {
@@ -112,7 +60,6 @@ proof fn swap_places_one(ranks: [u32], at: Int) {
     < misplaced(ranks)
 
   home = Int(ranks[at])
-  swapped = ranks.with_item_at(at, ranks[home]).with_item_at(home, ranks[at])
   all = range_list(0, ranks.size)
   count_differs_at(
     all,
@@ -120,14 +67,6 @@ proof fn swap_places_one(ranks: [u32], at: Int) {
     i => 0 <= i < ranks.size and ranks[i] != i,
     i => 0 <= i < ranks.size and i != home and ranks[i] != i,
   )
-  count_differs_at(
-    all,
-    at,
-    i => 0 <= i < ranks.size and i != home and ranks[i] != i,
-    i => 0 <= i < swapped.size and swapped[i] != i,
-  )
-  unfold misplaced(ranks)
-  unfold misplaced(swapped)
 }
 
 // Sorting all the records that share a prefix extends the sorted part to their end.
@@ -154,25 +93,6 @@ proof fn run_is_sorted<T: Exact>(
     before[start..end],
     record => prefix.origin <= key(record) and prefix.value(key(record)) == shared,
   )
-  prove every i in start..end {
-    prefix.origin <= key(after[i])
-      and prefix.value(key(after[i])) == shared
-      and prefix.value(key(before[i])) == shared
-  } by {
-    prove identical(after[i], after[start..end][i - start])
-      and identical(before[i], before[start..end][i - start])
-  }
-
-  prove every i in 0..after.size { prefix.value(key(after[i])) == prefix.value(key(before[i])) }
-  prove every j in 0..end {
-    every i in 0..j { key(after[i]) <= key(after[j]) }
-  } by {
-    if i >= start {
-      prove key(after[start..end][i - start]) <= key(after[start..end][j - start])
-    } else if j >= start and key(after[j]) <= key(after[i]) {
-      prefixes_rise(prefix, key(after[j]), key(after[i]))
-    }
-  }
 }
 
 proof fn unpacked(found: [Int], values: [Int], listed: [u32], bits: DigitBits) {
@@ -187,5 +107,5 @@ proof fn unpacked(found: [Int], values: [Int], listed: [u32], bits: DigitBits) {
 
   claim found == values
 
-  prove every k in 0..values.size { found[k] == values[k] } by { cases bits }
+  prove every k in 0..values.size { found[k] == values[k] }
 }

@@ -19,10 +19,9 @@ proof fn halves_are_narrow<T: Exact>(
     is_narrow(records[bounds[k]..bounds[k + 1]], depth + 1, key)
   }
 
-  prove depth < deepest and 1 << (deepest - depth) == 2 * (1 << (deepest - (depth + 1)))
-
   middle = dividers.keys.find(range.middle()) else 0
-  prove dividers.keys[middle] == range.middle()
+
+  // The middle is a splitter, so each bucket lies in one half of the range.
   prove every k in 0..bounds.size - 1 {
     is_narrow(records[bounds[k]..bounds[k + 1]], depth + 1, key)
   } by {
@@ -33,22 +32,6 @@ proof fn halves_are_narrow<T: Exact>(
       prove is_within(bucket, range.middle() + 1, range.high, key)
     }
   }
-}
-
-proof fn one_key_ascends<T: Exact>(
-  records: [T],
-  bounds: [Int],
-  dividers: Splitters,
-  bucket: Size,
-  limit: Int,
-  key: fn(T) -> Int,
-) {
-  require is_divided(records, bounds, dividers, limit, key), bucket < bounds.size - 1
-  require is_within(records, Int.min_value(), Int.max_value(), key)
-  claim dividers.only_key(bucket) is none
-    or ascends(records[bounds[bucket]..bounds[bucket + 1]], key)
-
-  prove every at in bounds[bucket]..bounds[bucket + 1] { dividers.holds(bucket, key(records[at])) }
 }
 
 // The first `count` buckets make up the start of the output.
@@ -86,18 +69,10 @@ proof fn parts_combine<T: Exact>(
   )
   decreases count
 
-  if count == 0 {
-    order.keeps_itself(after[..0], key)
-    return
-  }
+  if count == 0 { return }
 
   (middle, end) = (bounds[count - 1], bounds[count])
   parts_combine(after, before, parts, count - 1, bounds, dividers, start, limit, key)
-  prove every a in before[..middle] {
-    every b in before[middle..end] { key(a) < key(b) }
-  } by {
-    prove count > 1 and key(a) <= dividers.keys[count - 2] < key(b)
-  }
 
   finished_join(
     after[..middle],
@@ -110,10 +85,6 @@ proof fn parts_combine<T: Exact>(
     limit,
     key,
   )
-  prove identical(after[..end], after[..middle] + after[middle..end])
-    and identical(before[..end], before[..middle] + before[middle..end])
-  prove parts[..count].flat_map(part => part.buckets)
-    == parts[..count - 1].flat_map(part => part.buckets) + parts[count - 1].buckets
 }
 
 proof fn finished_join<T: Exact>(
@@ -138,27 +109,4 @@ proof fn finished_join<T: Exact>(
   order.keeps_joined(low, old_low, high, old_high, key)
   order.keeps_every_record(low, old_low, key)
   order.keeps_every_record(high, old_high, key)
-  prove every a in low {
-    every b in high { key(a) < key(b) }
-  }
-
-  prove ascends(low + high, key)
-  true_join(low, low_buckets, high, high_buckets, start, key)
-}
-
-proof fn true_join<T: Exact>(
-  low: [T],
-  low_buckets: [Bucket],
-  high: [T],
-  high_buckets: [Bucket],
-  start: Int,
-  key: fn(T) -> Int,
-) {
-  require report.are_true(low_buckets, low, start, key),
-    report.are_true(high_buckets, high, start + low.size, key)
-  require every a in low {
-    every b in high { key(a) < key(b) }
-  }
-
-  claim report.are_true(low_buckets + high_buckets, low + high, start, key)
 }

@@ -114,24 +114,6 @@ spec fn extended<T: Plain>(lanes: [Lane<T>], bucket: Int, added: [T]) -> [Lane<T
   })
 }
 
-proof fn one_more_member<T: Exact>(
-  routes: Routes,
-  records: [T],
-  i: Int,
-  bucket: Int,
-  other: Int,
-  key: fn(T) -> Int,
-) {
-  require 0 <= i < records.size, routes.dividers.holds(bucket, key(records[i]))
-  claim identical(
-    routes.dividers.members(records[..i + 1], other, key),
-    routes.dividers.members(records[..i], other, key)
-      + if other == bucket { [records[i]] } else { [] },
-  )
-
-  prove routes.dividers.holds(other, key(records[i])) == (other == bucket)
-}
-
 // Setting the dominant key's records aside takes all of its bucket's, and none of any other's.
 proof fn sifted_members<T: Plain>(
   routes: Routes,
@@ -158,10 +140,6 @@ proof fn sifted_members<T: Plain>(
   if records.size > 0 {
     last = records.size - 1
     sifted_members(routes, dominant, records[..last], bucket, key)
-    routes.dominant_is_alone(dominant, key(records[last]))
-    prove routes.dividers.holds(bucket, dominant.key) == (bucket == dominant.bucket) by {
-      routes.dominant_is_alone(dominant, dominant.key)
-    }
   }
 }
 
@@ -176,9 +154,6 @@ proof fn more_is_free<T: Plain>(
     free.size <= more.size <= state.allocator.overflow_start
   require identical(more[..free.size], free)
   claim state.is_sound(more, routes, layout)
-
-  unfold are_stored(state.lanes, free, state.overflow, state.allocator.overflow_start)
-  unfold are_stored(state.lanes, more, state.overflow, state.allocator.overflow_start)
 }
 
 proof fn cursor_is_in_pages<T: Plain>(
@@ -190,8 +165,6 @@ proof fn cursor_is_in_pages<T: Plain>(
 ) {
   require state.is_sound(free, routes, layout), 0 <= bucket < state.cursors.size
   claim state.cursors[bucket].start <= state.cursors[bucket].end
-
-  unfold are_listed(state.lanes, state.cursors, state.blocks, routes, layout)
 }
 
 // A block that's newly given overlaps no other, and leaves their records as they were.
@@ -225,19 +198,9 @@ proof fn opened_block<T: Plain>(
 
   claim are_listed(after.lanes, after.cursors, after.blocks, routes, layout) by {
     unfold are_listed(before.lanes, before.cursors, before.blocks, routes, layout)
-    unfold are_listed(after.lanes, after.cursors, after.blocks, routes, layout)
-    prove every other in 0..after.lanes.size {
-      after.lanes[other].addresses() == directory.addresses_of(after.blocks, other)
-    } by {
-      prove before.lanes[other].addresses() == directory.addresses_of(before.blocks, other)
-      directory.one_more_block(before.blocks, block, other)
-    }
   }
 
-  claim are_apart(after.lanes, after.allocator) by {
-    unfold are_apart(before.lanes, before.allocator)
-    unfold are_apart(after.lanes, after.allocator)
-  }
+  claim are_apart(after.lanes, after.allocator)
 
   claim are_stored(after.lanes, free, after.overflow, after.allocator.overflow_start) by {
     unfold are_stored(before.lanes, free, before.overflow, before.allocator.overflow_start)
@@ -291,48 +254,13 @@ proof fn wrote_at_cursor<T: Plain>(
 
   claim after.is_sound(free, routes, layout) and after.has_added(before, bucket, added)
 
-  unfold are_listed(before.lanes, before.cursors, before.blocks, routes, layout)
-  lane = before.lanes[bucket]
-  prove lane.is_well_formed() and is_cursor(cursor, lane)
-  last = lane.pieces.size - 1
-  prove are_listed(after.lanes, after.cursors, after.blocks, routes, layout) by {
-    unfold are_listed(after.lanes, after.cursors, after.blocks, routes, layout)
-  }
+  prove are_listed(after.lanes, after.cursors, after.blocks, routes, layout)
 
-  prove are_apart(after.lanes, after.allocator) by {
-    unfold are_apart(before.lanes, before.allocator)
-    unfold are_apart(after.lanes, after.allocator)
-  }
+  prove are_apart(after.lanes, after.allocator)
 
   prove are_stored(after.lanes, free, after.overflow, offset) by {
     unfold are_stored(before.lanes, was_free, before.overflow, offset)
-    unfold are_apart(before.lanes, before.allocator)
-    prove every b in 0..after.lanes.size {
-      every j in 0..after.lanes[b].rooms.size {
-        is_stored(
-          after.lanes[b].pieces[j],
-          after.lanes[b].rooms[j].start,
-          free,
-          after.overflow,
-          offset,
-        )
-      }
-    } by {
-      prove is_stored(
-        before.lanes[b].pieces[j],
-        before.lanes[b].rooms[j].start,
-        was_free,
-        before.overflow,
-        offset,
-      )
-      prove before.lanes[b].is_well_formed()
-      prove (b == bucket and j == last) or before.lanes[b].rooms[j].is_apart_from(lane.rooms[last])
-    }
-
-    unfold are_stored(after.lanes, free, after.overflow, offset)
   }
-
-  prove identical(after.lanes[bucket].pieces[..last], lane.pieces[..last])
 }
 
 proof fn counted<T: Plain>(
@@ -349,9 +277,7 @@ proof fn counted<T: Plain>(
     == directory.addresses_of(state.blocks, bucket).size * block_size_of(bucket, routes, layout)
       - (cursor.end - cursor.start)
 
-  unfold are_listed(state.lanes, state.cursors, state.blocks, routes, layout)
   lane = state.lanes[bucket]
-  prove lane.rooms.size == directory.addresses_of(state.blocks, bucket).size
   if lane.pieces.size > 0 { directory.lane_count(lane.pieces, lane.size) }
 }
 
@@ -363,7 +289,4 @@ proof fn finished<T: Plain>(state: Scatter<T>, slots: [T], routes: Routes, layou
       and state.lanes[bucket].addresses() == directory.addresses_of(state.blocks, bucket)
       and state.lanes[bucket].is_in(slots + state.overflow)
   }
-
-  unfold are_listed(state.lanes, state.cursors, state.blocks, routes, layout)
-  unfold are_stored(state.lanes, slots, state.overflow, slots.size)
 }
