@@ -44,10 +44,12 @@ fn main() {
   parallel loop, the sort uses one thread inside a server's request.
 - **Memory** depends on the size. From 2,097,152 records up, most of the spare array lies in the
   input itself. At 100 million that takes 4% to 11% more than the input, at 10 million 30%, and at 2
-  million 60%. A smaller input takes one spare copy, with some unused room in it: about a tenth
-  to three tenths more. Each thread also needs 8 bytes for each record in the bucket that it's
-  sorting. The report takes 40 bytes for each bucket, which adds
-  up if the limit is tiny.
+  million 60%. A smaller input takes one spare copy. From 16,384 records up, that copy's blocks and
+  pages have unused room, which adds 10% to 30% to it. Each thread also needs 8 bytes for each record
+  in the bucket that it's sorting. The report takes 40 bytes for each bucket, which adds up if the
+  limit is tiny.
+- **Your first release build** takes a minute or two longer, since Stet proves parts of the sort
+  again for your type of record. `stet build` doesn't do that.
 
 demo/main.stet is a longer example. Build it with `stet build demo/main.stet -o tmp/demo`.
 
@@ -55,12 +57,14 @@ demo/main.stet is a longer example. Build it with `stet build demo/main.stet -o 
 1. A sorted sample gives the splitters (core/splitters.stet). The commonest key is *dominant* if it
    has over an eighth of the sample. A small input's few buckets are cut into bins, so that every
    thread has work (core/distribution.stet).
-2. Threads each take a stripe of the input, find its records' buckets (core/classifier.stet), and
-   count and scatter them in one pass (core/stripes.stet). The spare array is held in pages, which
-   for a large input overwrite the part of the stripe that has been read (core/pages.stet). The
-   dominant key's records skip the search, and fill pages of their own.
-3. The output is written in waves (core/spare.stet). Each first moves the pages that are in its way
-   (core/schedule.stet), or for the dominant key, moves them as it goes (core/trading.stet).
+2. Threads each take a stripe of the input, find its records' buckets (core/routes.stet and
+   core/classifier.stet), and count and scatter them in one pass (core/stripes.stet). The spare array
+   (core/spare.stet) is held in pages, which for a large input overwrite the part of the stripe that
+   has been read (core/pages.stet). The dominant key's records skip the search, and fill pages of
+   their own. core/directory.stet and core/catalog.stet list where each bucket's records went.
+3. The output is written in waves (core/waves.stet and core/draining.stet). Each first moves the
+   pages that are in its way (core/schedule.stet), or for the dominant key, moves them as it goes
+   (core/trading.stet). core/store.stet keeps track of the pages, and checks each move.
 4. In a wave, threads each radix-sort a bucket from its pages straight to its place
    (core/radix.stet). A bucket with one key is only copied (core/copying.stet).
 5. A bucket over the limit goes through the same steps, with the middle of its range as an extra
@@ -96,26 +100,55 @@ every time about 1.6 times as long.
 The sort is tuned for the default limit. With a limit of 200 or less, most kinds of keys take longer
 than they did untuned, by up to a third.
 
+These times are from before the sort was proved and lost its second copy. Since then, the nightly
+sorts take as long as they did, and other keys up to 15% longer.
+
 To time it yourself, run `stet build bench/nightly.stet -o tmp/nightly`, then `tmp/nightly`. For
 other keys, build bench/main.stet as tmp/bench, and run `tmp/bench 100000000 all`.
 
 ## What's proved, checked and tested
-**Proved** are only some small pieces: splitters are always in strictly ascending order, the
-distance between two keys is exact, a range's middle cuts it in half, and `u64_key` keeps the order.
-The sort itself isn't proved, and its indexes and sums keep their run-time checks.
+### Proved
+Whenever `sort` returns, for any keys, size and limit, in place or not:
+- The records are in order of their keys, and are exactly those that you gave it.
+- Records with equal keys are in the order that you gave them.
+- The report's buckets cover the records exactly, one after another, and no key is in two of them.
+  Each bucket's `low` and `high` are the keys of its first and last records.
+- No bucket has more records than your limit, unless all those records have the same key.
+- No bucket's `depth` is over 65.
 
-**Checked on every call:** no bucket in the report is over the limit, unless its lowest and highest
-keys are equal. The claim that says so is proved only because of that check.
+Those are the claims of `sort`, in samplesort.stet. Some more is proved of its parts:
+- Each split after the first halves its range of keys, so splits are never nested over 65 deep.
+- The radix sort always ends, and can't panic unless the stack runs out. Finding a key's bucket
+  can't panic either.
+- `u64_key` keeps the order.
 
-**Tested:**
-- The output is exactly that of a plain stable merge sort, and the report agrees with it. The tests
-  use generated keys, ten shapes of data, limits down to 1, and keys that are made to fool the sample.
-- Those inputs are too small to be sorted in place. So the scatter and the waves are also compared
-  with the plain sort by themselves, on tiny pages (core/spare.tests).
-- The records and the report are the same on 1, 2, 3, 4 and 16 real threads, in place or not
+### Where the proofs stop
+- **They don't say that `sort` returns.** It could panic instead, at one of the checks below. That
+  it doesn't is only tested, apart from the two parts above.
+- They're for the record types and keys that this project sorts: Ints, the demo's orders, and the
+  benchmarks' records of 16 and 64 bytes. `stet prove deps` proves them for yours, in some minutes.
+- They take it from Stet that a parallel loop gives a plain loop's result, that the standard
+  library's claims hold, and that memory doesn't run out.
+
+### Checked on every call
+A failed check is a panic, and never a wrong answer.
+- The schedule that moves pages out of the output's way isn't proved right. core/store.stet and
+  core/copying.stet check that no move or write harms a page that's still needed, and that each page
+  is read from where it is. The proofs above rest on those checks.
+- About 240 indexes, sums and `require`s keep their run-time checks, and `stet add` tells you of
+  them. Some are the sizes and bounds that the proofs' claims go on to rely on.
+
+### Only tested
+- **That the sort returns, and doesn't panic.** The tests compare it with a plain stable merge sort,
+  on generated keys, eleven shapes of data, limits down to 1, and keys that are made to fool the
+  sample. They sort in place both on tiny pages (core/splitting.tests) and at the real threshold.
+- **One spare copy.** test/memory.sh bounds the real peak, for small inputs of wide records and for
+  large ones in place, on 1, 4 and 32 threads. samplesort.tests bounds what a small sort allocates.
+- **Real threads.** The records and the report are the same on 1, 2, 3, 4 and 16, in place or not
   (test/threads.sh).
-- 100 million records, half with one key, come out right and balanced (test/hundred-million.sh).
-  The nightly sorts come out right at their full size (test/nightly.sh).
+- **Balance.** 100 million records, half with one key, come out right and balanced
+  (test/hundred-million.sh), and the nightly sorts come out right at full size (test/nightly.sh).
+- The report's exact `depth` and `resplit_count`, its summaries and its text.
 - `float_key` keeps the order.
 
-**Measured by hand:** the times and the memory above.
+The times above, and the memory at 2, 10 and 100 million records, were measured by hand.
