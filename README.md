@@ -122,6 +122,9 @@ Those are the claims of `sort`, in samplesort.stet. Some more is proved of its p
   can't panic either.
 - `u64_key` keeps the order.
 
+The sort never runs forever: each of its loops and recursions is proved to end. That's checked by a
+release of the demo (slow/terminates.sh), and not by `stet prove`.
+
 ### Where the proofs stop
 - **They don't say that `sort` returns.** It could panic instead, at one of the checks below. That
   it doesn't is only tested, apart from the two parts above.
@@ -139,7 +142,7 @@ A failed check is a panic, and never a wrong answer.
   them. Some are the sizes and bounds that the proofs' claims go on to rely on.
 
 ### Only tested
-- **That the sort returns, and doesn't panic.** The tests compare it with a plain stable merge sort,
+- **That the sort doesn't panic.** The tests compare it with a plain stable merge sort,
   on generated keys, eleven shapes of data, limits down to 1, and keys that are made to fool the
   sample. They sort in place both on tiny pages (core/splitting.tests) and at the real threshold.
 - **One spare copy.** test/memory.sh bounds the real peak, for small inputs of wide records and for

@@ -1,4 +1,7 @@
 // Sorts a shop's orders by customer. Half of them were placed by guests, who all share one number.
+
+must terminate
+
 import random
 import samplesort
 
