@@ -95,6 +95,13 @@ test "a limit above the default acts as the default" {
   expect balance.limit == default_limit and balance.buckets.size > 1
 }
 
+test "the highest Int, which a caller may pass for no limit, acts as the default" {
+  var numbers: List<Int> = [3, 1, 2]
+  limit: Int = each(1 << 57, Int.max_value())
+  balance = sort(edit numbers, number => number, limit)
+  expect numbers == [1, 2, 3] and balance.limit == 131_072
+}
+
 test "the smallest input that's sorted in place keeps every rule" {
   set_time_limit(300s)
   count = Settings { limit: default_limit }.min_size_in_place
