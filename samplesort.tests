@@ -5,14 +5,17 @@ import ./tests/plain { Shape }
 import ./tests/rules
 
 // Sorts records with these keys, and checks every rule against the records themselves.
-fn checked_sort(keys: [Int], limit: Limit) -> Report {
+fn checked_sort(keys: [Int], limit: Int) -> Report {
   var records = plain.numbered(keys)
   balance = sort(edit records, record => record.key, limit)
   rules.expect_all(keys, records, balance, limit)
   balance
 }
 
-test "any keys are sorted, under any limit" (keys: List<Int>, limit: Limit) {
+// The limits that a caller may pass, said without `Limit`, so that it can't narrow them unnoticed.
+type Positive = Int where it > 0
+
+test "any keys are sorted, under any limit" (keys: List<Int>, limit: Positive) {
   _ = checked_sort(keys, limit)
 }
 

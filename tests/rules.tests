@@ -4,8 +4,9 @@ import samplesort { Report }
 import ./plain { Record }
 
 // `records` were numbered from `keys`, and then sorted.
-pub fn expect_all(keys: [Int], records: [Record], balance: Report, limit: Size) {
+pub fn expect_all(keys: [Int], records: [Record], balance: Report, limit: Int) {
   expect records == plain.sorted(plain.numbered(keys))
+  expect balance.limit == min(limit, 131_072)
 
   var at = 0
   for bucket in balance.buckets {
