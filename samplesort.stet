@@ -13,7 +13,7 @@ pub type Bucket = report.Bucket
 pub type Report = report.Report
 
 // The most records that a bucket may have, unless all its keys are equal.
-pub type Limit = Size where it > 0
+pub type Limit = Int where it > 0
 
 // Larger buckets are split whatever the limit is, since each thread needs tables as long as the
 // bucket that it's sorting.
