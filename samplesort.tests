@@ -68,9 +68,25 @@ test "a bucket that the sample missed is split again" {
   expect balance.buckets.all(bucket => (bucket.depth == 1) == (bucket.high == 0))
 }
 
+test "each bucket that's split again is counted" {
+  // The sample sees only 0, so the keys below it make one large bucket, and those above it another.
+  balance = checked_sort(hidden_from_sample(List.filled_by(5000, i => i - 2500)), 500)
+  expect balance.resplit_count == 2
+  expect balance.buckets.all(bucket => bucket.depth == (if bucket.low == 0 { 1 } else { 2 }))
+}
+
 test "equal keys that the sample missed are left as one bucket" {
   balance = checked_sort(hidden_from_sample(List.filled(5000, 9)), 500)
   expect balance.buckets.map(bucket => bucket.low) == [0, 9] and balance.resplit_count == 0
+}
+
+// Gives a key to the records that the next split will sample. `unsampled` has the positions of
+// those that it's splitting, and loses the sampled ones.
+fn fool_next_sample(edit keys: [Int], edit unsampled: List<Int>, limit: Size, key: Int) {
+  bucket_count = unsampled.size.ceil_div(limit / 2)
+  for at in reverse splitters.sample_positions(unsampled.size, bucket_count) {
+    keys[unsampled.remove(at)] = key
+  }
 }
 
 // Each split's sample sees only the lowest key that's left, so it sets just a few records apart.
@@ -80,16 +96,28 @@ test "keys that fool every sample are still split only a few times" {
   var keys = List.filled_by(count, i => 1000 + i), unsampled = List.filled_by(count, i => i)
   var lowest = 0
   while unsampled.size > limit {
-    bucket_count = unsampled.size.ceil_div(limit / 2)
-    for at in reverse splitters.sample_positions(unsampled.size, bucket_count) {
-      keys[unsampled.remove(at)] = lowest
-    }
-
+    fool_next_sample(edit keys, edit unsampled, limit, lowest)
     lowest += 1
   }
 
   balance = checked_sort(keys, limit)
   expect lowest > 100 and 1 <= balance.resplit_count <= 3
+}
+
+// Most records have the lowest Int. Each split's sample sees only the highest key that's left, and
+// halving the range sets no other key apart, so each split removes one key.
+test "the worst keys are split 65 times, and the report counts every split" {
+  (count, limit) = (10_000, 4000)
+  var keys = List.filled(count, Int.min_value()), unsampled = List.filled_by(count, i => i)
+  fool_next_sample(edit keys, edit unsampled, limit, Int.max_value())
+  fool_next_sample(edit keys, edit unsampled, limit, Int.max_value() - 1)
+  for bits in reverse 1..64 {
+    fool_next_sample(edit keys, edit unsampled, limit, u64_key((u64(1) << bits) - 1))
+  }
+
+  balance = checked_sort(keys, limit)
+  expect balance.buckets.map(bucket => bucket.depth) == [65] + List.filled_by(65, i => 65 - i)
+  expect balance.resplit_count == 64
 }
 
 test "a limit above the default acts as the default" {
