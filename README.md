@@ -114,13 +114,14 @@ Whenever `sort` returns, for any keys, size and limit, in place or not:
 - The report's buckets cover the records exactly, one after another, and no key is in two of them.
   Each bucket's `low` and `high` are the keys of its first and last records.
 - No bucket has more records than your limit, unless all those records have the same key.
+- The report's `limit` is yours or 131,072, whichever is lower.
 - No bucket's `depth` is over 65.
 
 Those are the claims of `sort`, in samplesort.stet. Some more is proved of its parts:
 - Each split after the first halves its range of keys, so splits are never nested over 65 deep.
 - The radix sort always ends, and can't panic unless the stack runs out. Finding a key's bucket
   can't panic either.
-- `u64_key` keeps the order.
+- `u64_key` and `float_key` keep the order. The two zeros are one key, and NaNs come last.
 
 The sort never runs forever: each of its loops and recursions is proved to end. That's checked by a
 release of the demo (slow/terminates.sh), and not by `stet prove`.
@@ -151,7 +152,7 @@ A failed check is a panic, and never a wrong answer.
   (test/threads.sh).
 - **Balance.** 100 million records, half with one key, come out right and balanced
   (test/hundred-million.sh), and the nightly sorts come out right at full size (test/nightly.sh).
-- The report's exact `depth` and `resplit_count`, its summaries and its text.
-- `float_key` keeps the order.
+- The report's exact `depth` and `resplit_count`, on keys that take 2 and 65 levels of splits.
+- The report's summaries and its text.
 
 The times above, and the memory at 2, 10 and 100 million records, were measured by hand.

@@ -64,6 +64,9 @@ pub fn sort<T: Plain>(
       }
   }
 
+  // The report gives the limit that was applied.
+  claim result.limit == min(limit, 131_072)
+
   // However the keys are arranged, no record is split more than 65 times.
   claim every bucket in result.buckets { bucket.depth <= 65 }
 
@@ -90,4 +93,9 @@ pub fn float_key(number: F64) -> Int {
   // Without its sign, a float's bits count upward with its size.
   magnitude = Int(number.bits() & ~(u64(1) << 63))
   if number < 0.0 { -magnitude } else { magnitude }
+}
+
+// Floats' keys compare as the floats do. All NaNs share one key, which is above any number's.
+claim every a: F64 {
+  every b: F64 { (float_key(a) <= float_key(b)) == (a <= b or b.is_nan()) }
 }
