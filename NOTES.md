@@ -4,7 +4,9 @@
 - **What is a key?** The spec doesn't say. It's an Int that the caller's function reads from a
   record. A key of more than 64 bits takes one sort for each part, the least significant first.
 - **Does "one spare array" allow working buffers?** We take it to mean one copy of the records.
-  Tables, and the unused room in that copy's blocks and pages, are extra.
+  Tables, and the unused room in that copy's blocks and pages, are extra. So 131,073 records of 1 KB
+  take 129% of their size. Blocks and pages a quarter as large would make that 112%, and batches of
+  about that many records roughly 10% to 15% slower.
 - **Must the spare array be an array of its own, and counting a pass of its own?** We take it that
   they needn't. Threads count as they scatter, and a large input holds most of its own spare array.
 - **Who sets the size limit?** The caller may lower it from 131,072 records. Larger buckets are split

@@ -42,12 +42,17 @@ fn main() {
   default, 131,072, is also the highest: a larger limit acts as that.
 - **Threads** are those of your program, which `STET_CORES` or `cores.at_most` sets. Like any
   parallel loop, the sort uses one thread inside a server's request.
-- **Memory** depends on the size. From 2,097,152 records up, most of the spare array lies in the
-  input itself. At 100 million that takes 4% to 11% more than the input, at 10 million 30%, and at 2
-  million 60%. A smaller input takes one spare copy. From 16,384 records up, that copy's blocks and
-  pages have unused room, which adds 10% to 30% to it. Each thread also needs 8 bytes for each record
-  in the bucket that it's sorting. The report takes 40 bytes for each bucket, which adds up if the
-  limit is tiny.
+- **Memory** is at most one spare copy, with its unused room and some tables. The figures here are
+  for records of 16 bytes or more.
+  - An input of under 2,097,152 records takes the whole copy. If it's over the limit, or has 16,384
+    records or more, unused room in the copy's blocks and pages adds up to about 35%.
+  - A larger input usually holds most of its own spare array. At 100 million records the sort then
+    adds 4% to 11% to the input, at 10 million 30%, and at 2 million 60%.
+  - That depends on the keys. Each common key but the dominant one can need room for all its records
+    at once, so two keys with half the records each add 52% at 100 million. Keys that are made to
+    fool the sample take the whole copy, and 4% more.
+  - Each thread also needs 8 bytes for each record in the bucket that it's sorting. The report takes
+    40 bytes for each bucket, which adds up if the limit is tiny.
 - **Your first release build** takes a minute or two longer, since Stet proves parts of the sort
   again for your type of record. `stet build` doesn't do that.
 

@@ -7,6 +7,7 @@ pub type Shape =
   | long_tail
   | nulls_and_times
   | clusters
+  | two_keys
   | few_keys
   | ascending
   | descending
@@ -34,6 +35,7 @@ pub fn Shape.key_of(self, id: Int) -> Int {
     :nulls_and_times => if noise % 2 == 0 { Int.min_value() } else { (1 << 60) + Int(noise >> 24) }
     // A thousand tight groups that are far apart, like a tenant's number followed by a time.
     :clusters => (Int(noise % 1000) << 48) + Int(noise >> 34)
+    :two_keys => Int(noise % 2)
     :few_keys => Int(noise % 100)
     :ascending => id
     :descending => -id

@@ -34,4 +34,8 @@ for threads in 1 4 32; do
   for shape in uniform half_one_key descending; do
     "$work/narrow" 20000000 $shape 131072 30
   done
+
+  # Only one key can be dominant. The other's records are written in one wave, and may all be
+  # outside the input then.
+  "$work/narrow" 20000000 two_keys 131072 65
 done
