@@ -129,13 +129,22 @@ Those are the claims of `sort`, in samplesort.stet. Some more is proved of its p
 - `u64_key` and `float_key` keep the order. The two zeros are one key, and NaNs come last.
 
 The sort never runs forever: each of its loops and recursions is proved to end. That's checked by a
-release of the demo (slow/terminates.sh), and not by `stet prove`.
+release of the demo (slow/terminates.sh), and not by `stet prove`. `stet add` doesn't use that
+proof, and still warns of two loops.
 
 ### Where the proofs stop
 - **They don't say that `sort` returns.** It could panic instead, at one of the checks below. That
   it doesn't is only tested, apart from the two parts above.
 - They're for the record types and keys that this project sorts: Ints, the demo's orders, and the
-  benchmarks' records of 16 and 64 bytes. `stet prove deps` proves them for yours, in some minutes.
+  benchmarks' records of 16 and 64 bytes. `stet prove deps` doesn't cover yours. For that, put the
+  claim that you need on a function of your own, and `stet prove` proves it in some minutes:
+  ```stet
+  fn sort_orders(edit orders: [Order]) -> samplesort.Report {
+    claim orders.is_sorted_by(order => order.customer) and is_permutation(orders, old orders)
+
+    samplesort.sort(edit orders, order => order.customer)
+  }
+  ```
 - They take it from Stet that a parallel loop gives a plain loop's result, that the standard
   library's claims hold, and that memory doesn't run out.
 
