@@ -1,25 +1,21 @@
 # Notes
 
 ## Open questions about the spec
-- **What is a key?** The spec doesn't say. It's an Int that the caller's function reads from a
-  record. A key of more than 64 bits takes one sort for each part, the least significant first.
-- **Does "one spare array" allow working buffers?** We take it to mean one copy of the records.
-  Tables, and the unused room in that copy's blocks and pages, are extra. So 131,073 records of 1 KB
-  take 129% of their size. Blocks and pages a quarter as large would make that 112%, and batches of
-  about that many records roughly 10% to 15% slower.
-- **Must the spare array be an array of its own, and counting a pass of its own?** We take it that
-  they needn't. Threads count as they scatter, and a large input holds most of its own spare array.
-- **Who sets the size limit?** The caller may lower it from 131,072 records. Larger buckets are split
-  whatever the caller asks, so that each thread's tables stay small.
+- **Is a key of one part, or of more than four, refused?** No. The ticket asks for two to four, and
+  the same code sorts by any number from one up.
 
 ## Rules that must always hold
+A key may have several parts. "Key" then means the whole key, here and below: the first part
+decides, then the second where the first ties, and so on, and keys are equal only if every part is.
+
 1. My records come back in order of their keys, with none lost, repeated or changed.
 2. Records with equal keys stay in the order that I gave them.
 3. I get the same records and the same report on any number of threads.
 4. No bucket ends up over my size limit, unless all its keys are equal.
 5. The report is true: its buckets cover my records exactly, and give their real keys.
 6. The sort always finishes, however my keys are arranged.
-7. It never holds more than one spare copy of my records.
+7. It never holds more than one spare copy of my records. Tables and unused room are extra, so long
+   as the README's figures are true.
 
 ## Other rules
 - An input that's within the limit is reported as one bucket of depth 0, though from 16,384 records
@@ -28,3 +24,7 @@
 - A key is common if it fills an average bucket's share of the sample. A key that has more records
   than the limit always ends up in a bucket of its own, even if the sample missed it.
 - The sample's seed is fixed, so the same input always gives the same report.
+- Each split is on one part of the key. Only a bucket that's over the limit is split on a later
+  part, so a customer with no more records than the limit is never in two buckets.
+- A part in which all the records being split agree is passed over, and adds nothing to the depth or
+  to the count of buckets split again. But an input over the limit always has a depth of at least 1.
