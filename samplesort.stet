@@ -9,8 +9,8 @@ import ./core/order
 import ./core/report
 import ./core/splitting
 
-pub type Bucket = report.Bucket
-pub type Report = report.Report
+pub type Bucket = report.Bucket<Int>
+pub type Report = report.Report<Int>
 
 // The most records that a bucket may have, unless all its keys are equal.
 pub type Limit = Int where it > 0

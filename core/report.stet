@@ -1,11 +1,11 @@
 // What a sort tells its caller about how the records were divided.
 
 // The sorted records from `start` up to `start + size`, whose keys run from `low` to `high`.
-pub data Bucket {
+pub data Bucket<K: Plain + Ordered = Int> {
   start: Size,
   size: Size where it > 0,
-  low: Int,
-  high: Int,
+  low: K,
+  high: K,
   // How many splits its records went through. Above 1, they were in a bucket that was too large.
   depth: Size,
 } where low <= high
@@ -13,9 +13,9 @@ pub data Bucket {
 // Whether all its keys are equal, so that it needed no sorting.
 pub fn Bucket.has_one_key(self) -> Bool { @low == @high }
 
-pub data Report {
+pub data Report<K: Plain + Ordered = Int> {
   // They're in order, they cover all the records, and no key is in two of them.
-  buckets: List<Bucket>,
+  buckets: List<Bucket<K>>,
   // The size limit that was applied.
   limit: Size,
   // How many buckets were over the limit, and were split again.
@@ -42,7 +42,7 @@ fn Report.sorted_sizes(self) -> List<Size> {
   @buckets.filter(bucket => not bucket.has_one_key()).map(bucket => bucket.size)
 }
 
-pub Report is Shown {
+pub Report<K: Plain + Ordered> is Shown {
   fn text(self) -> Text {
     one_key_count = @buckets.count(bucket => bucket.has_one_key())
     one_key_records = @one_key_record_count()

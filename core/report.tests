@@ -36,3 +36,16 @@ test "there is no balance to measure if nothing was sorted" {
       split again: 0 buckets
     """
 }
+
+test "a bucket has one key only if its keys agree in every part" {
+  report = Report<[Int; 2]> {
+    buckets: [
+      Bucket { start: 0, size: 300, low: [5, 1], high: [5, 4], depth: 2 },
+      Bucket { start: 300, size: 5000, low: [5, 9], high: [5, 9], depth: 2 },
+    ],
+    limit: 1000,
+    resplit_count: 1,
+  }
+
+  expect report.one_key_record_count() == 5000 and report.largest_sorted() == 300
+}
