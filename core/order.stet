@@ -1,12 +1,16 @@
 // What it means to sort records stably, in the words that the other modules' claims use.
 
 // The records that have one key, in their order.
-pub spec fn with_key<T: Exact>(records: [T], wanted: Int, key: fn(T) -> Int) -> [T] {
+pub spec fn with_key<T: Exact, K: Exact + Ordered>(
+  records: [T],
+  wanted: K,
+  key: fn(T) -> K,
+) -> [T] {
   records.filter(record => key(record) == wanted)
 }
 
 // Whether `after` has exactly the records of `before`, with equal keys still in their order.
-pub spec fn keeps<T: Exact>(after: [T], before: [T], key: fn(T) -> Int) -> Bool {
+pub spec fn keeps<T: Exact, K: Exact + Ordered>(after: [T], before: [T], key: fn(T) -> K) -> Bool {
   opaque
 
   claim if result { after.size == before.size }
@@ -16,7 +20,7 @@ pub spec fn keeps<T: Exact>(after: [T], before: [T], key: fn(T) -> Int) -> Bool 
   }
 }
 
-pub spec fn ascends<T: Exact>(records: [T], key: fn(T) -> Int) -> Bool {
+pub spec fn ascends<T: Exact, K: Exact + Ordered>(records: [T], key: fn(T) -> K) -> Bool {
   every j in 0..records.size {
     every i in 0..j { key(records[i]) <= key(records[j]) }
   }
@@ -84,25 +88,40 @@ pub proof fn joined_at_bounds<T: Exact>(pieces: [[T]], bounds: [Int]) {
   }
 }
 
-pub proof fn with_key_joined<T: Exact>(a: [T], b: [T], wanted: Int, key: fn(T) -> Int) {
+pub proof fn with_key_joined<T: Exact, K: Exact + Ordered>(
+  a: [T],
+  b: [T],
+  wanted: K,
+  key: fn(T) -> K,
+) {
   claim identical(with_key(a + b, wanted, key), with_key(a, wanted, key) + with_key(b, wanted, key))
 }
 
-pub proof fn without_key<T: Exact>(records: [T], wanted: Int, key: fn(T) -> Int) {
+pub proof fn without_key<T: Exact, K: Exact + Ordered>(records: [T], wanted: K, key: fn(T) -> K) {
   require every record in records { key(record) != wanted }
   claim with_key(records, wanted, key).size == 0
 }
 
-pub proof fn keeps_itself<T: Exact>(records: [T], key: fn(T) -> Int) {
+pub proof fn keeps_itself<T: Exact, K: Exact + Ordered>(records: [T], key: fn(T) -> K) {
   claim keeps(records, records, key)
 }
 
-pub proof fn keeps_key<T: Exact>(after: [T], before: [T], wanted: Int, key: fn(T) -> Int) {
+pub proof fn keeps_key<T: Exact, K: Exact + Ordered>(
+  after: [T],
+  before: [T],
+  wanted: K,
+  key: fn(T) -> K,
+) {
   require keeps(after, before, key)
   claim identical(with_key(after, wanted, key), with_key(before, wanted, key))
 }
 
-pub proof fn keeps_twice<T: Exact>(last: [T], middle: [T], first: [T], key: fn(T) -> Int) {
+pub proof fn keeps_twice<T: Exact, K: Exact + Ordered>(
+  last: [T],
+  middle: [T],
+  first: [T],
+  key: fn(T) -> K,
+) {
   require keeps(last, middle, key), keeps(middle, first, key)
   claim keeps(last, first, key)
 
@@ -111,7 +130,13 @@ pub proof fn keeps_twice<T: Exact>(last: [T], middle: [T], first: [T], key: fn(T
   }
 }
 
-pub proof fn keeps_joined<T: Exact>(a: [T], old_a: [T], b: [T], old_b: [T], key: fn(T) -> Int) {
+pub proof fn keeps_joined<T: Exact, K: Exact + Ordered>(
+  a: [T],
+  old_a: [T],
+  b: [T],
+  old_b: [T],
+  key: fn(T) -> K,
+) {
   require keeps(a, old_a, key), keeps(b, old_b, key)
   claim keeps(a + b, old_a + old_b, key)
 
@@ -124,12 +149,12 @@ pub proof fn keeps_joined<T: Exact>(a: [T], old_a: [T], b: [T], old_b: [T], key:
 }
 
 // It's enough that one part keeps its records, if the rest is left alone.
-pub proof fn keeps_part<T: Exact>(
+pub proof fn keeps_part<T: Exact, K: Exact + Ordered>(
   after: [T],
   before: [T],
   start: Int,
   end: Int,
-  key: fn(T) -> Int,
+  key: fn(T) -> K,
 ) {
   require 0 <= start <= end <= after.size, after.size == before.size
   require keeps(after[start..end], before[start..end], key)
@@ -146,7 +171,11 @@ pub proof fn keeps_part<T: Exact>(
   )
 }
 
-pub proof fn keeps_every_record<T: Exact>(after: [T], before: [T], key: fn(T) -> Int) {
+pub proof fn keeps_every_record<T: Exact, K: Exact + Ordered>(
+  after: [T],
+  before: [T],
+  key: fn(T) -> K,
+) {
   require keeps(after, before, key)
   claim is_permutation(after, before)
 
@@ -156,7 +185,7 @@ pub proof fn keeps_every_record<T: Exact>(after: [T], before: [T], key: fn(T) ->
   }
 }
 
-proof fn counted_by_key<T: Exact>(records: [T], record: T, key: fn(T) -> Int) {
+proof fn counted_by_key<T: Exact, K: Exact + Ordered>(records: [T], record: T, key: fn(T) -> K) {
   claim with_key(records, key(record), key).count_of(record) == records.count_of(record)
 }
 
@@ -172,7 +201,12 @@ pub proof fn keeps_within<T: Exact>(
 }
 
 // A record may move back past any that have other keys.
-pub proof fn keeps_inserted<T: Exact>(front: [T], passed: [T], record: T, key: fn(T) -> Int) {
+pub proof fn keeps_inserted<T: Exact, K: Exact + Ordered>(
+  front: [T],
+  passed: [T],
+  record: T,
+  key: fn(T) -> K,
+) {
   require every other in passed { key(other) != key(record) }
   claim keeps(front + [record] + passed, front + passed + [record], key)
 
@@ -198,7 +232,12 @@ pub proof fn keeps_inserted<T: Exact>(front: [T], passed: [T], record: T, key: f
 }
 
 // Records keep their order if they each go to a place of their own, and equal keys don't cross.
-pub proof fn keeps_ranked<T: Exact>(after: [T], before: [T], ranks: [Int], key: fn(T) -> Int) {
+pub proof fn keeps_ranked<T: Exact, K: Exact + Ordered>(
+  after: [T],
+  before: [T],
+  ranks: [Int],
+  key: fn(T) -> K,
+) {
   require after.size == before.size, ranks.size == before.size
   require every i in 0..ranks.size {
     0 <= ranks[i] < ranks.size and identical(after[ranks[i]], before[i])

@@ -12,11 +12,9 @@ part proofs/radix
 
 import ./copying
 import ./counting { are_digits, is_next, is_ranking, is_tally, ranking }
+import ./insertion
 import ./keys { Range, distance }
 import ./order { ascends, is_within, joined, keeps }
-
-// Up to this many records, an insertion sort is quicker than counting.
-const insertion_limit = 24
 
 // With wider digits, the places that a pass writes to no longer fit in the first-level cache. But
 // one pass with a somewhat wider digit is still quicker than two.
@@ -88,9 +86,9 @@ pub fn sort<T: Plain>(pieces: [[T]], edit target: [T], range: Range, key: pure f
   claim terminates
   claim never panics except ["deep recursion"]
 
-  if target.size <= insertion_limit {
+  if target.size <= insertion.limit {
     copying.join_here(pieces, edit target)
-    return insertion_sort(edit target, key)
+    return insertion.sort(edit target, key)
   }
 
   if range.bit_width() <= min(target.size.bit_width(), max_single_digit_bits) {
@@ -111,7 +109,7 @@ pub fn sort_by_copying<T: Plain>(edit records: [T], key: pure fn(T) -> Int) {
   claim terminates
   claim never panics except ["deep recursion"]
 
-  if records.size <= insertion_limit { return insertion_sort(edit records, key) }
+  if records.size <= insertion.limit { return insertion.sort(edit records, key) }
   source = copy records
   sort([source[..]], edit records, keys.range_of(source, key), key)
 }
@@ -124,7 +122,7 @@ fn sort_in_place<T: Plain>(edit records: [T], range: Range, key: pure fn(T) -> I
   claim terminates
   decreases 3 * range.bit_width()
 
-  if records.size <= insertion_limit { return insertion_sort(edit records, key) }
+  if records.size <= insertion.limit { return insertion.sort(edit records, key) }
   prefix = Prefix.new(range, records.size)
   ranks = ranks_by_prefix([records[..]], prefix, range, records, key)
   spec places = numbers(ranks)
@@ -552,12 +550,12 @@ simd fn sort_if_nearly_sorted<T: Plain>(
       continue
     }
 
-    if next > insertion_limit and key(records[next - insertion_limit]) > key(records[next]) {
+    if next > insertion.limit and key(records[next - insertion.limit]) > key(records[next]) {
       return false
     }
 
     spec before = records
-    _at = insert(edit records, next, key)
+    _at = insertion.insert(edit records, next, key)
     prove every i in _at..next {
       prefix.value(key(before[i])) == prefix.value(key(before[next]))
     } by {
@@ -566,45 +564,4 @@ simd fn sort_if_nearly_sorted<T: Plain>(
   }
 
   true
-}
-
-inline fn insertion_sort<T: Plain>(edit records: [T], key: pure fn(T) -> Int) {
-  claim ascends(records, key) and keeps(records, old records, key)
-
-  for next in 0..records.size {
-    invariant ascends(records[..next], key) and keeps(records, old records, key)
-
-    _ = insert(edit records, next, key)
-  }
-}
-
-// Moves the record at `next` back past those with higher keys, and returns its new place.
-inline fn insert<T: Plain>(edit records: [T], next: Size, key: pure fn(T) -> Int) -> Size {
-  require next < records.size
-  proved require ascends(records[..next], key)
-  claim ascends(records[..next + 1], key) and keeps(records, old records, key)
-  claim result <= next and identical(records[result], (old records)[next])
-  claim every i in result..next { key((old records)[i]) > key((old records)[next]) }
-  claim every i in 0..records.size {
-    i == result or identical(records[i], (old records)[if result < i <= next { i - 1 } else { i }])
-  }
-
-  record = records[next]
-  var at = next
-  while at > 0 and key(records[at - 1]) > key(record) {
-    // It only passes records with higher keys, which is what makes this stable.
-    invariant at <= next and every i in at..next { key((old records)[i]) > key(record) }
-
-    records[at] = records[at - 1]
-    at -= 1
-  }
-
-  records[at] = record
-  proof {
-    (front, passed) = ((old records)[..at], (old records)[at..next])
-    order.keeps_inserted(front, passed, record, key)
-    order.keeps_part(records, old records, 0, next + 1, key)
-  }
-
-  at
 }

@@ -31,7 +31,7 @@ test "it agrees with the plain sort on every shape" (shape: Shape, count: u8, se
 }
 
 test "it sorts on both sides of the insertion limit, and with the widest digits" {
-  count = each(0, 1, insertion_limit, insertion_limit + 1, 20_000)
+  count = each(0, 1, insertion.limit, insertion.limit + 1, 20_000)
   expect_plain_result(plain.keys(each(Shape.all), count, 1))
 }
 
