@@ -3,9 +3,9 @@
 import random
 
 // The id is the record's place in the input, so no two records are alike.
-pub data Record { key: Int, id: Int }
+pub data Record<K: Plain = Int> { key: K, id: Int }
 
-pub fn numbered(keys: [Int]) -> List<Record> {
+pub fn numbered<K: Plain>(keys: [K]) -> List<Record<K>> {
   List.filled_by(keys.size, id => Record { key: keys[id], id })
 }
 
@@ -18,12 +18,12 @@ pub fn widened(keys: [Int]) -> List<WideRecord> {
 }
 
 // A merge sort, which takes from the earlier half when keys are equal.
-pub fn sorted(records: [Record]) -> List<Record> {
+pub fn sorted<K: Plain + Ordered>(records: [Record<K>]) -> List<Record<K>> {
   if records.size <= 1 { return copy records }
   left = sorted(records[..records.size / 2])
   right = sorted(records[records.size / 2..])
 
-  var merged = List<Record>(), i = 0, j = 0
+  var merged = List<Record<K>>(), i = 0, j = 0
   while i < left.size and j < right.size {
     if left[i].key <= right[j].key {
       merged.push(left[i])
@@ -66,6 +66,21 @@ pub fn keys(shape: Shape, count: Size, seed: Int) -> List<Int> {
     :ascending => base + i / 3
     :descending => base - i / 3
   })
+}
+
+// Keys of several parts, each with a shape of its own.
+pub fn keys_of_parts<n>(shapes: [Shape; n], count: Size, seed: Int) -> List<[Int; n]> {
+  var whole_keys = List<[Int; n]>.filled(count, [0; n])
+  for part, shape in shapes {
+    for i, key in keys(shape, count, seed +% part) { whole_keys[i][part] = key }
+  }
+
+  whole_keys
+}
+
+test "in the plain sort, the first part that differs decides" {
+  records = numbered([[2, 5], [1, 9], [2, -1], [1, 9], [1, 3]])
+  expect sorted(records).map(record => record.id) == [4, 1, 3, 2, 0]
 }
 
 test "the plain sort keeps equal keys in order" {

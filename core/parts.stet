@@ -1,0 +1,19 @@
+// Works with one part at a time of a key that has `n` parts.
+
+import ./distribution { Settings }
+import ./report { Report }
+import ./splitting
+
+// A part's position in the key. The first is the most significant.
+pub type Part<n> = Int where 0 <= it < n
+
+// Sorts by one part alone. Every such sort goes through this one closure, since the whole sort is
+// built and proved again for each closure that it's given.
+pub fn sort_by_one<T: Plain, n>(
+  edit records: [T],
+  part: Part<n>,
+  settings: Settings,
+  key: pure fn(T) -> [Int; n],
+) -> Report {
+  splitting.sort(edit records, settings, record => key(record)[part])
+}

@@ -1,0 +1,49 @@
+// Finishes a bucket that's in order of one part of its keys, by sorting each run of records that
+// tie in that part.
+
+import ./distribution { Settings }
+import ./insertion
+import ./parts { Part }
+
+// The records have to agree in the parts before `part`, and be in order of that one.
+pub fn sort<T: Plain, n>(
+  edit records: [T],
+  part: Part<n>,
+  settings: Settings,
+  key: pure fn(T) -> [Int; n],
+) {
+  if part + 1 == n { return }
+  var start = 0
+  while start < records.size {
+    end = run_end(records, start, part, key)
+    if end - start > 1 { sort_run(edit records[start..end], part + 1, settings, key) }
+    start = end
+  }
+}
+
+// Returns where the records that tie with the one at `start` end.
+inline fn run_end<T: Plain, n>(
+  records: [T],
+  start: Size,
+  part: Part<n>,
+  key: pure fn(T) -> [Int; n],
+) -> Size {
+  require start < records.size
+
+  shared = key(records[start])[part]
+  var end = start + 1
+  while end < records.size and key(records[end])[part] == shared { end += 1 }
+  end
+}
+
+// Sorts records that agree in the parts before `part`.
+fn sort_run<T: Plain, n>(
+  edit records: [T],
+  part: Part<n>,
+  settings: Settings,
+  key: pure fn(T) -> [Int; n],
+) {
+  if records.size <= insertion.limit { return insertion.sort(edit records, key) }
+  _ = parts.sort_by_one(edit records, part, settings, key)
+  sort(edit records, part, settings, key)
+}
