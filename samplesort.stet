@@ -1,16 +1,22 @@
 // A parallel, stable sample sort for fixed-size records, which stays balanced when keys are skewed.
 //
 //     report = samplesort.sort(edit orders, order => order.customer)
+//     report = samplesort.sort_by_parts(edit orders, order => [order.customer, order.time])
 
 pub module
 
 import ./core/distribution { Settings }
 import ./core/order
+import ./core/refining
 import ./core/report
 import ./core/splitting
 
 pub type Bucket = report.Bucket<Int>
 pub type Report = report.Report<Int>
+
+// The same for a key of `n` parts, where a bucket's `low` and `high` have every part.
+pub type PartsBucket<n> = report.Bucket<[Int; n]>
+pub type PartsReport<n> = report.Report<[Int; n]>
 
 // The most records that a bucket may have, unless all its keys are equal.
 pub type Limit = Int where it > 0
@@ -77,6 +83,19 @@ pub fn sort<T: Plain>(
   }
 
   balance
+}
+
+// Sorts as `sort` does, by a key of several parts. The first part decides, then the second where
+// the first ties, and so on. Keys are equal only if every part is, and the limit and the report are
+// about whole keys.
+pub fn sort_by_parts<T: Plain, n>(
+  edit records: [T],
+  key: pure fn(T) -> [Int; n],
+  limit: Limit = default_limit,
+) -> PartsReport<n> {
+  require n > 0
+
+  refining.sort(edit records, Settings { limit: min(limit, default_limit) }, key)
 }
 
 // Returns a key that sorts as the u64 does. Narrower integers are keys already.

@@ -1,5 +1,7 @@
 // Works with one part at a time of a key that has `n` parts.
 
+import parallel
+
 import ./distribution { Settings }
 import ./report { Report }
 import ./splitting
@@ -16,4 +18,21 @@ pub fn sort_by_one<T: Plain, n>(
   key: pure fn(T) -> [Int; n],
 ) -> Report {
   splitting.sort(edit records, settings, record => key(record)[part])
+}
+
+// Returns the first part in which the records aren't all alike. They have to agree in the first
+// `agreed` parts.
+pub fn first_differing<T: Plain, n>(
+  records: [T],
+  agreed: Size,
+  key: pure fn(T) -> [Int; n],
+) -> Part<n>? {
+  first = key(try records.first())
+  for part in agreed..n {
+    if parallel.find_where(records, record => key(record)[part] != first[part]) is not none {
+      return part
+    }
+  }
+
+  none
 }

@@ -24,14 +24,14 @@ const max_bucket_count = 4096
 pub const deepest = 65
 
 // Where some records are in the whole input, and how many splits they've been through.
-type Place { start: Size, depth: Size }
+pub data Place { start: Size, depth: Size }
 
 // Whether keys from `low` to `high` are as close as a bucket's have to be at this depth.
 spec fn are_close(low: Int, high: Int, depth: Int) -> Bool {
   0 < depth <= deepest and high - low < 1 << (deepest - depth)
 }
 
-type Outcome { buckets: List<Bucket> = [], split_count: Size = 0 }
+pub data Outcome<K: Plain + Ordered = Int> { buckets: List<Bucket<K>> = [], split_count: Size = 0 }
 
 // Whether `after` is the stable sort of `before`, and the buckets say how it was divided.
 pub spec fn is_finished<T: Exact>(
@@ -60,7 +60,11 @@ pub fn sort<T: Plain>(edit records: [T], settings: Settings, key: pure fn(T) -> 
   if records.size <= limit {
     distribution.sort_whole(edit records, settings, key)
     range = range_of_sorted(records, key)
-    return Report { buckets: [place.bucket(records.size, range)], limit, resplit_count: 0 }
+    return Report {
+      buckets: [place.bucket(records.size, range.low, range.high)],
+      limit,
+      resplit_count: 0,
+    }
   }
 
   outcome = split(edit records, none, place, settings, key) catch _ { too_deep() }
@@ -196,16 +200,16 @@ fn finish_bucket<T: Plain>(
     return split(edit bucket, range, place, settings, key) catch _ { too_deep() }
   }
 
-  Outcome { buckets: [place.bucket(bucket.size, range)] }
+  Outcome { buckets: [place.bucket(bucket.size, range.low, range.high)] }
 }
 
 // `split` is proved to be called only at depths that its `max_depth` allows.
 fn too_deep() -> never { panic("each split halves its range of keys") }
 
-fn combined(parts: [Outcome]) -> Outcome {
+pub fn combined<K: Plain + Ordered>(parts: [Outcome<K>]) -> Outcome<K> {
   claim result.buckets == parts.flat_map(part => part.buckets) and result.split_count > 0
 
-  var whole = Outcome { split_count: 1 }
+  var whole = Outcome<K> { split_count: 1 }
   for part in parts {
     whole.buckets.extend(part.buckets)
     whole.split_count += part.split_count
@@ -231,6 +235,6 @@ fn bucket_count(record_count: Size, limit: Size) -> Size {
   min(record_count.ceil_div(min(limit.ceil_div(2), preferred_bucket_size)), max_bucket_count)
 }
 
-fn Place.bucket(self, size: Size, range: Range) -> Bucket {
-  Bucket { start: @start, size, low: range.low, high: range.high, depth: @depth }
+pub fn Place.bucket<K: Plain + Ordered>(self, size: Size, low: K, high: K) -> Bucket<K> {
+  Bucket { start: @start, size, low, high, depth: @depth }
 }

@@ -1,10 +1,15 @@
 // The rules that any sort's records and report have to keep.
-import samplesort { Report }
-
+import ../core/report { Report }
 import ./plain { Record }
 
 // `records` were numbered from `keys`, and then sorted.
-pub fn expect_all(keys: [Int], records: [Record], balance: Report, limit: Int) {
+pub fn expect_all<K: Plain + Ordered>(
+  keys: [K],
+  records: [Record<K>],
+  balance: Report<K>,
+  limit: Int,
+  part_count: Int = 1,
+) {
   expect records == plain.sorted(plain.numbered(keys))
   expect balance.limit == min(limit, 131_072)
 
@@ -15,7 +20,7 @@ pub fn expect_all(keys: [Int], records: [Record], balance: Report, limit: Int) {
     expect bucket.low == inside.min() and bucket.high == inside.max()
     expect bucket.size <= limit or inside.all(key => key == inside[0])
     expect at == 0 or records[at - 1].key < bucket.low
-    expect (bucket.depth == 0) == (keys.size <= balance.limit) and bucket.depth <= 65
+    expect (bucket.depth == 0) == (keys.size <= balance.limit) and bucket.depth <= 65 * part_count
     at += bucket.size
   }
 

@@ -1,0 +1,115 @@
+// Sorting by a key of several parts, as a caller sees it.
+import samplesort { PartsBucket, PartsReport, default_limit, float_key, sort_by_parts, u64_key }
+
+import ./plain { Shape }
+import ./rules
+
+data Sorted<n> { ids: List<Int>, balance: PartsReport<n> }
+
+// Sorts records with these keys, and checks every rule against the records themselves.
+fn checked_sort<n>(keys: [[Int; n]], limit: Int = default_limit) -> Sorted<n> {
+  var records = plain.numbered(keys)
+  balance = sort_by_parts(edit records, record => record.key, limit)
+  rules.expect_all(keys, records, balance, limit, part_count: n)
+  Sorted { ids: records.map(record => record.id), balance }
+}
+
+const five_keys = [[2, 5], [1, 9], [2, -1], [1, 9], [1, 3]]
+
+test "an input within the limit is one bucket, and an empty one has none" {
+  Sorted { ids, balance } = checked_sort(five_keys)
+  expect ids == [4, 1, 3, 2, 0]
+  expect balance.buckets
+    == [PartsBucket<2> { start: 0, size: 5, low: [1, 3], high: [2, 5], depth: 0 }]
+  expect balance.one_key_record_count() == 0
+  expect checked_sort(five_keys[..0]).balance.buckets == []
+}
+
+test "with a limit of 1, each whole key has a bucket" {
+  Sorted { ids, balance } = checked_sort(five_keys, 1)
+  expect ids == [4, 1, 3, 2, 0]
+  expect balance.buckets.map(bucket => (bucket.start, bucket.low))
+    == [(0, [1, 3]), (1, [1, 9]), (3, [2, -1]), (4, [2, 5])]
+  expect balance.buckets.all(bucket => bucket.has_one_key()) and balance.largest_sorted() is none
+}
+
+test "a 128-bit id is two unsigned halves" {
+  (half, top) = (u64(1) << 63, u64.max_value())
+  var ids: List<(Char, u64, u64)> = [
+    ('a', half, 0),
+    ('b', 0, top),
+    ('c', top, top),
+    ('d', 0, 0),
+    ('e', half - 1, top),
+    ('f', 1, 0),
+  ]
+  _ = sort_by_parts(edit ids, id => [u64_key(id.1), u64_key(id.2)])
+  expect ids.map(id => id.0) == "dbfeac".char_list()
+}
+
+test "each part may be narrow, a float or descending" {
+  var sales: List<(Char, u8, F64, Int)> = [
+    ('a', 1, 0.0, 7),
+    ('b', 1, 0.0 / 0.0, 9),
+    ('c', 1, -0.0, 3),
+    ('d', 0, -2.5, 1),
+    ('e', 1, 4.5, 8),
+    ('f', 1, 0.0, 3),
+  ]
+  _ = sort_by_parts(
+    edit sales,
+    ((_, region, price, time)) => [region, ~float_key(price), time],
+    limit: each(1, default_limit),
+  )
+  expect sales.map(sale => sale.0) == "dbecfa".char_list()
+}
+
+test "parts in which all the records agree are passed over" {
+  set_time_limit(120s)
+  keys = List.filled_by(300_000, n => [Int.min_value(), Int.max_value(), 0, n % 2])
+  Sorted { ids, balance } = checked_sort(keys)
+  expect ids == List.filled_by(150_000, i => 2 * i) + List.filled_by(150_000, i => 2 * i + 1)
+  expect balance.buckets.map(bucket => (bucket.size, bucket.has_one_key(), bucket.depth))
+    == [(150_000, true, 1), (150_000, true, 1)]
+  expect balance.resplit_count == 0
+}
+
+type Positive = Int where it > 0
+
+test "any keys are sorted, under any limit" (keys: List<[Int; 2]>, limit: Positive) {
+  _ = checked_sort(keys, limit)
+}
+
+test "two parts of every shape are sorted" (shapes: [Shape; 2], count: u8, limit: u8, seed: Int) {
+  _ = checked_sort(plain.keys_of_parts(shapes, Int(count) * 4, seed), Int(limit) + 1)
+}
+
+test "three parts of every shape are sorted" (shapes: [Shape; 3], count: u8, limit: u8, seed: Int) {
+  _ = checked_sort(plain.keys_of_parts(shapes, Int(count) * 4, seed), Int(limit) + 1)
+}
+
+test "four parts are sorted when the first three often tie" (
+  choices: [u8; 3],
+  last: Shape,
+  limit: u8,
+  seed: Int,
+) {
+  tying: [Shape; 4] = [:half_one_key, :all_equal, :few_keys, :extremes]
+  shapes = [tying[choices[0] % 4], tying[choices[1] % 4], tying[choices[2] % 4], last]
+  _ = checked_sort(plain.keys_of_parts(shapes, 1000, seed), Int(limit) + 1)
+}
+
+test "every short list of four keys is sorted" {
+  (count, limit) = (each(0..=5), each(1, 2, 3))
+  ends = [Int.min_value(), Int.max_value()]
+  for code in 0..4.pow(count) {
+    keys =
+      List.filled_by(count, i => [ends[(code >> (2 * i)) % 2], ends[(code >> (2 * i + 1)) % 2]])
+    _ = checked_sort(keys, limit)
+  }
+}
+
+test "a key may have one part, or more than four" {
+  expect checked_sort([[2], [1], [2]], 1).ids == [1, 0, 2]
+  expect checked_sort([[0, 0, 0, 0, 2], [1, 0, 0, 0, 0], [0, 0, 0, 0, 1]], 1).ids == [2, 0, 1]
+}
