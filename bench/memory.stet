@@ -6,10 +6,9 @@
 // peak, so each input needs a run of its own.
 
 import samplesort { Limit }
-import unix { Process }
 
 import ./shapes { Shape }
-import ./trial
+import ./trial { peak_bytes }
 
 // test/memory.sh also builds this with records of 1 KB. They aren't a choice here, since
 // `stet prove` takes minutes over each type of record.
@@ -26,11 +25,6 @@ fn read_arguments() -> Arguments? {
     limit: try Limit.of(try limit.to_int()),
     percent: try percent.to_int(),
   }
-}
-
-fn peak_bytes() -> Int {
-  :ok(_, _, bytes) = Process.resource_usage() else panic("the peak can't be read")
-  bytes
 }
 
 fn main() -> u8 {

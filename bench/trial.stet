@@ -2,6 +2,7 @@
 
 import parallel
 import samplesort { Limit, Report }
+import unix { Process }
 
 import ./shapes { Shape, scrambled }
 
@@ -68,4 +69,10 @@ pub fn Trial.fingerprint(self) -> u64 {
   }
 
   hash
+}
+
+// The most memory that this process has had so far.
+pub fn peak_bytes() -> Int {
+  :ok(_, _, bytes) = Process.resource_usage() else panic("the peak can't be read")
+  bytes
 }
