@@ -5,6 +5,9 @@ import ./distribution { Settings }
 import ./insertion
 import ./parts { Part }
 
+// How many records ahead to fetch. A large input's buckets have left the cache by now.
+const read_ahead = 128
+
 // The records have to agree in the parts before `part`, and be in order of that one.
 pub fn sort<T: Plain, n>(
   edit records: [T],
@@ -13,12 +16,27 @@ pub fn sort<T: Plain, n>(
   key: pure fn(T) -> [Int; n],
 ) {
   if part + 1 == n { return }
-  var start = 0
+  var start = next_tie(records, 0, part, key)
   while start < records.size {
     end = run_end(records, start, part, key)
-    if end - start > 1 { sort_run(edit records[start..end], part + 1, settings, key) }
-    start = end
+    sort_run(edit records[start..end], part + 1, settings, key)
+    start = next_tie(records, end, part, key)
   }
+}
+
+// Returns the first place from `start` whose record ties with the next, or else the end.
+inline fn next_tie<T: Plain, n>(
+  records: [T],
+  start: Size,
+  part: Part<n>,
+  key: pure fn(T) -> [Int; n],
+) -> Size {
+  for at in start + 1..records.size {
+    records.prefetch(at + read_ahead)
+    if key(records[at - 1])[part] == key(records[at])[part] { return at - 1 }
+  }
+
+  records.size
 }
 
 // Returns where the records that tie with the one at `start` end.
@@ -32,7 +50,11 @@ inline fn run_end<T: Plain, n>(
 
   shared = key(records[start])[part]
   var end = start + 1
-  while end < records.size and key(records[end])[part] == shared { end += 1 }
+  while end < records.size and key(records[end])[part] == shared {
+    records.prefetch(end + read_ahead)
+    end += 1
+  }
+
   end
 }
 
