@@ -17,7 +17,7 @@ pub fn sort_by_one<T: Plain, n>(
   settings: Settings,
   key: pure fn(T) -> [Int; n],
 ) -> Report {
-  splitting.sort(edit records, settings, record => key(record)[part])
+  splitting.sort(edit records, settings, record => pick(key(record), part))
 }
 
 // Returns the first part in which the records aren't all alike. They have to agree in the first
@@ -35,4 +35,16 @@ pub fn first_differing<T: Plain, n>(
   }
 
   none
+}
+
+// Returns `key[part]`. Indexing would write the whole key to memory first.
+pub inline fn pick<n>(key: [Int; n], part: Part<n>) -> Int {
+  claim result == key[part]
+
+  var found = key[0]
+  for other in 1..n {
+    found = if other == part { key[other] } else { found }
+  }
+
+  found
 }

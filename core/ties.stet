@@ -33,7 +33,9 @@ inline fn next_tie<T: Plain, n>(
 ) -> Size {
   for at in start + 1..records.size {
     records.prefetch(at + read_ahead)
-    if key(records[at - 1])[part] == key(records[at])[part] { return at - 1 }
+    if parts.pick(key(records[at - 1]), part) == parts.pick(key(records[at]), part) {
+      return at - 1
+    }
   }
 
   records.size
@@ -48,9 +50,9 @@ inline fn run_end<T: Plain, n>(
 ) -> Size {
   require start < records.size
 
-  shared = key(records[start])[part]
+  shared = parts.pick(key(records[start]), part)
   var end = start + 1
-  while end < records.size and key(records[end])[part] == shared {
+  while end < records.size and parts.pick(key(records[end]), part) == shared {
     records.prefetch(end + read_ahead)
     end += 1
   }
