@@ -14,3 +14,8 @@ test "runs on both sides of the insertion limit are sorted, up to the last recor
   size = each(1, 2, insertion.limit, insertion.limit + 1, 2 * insertion.limit + 1)
   expect_ties_sorted(List.filled_by(3 * size, i => [i % 3, -(i % 2), -i / 12]))
 }
+
+test "no run is cut between two tasks" {
+  size = each(1, 3, stretch_size - 1, stretch_size, stretch_size + 1, 3 * stretch_size)
+  expect_ties_sorted(List.filled_by(2 * stretch_size + 1, i => [i / size, -i / 2, -i]))
+}
