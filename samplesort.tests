@@ -106,18 +106,39 @@ test "keys that fool every sample are still split only a few times" {
 
 // Most records have the lowest Int. Each split's sample sees only the highest key that's left, and
 // halving the range sets no other key apart, so each split removes one key.
-test "the worst keys are split 65 times, and the report counts every split" {
-  (count, limit) = (10_000, 4000)
-  var keys = List.filled(count, Int.min_value()), unsampled = List.filled_by(count, i => i)
+fn fool_65_samples(edit keys: [Int], edit unsampled: List<Int>, limit: Size) {
   fool_next_sample(edit keys, edit unsampled, limit, Int.max_value())
   fool_next_sample(edit keys, edit unsampled, limit, Int.max_value() - 1)
   for bits in reverse 1..64 {
     fool_next_sample(edit keys, edit unsampled, limit, u64_key((u64(1) << bits) - 1))
   }
+}
+
+test "the worst keys are split 65 times, and the report counts every split" {
+  (count, limit) = (10_000, 4000)
+  var keys = List.filled(count, Int.min_value()), unsampled = List.filled_by(count, i => i)
+  fool_65_samples(edit keys, edit unsampled, limit)
 
   balance = checked_sort(keys, limit)
   expect balance.buckets.map(bucket => bucket.depth) == [65] + List.filled_by(65, i => 65 - i)
   expect balance.resplit_count == 64
+}
+
+test "the worst keys of four parts are split 260 times" {
+  set_time_limit(300s)
+  (count, limit) = (40_000, 20_000)
+  var keys = List.filled(count, [0; 4]), unsampled = List.filled_by(count, i => i)
+  for part in 0..4 {
+    var column = List.filled(count, Int.min_value())
+    fool_65_samples(edit column, edit unsampled, limit)
+    for i, key in column { keys[i][part] = key }
+  }
+
+  var records = plain.numbered(keys)
+  balance = sort_by_parts(edit records, record => record.key, limit)
+  rules.expect_all(keys, records, balance, limit, part_count: 4)
+  expect balance.buckets.map(bucket => bucket.depth) == [260] + List.filled_by(260, i => 260 - i)
+  expect balance.resplit_count == 259
 }
 
 test "a limit above the default acts as the default" {

@@ -74,6 +74,63 @@ test "parts in which all the records agree are passed over" {
   expect balance.resplit_count == 0
 }
 
+test "a common whole key has its own bucket, among the others of a common customer" {
+  set_time_limit(300s)
+  count = 3_000_000
+  var records = plain.numbered(List.filled_by(count, n => match n % 4 {
+    0 => [0, 0]
+    2 => [0, count - n]
+    else => [n, 0]
+  }))
+
+  balance = sort_by_parts(edit records, record => record.key)
+  expect records.map(record => record.id)
+    == List.filled_by(750_000, i => 4 * i)
+      + List.filled_by(750_000, i => 2_999_998 - 4 * i)
+      + List.filled_by(1_500_000, i => 2 * i + 1)
+  expect balance.buckets[0]
+    == PartsBucket<2> { start: 0, size: 750_000, low: [0, 0], high: [0, 0], depth: 2 }
+  expect balance.buckets[1..].all(bucket => bucket.size <= 131_072)
+  expect balance.buckets.size < 100 and balance.resplit_count == 1
+}
+
+test "splits on every part are counted, and a bucket with one whole key isn't split again" {
+  keys = [[1, 0, 0], [2, 0, 0], [2, 0, 1], [3, 0, 0], [3, 1, 0], [3, 1, 1]]
+  balance = checked_sort(
+    List.filled_by(600, i => keys[i % 6]) + [[5, 1, 0], [5, 0, 0], [4, 0, 0]],
+    50,
+  ).balance
+  expect balance.buckets.map(bucket => bucket.depth) == [1, 2, 2, 2, 3, 3, 1]
+  expect "{balance}" == """
+    603 records in 7 buckets, with a limit of 50
+      one key:     600 records in 6 buckets
+      sorted:      3 records in 1 bucket
+      the largest: 3 records, 1.00 times their mean
+      split again: 3 buckets
+    """
+}
+
+test "one different part of one key is enough to have a large bucket split" {
+  var keys = List.filled(1000, [7, 7, 7]) + [[9, 9, 9]]
+  keys[each(0, 500, 999)][each(1, 2)] = each(6, 8)
+  expect checked_sort(keys, 500).balance.buckets.size == 3
+}
+
+test "if only one part varies, the report is that of a sort by it" (
+  shape: Shape,
+  limit: u8,
+  seed: Int,
+) {
+  part = each(0..3)
+  var numbers = plain.keys(shape, 500, seed), keys = List.filled(500, [7, 7, 7])
+  for i, number in numbers { keys[i][part] = number }
+  expected = samplesort.sort(edit numbers, number => number, Int(limit) + 1)
+  balance = checked_sort(keys, Int(limit) + 1).balance
+  expect balance.buckets.map(bucket => (bucket.start, bucket.depth))
+    == expected.buckets.map(bucket => (bucket.start, bucket.depth))
+  expect balance.resplit_count == expected.resplit_count
+}
+
 type Positive = Int where it > 0
 
 test "any keys are sorted, under any limit" (keys: List<[Int; 2]>, limit: Positive) {
