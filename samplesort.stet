@@ -95,7 +95,66 @@ pub fn sort_by_parts<T: Plain, n>(
 ) -> PartsReport<n> {
   require n > 0
 
-  refining.sort(edit records, Settings { limit: min(limit, default_limit) }, key)
+  // The records come back in order of their keys, with none lost, repeated or changed.
+  claim records.is_sorted_by(key) and is_permutation(records, old records)
+
+  // Records with equal keys stay in the order that they were given.
+  claim every wanted: [Int; n] {
+    identical(
+      records.filter(record => key(record) == wanted),
+      (old records).filter(record => key(record) == wanted),
+    )
+  }
+
+  // The buckets cover the records exactly, one after another, and no key is in two of them.
+  claim result.buckets.sum(bucket => bucket.size) == records.size
+  claim every k, bucket in result.buckets {
+    if k == 0 {
+      bucket.start == 0
+    } else {
+      previous = result.buckets[k - 1]
+      bucket.start == previous.start + previous.size and previous.high < bucket.low
+    }
+  }
+
+  // A bucket's `low` and `high` are its real keys. It's within the limit unless all those are
+  // equal.
+  claim every bucket in result.buckets {
+    bucket.start + bucket.size <= records.size
+      and bucket.low == key(records[bucket.start])
+      and bucket.high == key(records[bucket.start + bucket.size - 1])
+  }
+
+  claim every bucket in result.buckets { bucket.size <= limit or bucket.low == bucket.high }
+  claim every bucket in result.buckets {
+    bucket.size <= min(limit, default_limit)
+      or every record in records[bucket.start..bucket.start + bucket.size] {
+        key(record) == bucket.low
+      }
+  }
+
+  // The report gives the limit that was applied.
+  claim result.limit == min(limit, 131_072)
+
+  // However the keys are arranged, no record is split more than 65 times for each part.
+  claim every bucket in result.buckets { bucket.depth <= 65 * n }
+
+  balance = refining.sort(edit records, Settings { limit: min(limit, default_limit) }, key)
+  prove order.ascends(records, key) and report.are_true(balance.buckets, records, 0, key)
+  proof order.keeps_every_record(records, old records, key)
+  prove every wanted: [Int; n] {
+    identical(order.with_key(records, wanted, key), order.with_key(old records, wanted, key))
+  } by {
+    order.keeps_key(records, old records, wanted, key)
+  }
+
+  prove every bucket in balance.buckets {
+    every at in bucket.start..bucket.start + bucket.size {
+      bucket.low <= key(records[at]) <= bucket.high
+    }
+  }
+
+  balance
 }
 
 // Returns a key that sorts as the u64 does. Narrower integers are keys already.

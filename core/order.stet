@@ -26,6 +26,19 @@ pub spec fn ascends<T: Exact, K: Exact + Ordered>(records: [T], key: fn(T) -> K)
   }
 }
 
+pub spec fn is_below<T: Exact, K: Exact + Ordered>(low: [T], high: [T], key: fn(T) -> K) -> Bool {
+  every a in low {
+    every b in high { key(a) < key(b) }
+  }
+}
+
+// Whether every key before `at` is lower than every key from there on.
+pub spec fn is_cut<T: Exact, K: Exact + Ordered>(records: [T], at: Int, key: fn(T) -> K) -> Bool {
+  0 <= at <= records.size and every i in 0..at {
+    every j in at..records.size { key(records[i]) < key(records[j]) }
+  }
+}
+
 // Whether every key is from `low` to `high`.
 pub spec fn is_within<T: Exact>(records: [T], low: Int, high: Int, key: fn(T) -> Int) -> Bool {
   every record in records { low <= key(record) <= high }
@@ -145,6 +158,29 @@ pub proof fn keeps_joined<T: Exact, K: Exact + Ordered>(
   } by {
     keeps_key(a, old_a, key(record), key)
     keeps_key(b, old_b, key(record), key)
+  }
+}
+
+// Two sorted lists make one, if all that the first was made from is lower than the rest.
+pub proof fn sorted_joined<T: Exact, K: Exact + Ordered>(
+  low: [T],
+  old_low: [T],
+  high: [T],
+  old_high: [T],
+  key: fn(T) -> K,
+) {
+  require ascends(low, key),
+    keeps(low, old_low, key),
+    ascends(high, key),
+    keeps(high, old_high, key)
+  require is_below(old_low, old_high, key)
+  claim is_below(low, high, key)
+  claim ascends(low + high, key) and keeps(low + high, old_low + old_high, key)
+
+  keeps_joined(low, old_low, high, old_high, key)
+  prove is_below(low, high, key) by {
+    keeps_every_record(low, old_low, key)
+    keeps_every_record(high, old_high, key)
   }
 }
 

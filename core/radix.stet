@@ -99,7 +99,9 @@ pub fn sort<T: Plain>(pieces: [[T]], edit target: [T], range: Range, key: pure f
   ranks = ranks_by_prefix(pieces, prefix, range, target, key)
   place(pieces, ranks, edit target)
   proof ranked_by_prefix(target, joined(pieces), numbers(ranks), prefix, key)
+  spec placed = target
   finish(edit target, prefix, key)
+  proof order.keeps_twice(target, placed, joined(pieces), key)
 }
 
 // Sorts records that have no spare copy yet, by making one.
@@ -133,7 +135,9 @@ fn sort_in_place<T: Plain>(edit records: [T], range: Range, key: pure fn(T) -> I
     return
   }
 
+  spec placed = records
   finish(edit records, prefix, key)
+  proof order.keeps_twice(records, placed, old records, key)
 }
 
 simd fn sort_by_one_digit<T: Plain>(
@@ -486,7 +490,9 @@ fn finish<T: Plain>(edit records: [T], prefix: Prefix, key: pure fn(T) -> Int) {
     decreases records.size - at
 
     if key(records[at]) < key(records[at - 1]) {
+      spec before = records
       at = sort_run(edit records, at, prefix, key)
+      proof order.keeps_twice(records, before, old records, key)
     } else {
       at += 1
     }
@@ -556,6 +562,7 @@ simd fn sort_if_nearly_sorted<T: Plain>(
 
     spec before = records
     _at = insertion.insert(edit records, next, key)
+    proof order.keeps_twice(records, before, old records, key)
     prove every i in _at..next {
       prefix.value(key(before[i])) == prefix.value(key(before[next]))
     } by {

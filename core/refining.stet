@@ -5,13 +5,17 @@
 // Only the large buckets are divided further, so the report stays small however many ties there
 // are.
 
+part proofs/refining
+
 import parallel
 
 import ./distribution { Settings }
-import ./parts { Part }
-import ./report { Report }
-import ./splitting { Outcome, Place }
+import ./order { is_cut }
+import ./parts { Part, agree, ascend_in }
+import ./report { Bucket, Report }
+import ./splitting { Outcome, Place, deepest, is_finished }
 import ./ties
+import ./waves { are_bounds }
 
 pub fn sort<T: Plain, n>(
   edit records: [T],
@@ -19,10 +23,14 @@ pub fn sort<T: Plain, n>(
   key: pure fn(T) -> [Int; n],
 ) -> Report<[Int; n]> {
   require n > 0
+  claim is_finished(records, old records, result.buckets, 0, settings.limit, key, n)
+  claim result.limit == settings.limit
 
   // If all the keys are equal, any part will do.
   part = parts.first_differing(records, 0, key) else 0
   outcome = split(edit records, part, Place { start: 0, depth: 0 }, settings, key)
+
+  // allow(slow-guard): it checks the size limit once for each bucket, and not for each record.
   Report { buckets: outcome.buckets, limit: settings.limit, resplit_count: outcome.split_count - 1 }
 }
 
@@ -34,20 +42,72 @@ fn split<T: Plain, n>(
   settings: Settings,
   key: pure fn(T) -> [Int; n],
 ) -> Outcome<[Int; n]> {
+  proved require agree(records, part, key), place.depth <= deepest * part
+  claim is_finished(records, old records, result.buckets, place.start, settings.limit, key, n)
+  decreases 3 * (n - part) + 2
+
   coarse = parts.sort_by_one(edit records, part, settings, key)
   bounds = coarse.buckets.map(bucket => Int(bucket.start)) + [records.size]
-  outcomes = parallel.map_parts(edit records, bounds, (number, edit bucket) => {
-    inner = Place {
-      start: place.start + bounds[number],
-      depth: place.depth + coarse.buckets[number].depth,
-    }
+  spec divided = records
+  proof buckets_are_ready(records, coarse.buckets, bounds, part, settings.limit, key)
 
-    finish_bucket(edit bucket, part, inner, settings, key)
-  })
-
+  // The spare array has been freed by now, so those of the later parts don't add to it.
+  // allow(deep-input): there is one level for each part of the key.
+  outcomes = finish_buckets(edit records, bounds, coarse.buckets, part, place, settings, key)
   var whole = splitting.combined(outcomes)
   whole.split_count += coarse.resplit_count
+  proof outcomes_combine(
+    records, divided, outcomes, outcomes.size, bounds, place.start, settings.limit, key,
+  )
+  prove is_finished(records, divided, whole.buckets, place.start, settings.limit, key, n)
+  proof unfold is_finished(records, divided, whole.buckets, place.start, settings.limit, key, n)
+  proof order.keeps_twice(records, divided, old records, key)
   whole
+}
+
+// Whether a bucket is in order of `part`, and is within the limit unless it agrees in that too.
+spec fn is_ready<T: Exact, n>(bucket: [T], part: Int, limit: Int, key: fn(T) -> [Int; n]) -> Bool {
+  opaque
+  bucket.size > 0
+    and ascend_in(bucket, part, key)
+    and (bucket.size <= limit or agree(bucket, part + 1, key))
+}
+
+fn finish_buckets<T: Plain, n>(
+  edit records: [T],
+  bounds: [Int],
+  coarse: [Bucket],
+  part: Part<n>,
+  place: Place,
+  settings: Settings,
+  key: pure fn(T) -> [Int; n],
+) -> List<Outcome<[Int; n]>> {
+  require bounds.size == coarse.size + 1
+  proved require are_bounds(bounds), bounds[coarse.size] <= records.size
+  proved require every bucket in coarse { place.depth + bucket.depth <= deepest * (part + 1) }
+  proved require every k in 0..coarse.size {
+    is_ready(records[bounds[k]..bounds[k + 1]], part, settings.limit, key)
+  }
+
+  claim result.size == coarse.size
+  claim every k in 0..result.size {
+    is_finished(
+      records[bounds[k]..bounds[k + 1]],
+      (old records)[bounds[k]..bounds[k + 1]],
+      result[k].buckets,
+      place.start + bounds[k],
+      settings.limit,
+      key,
+      n,
+    )
+  }
+
+  decreases 3 * (n - part) + 1
+
+  parallel.map_parts(edit records, bounds, (number, edit bucket) => {
+    inner = Place { start: place.start + bounds[number], depth: place.depth + coarse[number].depth }
+    finish_bucket(edit bucket, part, inner, settings, key)
+  })
 }
 
 // Finishes one of the buckets that a sort by `part` has made.
@@ -58,6 +118,10 @@ fn finish_bucket<T: Plain, n>(
   settings: Settings,
   key: pure fn(T) -> [Int; n],
 ) -> Outcome<[Int; n]> {
+  proved require is_ready(bucket, part, settings.limit, key), place.depth <= deepest * (part + 1)
+  claim is_finished(bucket, old bucket, result.buckets, place.start, settings.limit, key, n)
+  decreases 3 * (n - part)
+
   if bucket.size <= settings.limit {
     ties.sort(edit bucket, part, settings, key)
   } else if parts.first_differing(bucket, part + 1, key) is some(later) {

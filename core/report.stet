@@ -72,11 +72,11 @@ fn counted(count: Int, noun: Str) -> Text {
 
 // Whether the buckets cover the records exactly and in order, give their first and last keys, and
 // have no key in common. The records are those from `start` in the whole output.
-pub spec fn are_true<T: Exact>(
-  buckets: [Bucket],
+pub spec fn are_true<T: Exact, K: Plain + Ordered>(
+  buckets: [Bucket<K>],
   records: [T],
   start: Int,
-  key: fn(T) -> Int,
+  key: fn(T) -> K,
 ) -> Bool {
   buckets.sum(bucket => bucket.size) == records.size
     and (buckets.size == 0
@@ -89,4 +89,18 @@ pub spec fn are_true<T: Exact>(
         and bucket.high == key(records[bucket.start - start + bucket.size - 1])
         and (k == 0 or buckets[k - 1].high < bucket.low)
     }
+}
+
+pub proof fn true_joined<T: Exact, K: Plain + Ordered>(
+  low_buckets: [Bucket<K>],
+  low: [T],
+  high_buckets: [Bucket<K>],
+  high: [T],
+  start: Int,
+  key: fn(T) -> K,
+) {
+  require are_true(low_buckets, low, start, key),
+    are_true(high_buckets, high, start + low.size, key)
+  require low.size == 0 or high.size == 0 or key(low[low.size - 1]) < key(high[0])
+  claim are_true(low_buckets + high_buckets, low + high, start, key)
 }

@@ -34,24 +34,26 @@ spec fn are_close(low: Int, high: Int, depth: Int) -> Bool {
 pub data Outcome<K: Plain + Ordered = Int> { buckets: List<Bucket<K>> = [], split_count: Size = 0 }
 
 // Whether `after` is the stable sort of `before`, and the buckets say how it was divided.
-pub spec fn is_finished<T: Exact>(
+pub spec fn is_finished<T: Exact, K: Plain + Ordered>(
   after: [T],
   before: [T],
-  buckets: [Bucket],
+  buckets: [Bucket<K>],
   start: Int,
   limit: Int,
-  key: fn(T) -> Int,
+  key: fn(T) -> K,
+  part_count: Int,
 ) -> Bool {
+  opaque
   ascends(after, key)
     and keeps(after, before, key)
     and report.are_true(buckets, after, start, key)
     and every bucket in buckets {
-      (bucket.size <= limit or bucket.low == bucket.high) and bucket.depth <= deepest
+      (bucket.size <= limit or bucket.low == bucket.high) and bucket.depth <= deepest * part_count
     }
 }
 
 pub fn sort<T: Plain>(edit records: [T], settings: Settings, key: pure fn(T) -> Int) -> Report {
-  claim is_finished(records, old records, result.buckets, 0, settings.limit, key)
+  claim is_finished(records, old records, result.buckets, 0, settings.limit, key, part_count: 1)
   claim result.limit == settings.limit
 
   limit = settings.limit
@@ -91,7 +93,15 @@ fn split<T: Plain>(
   }
 
   claim if succeeds {
-    is_finished(records, old records, result.buckets, place.start, settings.limit, key)
+    is_finished(
+      records,
+      old records,
+      result.buckets,
+      place.start,
+      settings.limit,
+      key,
+      part_count: 1,
+    )
   }
 
   max_depth deepest
@@ -123,6 +133,10 @@ fn split<T: Plain>(
   proof parts_combine(
     records, divided, parts, parts.size, bounds, dividers, place.start, settings.limit, key,
   )
+  prove identical(records[..bounds[parts.size]], records)
+    and identical(divided[..bounds[parts.size]], divided)
+  prove is_finished(records, divided, whole.buckets, place.start, settings.limit, key, 1)
+  proof unfold is_finished(records, divided, whole.buckets, place.start, settings.limit, key, 1)
   proof order.keeps_twice(records, divided, old records, key)
   whole
 }
@@ -169,10 +183,12 @@ fn finish_buckets<T: Plain>(
       place.start + bounds[k],
       settings.limit,
       key,
+      part_count: 1,
     )
   }
 
   parallel.map_parts(edit records, bounds, (number, edit bucket) => {
+    prove identical(bucket, (old records)[bounds[number]..bounds[number + 1]])
     finish_bucket(
       edit bucket,
       sorted[number],
@@ -192,7 +208,15 @@ fn finish_bucket<T: Plain>(
   key: pure fn(T) -> Int,
 ) -> Outcome {
   proved require is_ready(bucket, is_sorted, place.depth, settings.limit, key)
-  claim is_finished(bucket, old bucket, result.buckets, place.start, settings.limit, key)
+  claim is_finished(
+    bucket,
+    old bucket,
+    result.buckets,
+    place.start,
+    settings.limit,
+    key,
+    part_count: 1,
+  )
 
   if bucket.is_empty() { return Outcome {} }
   range = if is_sorted { range_of_sorted(bucket, key) } else { keys.range_of(bucket, key) }

@@ -56,6 +56,7 @@ proof fn parts_combine<T: Exact>(
       start + bounds[k],
       limit,
       key,
+      part_count: 1,
     )
   }
 
@@ -66,6 +67,7 @@ proof fn parts_combine<T: Exact>(
     start,
     limit,
     key,
+    part_count: 1,
   )
   decreases count
 
@@ -84,29 +86,47 @@ proof fn parts_combine<T: Exact>(
     start,
     limit,
     key,
+    part_count: 1,
   )
 }
 
-proof fn finished_join<T: Exact>(
+pub proof fn finished_join<T: Exact, K: Plain + Ordered>(
   low: [T],
   old_low: [T],
-  low_buckets: [Bucket],
+  low_buckets: [Bucket<K>],
   high: [T],
   old_high: [T],
-  high_buckets: [Bucket],
+  high_buckets: [Bucket<K>],
   start: Int,
   limit: Int,
-  key: fn(T) -> Int,
+  key: fn(T) -> K,
+  part_count: Int,
 ) {
-  require is_finished(low, old_low, low_buckets, start, limit, key),
-    is_finished(high, old_high, high_buckets, start + low.size, limit, key)
-  require every a in old_low {
-    every b in old_high { key(a) < key(b) }
-  }
+  require is_finished(low, old_low, low_buckets, start, limit, key, part_count),
+    is_finished(high, old_high, high_buckets, start + low.size, limit, key, part_count)
+  require order.is_below(old_low, old_high, key)
 
-  claim is_finished(low + high, old_low + old_high, low_buckets + high_buckets, start, limit, key)
+  claim is_finished(
+    low + high,
+    old_low + old_high,
+    low_buckets + high_buckets,
+    start,
+    limit,
+    key,
+    part_count,
+  )
 
-  order.keeps_joined(low, old_low, high, old_high, key)
-  order.keeps_every_record(low, old_low, key)
-  order.keeps_every_record(high, old_high, key)
+  unfold is_finished(low, old_low, low_buckets, start, limit, key, part_count)
+  unfold is_finished(high, old_high, high_buckets, start + low.size, limit, key, part_count)
+  order.sorted_joined(low, old_low, high, old_high, key)
+  report.true_joined(low_buckets, low, high_buckets, high, start, key)
+  unfold is_finished(
+    low + high,
+    old_low + old_high,
+    low_buckets + high_buckets,
+    start,
+    limit,
+    key,
+    part_count,
+  )
 }

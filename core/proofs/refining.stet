@@ -1,0 +1,115 @@
+// Why the buckets of a sort by one part can be finished separately.
+
+part of refining
+
+proof fn buckets_are_ready<T: Exact, n>(
+  records: [T],
+  buckets: [Bucket],
+  bounds: [Int],
+  part: Part<n>,
+  limit: Int,
+  key: fn(T) -> [Int; n],
+) {
+  require ascend_in(records, part, key),
+    report.are_true(buckets, records, 0, record => key(record)[part])
+  require every bucket in buckets { bucket.size <= limit or bucket.low == bucket.high }
+  require bounds.size == buckets.size + 1, bounds[buckets.size] == records.size
+  require every k, bucket in buckets { bounds[k] == bucket.start }
+  claim are_bounds(bounds) and bounds[0] == 0
+  claim every k in 0..buckets.size { is_cut(records, bounds[k], key) }
+  claim every k in 0..buckets.size {
+    is_ready(records[bounds[k]..bounds[k + 1]], part, limit, key)
+  }
+
+  prove every k, bucket in buckets { bounds[k + 1] == bounds[k] + bucket.size }
+  prove bounds[0] == 0
+
+  bounds_rise(bounds)
+  prove every k in 0..buckets.size { is_cut(records, bounds[k], key) } by {
+    parts.change_is_cut(records, bounds[k], part, key)
+  }
+
+  prove every k in 0..buckets.size {
+    is_ready(records[bounds[k]..bounds[k + 1]], part, limit, key)
+  } by {
+    bucket_is_ready(records, bounds[k], bounds[k + 1], part, limit, key)
+  }
+}
+
+proof fn bounds_rise(bounds: [Int]) {
+  require bounds.size > 0,
+    bounds[0] == 0,
+    every k in 0..bounds.size - 1 { bounds[k] <= bounds[k + 1] }
+  claim are_bounds(bounds)
+}
+
+proof fn bucket_is_ready<T: Exact, n>(
+  records: [T],
+  start: Int,
+  end: Int,
+  part: Part<n>,
+  limit: Int,
+  key: fn(T) -> [Int; n],
+) {
+  require ascend_in(records, part, key), 0 <= start < end <= records.size
+  require end - start <= limit or key(records[start])[part] == key(records[end - 1])[part]
+  claim is_ready(records[start..end], part, limit, key)
+}
+
+// The first `count` buckets make up the start of the output.
+proof fn outcomes_combine<T: Exact, n>(
+  after: [T],
+  before: [T],
+  outcomes: [Outcome<[Int; n]>],
+  count: Int,
+  bounds: [Int],
+  start: Int,
+  limit: Int,
+  key: fn(T) -> [Int; n],
+) {
+  require are_bounds(bounds),
+    bounds[0] == 0,
+    bounds[bounds.size - 1] == before.size,
+    after.size == before.size
+  require outcomes.size == bounds.size - 1, 0 <= count <= outcomes.size
+  require every k in 0..outcomes.size { is_cut(before, bounds[k], key) }
+  require every k in 0..outcomes.size {
+    is_finished(
+      after[bounds[k]..bounds[k + 1]],
+      before[bounds[k]..bounds[k + 1]],
+      outcomes[k].buckets,
+      start + bounds[k],
+      limit,
+      key,
+      n,
+    )
+  }
+
+  claim is_finished(
+    after[..bounds[count]],
+    before[..bounds[count]],
+    outcomes[..count].flat_map(outcome => outcome.buckets),
+    start,
+    limit,
+    key,
+    n,
+  )
+  decreases count
+
+  if count == 0 { return }
+
+  (middle, end) = (bounds[count - 1], bounds[count])
+  outcomes_combine(after, before, outcomes, count - 1, bounds, start, limit, key)
+  splitting.finished_join(
+    after[..middle],
+    before[..middle],
+    outcomes[..count - 1].flat_map(outcome => outcome.buckets),
+    after[middle..end],
+    before[middle..end],
+    outcomes[count - 1].buckets,
+    start,
+    limit,
+    key,
+    n,
+  )
+}
