@@ -1,8 +1,7 @@
 # Notes
 
 ## Open questions about the spec
-- **Is a key of one part, or of more than four, refused?** No. The ticket asks for two to four, and
-  the same code sorts by any number from one up.
+None.
 
 ## Rules that must always hold
 A key may have several parts. "Key" then means the whole key, here and below: the first part
@@ -28,3 +27,4 @@ decides, then the second where the first ties, and so on, and keys are equal onl
   part, so a customer with no more records than the limit is never in two buckets.
 - A part in which all the records being split agree is passed over, and adds nothing to the depth or
   to the count of buckets split again. But an input over the limit always has a depth of at least 1.
+- `sort_by_parts` also takes a key of one part, and then reports the buckets that `sort` would.

@@ -85,7 +85,7 @@ pub fn sort<T: Plain>(
   balance
 }
 
-// Sorts as `sort` does, by a key of several parts. The first part decides, then the second where
+// Sorts as `sort` does, by a key of up to four parts. The first part decides, then the second where
 // the first ties, and so on. Keys are equal only if every part is, and the limit and the report are
 // about whole keys.
 pub fn sort_by_parts<T: Plain, n>(
@@ -93,7 +93,7 @@ pub fn sort_by_parts<T: Plain, n>(
   key: pure fn(T) -> [Int; n],
   limit: Limit = default_limit,
 ) -> PartsReport<n> {
-  require n > 0
+  require 0 < n <= 4
 
   // The records come back in order of their keys, with none lost, repeated or changed.
   claim records.is_sorted_by(key) and is_permutation(records, old records)

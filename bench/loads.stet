@@ -14,7 +14,7 @@ pub table Load         | part_count: Int {
   countdown            | 2
 }
 
-// The first three parts of a record's key. The fourth is always `last_part(id)`.
+// The first three parts of a record's key. The fourth is always its id, descending.
 pub fn Load.parts_of(self, id: Int, count: Size) -> [Int; 3] {
   (noise, more) = (scrambled(id), scrambled(~id))
   customer = if noise % 2 == 0 { 0 } else { Int((noise >> 1) % 10_000_000) }
@@ -34,5 +34,3 @@ pub fn Load.parts_of(self, id: Int, count: Size) -> [Int; 3] {
     :countdown => [id % 2 * (id % 10_000_000), count - id, 0]
   }
 }
-
-pub fn last_part(id: Int) -> Int { id % 1000 }

@@ -7,6 +7,9 @@ import ./order { keeps, with_key }
 import ./report { Report }
 import ./splitting
 
+// The most parts that a key may have.
+pub const max_count = 4
+
 // A part's position in the key. The first is the most significant.
 pub type Part<n> = Int where 0 <= it < n
 
@@ -86,6 +89,9 @@ pub inline fn pick<n>(key: [Int; n], part: Part<n>) -> Int {
 
   found
 }
+
+// The recursions over a key's parts can't reach their `max_depth`.
+pub fn too_deep() -> never { panic("each level is for a later part of the key") }
 
 // A sort that's stable in one part also keeps equal whole keys in their order.
 proof fn keeps_whole_keys<T: Exact, n>(

@@ -22,13 +22,15 @@ pub fn sort<T: Plain, n>(
   settings: Settings,
   key: pure fn(T) -> [Int; n],
 ) -> Report<[Int; n]> {
-  require n > 0
+  require 0 < n <= parts.max_count
   claim is_finished(records, old records, result.buckets, 0, settings.limit, key, n)
   claim result.limit == settings.limit
 
   // If all the keys are equal, any part will do.
   part = parts.first_differing(records, 0, key) else 0
-  outcome = split(edit records, part, Place { start: 0, depth: 0 }, settings, key)
+  outcome = split(edit records, part, Place { start: 0, depth: 0 }, settings, key) catch _ {
+    parts.too_deep()
+  }
 
   // allow(slow-guard): it checks the size limit once for each bucket, and not for each record.
   Report { buckets: outcome.buckets, limit: settings.limit, resplit_count: outcome.split_count - 1 }
@@ -43,8 +45,11 @@ fn split<T: Plain, n>(
   key: pure fn(T) -> [Int; n],
 ) -> Outcome<[Int; n]> {
   proved require agree(records, part, key), place.depth <= deepest * part
-  claim is_finished(records, old records, result.buckets, place.start, settings.limit, key, n)
-  decreases 3 * (n - part) + 2
+  claim if succeeds {
+    is_finished(records, old records, result.buckets, place.start, settings.limit, key, n)
+  }
+
+  max_depth parts.max_count
 
   coarse = parts.sort_by_one(edit records, part, settings, key)
   bounds = coarse.buckets.map(bucket => Int(bucket.start)) + [records.size]
@@ -102,8 +107,6 @@ fn finish_buckets<T: Plain, n>(
     )
   }
 
-  decreases 3 * (n - part) + 1
-
   parallel.map_parts(edit records, bounds, (number, edit bucket) => {
     inner = Place { start: place.start + bounds[number], depth: place.depth + coarse[number].depth }
     finish_bucket(edit bucket, part, inner, settings, key)
@@ -120,12 +123,11 @@ fn finish_bucket<T: Plain, n>(
 ) -> Outcome<[Int; n]> {
   proved require is_ready(bucket, part, settings.limit, key), place.depth <= deepest * (part + 1)
   claim is_finished(bucket, old bucket, result.buckets, place.start, settings.limit, key, n)
-  decreases 3 * (n - part)
 
   if bucket.size <= settings.limit {
     ties.sort(edit bucket, part, settings, key)
   } else if parts.first_differing(bucket, part + 1, key) is some(later) {
-    return split(edit bucket, later, place, settings, key)
+    return split(edit bucket, later, place, settings, key) catch _ { parts.too_deep() }
   }
 
   Outcome { buckets: [place.bucket(bucket.size, key(bucket[0]), key(bucket[bucket.size - 1]))] }

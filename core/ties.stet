@@ -26,6 +26,12 @@ pub spec fn is_sort_of<T: Exact, n>(after: [T], before: [T], key: fn(T) -> [Int;
   ascends(after, key) and keeps(after, before, key)
 }
 
+// This is `ascend_in`, kept closed so that the parallel loop's proof doesn't search inside it.
+spec fn is_ready<T: Exact, n>(records: [T], part: Int, key: fn(T) -> [Int; n]) -> Bool {
+  opaque
+  ascend_in(records, part, key)
+}
+
 pub fn sort<T: Plain, n>(
   edit records: [T],
   part: Part<n>,
@@ -34,22 +40,47 @@ pub fn sort<T: Plain, n>(
 ) {
   proved require ascend_in(records, part, key)
   claim is_sort_of(records, old records, key)
-  decreases 3 * (n - part) + 1
 
   proof if part + 1 == n { is_own_sort(records, key) }
   if part + 1 == n { return }
   if records.size <= stretch_size { return sort_here(edit records, part, settings, key) }
   bounds = stretch_bounds(records, part, key)
+  prove every k in 0..bounds.size - 1 {
+    is_ready(records[bounds[k]..bounds[k + 1]], part, key)
+  } by {
+    stretch_is_ready(records, bounds[k], bounds[k + 1], part, key)
+  }
+
+  sort_stretches(edit records, bounds, part, settings, key)
+  proof stretches_combine(records, old records, bounds, bounds.size - 1, key)
+}
+
+fn sort_stretches<T: Plain, n>(
+  edit records: [T],
+  bounds: [Int],
+  part: Part<n>,
+  settings: Settings,
+  key: pure fn(T) -> [Int; n],
+) {
+  proved require are_bounds(bounds), bounds[bounds.size - 1] <= records.size
+  proved require every k in 0..bounds.size - 1 {
+    is_ready(records[bounds[k]..bounds[k + 1]], part, key)
+  }
+
+  claim every k in 0..bounds.size - 1 {
+    is_sort_of(records[bounds[k]..bounds[k + 1]], (old records)[bounds[k]..bounds[k + 1]], key)
+  }
+
   parallel.parts(edit records, bounds, (_number, edit stretch) => {
     invariant records.size == old records.size and every k in 0.._number {
       is_sort_of(records[bounds[k]..bounds[k + 1]], (old records)[bounds[k]..bounds[k + 1]], key)
     }
 
+    prove identical(stretch, (old records)[bounds[_number]..bounds[_number + 1]])
+
     // allow(deep-input): there is one level for each part of the key.
     sort_here(edit stretch, part, settings, key)
   })
-
-  proof stretches_combine(records, old records, bounds, bounds.size - 1, key)
 }
 
 // Returns where each task's records start, and then where the last ones end.
@@ -85,11 +116,11 @@ fn sort_here<T: Plain, n>(
   settings: Settings,
   key: pure fn(T) -> [Int; n],
 ) {
-  proved require part + 1 < n, ascend_in(records, part, key)
+  proved require is_ready(records, part, key)
   claim is_sort_of(records, old records, key)
-  decreases 3 * (n - part)
 
   spec given = records
+  prove ascend_in(given, part, key)
   proof is_own_sort(given[..0], key)
   var done = 0
   while done < records.size {
@@ -105,7 +136,7 @@ fn sort_here<T: Plain, n>(
     proof sort_extends(records, given, done, start, key)
     prove identical(records[start..end], given[start..end])
     spec was = records
-    sort_run(edit records[start..end], part + 1, settings, key)
+    sort_run(edit records[start..end], part + 1, settings, key) catch _ { parts.too_deep() }
     prove identical(records[..start], was[..start])
     proof sort_extends(records, given, start, end, key)
     done = end
@@ -160,17 +191,19 @@ inline fn run_end<T: Plain, n>(
   end
 }
 
-// Sorts records that agree in the parts before `part`.
+// Sorts records that agree in the first `agreed` parts.
 fn sort_run<T: Plain, n>(
   edit records: [T],
-  part: Part<n>,
+  agreed: Size,
   settings: Settings,
   key: pure fn(T) -> [Int; n],
 ) {
-  proved require agree(records, part, key)
-  claim is_sort_of(records, old records, key)
-  decreases 3 * (n - part) + 2
+  proved require agree(records, agreed, key)
+  claim if succeeds { is_sort_of(records, old records, key) }
+  max_depth parts.max_count
 
+  proof if agreed >= n { is_own_sort(records, key) }
+  part = Part<n>.of(agreed) else return
   if records.size <= insertion.limit { return insertion.sort(edit records, key) }
   _ = parts.sort_by_one(edit records, part, settings, key)
   spec divided = records

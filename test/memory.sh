@@ -45,11 +45,11 @@ stet build bench/parts.stet -o "$work/narrow-parts"
 sed 's/^const payload_words = 0$/const payload_words = 124/' bench/parts.stet \
   > "$work/samplesort/bench/parts.stet"
 (cd "$work/samplesort" && stet build bench/parts.stet -o "$work/wide-parts")
-"$work/wide-parts" whole 1000 ids 2>&1 | grep -q 'of 1024 bytes'
+"$work/wide-parts" 1000 ids 2>&1 | grep -q 'of 1024 bytes'
 
 # by_parts WIDTH COUNT LOAD PERCENT
 by_parts() {
-  "$work/$1-parts" whole "$2" "$3" > /dev/null 2> "$work/log"
+  "$work/$1-parts" "$2" "$3" > /dev/null 2> "$work/log"
   used=$(sed -n 's/.* \([0-9]*\)% more memory.*/\1/p' "$work/log")
   echo "$2 $1 records, $3: $used% more, of $4% allowed"
   test "$used" -le "$4"

@@ -86,3 +86,14 @@ proof fn stretches_combine<T: Exact, n>(
     sort_extends(after, before, bounds[count - 1], bounds[count], key)
   }
 }
+
+proof fn stretch_is_ready<T: Exact, n>(
+  records: [T],
+  start: Int,
+  end: Int,
+  part: Part<n>,
+  key: fn(T) -> [Int; n],
+) {
+  require ascend_in(records, part, key), 0 <= start <= end <= records.size
+  claim is_ready(records[start..end], part, key)
+}
