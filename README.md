@@ -29,6 +29,7 @@ fn main() {
 | Call | What it does |
 |-|-|
 | `sort(edit records, key, limit)` | Sorts a list or a slice by ascending key, and returns a `Report`. `limit` is optional. |
+| `sort_by_parts(edit records, key, limit)` | Does the same for a key of up to four parts, and returns a `PartsReport<n>`. |
 | `u64_key(n)`, `float_key(x)` | Turn a u64 or an F64 into a key. The two zeros are equal, and NaNs come last. |
 | `report.buckets` | Each bucket's `start`, `size`, `low` and `high` key, and `depth` in splits. |
 | `report.largest_sorted()`, `report.imbalance()` | The largest bucket that needed sorting, and its ratio to their mean. |
@@ -36,8 +37,7 @@ fn main() {
 
 - **A record** is any `Plain` type: numbers, arrays and records of them, with no Text or List.
 - **A key** is an Int, or a narrower integer. The key function is called several times for each
-  record, so keep it cheap. For descending order, use `~key`. For a key of several parts, sort by
-  each in turn, the least significant first.
+  record, so keep it cheap. For descending order, use `~key`.
 - **The limit** is the most records that a bucket may have, unless all its keys are equal. The
   default, 131,072, is also the highest: a larger limit acts as that.
 - **Threads** are those of your program, which `STET_CORES` or `cores.at_most` sets. Like any
@@ -53,10 +53,51 @@ fn main() {
     fool the sample take the whole copy, and 4% more.
   - Each thread also needs 8 bytes for each record in the bucket that it's sorting. The report takes
     40 bytes for each bucket, which adds up if the limit is tiny.
+- **Keys that are made to fool the sample can be about 100 times slower.** Its seed is fixed, so
+  anyone who controls the keys can force 65 splits, which took 3 s for 3 million records. They can do
+  that for each part of a key, so four parts can take four times as long again.
 - **Your first release build** takes a minute or two longer, since Stet proves parts of the sort
   again for your type of record. `stet build` doesn't do that.
 
 demo/main.stet is a longer example. Build it with `stet build demo/main.stet -o tmp/demo`.
+
+### A key of several parts
+Give `sort_by_parts` an array of two, three or four parts. The first decides, then the second where
+the first ties, and so on.
+
+```stet
+import data/samplesort
+
+data Order { customer: u32, time: Int }
+
+fn main() {
+  // Half of the orders are from customer 0.
+  var orders = List.filled_by(1_000_000, n => Order { customer: u32(n % 2 * n), time: 1_000_000 - n })
+  report = samplesort.sort_by_parts(edit orders, order => [order.customer, order.time])
+  Console.print("{report}")
+  Console.print("The first runs from {report.buckets[0].low} to {report.buckets[0].high}")
+}
+```
+```text
+1,000,000 records in 33 buckets, with a limit of 131,072
+  one key:     0 records in 0 buckets
+  sorted:      1,000,000 records in 33 buckets
+  the largest: 46,731 records, 1.54 times their mean
+  split again: 1 bucket
+The first runs from [0, 2] to [0, 62100]
+```
+
+- **Each part** is a key as above, so `[u64_key(id.high), u64_key(id.low)]` sorts 128-bit ids, and
+  `[sale.region, ~float_key(sale.price)]` puts each region's highest price first, after any NaNs.
+- **The limit and the report are about whole keys.** A `PartsReport<n>` has a `Report`'s fields,
+  summaries and text, and each `PartsBucket<n>` has all `n` parts in its `low` and `high`. A customer
+  who is over the limit spans many buckets, and small customers share one.
+- **Depth** and `resplit_count` include splits on any part. The greatest depth is 65 for each part:
+  130, 195 or 260.
+- **Memory** is still at most one spare copy, since each part's is freed before the next is made.
+  Stet keeps about 30 MB of freed memory, which shows in a small input's peak: 40 MB of records with
+  four parts added 183%, though the sort never held over 120%. A bucket in the report takes 16 more
+  bytes for each extra part.
 
 ## How it works
 1. A sorted sample gives the splitters (core/splitters.stet). The commonest key is *dominant* if it
@@ -74,6 +115,11 @@ demo/main.stet is a longer example. Build it with `stet build demo/main.stet -o 
    (core/radix.stet). A bucket with one key is only copied (core/copying.stet).
 5. A bucket over the limit goes through the same steps, with the middle of its range as an extra
    splitter, so even keys that fool every sample are split at most 65 times (core/splitting.stet).
+
+For a key of several parts, those steps sort by the first part in which the records differ
+(core/parts.stet). A bucket that's still over the limit agrees in that part, and goes through them
+again for a later one (core/refining.stet). In the other buckets, threads sort each run of ties
+(core/ties.stet).
 
 ## Speed
 These are medians on a shared virtual machine with four cores and AVX-512. "Untuned" is the first
@@ -111,32 +157,50 @@ sorts take as long as they did, and other keys up to 15% longer.
 To time it yourself, run `stet build bench/nightly.stet -o tmp/nightly`, then `tmp/nightly`. For
 other keys, build bench/main.stet as tmp/bench, and run `tmp/bench 100000000 all`.
 
+### Keys of several parts
+These are for 100 million records of 32 bytes, on four threads. One customer has half the records,
+there are 10 million others and 12 regions, and the times are random.
+
+| Key | `sort_by_parts` | One sort for each part | The first part alone | Memory added to the 3.2 GB |
+|-|-|-|-|-|
+| Customer and time | 1.46 s | 1.67 s | 0.76 s | 6% |
+| Region, customer and time | 1.62 s | 2.12 s | 0.54 s | 10% |
+| Random 128-bit ids | 1.10 s | 1.98 s | 1.00 s | 8% |
+
+A few common values in a part cost what common keys do: two customers with half the records each add
+54%, and take about as long as one sort for each part.
+
+For the times, run `sh bench/compare.sh customer_time region_customer_time ids`. For the memory,
+build bench/parts.stet as tmp/parts, and run `tmp/parts 100000000 ids`.
+
 ## What's proved, checked and tested
 ### Proved
-Whenever `sort` returns, for any keys, size and limit, in place or not:
+Whenever `sort` or `sort_by_parts` returns, for any keys, size and limit, in place or not:
 - The records are in order of their keys, and are exactly those that you gave it.
 - Records with equal keys are in the order that you gave them.
 - The report's buckets cover the records exactly, one after another, and no key is in two of them.
   Each bucket's `low` and `high` are the keys of its first and last records.
 - No bucket has more records than your limit, unless all those records have the same key.
 - The report's `limit` is yours or 131,072, whichever is lower.
-- No bucket's `depth` is over 65.
+- No bucket's `depth` is over 65 for each part of the key.
 
-Those are the claims of `sort`, in samplesort.stet. Some more is proved of its parts:
-- Each split after the first halves its range of keys, so splits are never nested over 65 deep.
+Those are the two functions' claims, in samplesort.stet. For `sort_by_parts` they're about whole
+keys. Some more is proved of the steps:
+- Each split on a part after the first such split halves its range, so there are at most 65.
 - The radix sort always ends, and can't panic unless the stack runs out. Finding a key's bucket
   can't panic either.
 - `u64_key` and `float_key` keep the order. The two zeros are one key, and NaNs come last.
 
 The sort never runs forever: each of its loops and recursions is proved to end. That's checked by a
-release of the demo (slow/terminates.sh), and not by `stet prove`. `stet add` doesn't use that
-proof, and still warns of two loops.
+release of the demo and of bench/parts.stet (slow/terminates.sh), and not by `stet prove`.
+`stet add` doesn't use that proof, and still warns of two loops.
 
 ### Where the proofs stop
-- **They don't say that `sort` returns.** It could panic instead, at one of the checks below. That
-  it doesn't is only tested, apart from the two parts above.
+- **They don't say that a sort returns.** It could panic instead, at one of the checks below. That
+  it doesn't is only tested, apart from the two steps above.
 - They're for the record types and keys that this project sorts: Ints, the demo's orders, and the
-  benchmarks' records of 16 and 64 bytes. `stet prove deps` doesn't cover yours. For that, put the
+  benchmarks' records of 16 and 64 bytes. For `sort_by_parts` they're for records of 32 bytes, by
+  two, three and four parts. `stet prove deps` doesn't cover yours. For that, put the
   claim that you need on a function of your own, and `stet prove` proves it in some minutes:
   ```stet
   fn sort_orders(edit orders: [Order]) -> samplesort.Report {
@@ -168,5 +232,10 @@ A failed check is a panic, and never a wrong answer.
   (test/hundred-million.sh), and the nightly sorts come out right at full size (test/nightly.sh).
 - The report's exact `depth` and `resplit_count`, on keys that take 2 and 65 levels of splits.
 - The report's summaries and its text.
+- **For `sort_by_parts`,** the same things: that it doesn't panic (tests/parts.tests), its memory
+  (test/memory.sh), and its exact `depth` and `resplit_count`, up to 260 levels. test/parts.sh checks
+  that 1, 3 and 16 threads give the same records and report, and that 5 million small customers leave
+  the report small.
+- The examples above (test/readme.sh).
 
 The times above, and the memory at 2, 10 and 100 million records, were measured by hand.
