@@ -61,8 +61,8 @@ fn split<T: Plain, n>(
   outcomes = finish_buckets(edit records, bounds, coarse.buckets, part, place, settings, key)
   var whole = splitting.combined(outcomes)
   whole.split_count += coarse.resplit_count
-  proof outcomes_combine(
-    records, divided, outcomes, outcomes.size, bounds, place.start, settings.limit, key,
+  proof splitting.outcomes_combine(
+    records, divided, outcomes, outcomes.size, bounds, place.start, settings.limit, key, n,
   )
   prove is_finished(records, divided, whole.buckets, place.start, settings.limit, key, n)
   proof unfold is_finished(records, divided, whole.buckets, place.start, settings.limit, key, n)

@@ -115,6 +115,10 @@ fn split<T: Plain>(
   if range is some(known) { dividers.add(known.middle()) }
   bounds = distribution.distribute(edit records, dividers, sample, settings, key)
   spec divided = records
+  prove every k in 0..bounds.size - 1 { order.is_cut(divided, bounds[k], key) } by {
+    bound_is_cut(divided, bounds, k, dividers, settings.limit, key)
+  }
+
   inner = Place { start: place.start, depth: place.depth + 1 }
   proof if range is some(known) {
     order.keeps_within(records, old records, known.low, known.high, key)
@@ -130,8 +134,16 @@ fn split<T: Plain>(
   // allow(deep-input): the 65 levels come from the width of a key, and their frames are small.
   parts = finish_buckets(edit records, bounds, sorted, inner, settings, key)
   whole = combined(parts)
-  proof parts_combine(
-    records, divided, parts, parts.size, bounds, dividers, place.start, settings.limit, key,
+  proof outcomes_combine(
+    records,
+    divided,
+    parts,
+    parts.size,
+    bounds,
+    place.start,
+    settings.limit,
+    key,
+    1,
   )
   prove identical(records[..bounds[parts.size]], records)
     and identical(divided[..bounds[parts.size]], divided)

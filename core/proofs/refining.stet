@@ -55,61 +55,3 @@ proof fn bucket_is_ready<T: Exact, n>(
   require end - start <= limit or key(records[start])[part] == key(records[end - 1])[part]
   claim is_ready(records[start..end], part, limit, key)
 }
-
-// The first `count` buckets make up the start of the output.
-proof fn outcomes_combine<T: Exact, n>(
-  after: [T],
-  before: [T],
-  outcomes: [Outcome<[Int; n]>],
-  count: Int,
-  bounds: [Int],
-  start: Int,
-  limit: Int,
-  key: fn(T) -> [Int; n],
-) {
-  require are_bounds(bounds),
-    bounds[0] == 0,
-    bounds[bounds.size - 1] == before.size,
-    after.size == before.size
-  require outcomes.size == bounds.size - 1, 0 <= count <= outcomes.size
-  require every k in 0..outcomes.size { is_cut(before, bounds[k], key) }
-  require every k in 0..outcomes.size {
-    is_finished(
-      after[bounds[k]..bounds[k + 1]],
-      before[bounds[k]..bounds[k + 1]],
-      outcomes[k].buckets,
-      start + bounds[k],
-      limit,
-      key,
-      n,
-    )
-  }
-
-  claim is_finished(
-    after[..bounds[count]],
-    before[..bounds[count]],
-    outcomes[..count].flat_map(outcome => outcome.buckets),
-    start,
-    limit,
-    key,
-    n,
-  )
-  decreases count
-
-  if count == 0 { return }
-
-  (middle, end) = (bounds[count - 1], bounds[count])
-  outcomes_combine(after, before, outcomes, count - 1, bounds, start, limit, key)
-  splitting.finished_join(
-    after[..middle],
-    before[..middle],
-    outcomes[..count - 1].flat_map(outcome => outcome.buckets),
-    after[middle..end],
-    before[middle..end],
-    outcomes[count - 1].buckets,
-    start,
-    limit,
-    key,
-    n,
-  )
-}

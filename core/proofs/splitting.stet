@@ -34,63 +34,84 @@ proof fn halves_are_narrow<T: Exact>(
   }
 }
 
-// The first `count` buckets make up the start of the output.
-proof fn parts_combine<T: Exact>(
-  after: [T],
-  before: [T],
-  parts: [Outcome],
-  count: Int,
+proof fn bound_is_cut<T: Exact>(
+  records: [T],
   bounds: [Int],
+  k: Int,
   dividers: Splitters,
-  start: Int,
   limit: Int,
   key: fn(T) -> Int,
 ) {
-  require is_divided(before, bounds, dividers, limit, key), after.size == before.size
-  require parts.size == bounds.size - 1, 0 <= count <= parts.size
-  require every k in 0..parts.size {
+  require is_divided(records, bounds, dividers, limit, key), 0 <= k < bounds.size - 1
+  claim order.is_cut(records, bounds[k], key)
+
+  if k > 0 {
+    prove every at in 0..records.size {
+      (at < bounds[k]) == (key(records[at]) <= dividers.keys[k - 1])
+    }
+  }
+}
+
+// The first `count` buckets make up the start of the output.
+pub proof fn outcomes_combine<T: Exact, K: Plain + Ordered>(
+  after: [T],
+  before: [T],
+  outcomes: [Outcome<K>],
+  count: Int,
+  bounds: [Int],
+  start: Int,
+  limit: Int,
+  key: fn(T) -> K,
+  part_count: Int,
+) {
+  require waves.are_bounds(bounds),
+    bounds[0] == 0,
+    bounds[bounds.size - 1] == before.size,
+    after.size == before.size
+  require outcomes.size == bounds.size - 1, 0 <= count <= outcomes.size
+  require every k in 0..outcomes.size { order.is_cut(before, bounds[k], key) }
+  require every k in 0..outcomes.size {
     is_finished(
       after[bounds[k]..bounds[k + 1]],
       before[bounds[k]..bounds[k + 1]],
-      parts[k].buckets,
+      outcomes[k].buckets,
       start + bounds[k],
       limit,
       key,
-      part_count: 1,
+      part_count,
     )
   }
 
   claim is_finished(
     after[..bounds[count]],
     before[..bounds[count]],
-    parts[..count].flat_map(part => part.buckets),
+    outcomes[..count].flat_map(outcome => outcome.buckets),
     start,
     limit,
     key,
-    part_count: 1,
+    part_count,
   )
   decreases count
 
   if count == 0 { return }
 
   (middle, end) = (bounds[count - 1], bounds[count])
-  parts_combine(after, before, parts, count - 1, bounds, dividers, start, limit, key)
-
+  outcomes_combine(after, before, outcomes, count - 1, bounds, start, limit, key, part_count)
   finished_join(
     after[..middle],
     before[..middle],
-    parts[..count - 1].flat_map(part => part.buckets),
+    outcomes[..count - 1].flat_map(outcome => outcome.buckets),
     after[middle..end],
     before[middle..end],
-    parts[count - 1].buckets,
+    outcomes[count - 1].buckets,
     start,
     limit,
     key,
-    part_count: 1,
+    part_count,
   )
 }
 
-pub proof fn finished_join<T: Exact, K: Plain + Ordered>(
+proof fn finished_join<T: Exact, K: Plain + Ordered>(
   low: [T],
   old_low: [T],
   low_buckets: [Bucket<K>],
