@@ -162,6 +162,7 @@ inline fn Classifier.search_by_halves(self, keys: [Int], edit cells: [Int]) {
 
     step = 1 << bits
     for i, key in keys {
+      // The keys before `i` have had their step, which halves the cells that they could be in.
       invariant every k in 0..keys.size {
         @is_near(cells[k], if k < i { step } else { 2 * step }, keys[k])
       }

@@ -105,8 +105,6 @@ fn copy_sorted<T: Plain>(
   if copies.is_empty() { return }
   bounds = copies.map(page => page.target - target_start) + [target.size]
   parallel.parts(edit target, bounds, (number, edit part) => {
-    invariant target.size == old target.size
-
     copy_records(
       source[copies[number].source - source_start..][..page_size],
       edit part[..page_size],

@@ -89,7 +89,6 @@ pub proof fn ranking_is_stable(digits: [Int]) {
   claim is_ranking(ranking(digits), digits)
 
   ranks = ranking(digits)
-  prove every i in 0..ranks.size { 0 <= ranks[i] < ranks.size } by { rank_at(digits, i) }
   prove every j in 0..ranks.size {
     every i in 0..j {
       if digits[i] <= digits[j] { ranks[i] < ranks[j] } else { ranks[i] > ranks[j] }

@@ -77,7 +77,6 @@ pub fn by_bucket(written: [Block], bucket_count: Size) -> (List<u32>, List<u32>)
     firsts[bucket] <= firsts[bucket + 1] <= blocks.size
       and blocks[firsts[bucket]..firsts[bucket + 1]] == addresses_of(written, bucket)
   } by {
-    counting.below_next(digits, bucket)
     ranked_blocks(blocks, written, digits, bucket, written.size)
   }
 

@@ -158,9 +158,6 @@ fn dominant_run<T: Plain>(index: Index<T>, pages: Store<T>, _key: pure fn(T) -> 
   spec contents = contents_of(pieces, pages.spare)
   var bounds: List<Int> = [index.bounds[dominant.bucket]]
   for k, piece in pieces {
-    invariant bounds.size == k + 1
-      and are_bounds(bounds)
-      and bounds[0] == index.bounds[dominant.bucket]
     invariant bounds[k] == bounds[0] + joined(contents[..k]).size
 
     bounds.push(bounds[k] + piece.size)

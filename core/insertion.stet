@@ -9,6 +9,7 @@ pub inline fn sort<T: Plain, K: Plain + Ordered>(edit records: [T], key: pure fn
   claim ascends(records, key) and keeps(records, old records, key)
 
   for next in 0..records.size {
+    // The records before `next` are sorted, and equal keys haven't crossed.
     invariant ascends(records[..next], key) and keeps(records, old records, key)
 
     _ = insert(edit records, next, key)

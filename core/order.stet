@@ -197,7 +197,6 @@ pub proof fn keeps_part<T: Exact, K: Exact + Ordered>(
   require every i in 0..after.size { start <= i < end or identical(after[i], before[i]) }
   claim keeps(after, before, key)
 
-  keeps_itself(before[..start], key)
   keeps_joined(
     before[..start] + after[start..end],
     before[..start] + before[start..end],

@@ -130,10 +130,7 @@ fn sort_in_place<T: Plain>(edit records: [T], range: Range, key: pure fn(T) -> I
   spec places = numbers(ranks)
   permute(edit records, ranks)
   proof ranked_by_prefix(records, old records, places, prefix, key)
-  if prefix.shift == 0 {
-    proof exact_prefixes_ascend(records, prefix, key)
-    return
-  }
+  if prefix.shift == 0 { return }
 
   spec placed = records
   finish(edit records, prefix, key)
@@ -181,11 +178,9 @@ simd fn sort_by_one_digit<T: Plain>(
     spec done = joined(pieces[..number]).size
 
     invariant is_next(next, digits, done)
-    invariant every k in 0..done { identical(target[ranks[k]], records[k]) }
 
     proof order.joined_around(pieces, number)
     for i, record in piece {
-      invariant is_next(next, digits, done + i)
       invariant every k in 0..done + i { identical(target[ranks[k]], records[k]) }
 
       at = counting.take_place(
@@ -449,9 +444,6 @@ fn permute<T: Plain>(edit records: [T], take ranks: List<u32>) {
   var homes = take ranks
   spec var sources = range_list(0, first.size)
   for at in 0..records.size {
-    invariant homes.size == records.size
-      and sources.size == records.size
-      and are_places(homes, records.size)
     invariant every i in 0..at { homes[i] == i }
     invariant every i in 0..records.size {
       0 <= sources[i] < records.size
@@ -522,10 +514,6 @@ fn sort_run<T: Plain>(edit records: [T], at: Size, prefix: Prefix, key: pure fn(
     end += 1
   }
 
-  prove every record in records[start..end] {
-    prefix.origin <= key(record) and prefix.value(key(record)) == shared
-  }
-
   range = keys.range_of(records[start..end], key)
   proof shared_prefix_is_narrow(prefix, range)
 
@@ -565,8 +553,6 @@ simd fn sort_if_nearly_sorted<T: Plain>(
     proof order.keeps_twice(records, before, old records, key)
     prove every i in _at..next {
       prefix.value(key(before[i])) == prefix.value(key(before[next]))
-    } by {
-      prefixes_rise(prefix, key(before[next]), key(before[i]))
     }
   }
 

@@ -115,6 +115,8 @@ fn split<T: Plain>(
   if range is some(known) { dividers.add(known.middle()) }
   bounds = distribution.distribute(edit records, dividers, sample, settings, key)
   spec divided = records
+
+  // Each bucket's keys are above all those before it, so the buckets can be finished separately.
   prove every k in 0..bounds.size - 1 { order.is_cut(divided, bounds[k], key) } by {
     bound_is_cut(divided, bounds, k, dividers, settings.limit, key)
   }
@@ -145,10 +147,6 @@ fn split<T: Plain>(
     key,
     1,
   )
-  prove identical(records[..bounds[parts.size]], records)
-    and identical(divided[..bounds[parts.size]], divided)
-  prove is_finished(records, divided, whole.buckets, place.start, settings.limit, key, 1)
-  proof unfold is_finished(records, divided, whole.buckets, place.start, settings.limit, key, 1)
   proof order.keeps_twice(records, divided, old records, key)
   whole
 }

@@ -127,11 +127,8 @@ pub fn Store.add(
   claim identical(@spare, old @spare + records[start..end] + overflow)
 
   (first_page, list) = (@places.size, @lists.size)
-  spec (was, extra) = (@spare, overflow)
   @spare = proof_only(@spare + records[start..end] + overflow)
   @lists.push(overflow)
-  prove is_copy(records, start, @spare, was.size, end - start)
-    and is_copy(extra, 0, @spare, was.size + end - start, extra.size)
   for number in 0..page_count {
     invariant @places.size == first_page + number and @slots.size == old @slots.size
 

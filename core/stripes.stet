@@ -128,7 +128,6 @@ pub fn scatter<T: Plain>(
     invariant has_members(state.lanes, (old records)[..start], routes, key)
 
     (free, size) = (min(start, slots_end), min(records.size - start, batch_size))
-    spec lanes = state.lanes
     state.scatter_batch(
       edit records[..start][..free],
       records[start..],
@@ -137,18 +136,6 @@ pub fn scatter<T: Plain>(
       layout,
       key,
     )
-    prove every bucket in 0..lanes.size {
-      identical(
-        joined(state.lanes[bucket].pieces),
-        routes.dividers.members((old records)[..start + size], bucket, key),
-      )
-    } by {
-      prove identical(
-        (old records)[..start + size],
-        (old records)[..start] + records[start..][..size],
-      )
-      routes.dividers.members_joined((old records)[..start], records[start..][..size], bucket, key)
-    }
 
     proof more_is_free(
       state,
@@ -288,7 +275,6 @@ simd fn Scatter.sift(
     offset = @allocator.overflow_start
     stop = min(size, done + end - start)
     spec (opened, was_free) = (self, free)
-    proof cursor_is_in_pages(self, free, dominant.bucket, routes, layout)
     used = if start < offset {
       batch.sift(unread, done, stop, dominant.key, edit free[start..end], edit listed, key)
     } else {
@@ -343,10 +329,10 @@ inline fn Batch.sift<T: Plain>(
 
   var used = 0, count = Int(@size)
   for i in start..end {
-    invariant 0 <= used <= i - start and 0 <= count <= i
-
     // The dominant key's records are in the room and the others are listed, both in their order.
     invariant identical(room[..used], order.with_key(unread[start..i], dominant_key, key))
+
+    // The list also has the other keys from before `start`.
     invariant identical(listed, other_keys(unread[..i], dominant_key, key)) and listed.size == count
 
     unread.prefetch(i + read_ahead)

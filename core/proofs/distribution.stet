@@ -142,13 +142,6 @@ proof fn bins_add_up<T: Exact>(
   require bounds.size == firsts.size,
     every k in 0..firsts.size { bin_bounds.get(firsts[k]) == bounds[k] }
   claim is_divided(records, bounds, dividers, limit, key)
-
-  prove are_bounds(bounds)
-
-  prove every bucket in 0..bounds.size - 1 {
-    bounds[bucket + 1] - bounds[bucket] > limit
-      or ascends(records[bounds[bucket]..bounds[bucket + 1]], key)
-  }
 }
 
 // Neighboring buckets that are each sorted are sorted as a whole.

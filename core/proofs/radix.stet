@@ -2,16 +2,6 @@
 
 part of radix
 
-proof fn prefixes_rise(prefix: Prefix, low: Int, high: Int) {
-  require prefix.origin <= low <= high
-  claim 0 <= prefix.value(low) <= prefix.value(high)
-}
-
-proof fn exact_prefixes_ascend<T: Exact>(records: [T], prefix: Prefix, key: fn(T) -> Int) {
-  require prefix.shift == 0, prefix.orders(records, key)
-  claim ascends(records, key)
-}
-
 proof fn shared_prefix_is_narrow(prefix: Prefix, range: Range) {
   require prefix.origin <= range.low, prefix.value(range.low) == prefix.value(range.high)
   claim range.bit_width() <= prefix.shift

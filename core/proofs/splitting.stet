@@ -27,8 +27,10 @@ proof fn halves_are_narrow<T: Exact>(
   } by {
     bucket = records[bounds[k]..bounds[k + 1]]
     if k <= middle {
+      // A bucket up to the middle's has only keys in the lower half.
       prove is_within(bucket, range.low, range.middle(), key)
     } else {
+      // Any later one has only keys in the upper half.
       prove is_within(bucket, range.middle() + 1, range.high, key)
     }
   }
@@ -137,17 +139,8 @@ proof fn finished_join<T: Exact, K: Plain + Ordered>(
     part_count,
   )
 
-  unfold is_finished(low, old_low, low_buckets, start, limit, key, part_count)
-  unfold is_finished(high, old_high, high_buckets, start + low.size, limit, key, part_count)
   order.sorted_joined(low, old_low, high, old_high, key)
+
+  // The low half's keys are all below the high half's, so no key is in two buckets.
   report.true_joined(low_buckets, low, high_buckets, high, start, key)
-  unfold is_finished(
-    low + high,
-    old_low + old_high,
-    low_buckets + high_buckets,
-    start,
-    limit,
-    key,
-    part_count,
-  )
 }

@@ -156,17 +156,6 @@ proof fn more_is_free<T: Plain>(
   claim state.is_sound(more, routes, layout)
 }
 
-proof fn cursor_is_in_pages<T: Plain>(
-  state: Scatter<T>,
-  free: [T],
-  bucket: Int,
-  routes: Routes,
-  layout: Layout,
-) {
-  require state.is_sound(free, routes, layout), 0 <= bucket < state.cursors.size
-  claim state.cursors[bucket].start <= state.cursors[bucket].end
-}
-
 // A block that's newly given overlaps no other, and leaves their records as they were.
 proof fn opened_block<T: Plain>(
   after: Scatter<T>,
@@ -202,10 +191,7 @@ proof fn opened_block<T: Plain>(
 
   claim are_apart(after.lanes, after.allocator)
 
-  claim are_stored(after.lanes, free, after.overflow, after.allocator.overflow_start) by {
-    unfold are_stored(before.lanes, free, before.overflow, before.allocator.overflow_start)
-    unfold are_stored(after.lanes, free, after.overflow, after.allocator.overflow_start)
-  }
+  claim are_stored(after.lanes, free, after.overflow, after.allocator.overflow_start)
 
   claim every other in 0..before.lanes.size {
     identical(joined(after.lanes[other].pieces), joined(before.lanes[other].pieces))
