@@ -217,7 +217,7 @@ A failed check is a panic, and never a wrong answer.
 - The schedule that moves pages out of the output's way isn't proved right. core/store.stet and
   core/copying.stet check that no move or write harms a page that's still needed, and that each page
   is read from where it is. The proofs above rest on those checks.
-- About 240 indexes, sums and `require`s keep their run-time checks, and `stet add` tells you of
+- About 250 indexes, sums and `require`s keep their run-time checks, and `stet add` tells you of
   them. Some are the sizes and bounds that the proofs' claims go on to rely on.
 
 ### Only tested
