@@ -1,7 +1,10 @@
 # Notes
 
 ## Open questions about the spec
-None.
+- **May joining small buckets make one that's over the limit?** The ticket for it doesn't mention the
+  limit, and by its words 5 records would join the 500,000 of one key that follow them. That breaks
+  rule 4, so such a join isn't made: the small bucket joins the one before, or else stays small. So a
+  joined report can still have small buckets, and a size above the limit is never reached by joining.
 
 ## Rules that must always hold
 A key may have several parts. "Key" then means the whole key, here and below: the first part
@@ -10,11 +13,14 @@ decides, then the second where the first ties, and so on, and keys are equal onl
 1. My records come back in order of their keys, with none lost, repeated or changed.
 2. Records with equal keys stay in the order that I gave them.
 3. I get the same records and the same report on any number of threads.
-4. No bucket ends up over my size limit, unless all its keys are equal.
-5. The report is true: its buckets cover my records exactly, and give their real keys.
+4. No bucket ends up over my size limit, unless all its keys are equal. That goes for a report whose
+   small buckets were joined too.
+5. The report is true, joined or not: its buckets cover my records exactly, in order, and give their
+   real keys.
 6. The sort always finishes, however my keys are arranged.
 7. It never holds more than one spare copy of my records. Tables and unused room are extra, so long
    as the README's figures are true.
+8. When small buckets are joined, each old bucket lies whole in one new bucket.
 
 ## Other rules
 - An input that's within the limit is reported as one bucket of depth 0, though from 16,384 records
@@ -28,3 +34,7 @@ decides, then the second where the first ties, and so on, and keys are equal onl
 - A part in which all the records being split agree is passed over, and adds nothing to the depth or
   to the count of buckets split again. But an input over the limit always has a depth of at least 1.
 - `sort_by_parts` also takes a key of one part, and then reports the buckets that `sort` would.
+- Joining goes from the first bucket to the last. One with fewer records than the size that I want
+  joins the next, or failing that the one before, and goes on while it's still small.
+- A bucket with one key is joined like any other, if the result is within the limit. Its records then
+  count as sorted in the summaries, so a common key may lose its bucket of its own.
