@@ -1,5 +1,7 @@
 // What a sort tells its caller about how the records were divided.
 
+import ./joining
+
 // The sorted records from `start` up to `start + size`, whose keys run from `low` to `high`.
 pub data Bucket<K: Plain + Ordered = Int> {
   start: Size,
@@ -40,6 +42,17 @@ pub fn Report.imbalance(self) -> F64? {
 
 fn Report.sorted_sizes(self) -> List<Size> {
   @buckets.filter(bucket => not bucket.has_one_key()).map(bucket => bucket.size)
+}
+
+// Returns a report in which each bucket of fewer than `min_size` records has joined the next one,
+// or failing that the one before, until it's no longer small. No join takes a bucket over the
+// limit, so one that has no room on either side stays small.
+pub fn Report.with_small_joined(self, min_size: Int) -> Report<K> {
+  Report {
+    buckets: joining.join_small(@buckets, min_size, @limit),
+    limit: @limit,
+    resplit_count: @resplit_count,
+  }
 }
 
 pub Report<K: Plain + Ordered> is Shown {
