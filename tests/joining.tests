@@ -1,14 +1,15 @@
 // Joining a report's small buckets, as a caller sees it.
-import samplesort { Bucket, PartsBucket, PartsReport, Report, sort }
+import samplesort { Bucket, PartsBucket, PartsReport, Report, sort, sort_by_parts }
 
-import ./plain
+import ./plain { Shape }
+import ./rules
 
 // A report with a limit of 100. A bucket that's over it has one key.
 fn of_sizes(sizes: [Int]) -> Report {
   var buckets = List<Bucket>(), start = 0
   for k, size in sizes {
     high = if size == 1 or size > 100 { 10 * k } else { 10 * k + 5 }
-    buckets.push(Bucket { start, size, low: 10 * k, high, depth: 1 })
+    buckets.push(Bucket { start, size, low: 10 * k, high, depth: 1 + k % 3 })
     start += size
   }
 
@@ -129,4 +130,37 @@ test "a key that's over the limit keeps its bucket to itself" {
 
 test "a size above the limit joins as much as the limit allows" {
   expect joined_sizes([40, 40, 40, 40, 20, 1], each(101, Int.max_value())) == [80, 100, 1]
+}
+
+test "every short report is joined as the plain join does it" {
+  set_time_limit(120s)
+  sizes = [1, 9, 10, 45, 91, 99, 500]
+  (count, min_size) = (each(0..=5), each(2, 10, 46, 100, 1000))
+  for code in 0..sizes.size.pow(count) {
+    report = of_sizes(List.filled_by(count, i => sizes[code / sizes.size.pow(i) % sizes.size]))
+    rules.expect_joined(report, report.with_small_joined(min_size), min_size)
+  }
+}
+
+test "any report is joined as the plain join does it, for good" (sizes: List<u8>, min_size: Int) {
+  report = of_sizes(sizes.map(size => Int(size) % 110 + 1))
+  joined = report.with_small_joined(min_size)
+  rules.expect_joined(report, joined, min_size)
+  expect joined.with_small_joined(min_size) == joined
+}
+
+test "a sort's joined report is true" (shape: Shape, limit: u8, min_size: u8, seed: Int) {
+  var records = plain.numbered(plain.keys(shape, 1000, seed))
+  report = sort(edit records, record => record.key, Int(limit) + 1)
+  joined = report.with_small_joined(min_size)
+  rules.expect_true(records, joined, Int(limit) + 1)
+  rules.expect_joined(report, joined, min_size)
+}
+
+test "so is that of a sort by parts" (shapes: [Shape; 2], limit: u8, min_size: u8, seed: Int) {
+  var records = plain.numbered(plain.keys_of_parts(shapes, 1000, seed))
+  report = sort_by_parts(edit records, record => record.key, Int(limit) + 1)
+  joined = report.with_small_joined(min_size)
+  rules.expect_true(records, joined, Int(limit) + 1)
+  rules.expect_joined(report, joined, min_size)
 }

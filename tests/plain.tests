@@ -1,5 +1,5 @@
-// The plain sort that the fast code is compared with, and keys to try them on. It calls nothing of
-// the package's.
+// The plain sort and join that the fast code is compared with, and keys to try them on. It calls
+// nothing of the package's.
 import random
 
 // The id is the record's place in the input, so no two records are alike.
@@ -36,6 +36,30 @@ pub fn sorted<K: Plain + Ordered>(records: [Record<K>]) -> List<Record<K>> {
 
   merged + left[i..] + right[j..]
 }
+
+// The positions of the buckets, of these sizes, that make up each bucket once the small ones are
+// joined. Two buckets can join if their records are within the limit.
+pub fn joined_groups(sizes: [Int], min_size: Int, limit: Int) -> List<List<Int>> {
+  var groups = List<List<Int>>.filled_by(sizes.size, k => [k]), at = 0
+  while at < groups.size {
+    if size_of(groups[at], sizes) >= min_size {
+      at += 1
+    } else if at + 1 < groups.size and size_of(groups[at] + groups[at + 1], sizes) <= limit {
+      next = groups.remove(at + 1)
+      groups[at] += next
+    } else if at > 0 and size_of(groups[at - 1] + groups[at], sizes) <= limit {
+      small = groups.remove(at)
+      at -= 1
+      groups[at] += small
+    } else {
+      at += 1
+    }
+  }
+
+  groups
+}
+
+fn size_of(group: [Int], sizes: [Int]) -> Int { group.sum(k => sizes[k]) }
 
 pub type Shape =
   | uniform
