@@ -34,6 +34,7 @@ fn main() {
 | `report.buckets` | Each bucket's `start`, `size`, `low` and `high` key, and `depth` in splits. |
 | `report.largest_sorted()`, `report.imbalance()` | The largest bucket that needed sorting, and its ratio to their mean. |
 | `report.one_key_record_count()`, `report.resplit_count` | How many records needed no sorting, and how many buckets were split again. |
+| `report.with_small_joined(min_size)` | Returns a new report, with the small buckets joined to their neighbors. |
 
 - **A record** is any `Plain` type: numbers, arrays and records of them, with no Text or List.
 - **A key** is an Int, or a narrower integer. The key function is called several times for each
@@ -98,6 +99,48 @@ The first runs from [0, 2] to [0, 62100]
   Stet keeps about 30 MB of freed memory, which shows in a small input's peak: 40 MB of records with
   four parts added 183%, though the sort never held over 120%. A bucket in the report takes 16 more
   bytes for each extra part.
+
+### Joining small buckets
+If you write a file for each bucket, `with_small_joined` spares you the small ones. Give it the
+smallest size that you want. It takes either sort's report, and returns a new one of the same kind.
+
+```stet
+import data/samplesort
+
+data Order { number: Int, customer: Int }
+
+fn main() {
+  var orders = List.filled_by(1_000_000, n => Order { number: n, customer: 7919 * n % 1_000_000 })
+  report = samplesort.sort(edit orders, order => order.customer)
+  joined = report.with_small_joined(30_000)
+  Console.print("{joined}")
+  for version in [report, joined] {
+    smallest = version.buckets.map(bucket => bucket.size).min() else 0
+    Console.print("The smallest of {version.buckets.size} has {smallest.with_commas()} records")
+  }
+}
+```
+```text
+1,000,000 records in 23 buckets, with a limit of 131,072
+  one key:     0 records in 0 buckets
+  sorted:      1,000,000 records in 23 buckets
+  the largest: 64,064 records, 1.47 times their mean
+  split again: 0 buckets
+The smallest of 32 has 933 records
+The smallest of 23 has 30,324 records
+```
+
+- **From the first bucket to the last,** one with fewer than `min_size` records joins the next, or
+  failing that the one before, and goes on while it's still small. A size of 1 or less changes nothing.
+- **The limit still holds, so a bucket can stay small.** A join isn't made if the result would have
+  more records than the report's `limit`. So nothing joins a key that's over the limit, and a few
+  records between two such keys stay as they are.
+- **A joined bucket** has its first bucket's `start` and `low`, its last one's `high`, all their
+  records, and the greatest `depth`.
+- **The summaries and the text** are about the new buckets, so a bucket with one key counts as sorted
+  once it's joined. `limit` and `resplit_count` are as before.
+- **It reads only the report,** in one pass. Five million buckets take 0.08 s, or 0.15 s with keys of
+  four parts (bench/joining.stet).
 
 ## How it works
 1. A sorted sample gives the splitters (core/splitters.stet). The commonest key is *dominant* if it
