@@ -238,6 +238,14 @@ The sort never runs forever: each of its loops and recursions is proved to end. 
 release of the demo and of bench/parts.stet (slow/terminates.sh), and not by `stet prove`.
 `stet add` doesn't use that proof, and still warns of two loops.
 
+Whenever `with_small_joined` returns, for any size, and a report from either sort (core/report.stet):
+- The new buckets cover your records exactly, one after another, and no key is in two of them. Each
+  one's `low` and `high` are the keys of its first and last records.
+- Each old bucket lies whole in one new bucket, whose `depth` is at least its own.
+- Any bucket that's over the limit was there before, unchanged.
+- A bucket stays small only if joining either neighbor would take it over the limit.
+- If no bucket is small, nothing changes. The `limit` and `resplit_count` never do.
+
 ### Where the proofs stop
 - **They don't say that a sort returns.** It could panic instead, at one of the checks below. That
   it doesn't is only tested, apart from the two steps above.
@@ -279,6 +287,9 @@ A failed check is a panic, and never a wrong answer.
   (test/memory.sh), and its exact `depth` and `resplit_count`, up to 260 levels. test/parts.sh checks
   that 1, 3 and 16 threads give the same records and report, and that 5 million small customers leave
   the report small.
+- **For `with_small_joined`,** that it doesn't panic, which neighbor a small bucket joins, that no more
+  are joined than need be, and the exact `depth`. tests/joining.tests compares it with a plain
+  version, and test/joining.sh joins five million buckets within a time limit.
 - The examples above (test/readme.sh).
 
 The times above, and the memory at 2, 10 and 100 million records, were measured by hand.

@@ -2,9 +2,8 @@
 //
 //     joining ROUNDS
 //
-// Each round adds ten buckets to the report. Times go to standard error.
-
-must terminate
+// Each round adds ten buckets to the report. Times go to standard error. Its calls are also what
+// has `stet prove` prove the joining for each kind of key.
 
 import samplesort { Bucket, PartsBucket, PartsReport, Report }
 
