@@ -60,10 +60,8 @@ pub fn join_small<K: Plain + Ordered>(
   claim if every bucket in buckets { bucket.size >= min_size } { result == buckets }
 
   var joined = List<Bucket<K>>()
-  proof unfold is_coarser(joined, buckets[..0])
   for at, next in buckets {
     invariant if are_in_line(buckets) { is_coarser(joined, buckets[..at]) }
-    invariant every bucket in joined { bucket.size <= limit or buckets.has(bucket) }
     invariant are_settled_but_last(joined, min_size, limit)
     invariant if every bucket in buckets { bucket.size >= min_size } { joined == buckets[..at] }
 
@@ -81,9 +79,7 @@ pub fn join_small<K: Plain + Ordered>(
     }
   }
 
-  spec apart = joined
   join_last_backward(edit joined, min_size, limit)
-  proof joins_last_two(joined, apart, buckets)
   joined
 }
 

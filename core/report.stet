@@ -75,6 +75,8 @@ pub fn Report.with_small_joined(self, min_size: Int) -> Report<K> {
   claim result.limit == @limit and result.resplit_count == @resplit_count
 
   buckets = joining.join_small(@buckets, min_size, @limit)
+
+  // Each new bucket starts where an old one did and ends where one did, so its keys are real too.
   prove every keys: [K] {
     if are_true(@buckets, keys, 0, key => key) { are_true(buckets, keys, 0, key => key) }
   } by {

@@ -7,9 +7,6 @@ proof fn takes_next<K: Plain + Ordered>(joined: [Bucket<K>], buckets: [Bucket<K>
   claim if are_in_line(buckets) and is_coarser(joined, buckets[..at]) {
     is_coarser(joined + [buckets[at]], buckets[..at + 1])
   }
-
-  unfold is_coarser(joined, buckets[..at])
-  unfold is_coarser(joined + [buckets[at]], buckets[..at + 1])
 }
 
 // Whether `joined` is `apart` with its last two buckets made one.
@@ -34,9 +31,9 @@ proof fn joins_last_two<K: Plain + Ordered>(
   claim if is_coarser(apart, buckets) { is_coarser(joined, buckets) }
 
   if joined == apart or not is_coarser(apart, buckets) { return }
-  unfold is_coarser(apart, buckets)
-  unfold is_coarser(joined, buckets)
   at = joined.size - 1
+
+  // The last two lie in the bucket that they became, and the others are as they were.
   prove every k, bucket in apart { holds(joined[min(k, at)], bucket) }
   prove apart == apart[..at] + [apart[at], apart[at + 1]]
   prove joined == apart[..at] + [joined[at]]
