@@ -218,7 +218,10 @@ build bench/parts.stet as tmp/parts, and run `tmp/parts 100000000 ids`.
 
 ## What's proved, checked and tested
 ### Proved
-Whenever `sort` or `sort_by_parts` returns, for any keys, size and limit, in place or not:
+These are proved for the records and key functions that this project sorts. "Where the proofs stop",
+below, says how to cover yours.
+
+Whenever `sort` or `sort_by_parts` returns, whatever the keys, the number of records and the limit:
 - The records are in order of their keys, and are exactly those that you gave it.
 - Records with equal keys are in the order that you gave them.
 - The report's buckets cover the records exactly, one after another, and no key is in two of them.
@@ -229,7 +232,8 @@ Whenever `sort` or `sort_by_parts` returns, for any keys, size and limit, in pla
 
 Those are the two functions' claims, in samplesort.stet. For `sort_by_parts` they're about whole
 keys. Some more is proved of the steps:
-- Each split on a part after the first such split halves its range, so there are at most 65.
+- Splitting a bucket again at least halves its range of keys, so no record is split more than 65
+  times for each part of the key.
 - The radix sort always ends, and can't panic unless the stack runs out. Finding a key's bucket
   can't panic either.
 - `u64_key` and `float_key` keep the order. The two zeros are one key, and NaNs come last.
@@ -242,14 +246,15 @@ Whenever `with_small_joined` returns, for any size, and a report from either sor
 - The new buckets cover your records exactly, one after another, and no key is in two of them. Each
   one's `low` and `high` are the keys of its first and last records.
 - Each old bucket lies whole in one new bucket, whose `depth` is at least its own.
-- Any bucket that's over the limit was there before, unchanged.
-- A bucket stays small only if joining either neighbor would take it over the limit.
+- Any bucket that's over the report's `limit` was there before, unchanged.
+- A bucket stays small only if it has no neighbor that it could join within that `limit`, which is
+  never above 131,072, even if yours was.
 - If no bucket is small, nothing changes. The `limit` and `resplit_count` never do.
 
 ### Where the proofs stop
 - **They don't say that a sort returns.** It could panic instead, at one of the checks below. That
   it doesn't is only tested, apart from the two steps above.
-- They're for the record types and keys that this project sorts: Ints, the demo's orders, and the
+- **They're for this project's records and key functions:** Ints, the demo's orders, and the
   benchmarks' records of 16 and 64 bytes. For `sort_by_parts` they're for records of 32 bytes, by
   two, three and four parts. `stet prove deps` doesn't cover yours. For that, put the
   claim that you need on a function of your own, and `stet prove` proves it in some minutes:
@@ -260,6 +265,10 @@ Whenever `with_small_joined` returns, for any size, and a report from either sor
     samplesort.sort(edit orders, order => order.customer)
   }
   ```
+- **They fail for a key function that could panic, and then so does your `stet release`,** even if you
+  wrote no claim. `-order.time` and `order.price * order.quantity` could overflow, and
+  `ranks[order.region]` could be out of range. `stet build` accepts all three. Until that's mended
+  (REVIEWS.md), work such a key out beforehand, and keep it in a field of the record.
 - They take it from Stet that a parallel loop gives a plain loop's result, that the standard
   library's claims hold, and that memory doesn't run out.
 
