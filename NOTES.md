@@ -21,6 +21,8 @@ decides, then the second where the first ties, and so on, and keys are equal onl
 7. It never holds more than one spare copy of my records. Tables and unused room are extra, so long
    as the README's figures are true.
 8. When small buckets are joined, each old bucket lies whole in one new bucket.
+9. If my program uses the package as the README allows, and states no claims of its own, it can be
+   released.
 
 ## Other rules
 - An input that's within the limit is reported as one bucket of depth 0, though from 16,384 records

@@ -26,6 +26,20 @@ fn main() {
   split again: 0 buckets
 ```
 
+**Shipping it.** This program's first `stet release` takes about 30 s on four cores. A program with no
+claims can be released whatever its records and keys are. If a key overflows or goes out of range,
+the released program stops there, as a plain build does. Two kinds of program need more care:
+- **One that has anything of its own to prove,** which is a `claim`, an `invariant`, a `prove` or a
+  `proved require`, even if that has nothing to do with sorting. Stet then proves the sort again for
+  your records and key, which took 5 minutes for one sort on a quiet machine.
+  - That fails for a key that could panic, such as `-order.time`, `order.price * order.quantity` or
+    `ranks[order.region]`. Work the key out beforehand, and keep it in a field.
+  - It can also fail for a record that has a `where`. Put the rule on a field, as in
+    `quantity: Int where it > 0`, or else sort a type that has no rule. slow/release-claims.sh
+    releases a program in both of those ways.
+- **One that says `must not panic`** can't be released, since the sort keeps some run-time checks.
+  Say `must only panic explicitly` instead.
+
 | Call | What it does |
 |-|-|
 | `sort(edit records, key, limit)` | Sorts a list or a slice by ascending key, and returns a `Report`. `limit` is optional. |
@@ -57,8 +71,6 @@ fn main() {
 - **Keys that are made to fool the sample can be about 100 times slower.** Its seed is fixed, so
   anyone who controls the keys can force 65 splits, which took 3 s for 3 million records. They can do
   that for each part of a key, so four parts can take four times as long again.
-- **Your first release build** takes a minute or two longer, since Stet proves parts of the sort
-  again for your type of record. `stet build` doesn't do that.
 
 demo/main.stet is a longer example. Build it with `stet build demo/main.stet -o tmp/demo`.
 
@@ -265,10 +277,8 @@ Whenever `with_small_joined` returns, for any size, and a report from either sor
     samplesort.sort(edit orders, order => order.customer)
   }
   ```
-- **They fail for a key function that could panic, and then so does your `stet release`,** even if you
-  wrote no claim. `-order.time` and `order.price * order.quantity` could overflow, and
-  `ranks[order.region]` could be out of range. `stet build` accepts all three. Until that's mended
-  (REVIEWS.md), work such a key out beforehand, and keep it in a field of the record.
+- **They fail for a key function that could panic, and for some records that have a `where`.** That
+  only stops a release that has something to prove, and "Shipping it", above, has the way round.
 - They take it from Stet that a parallel loop gives a plain loop's result, that the standard
   library's claims hold, and that memory doesn't run out.
 
@@ -299,6 +309,9 @@ A failed check is a panic, and never a wrong answer.
 - **For `with_small_joined`,** that it doesn't panic, which neighbor a small bucket joins, that no more
   are joined than need be, and the exact `depth`. tests/joining.tests compares it with a plain
   version, and test/joining.sh joins five million buckets within a time limit.
+- **That you can ship.** Callers' own projects are released and run, with keys that could panic
+  (test/release-keys.sh) and records that have rules (test/release-records.sh).
+  test/release-unproved.sh checks that such a release rests on none of the proofs.
 - The examples above (test/readme.sh).
 
 The times above, and the memory at 2, 10 and 100 million records, were measured by hand.

@@ -28,7 +28,7 @@ pub spec fn gathered<T: Plain>(entries: [Entry<T>], bucket: Int) -> [T] {
     }
 }
 
-pub fn count<T: Plain>(
+internal fn count<T: Plain>(
   entries: [Entry<T>],
   bucket: Size,
   _size: ProofOnly<Int>,
@@ -44,7 +44,7 @@ pub fn count<T: Plain>(
 }
 
 // Returns a bucket's pieces in order. `size` is the size of its blocks.
-pub fn pieces_of<T: Plain>(
+internal fn pieces_of<T: Plain>(
   entries: [Entry<T>],
   bucket: Size,
   size: Size,

@@ -113,7 +113,7 @@ fn copy_sorted<T: Plain>(
 }
 
 // Copies long pieces one after another, with a task for each.
-pub fn join_pages<T: Plain>(pieces: [[T]], edit target: [T]) {
+internal fn join_pages<T: Plain>(pieces: [[T]], edit target: [T]) {
   proved require joined(pieces).size == target.size
   claim identical(target, joined(pieces))
 
@@ -136,7 +136,7 @@ fn piece_bounds<T: Plain>(pieces: [[T]]) -> List<Int> {
 }
 
 // Copies the pieces one after another, on several threads if there are many.
-pub fn join<T: Plain>(pieces: [[T]], edit target: [T]) {
+internal fn join<T: Plain>(pieces: [[T]], edit target: [T]) {
   proved require joined(pieces).size == target.size
   claim identical(target, joined(pieces))
 
@@ -177,7 +177,7 @@ fn batch_bounds<T: Plain>(pieces: [[T]]) -> List<Int> {
 }
 
 // Copies the pieces one after another, on this thread.
-pub simd fn join_here<T: Plain>(pieces: [[T]], edit target: [T]) {
+internal simd fn join_here<T: Plain>(pieces: [[T]], edit target: [T]) {
   proved require joined(pieces).size == target.size
   claim identical(target, joined(pieces))
 

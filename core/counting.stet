@@ -46,7 +46,7 @@ pub spec fn is_next(next: [u32], digits: [Int], done: Int) -> Bool {
 }
 
 // Replaces each count with the sum of those before it.
-pub fn counts_to_starts(edit counts: [u32], digits: ProofOnly<List<Int>>) {
+internal fn counts_to_starts(edit counts: [u32], digits: ProofOnly<List<Int>>) {
   proved require is_tally(counts, digits, digits.size), every digit in digits { digit >= 0 }
   proved require digits.size <= u32.max_value()
   claim is_next(counts, digits, 0)
@@ -101,7 +101,7 @@ pub proof fn ranking_is_stable(digits: [Int]) {
 }
 
 // Returns the place for the digit at `done`.
-pub inline fn take_place(
+internal inline fn take_place(
   edit next: [u32],
   digit: Int,
   digits: ProofOnly<List<Int>>,

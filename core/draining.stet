@@ -26,7 +26,7 @@ pub spec fn is_filled<T: Exact>(bucket: [T], members: [T], limit: Int, key: fn(T
 }
 
 // Writes every bucket to its place. One that's over the limit is left in its first order.
-pub fn drain<T: Plain>(
+internal fn drain<T: Plain>(
   take scattered: Spare<T>,
   edit records: [T],
   limit: Size,

@@ -17,7 +17,7 @@ pub inline fn sort<T: Plain, K: Plain + Ordered>(edit records: [T], key: pure fn
 }
 
 // Moves the record at `next` back past those with higher keys, and returns its new place.
-pub inline fn insert<T: Plain, K: Plain + Ordered>(
+internal inline fn insert<T: Plain, K: Plain + Ordered>(
   edit records: [T],
   next: Size,
   key: pure fn(T) -> K,

@@ -40,7 +40,7 @@ pub simd fn range_of<T: Plain>(records: [T], key: pure fn(T) -> Int) -> Range {
   Range { low, high }
 }
 
-pub fn range_of_pieces<T: Plain>(pieces: [[T]], key: pure fn(T) -> Int) -> Range {
+internal fn range_of_pieces<T: Plain>(pieces: [[T]], key: pure fn(T) -> Int) -> Range {
   proved require joined(pieces).size > 0
   claim is_within(joined(pieces), result.low, result.high, key)
 

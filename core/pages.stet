@@ -57,7 +57,7 @@ pub fn Allocator.new(page_size: Size, slot_count: Size, group_count: Size) -> Al
 }
 
 // The first `free_size` records of the stripe may be overwritten.
-pub inline fn Allocator.allocate(edit self, group: Size, size: Size, free_size: Size) -> Room {
+internal inline fn Allocator.allocate(edit self, group: Size, size: Size, free_size: Size) -> Room {
   require size <= @page_size
   proved require free_size <= @overflow_start
   claim result.end == result.start + size and @has_given(result)

@@ -34,7 +34,7 @@ pub spec fn ascend_in<T: Exact, n>(records: [T], part: Int, key: fn(T) -> [Int; 
 
 // Sorts by one part alone. Every such sort goes through this one closure, since the whole sort is
 // built and proved again for each closure that it's given.
-pub fn sort_by_one<T: Plain, n>(
+internal fn sort_by_one<T: Plain, n>(
   edit records: [T],
   part: Part<n>,
   settings: Settings,
@@ -54,7 +54,7 @@ pub fn sort_by_one<T: Plain, n>(
 
 // Returns the first part in which the records aren't all alike. They have to agree in the first
 // `agreed` parts.
-pub fn first_differing<T: Plain, n>(
+internal fn first_differing<T: Plain, n>(
   records: [T],
   agreed: Size,
   key: pure fn(T) -> [Int; n],

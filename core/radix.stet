@@ -78,7 +78,7 @@ spec fn Prefix.orders<T: Exact>(self, records: [T], key: fn(T) -> Int) -> Bool {
 }
 
 // Every key has to be in `range`. The sort is quickest if that's not much wider than it need be.
-pub fn sort<T: Plain>(pieces: [[T]], edit target: [T], range: Range, key: pure fn(T) -> Int) {
+internal fn sort<T: Plain>(pieces: [[T]], edit target: [T], range: Range, key: pure fn(T) -> Int) {
   require target.size <= max_size
   proved require joined(pieces).size == target.size
   proved require is_within(joined(pieces), range.low, range.high, key)

@@ -43,7 +43,7 @@ pub fn Routes.new(dividers: Splitters, dominant: Dominant?, take groups: List<Si
 }
 
 // Gives each key's bucket.
-pub simd fn Routes.classify(self, keys: [Int], edit buckets: [Int]) {
+internal simd fn Routes.classify(self, keys: [Int], edit buckets: [Int]) {
   require buckets.size == keys.size
   proved require every key in keys { key != @dominant?.key }
   claim every i in 0..keys.size { @dividers.holds(buckets[i], keys[i]) }

@@ -111,7 +111,7 @@ pub fn Store.size(self) -> Size { @places.size * @page_size }
 pub fn Store.place_of(self, piece: Piece) -> Place { @places[piece.address / @page_size] }
 
 // Adds a stripe's pages, which are in `slot_count` slots from `first_slot`, and then in `overflow`.
-pub fn Store.add(
+internal fn Store.add(
   edit self,
   records: [T],
   first_slot: Size,
@@ -142,7 +142,7 @@ pub fn Store.add(
 }
 
 // Returns the records that each piece holds.
-pub fn Store.read(self, pieces: [Piece], source: Surroundings<T>) -> List<[T]> {
+internal fn Store.read(self, pieces: [Piece], source: Surroundings<T>) -> List<[T]> {
   proved require @is_readable(source)
   claim identical(result, contents_of(pieces, @spare))
 
@@ -187,7 +187,7 @@ inline fn Store.confirm(self, page: Size, slot: Size) {
 }
 
 // Sets aside the slots that overlap some of the output. Any page that's still in one is lost.
-pub fn Store.reserve_output(edit self, start: Size, end: Size, _records: [T]) {
+internal fn Store.reserve_output(edit self, start: Size, end: Size, _records: [T]) {
   require start <= end
   proved require @is_sound(_records)
   claim @is_sound(_records) and @follows(old self)
@@ -204,7 +204,7 @@ pub fn Store.reserve_output(edit self, start: Size, end: Size, _records: [T]) {
 }
 
 // Moves pages out of the slots between `start` and `end`.
-pub fn Store.make_moves(edit self, edit records: [T], start: Size, end: Size, moves: [Move]) {
+internal fn Store.make_moves(edit self, edit records: [T], start: Size, end: Size, moves: [Move]) {
   require start <= end <= records.size
   proved require @is_sound(records)
   claim @is_sound(records)
@@ -294,7 +294,7 @@ fn Store.move_out(edit self, leaving: [Arrival], records: [T]) {
 }
 
 // Frees the memory of a page that's been used, unless that's in one of the first `kept` lists.
-pub fn Store.release(edit self, page: Size, kept: Size, _records: [T]) {
+internal fn Store.release(edit self, page: Size, kept: Size, _records: [T]) {
   proved require @is_sound(_records)
   claim @is_sound(_records) and @follows(old self)
 
@@ -302,7 +302,7 @@ pub fn Store.release(edit self, page: Size, kept: Size, _records: [T]) {
 }
 
 // Writes the pieces to the output by the steps of a plan, which moves the pages in their way.
-pub fn Store.trade(edit self, edit records: [T], pieces: [Piece], steps: [Step]) {
+internal fn Store.trade(edit self, edit records: [T], pieces: [Piece], steps: [Step]) {
   require steps.size == pieces.size, steps.size > 0
   spec start = steps[0].target
   spec end = steps[steps.size - 1].target + steps[steps.size - 1].size

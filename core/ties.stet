@@ -32,7 +32,7 @@ spec fn is_ready<T: Exact, n>(records: [T], part: Int, key: fn(T) -> [Int; n]) -
   ascend_in(records, part, key)
 }
 
-pub fn sort<T: Plain, n>(
+internal fn sort<T: Plain, n>(
   edit records: [T],
   part: Part<n>,
   settings: Settings,

@@ -71,7 +71,7 @@ pub spec fn Step.is_done<T: Exact>(
 
 // Plans the copying of the pages at `places` to the output between `bounds`. It returns none unless
 // the pages that have slots are in order, and all on one side of the slots that will be written.
-pub fn plan(places: [Place], bounds: [Int], page_size: Size) -> List<Step>? {
+internal fn plan(places: [Place], bounds: [Int], page_size: Size) -> List<Step>? {
   require bounds.size == places.size + 1, page_size > 0
   proved require every j in 0..bounds.size {
     every i in 0..j { bounds[i] <= bounds[j] }
@@ -143,7 +143,7 @@ fn next_in_the_way(bounds: [Int], page_size: Size) -> Size? {
 }
 
 // Any other page that's in the way has to have been moved. `lists` has the pages that have no slot.
-pub fn run<T: Plain>(steps: [Step], edit records: [T], lists: [List<T>]) {
+internal fn run<T: Plain>(steps: [Step], edit records: [T], lists: [List<T>]) {
   require steps.size > 0
   proved require are_in_order(steps)
   spec last = steps[steps.size - 1]

@@ -38,7 +38,7 @@ pub fn Wave.span(self, page_size: Size, slot_count: Size) -> Span {
 }
 
 // Returns a wave for each group of buckets that has records, other than the dominant key's.
-pub fn of_groups(routes: Routes, bounds: [Int]) -> List<Wave> {
+internal fn of_groups(routes: Routes, bounds: [Int]) -> List<Wave> {
   require bounds.size == routes.groups.size + 1
   proved require are_bounds(bounds)
   claim every wave in result { wave.fits(bounds) }
