@@ -38,7 +38,7 @@ the released program stops there, as a plain build does. Two kinds of program ne
     `quantity: Int where it > 0`, or else sort a type that has no rule. slow/release-claims.sh
     releases a program in both of those ways.
 - **One that says `must not panic`** can't be released, since the sort keeps some run-time checks.
-  Say `must only panic explicitly` instead.
+  `must only panic explicitly` and `must terminate` are both fine.
 
 | Call | What it does |
 |-|-|
@@ -251,8 +251,8 @@ keys. Some more is proved of the steps:
 - `u64_key` and `float_key` keep the order. The two zeros are one key, and NaNs come last.
 
 The sort never runs forever: each of its loops and recursions is proved to end. That's checked by a
-release of the demo and of bench/parts.stet (slow/terminates.sh), and not by `stet prove`.
-`stet add` doesn't use that proof, and still warns of two loops.
+release of the demo and of bench/parts.stet (slow/terminates.sh), and not by `stet prove`. If your
+program says `must terminate`, its own release checks that for your records and key.
 
 Whenever `with_small_joined` returns, for any size, and a report from either sort (core/report.stet):
 - The new buckets cover your records exactly, one after another, and no key is in two of them. Each
@@ -310,8 +310,9 @@ A failed check is a panic, and never a wrong answer.
   are joined than need be, and the exact `depth`. tests/joining.tests compares it with a plain
   version, and test/joining.sh joins five million buckets within a time limit.
 - **That you can ship.** Callers' own projects are released and run, with keys that could panic
-  (test/release-keys.sh) and records that have rules (test/release-records.sh).
-  test/release-unproved.sh checks that such a release rests on none of the proofs.
+  (test/release-keys.sh), records that have rules (test/release-records.sh) and `must` lines
+  (test/release-musts.sh). test/release-unproved.sh checks that a release with no claims needs none
+  of the package's.
 - The examples above (test/readme.sh).
 
 The times above, and the memory at 2, 10 and 100 million records, were measured by hand.

@@ -37,6 +37,9 @@ type Shift = Int where 0 <= it < 64
 type DigitBits = Int where 1 <= it <= digit_bits
 type Counts = [u32; 1 << digit_bits]
 
+// How far a loop moves on. As a type, it shows a caller's `must terminate` that the loop ends.
+type Stride = Size where it > 0
+
 // The top bits of a key's distance from `origin`, which make two digits of `bits` each.
 type Prefix { origin: Int, shift: Shift, bits: DigitBits }
 
@@ -116,13 +119,19 @@ pub fn sort_by_copying<T: Plain>(edit records: [T], key: pure fn(T) -> Int) {
   sort([source[..]], edit records, keys.range_of(source, key), key)
 }
 
-// Sorts records where they are, which is slower but needs no copy.
-fn sort_in_place<T: Plain>(edit records: [T], range: Range, key: pure fn(T) -> Int) {
-  require records.size <= max_size
+// Sorts records where they are, which is slower but needs no copy. `most_bits` falls with each
+// level, which shows a caller's `must terminate` that the recursion ends.
+fn sort_in_place<T: Plain>(
+  edit records: [T],
+  range: Range,
+  most_bits: Size,
+  key: pure fn(T) -> Int,
+) {
+  require records.size <= max_size, range.bit_width() <= most_bits <= 64
   proved require is_within(records, range.low, range.high, key)
   claim ascends(records, key) and keeps(records, old records, key)
   claim terminates
-  decreases 3 * range.bit_width()
+  decreases 3 * most_bits
 
   if records.size <= insertion.limit { return insertion.sort(edit records, key) }
   prefix = Prefix.new(range, records.size)
@@ -434,17 +443,18 @@ spec fn are_places(ranks: [u32], size: Int) -> Bool {
   }
 }
 
-// Moves each record to the place that its rank gives. Each swap puts one record there.
+// Moves each record to the place that its rank gives. Each swap puts one record there, so there
+// are no more swaps than records. Counting them shows a caller's `must terminate` that they end.
 fn permute<T: Plain>(edit records: [T], take ranks: List<u32>) {
   require ranks.size == records.size
   proved require are_places(ranks, records.size)
   claim every k in 0..ranks.size { identical(records[ranks[k]], (old records)[k]) }
 
   spec first = ranks
-  var homes = take ranks
+  var homes = take ranks, swaps_left: Size = records.size
   spec var sources = range_list(0, first.size)
   for at in 0..records.size {
-    invariant every i in 0..at { homes[i] == i }
+    invariant misplaced(homes) <= swaps_left and every i in 0..at { homes[i] == i }
     invariant every i in 0..records.size {
       0 <= sources[i] < records.size
         and homes[i] == first[sources[i]]
@@ -452,12 +462,14 @@ fn permute<T: Plain>(edit records: [T], take ranks: List<u32>) {
     }
 
     while homes[at] != at {
-      decreases misplaced(homes)
+      invariant misplaced(homes) <= swaps_left
+      decreases swaps_left
 
       home = Int(homes[at])
       proof swap_places_one(homes, at)
       records.swap(at, home)
       homes.swap(at, home)
+      swaps_left -= 1
       spec sources = sources.with_item_at(at, sources[home]).with_item_at(home, sources[at])
     }
   }
@@ -483,7 +495,7 @@ fn finish<T: Plain>(edit records: [T], prefix: Prefix, key: pure fn(T) -> Int) {
 
     if key(records[at]) < key(records[at - 1]) {
       spec before = records
-      at = sort_run(edit records, at, prefix, key)
+      at += sort_run(edit records, at, prefix, key)
       proof order.keeps_twice(records, before, old records, key)
     } else {
       at += 1
@@ -491,11 +503,17 @@ fn finish<T: Plain>(edit records: [T], prefix: Prefix, key: pure fn(T) -> Int) {
   }
 }
 
-// Sorts the records that share a prefix with the one at `at`, and returns where they end.
-fn sort_run<T: Plain>(edit records: [T], at: Size, prefix: Prefix, key: pure fn(T) -> Int) -> Size {
+// Sorts the records that share a prefix with the one at `at`, and returns how far after it they
+// end.
+fn sort_run<T: Plain>(
+  edit records: [T],
+  at: Size,
+  prefix: Prefix,
+  key: pure fn(T) -> Int,
+) -> Stride {
   require at < records.size <= max_size
   proved require prefix.orders(records, key), ascends(records[..at], key)
-  claim at < result <= records.size and ascends(records[..result], key)
+  claim at + result <= records.size and ascends(records[..at + result], key)
   claim prefix.orders(records, key) and keeps(records, old records, key)
   claim terminates
   decreases 3 * prefix.shift + 1
@@ -518,10 +536,10 @@ fn sort_run<T: Plain>(edit records: [T], at: Size, prefix: Prefix, key: pure fn(
   proof shared_prefix_is_narrow(prefix, range)
 
   // allow(deep-input): each level has narrower keys than the last, so there are at most 64.
-  sort_in_place(edit records[start..end], range, key)
+  sort_in_place(edit records[start..end], range, prefix.shift, key)
   proof order.keeps_part(records, old records, start, end, key)
   proof run_is_sorted(records, old records, start, end, shared, prefix, key)
-  end
+  end - at
 }
 
 // An insertion sort, which gives up at a record that would have to go back a long way.

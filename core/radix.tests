@@ -9,6 +9,7 @@ fn expect_plain_result(input: [Int]) {
   sort_in_place(
     edit swapped,
     Range { low: input.min() else 0, high: input.max() else 0 },
+    most_bits: 64,
     record => record.key,
   )
   expect copied == expected and swapped == expected
