@@ -451,7 +451,7 @@ fn permute<T: Plain>(edit records: [T], take ranks: List<u32>) {
   claim every k in 0..ranks.size { identical(records[ranks[k]], (old records)[k]) }
 
   spec first = ranks
-  var homes = take ranks, swaps_left: Size = records.size
+  var homes = take ranks, swaps_left = u64(records.size)
   spec var sources = range_list(0, first.size)
   for at in 0..records.size {
     invariant misplaced(homes) <= swaps_left and every i in 0..at { homes[i] == i }
