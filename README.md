@@ -55,7 +55,8 @@ the released program stops there, as a plain build does. Two kinds of program ne
   record, so keep it cheap. For descending order, use `~key`.
 - **The limit** is the most records that a bucket may have, unless all its keys are equal. The
   default, 131,072, is also the highest: a larger limit acts as that.
-- **Threads** are those of your program, which `STET_CORES` or `cores.at_most` sets. Like any
+- **Threads** are those of your program, one for each core unless `STET_CORES` or `cores.at_most`
+  asks for fewer. The cores cap them, so on four cores, asking for 16 or 32 gives four. Like any
   parallel loop, the sort uses one thread inside a server's request.
 - **Memory** is at most one spare copy, with its unused room and some tables. The figures here are
   for records of 16 bytes or more.
@@ -291,12 +292,15 @@ A failed check is a panic, and never a wrong answer.
   them. Some are the sizes and bounds that the proofs' claims go on to rely on.
 
 ### Only tested
+**No test or figure here has had more than four threads,** since the machine has four cores. Some
+scripts also ask for 16 or 32, for a machine that has them. Each says when it gets fewer, and
+`stet test --scripts` then lists test/thread-count.sh as skipped, with the number.
 - **That the sort doesn't panic.** The tests compare it with a plain stable merge sort,
   on generated keys, eleven shapes of data, limits down to 1, and keys that are made to fool the
   sample. They sort in place both on tiny pages (core/splitting.tests) and at the real threshold.
 - **One spare copy.** test/memory.sh bounds the real peak, for small inputs of wide records and for
-  large ones in place, on 1, 4 and 32 threads. samplesort.tests bounds what a small sort allocates.
-- **Real threads.** The records and the report are the same on 1, 2, 3, 4 and 16, in place or not
+  large ones in place, on 1 and 4 threads. samplesort.tests bounds what a small sort allocates.
+- **Real threads.** The records and the report are the same on 1, 2, 3 and 4, in place or not
   (test/threads.sh).
 - **Balance.** 100 million records, half with one key, come out right and balanced
   (test/hundred-million.sh), and the nightly sorts come out right at full size (test/nightly.sh).
@@ -304,7 +308,7 @@ A failed check is a panic, and never a wrong answer.
 - The report's summaries and its text.
 - **For `sort_by_parts`,** the same things: that it doesn't panic (tests/parts.tests), its memory
   (test/memory.sh), and its exact `depth` and `resplit_count`, up to 260 levels. test/parts.sh checks
-  that 1, 3 and 16 threads give the same records and report, and that 5 million small customers leave
+  that 1, 3 and 4 threads give the same records and report, and that 5 million small customers leave
   the report small.
 - **For `with_small_joined`,** that it doesn't panic, which neighbor a small bucket joins, that no more
   are joined than need be, and the exact `depth`. tests/joining.tests compares it with a plain

@@ -5,6 +5,7 @@ set -e
 
 work=$(mktemp -d)
 trap 'rm -rf "$work"' EXIT
+. test/support/threads.sh
 stet build bench/memory.stet -o "$work/narrow"
 
 # Records of 1 KB dwarf the sort's tables, so what's measured is the copies of them.
@@ -16,8 +17,8 @@ sed 's/^const payload_words = 0$/const payload_words = 126/' bench/memory.stet \
 "$work/wide" 1000 uniform 1000 1000 | grep -q 'of 1024 bytes'
 
 # With 32 threads, every bucket of a small input can be sorted at the same time.
-for threads in 1 4 32; do
-  export STET_CORES=$threads
+for asked in 1 4 32; do
+  use_threads $asked
   for shape in uniform nested_outliers half_one_key clusters; do
     "$work/wide" 16000 $shape 131072 115
 
@@ -55,8 +56,8 @@ by_parts() {
   test "$used" -le "$4"
 }
 
-for threads in 1 4 32; do
-  export STET_CORES=$threads
+for asked in 1 4 32; do
+  use_threads $asked
   by_parts wide 16000 one_customer 115
   for load in customer_time region_customer_time one_customer two_customers four_parts; do
     by_parts wide 400000 $load 135

@@ -5,17 +5,19 @@ set -e
 
 work=$(mktemp -d)
 trap 'rm -rf "$work"' EXIT
+. test/support/threads.sh
 stet build bench/parts.stet -o "$work/parts"
 
-for threads in 1 3 16; do
+for asked in 1 3 16; do
+  use_threads $asked
   for load in customer_time region_customer_time ids one_customer long_tail four_parts common_key; do
     # The first of these is sorted in place.
-    STET_CORES=$threads "$work/parts" 3000000 $load
-    STET_CORES=$threads "$work/parts" 131072 $load
-    STET_CORES=$threads "$work/parts" 1000003 $load 200
-    STET_CORES=$threads "$work/parts" 50021 $load 1
-  done > "$work/reports-$threads"
-  diff "$work/reports-1" "$work/reports-$threads"
+    "$work/parts" 3000000 $load
+    "$work/parts" 131072 $load
+    "$work/parts" 1000003 $load 200
+    "$work/parts" 50021 $load 1
+  done > "$work/reports-$asked"
+  diff "$work/reports-1" "$work/reports-$asked"
 done
 
 "$work/parts" 3000000 common_key > "$work/report"

@@ -5,10 +5,11 @@ set -e
 
 work=$(mktemp -d)
 trap 'rm -rf "$work"' EXIT
+. test/support/threads.sh
 stet build bench/main.stet -o "$work/bench"
 
-for threads in 1 2 3 4 16; do
-  export STET_CORES=$threads
+for asked in 1 2 3 4 16; do
+  use_threads $asked
   {
     "$work/bench" 2000003 all
     # This many are sorted in place.
@@ -18,8 +19,8 @@ for threads in 1 2 3 4 16; do
     "$work/bench" 50021 all 1
     # Here the first split is in place, and the later ones aren't.
     "$work/bench" 2100001 all 200
-  } > "$work/reports-$threads"
-  diff "$work/reports-1" "$work/reports-$threads"
+  } > "$work/reports-$asked"
+  diff "$work/reports-1" "$work/reports-$asked"
 done
 
 grep -q 'split again: [1-9]' "$work/reports-1"
