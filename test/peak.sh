@@ -16,3 +16,11 @@ done
 # Each record has a bucket of its own.
 peak narrow 10000000 1 even $any > "$work/output"
 grep '^  10000000 buckets' "$work/output"
+
+# Any number of records, keys and limit. slow/peak.sh draws more, and larger ones.
+for name in narrow parts; do
+  use_threads 1
+  draw $name 1 10 400000000
+  use_threads 4
+  draw $name 11 40 400000000
+done

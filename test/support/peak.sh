@@ -38,3 +38,8 @@ peak() {
   shift
   "$work/$name" "$threads" "$@"
 }
+
+# draw NAME FIRST_SEED LAST_SEED MOST_BYTES
+draw() {
+  for seed in $(seq "$2" "$3"); do peak "$1" "$seed" "$4"; done
+}

@@ -1,9 +1,11 @@
 // Sorts one input, and fails if that added more memory than the README allows.
 //
 //     peak THREADS COUNT LIMIT SPREAD VALUES [SPREAD VALUES]...
+//     peak THREADS SEED MOST_BYTES
 //
-// There is a spread and a number of values for each part of the key. A process has only one peak,
-// so each input needs a run of its own.
+// The first form has a spread and a number of values for each part of the key. The second draws a
+// case whose input and report take about MOST_BYTES at most. A process has only one peak, so each
+// input needs a run of its own.
 //
 // peak.sh builds this. It chooses the record, and adds `spare_records` and `most_bytes`.
 
@@ -11,6 +13,8 @@ import parallel
 import random
 import samplesort { Limit }
 import unix { Process }
+
+import ../core/splitters
 
 type Word = WORD
 const word_count = WORD_COUNT
@@ -20,7 +24,7 @@ const part_count = PART_COUNT
 type Record = [Word; word_count]
 
 // How a part's values are shared among the records.
-type Spread = even
+type Spread = even | cycle | rising | falling | half_one | two_common | long_tail | fooling
 
 data Part { spread: Spread, values: Int }
 data Job { count: Size, limit: Limit, parts: List<Part> }
@@ -50,6 +54,7 @@ fn main() -> u8 {
 }
 
 fn read_job(words: [Text]) -> Job? {
+  if words is [seed, bytes] { return drawn_job(try seed.to_int(), try bytes.to_int()) }
   [count, limit, ..] = words else return none
   if words.size != 2 + 2 * part_count { return none }
   var parts = List<Part>()
@@ -60,17 +65,51 @@ fn read_job(words: [Text]) -> Job? {
   Job { count: try Size.of(try count.to_int()), limit: try Limit.of(try limit.to_int()), parts }
 }
 
-fn Job.records(self) -> List<Record> {
-  parallel.filled_by(@count, id => {
-    var record: Record = [1; word_count], rng = random.new(id)
-    for at, part in @parts { record[at] = Word.wrap(part.value_of(edit rng)) }
-    record
-  })
+fn drawn_job(seed: Int, bytes: Int) -> Job {
+  var rng = random.new(seed)
+  limit = if rng.chance(0.4) { samplesort.default_limit } else { of_any_size(edit rng, 17) }
+  most = bytes / (bytes_each + 400 / limit)
+  Job {
+    count: (most - rng.below(most / 2)) >> [0, 0, 0, 1, 2, 4, 6, 9][rng.below(8)],
+    limit,
+    parts: List.filled_by(part_count, _ => Part {
+      spread: Spread.all[rng.below(Spread.all.size)],
+      values: of_any_size(edit rng, [3, 7, 16, 40][rng.below(4)]),
+    }),
+  }
 }
 
-fn Part.value_of(self, edit rng: random.Rng) -> Int {
+// Returns a number of up to `most_bits` bits. Each length is as likely as another.
+fn of_any_size(edit rng: random.Rng, most_bits: Int) -> Int {
+  least = 1 << rng.below(most_bits)
+  least + rng.below(least)
+}
+
+fn Job.records(self) -> List<Record> {
+  var records = parallel.filled_by(@count, id => {
+    var record: Record = [1; word_count], rng = random.new(id)
+    for at, part in @parts { record[at] = Word.wrap(part.value_of(id, @count, edit rng)) }
+    record
+  })
+
+  // The first sample sees only a key that's rare, so it leaves nearly all the records in one bucket.
+  if @parts[0].spread == :fooling {
+    bucket_count = min(@count.ceil_div(min(@limit.ceil_div(2), 32_768)), 4096)
+    for at in splitters.sample_positions(@count, bucket_count) { records[at][0] = Word.wrap(-1) }
+  }
+
+  records
+}
+
+fn Part.value_of(self, id: Int, count: Size, edit rng: random.Rng) -> Int {
   match @spread {
-    :even => rng.below(@values)
+    :even | :fooling => rng.below(@values)
+    :cycle => id % @values
+    :rising => id / count.ceil_div(@values)
+    :falling => (count - 1 - id) / count.ceil_div(@values)
+    :half_one => if rng.chance(0.5) { @values / 2 } else { rng.below(@values) }
+    :two_common => if rng.chance(0.7) { rng.below(2) * (@values / 2) } else { rng.below(@values) }
+    :long_tail => rng.below(@values) >> rng.below(@values.bit_width())
   }
 }
 
@@ -98,7 +137,9 @@ fn Job.spare_for(self, records: [Record], part: Int, threads: Int) -> Int {
     groups.truncate(max(threads, 2))
   }
 
-  spare_records(records.size, groups.get(1)?.size else 0, @limit, threads)
+  is_fooled = part == 0 and @parts[0].spread == :fooling
+  common = if is_fooled { records.size } else { groups.get(1)?.size else 0 }
+  spare_records(records.size, common, @limit, threads)
 }
 
 fn peak_bytes() -> Int {
