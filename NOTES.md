@@ -18,8 +18,8 @@ decides, then the second where the first ties, and so on, and keys are equal onl
 5. The report is true, joined or not: its buckets cover my records exactly, in order, and give their
    real keys.
 6. The sort always finishes, however my keys are arranged.
-7. It never holds more than one spare copy of my records. Tables and unused room are extra, so long
-   as the README's figures are true.
+7. It never holds more than one spare copy of my records. Tables, unused room and the report are
+   extra, but a sort adds no more memory than the README says.
 8. When small buckets are joined, each old bucket lies whole in one new bucket.
 9. If my program uses the package as the README allows, and states no claims of its own, it can be
    released.

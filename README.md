@@ -58,17 +58,9 @@ the released program stops there, as a plain build does. Two kinds of program ne
 - **Threads** are those of your program, one for each core unless `STET_CORES` or `cores.at_most`
   asks for fewer. The cores cap them, so on four cores, asking for 16 or 32 gives four. Like any
   parallel loop, the sort uses one thread inside a server's request.
-- **Memory** is at most one spare copy, with its unused room and some tables. The figures here are
-  for records of 16 bytes or more.
-  - An input of under 2,097,152 records takes the whole copy. If it's over the limit, or has 16,384
-    records or more, unused room in the copy's blocks and pages adds up to about 35%.
-  - A larger input usually holds most of its own spare array. At 100 million records the sort then
-    adds 4% to 11% to the input, at 10 million 30%, and at 2 million 60%.
-  - That depends on the keys. Each common key but the dominant one can need room for all its records
-    at once, so two keys with half the records each add 52% at 100 million. Keys that are made to
-    fool the sample take the whole copy, and 4% more.
-  - Each thread also needs 8 bytes for each record in the bucket that it's sorting. The report takes
-    40 bytes for each bucket, which adds up if the limit is tiny.
+- **Memory** is at most one spare copy, with its unused room, some tables and the report. A large
+  input usually holds most of that copy itself. "Sizing a machine", below, gives the most that a sort
+  adds.
 - **Keys that are made to fool the sample can be about 100 times slower.** Its seed is fixed, so
   anyone who controls the keys can force 65 splits, which took 3 s for 3 million records. They can do
   that for each part of a key, so four parts can take four times as long again.
@@ -108,10 +100,8 @@ The first runs from [0, 2] to [0, 62100]
   who is over the limit spans many buckets, and small customers share one.
 - **Depth** and `resplit_count` include splits on any part. The greatest depth is 65 for each part:
   130, 195 or 260.
-- **Memory** is still at most one spare copy, since each part's is freed before the next is made.
-  Stet keeps about 30 MB of freed memory, which shows in a small input's peak: 40 MB of records with
-  four parts added 183%, though the sort never held over 120%. A bucket in the report takes 16 more
-  bytes for each extra part.
+- **Memory** is still at most one spare copy, but it can be all of that for a large input too, since
+  each thread may be copying one region or customer. See "Sizing a machine".
 
 ### Joining small buckets
 If you write a file for each bucket, `with_small_joined` spares you the small ones. Give it the
@@ -154,6 +144,58 @@ The smallest of 23 has 30,324 records
   once it's joined. `limit` and `resplit_count` are as before.
 - **It reads only the report,** in one pass. Five million buckets take 0.08 s, or 0.15 s with keys of
   four parts (bench/joining.stet).
+
+### Sizing a machine
+A sort adds no more than `most_bytes` to your program's peak memory.
+
+```stet
+// How many records the sort may need room for, beside your own.
+fn spare_records(records: Int, common: Int, limit: Int, threads: Int) -> Int {
+  whole_copy = records * 3 / 2
+  unused = min(6000 * records / limit, 13_000_000) + threads * records / 1000
+  min(whole_copy, 4_000_000 + records / 16 + common + unused)
+}
+
+fn most_bytes(spare: Int, record_bytes: Int, buckets: Int, bucket_bytes: Int, threads: Int) -> Int {
+  copies = (spare + threads * 10_000) * (record_bytes + 8)
+  copies + buckets * bucket_bytes + threads * 12_000_000 + 30_000_000
+}
+```
+
+- **`spare`** is never over 1.5 times your records, so use that if you know nothing of the keys, or
+  if they could be made to fool the sample. Otherwise, for `sort`, it's `spare_records`.
+- **`common`** is how many records have your commonest key. If those are over a fifth of all, and over
+  twice as many as the next key has, count the next key's instead. `limit` is at most 131,072.
+- **For `sort_by_parts`,** work out `spare_records` with the first part as the key. Then take the
+  records that share each value of that part as an input of their own, and work out its spare in the
+  same way, from the later parts. Each thread may be sorting one of those, so add up the `threads`
+  largest. `spare` is that sum, or the first part's figure if that's larger.
+- **`buckets`** is how many the report has. That's never more than your number of different keys. It's
+  usually under 5 times `records / limit`, and at most `1 + 20 * records / limit` unless the keys are
+  made to fool the sample.
+- **`bucket_bytes`** is 120 for `sort`, and 320 for `sort_by_parts`. The finished report keeps 40
+  bytes for each bucket, and 16 more for each extra part, but it's held several times over as it's built.
+
+For example, take 8 million records of 32 bytes, sorted by one of 4 regions and then two random parts.
+The first part needs 6.9 million spare records, and each region 3 million. So on four threads `spare`
+is 12 million, and the sort adds at most 560 MB. On one thread it's 6.9 million, and 318 MB.
+
+The bound leaves a margin. These were measured on four threads, at the default limit unless shown:
+
+| Records | Keys | Input | Added | `most_bytes` |
+|-|-|-|-|-|
+| 1 million of 16 bytes | Random | 16 MB | 19 MB | 115 MB |
+| 10 million of 16 bytes | Random | 160 MB | 42 MB | 202 MB |
+| 100 million of 16 bytes | Random | 1.6 GB | 170 MB | 445 MB |
+| The same | Half one key | 1.6 GB | 101 MB | 445 MB |
+| The same | Two keys, with half each | 1.6 GB | 842 MB | 1.65 GB |
+| The same, with a limit of 1 | Random | 1.6 GB | 8.1 GB | 12.7 GB |
+| 10 million of 16 bytes, with a limit of 1 | Random | 160 MB | 970 MB | 1.64 GB |
+| 6 million of 32 bytes | 3 regions, and two random parts | 192 MB | 231 MB | 440 MB |
+| 8 million of 32 bytes | 4 regions, and the same | 256 MB | 306 MB | 560 MB |
+| 10 million of 32 bytes | 5 regions, and the same | 320 MB | 305 MB | 560 MB |
+| 24 million of 32 bytes | 12 regions, and the same | 768 MB | 307 MB | 561 MB |
+| 100 million of 32 bytes | Half one customer, and a time | 3.2 GB | 221 MB | 690 MB |
 
 ## How it works
 1. A sorted sample gives the splitters (core/splitters.stet). The commonest key is *dominant* if it
@@ -223,8 +265,8 @@ there are 10 million others and 12 regions, and the times are random.
 | Region, customer and time | 1.62 s | 2.12 s | 0.54 s | 10% |
 | Random 128-bit ids | 1.10 s | 1.98 s | 1.00 s | 8% |
 
-A few common values in a part cost what common keys do: two customers with half the records each add
-54%, and take about as long as one sort for each part.
+Two customers with half the records each added 54%, and took about as long as one sort for each part.
+Other keys can add more, as "Sizing a machine" says.
 
 For the times, run `sh bench/compare.sh customer_time region_customer_time ids`. For the memory,
 build bench/parts.stet as tmp/parts, and run `tmp/parts 100000000 ids`.
@@ -298,6 +340,9 @@ scripts also ask for 16 or 32, for a machine that has them. Each says when it ge
 - **That the sort doesn't panic.** The tests compare it with a plain stable merge sort,
   on generated keys, eleven shapes of data, limits down to 1, and keys that are made to fool the
   sample. They sort in place both on tiny pages (core/splitting.tests) and at the real threshold.
+- **The bound on memory.** test/peak.sh and slow/peak.sh run the two functions in "Sizing a machine",
+  and hold the real peak to them, for drawn sizes, keys and limits, and records of 2 to 1,024 bytes.
+  That's on 1 and 4 threads. What more threads add is worked out from the code, and wasn't measured.
 - **One spare copy.** test/memory.sh bounds the real peak, for small inputs of wide records and for
   large ones in place, on 1 and 4 threads. samplesort.tests bounds what a small sort allocates.
 - **Real threads.** The records and the report are the same on 1, 2, 3 and 4, in place or not
@@ -319,4 +364,4 @@ scripts also ask for 16 or 32, for a machine that has them. Each says when it ge
   of the package's.
 - The examples above (test/readme.sh).
 
-The times above, and the memory at 2, 10 and 100 million records, were measured by hand.
+The times above, and the memory in the tables, were measured by hand.

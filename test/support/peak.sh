@@ -7,19 +7,9 @@ trap 'rm -rf "$work"' EXIT
 mkdir -p "$work/samplesort/peak"
 cp -R package.stet samplesort.stet core "$work/samplesort"
 
-# The README's words, as code.
+# Prints the README's own code for its figures.
 figures() {
-  cat <<'END'
-fn spare_records(records: Int, common: Int, _limit: Int, _threads: Int) -> Int {
-  if records < 2_097_152 { return records * 135 / 100 }
-  percent = if records < 10_000_000 { 60 } else if records < 100_000_000 { 30 } else { 11 }
-  records * percent / 100 + common
-}
-
-fn most_bytes(spare: Int, record_bytes: Int, buckets: Int, bucket_bytes: Int, threads: Int) -> Int {
-  spare * record_bytes + buckets * bucket_bytes + threads * 8 * 131_072 + 30_000_000
-}
-END
+  sed -n '/^### Sizing a machine$/,/^```$/p' README.md | sed '1,/^```stet$/d; $d'
 }
 
 # build_peak NAME WORD WORD_COUNT RECORD_BYTES PART_COUNT

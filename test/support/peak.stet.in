@@ -7,7 +7,7 @@
 // case whose input and report take about MOST_BYTES at most. A process has only one peak, so each
 // input needs a run of its own.
 //
-// peak.sh builds this. It chooses the record, and adds `spare_records` and `most_bytes`.
+// peak.sh builds this. It chooses the record, and adds the README's two functions.
 
 import parallel
 import random
@@ -43,14 +43,15 @@ fn main() -> u8 {
     job.spare_for(records, 0, threads),
     bytes_each,
     buckets,
-    if part_count == 1 { 40 } else { 24 + 16 * part_count },
+    if part_count == 1 { 120 } else { 320 },
     threads,
   )
 
   parts = job.parts.map(part => "{part.spread.name} {part.values}").join(" ")
   Console.print("{threads} {job.count} {job.limit} {parts}, in records of {bytes_each} bytes")
   Console.print("  {buckets} buckets, and {added} bytes more, of {allowed} allowed")
-  if added <= allowed { 0 } else { 1 }
+  has_few_buckets = job.is_fooling() or buckets <= 1 + 20 * job.count / job.limit
+  if added <= allowed and has_few_buckets { 0 } else { 1 }
 }
 
 fn read_job(words: [Text]) -> Job? {
@@ -92,14 +93,17 @@ fn Job.records(self) -> List<Record> {
     record
   })
 
-  // The first sample sees only a key that's rare, so it leaves nearly all the records in one bucket.
-  if @parts[0].spread == :fooling {
+  // The first sample sees only a key that's rare, so it leaves nearly all the records in one
+  // bucket.
+  if @is_fooling() {
     bucket_count = min(@count.ceil_div(min(@limit.ceil_div(2), 32_768)), 4096)
     for at in splitters.sample_positions(@count, bucket_count) { records[at][0] = Word.wrap(-1) }
   }
 
   records
 }
+
+fn Job.is_fooling(self) -> Bool { @parts[0].spread == :fooling }
 
 fn Part.value_of(self, id: Int, count: Size, edit rng: random.Rng) -> Int {
   match @spread {
@@ -128,18 +132,27 @@ fn Job.sort(self, edit records: [Record]) -> Int {
   }
 }
 
-// Works out the README's spare records, for sorted ones that agree in the parts before `part`.
+// Works out the README's `spare`, for sorted records that agree in the parts before `part`.
 fn Job.spare_for(self, records: [Record], part: Int, threads: Int) -> Int {
-  // The records of the commonest values, with the most first.
-  var groups = List<[Record]>()
+  if @is_fooling() { return records.size * 3 / 2 }
+
+  var sizes = List<Int>(), spares = List<Int>()
   for group in records.chunks_by(record => record[part]) {
-    groups.insert(groups.partition_point(other => other.size >= group.size), group)
-    groups.truncate(max(threads, 2))
+    keep_largest(edit sizes, group.size, 2)
+    if part + 1 < part_count {
+      keep_largest(edit spares, @spare_for(group, part + 1, threads), threads)
+    }
   }
 
-  is_fooled = part == 0 and @parts[0].spread == :fooling
-  common = if is_fooled { records.size } else { groups.get(1)?.size else 0 }
-  spare_records(records.size, common, @limit, threads)
+  (first, next) = (sizes.get(0) else 0, sizes.get(1) else 0)
+  common = if first > records.size / 5 and first > 2 * next { next } else { first }
+  max(spare_records(records.size, common, @limit, threads), spares.sum())
+}
+
+// Adds a number to a list that has the `count` largest, in falling order.
+fn keep_largest(edit largest: List<Int>, number: Int, count: Int) {
+  largest.insert(largest.partition_point(other => other >= number), number)
+  largest.truncate(count)
 }
 
 fn peak_bytes() -> Int {
