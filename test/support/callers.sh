@@ -3,10 +3,11 @@
 work=$(mktemp -d)
 trap 'rm -rf "$work"' EXIT
 
-package=$PWD
-mkdir -p "$work/empty/src"
+# The package is added from a copy, since other scripts write to tmp/ while this one runs.
+mkdir -p "$work/package" "$work/empty/src"
+cp -R package.stet samplesort.stet core "$work/package"
 cp package.stet "$work/empty"
-(cd "$work/empty" && stet add "$package" data/samplesort)
+(cd "$work/empty" && stet add "$work/package" data/samplesort)
 
 # release NAME < SOURCE
 release() {
