@@ -1,6 +1,6 @@
 # Helps a script to choose its threads. The script has to have made the folder $work.
 
-stet build test/support/thread_count.stet -o "$work/thread_count"
+stet build bench/thread_count.stet -o "$work/thread_count"
 
 # use_threads COUNT
 # Asks for that many from now on, and sets $threads to how many a program then gets. The machine's
