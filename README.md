@@ -351,12 +351,12 @@ scripts also ask for 16 or 32, for a machine that has them. Each says when it ge
   (test/hundred-million.sh), and the nightly sorts come out right at full size (test/nightly.sh).
 - The report's exact `depth` and `resplit_count`, on keys that take 2 and 65 levels of splits.
 - The report's summaries and its text.
-- **For `sort_by_parts`,** the same things: that it doesn't panic (tests/parts.tests), its memory
+- **For `sort_by_parts`,** the same things: that it doesn't panic (test/parts.tests), its memory
   (test/memory.sh), and its exact `depth` and `resplit_count`, up to 260 levels. test/parts.sh checks
   that 1, 3 and 4 threads give the same records and report, and that 5 million small customers leave
   the report small.
 - **For `with_small_joined`,** that it doesn't panic, which neighbor a small bucket joins, that no more
-  are joined than need be, and the exact `depth`. tests/joining.tests compares it with a plain
+  are joined than need be, and the exact `depth`. test/joining.tests compares it with a plain
   version, and test/joining.sh joins five million buckets within a time limit.
 - **That you can ship.** Callers' own projects are released and run, with keys that could panic
   (test/release-keys.sh), records that have rules (test/release-records.sh) and `must` lines

@@ -1,8 +1,8 @@
 import sim
 
 import ./core/splitters
-import ./tests/plain { Shape }
-import ./tests/rules
+import ./test/support/plain { Shape }
+import ./test/support/rules
 
 // Sorts records with these keys, and checks every rule against the records themselves.
 fn checked_sort(keys: [Int], limit: Int) -> Report {

@@ -1,4 +1,4 @@
-import ../tests/plain { Shape }
+import ../test/support/plain { Shape }
 
 // Tries the given keys, and those at and beside each splitter.
 fn expect_plain_buckets(splitters: [Int], others: [Int]) {

@@ -1,4 +1,4 @@
-import ../tests/plain { Shape }
+import ../test/support/plain { Shape }
 
 const least_binned = 8 * min_bin_size
 

@@ -1,7 +1,7 @@
 import ./routes { Dominant, Routes }
 import ./stripes { Layout }
-import ../tests/dividing
-import ../tests/plain { Shape }
+import ../test/support/dividing
+import ../test/support/plain { Shape }
 
 // Draining with a limit of 0 sorts nothing. That should leave the records in order of their
 // buckets, and otherwise as given.

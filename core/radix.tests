@@ -1,6 +1,6 @@
 import sim
 
-import ../tests/plain { Record, Shape }
+import ../test/support/plain { Record, Shape }
 
 fn expect_plain_result(input: [Int]) {
   var copied = plain.numbered(input), swapped = plain.numbered(input)

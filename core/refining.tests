@@ -1,7 +1,7 @@
 import random
 
-import ../tests/plain { Shape }
-import ../tests/rules
+import ../test/support/plain { Shape }
+import ../test/support/rules
 
 test "every part is sorted in place, with the same report" (shapes: [Shape; 2], seed: Int) {
   var rng = random.new(seed)

@@ -1,4 +1,4 @@
-import ../tests/dividing
+import ../test/support/dividing
 
 fn routes_around(keys: [Int], common: Int?) -> Routes {
   dividers = dividing.at_keys(keys)

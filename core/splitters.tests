@@ -1,4 +1,4 @@
-import ../tests/plain { Shape }
+import ../test/support/plain { Shape }
 
 fn only_keys(splitters: Splitters) -> List<Int> {
   List

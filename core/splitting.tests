@@ -1,7 +1,7 @@
 import random
 
-import ../tests/plain { Shape }
-import ../tests/rules
+import ../test/support/plain { Shape }
+import ../test/support/rules
 
 // Sorts the keys as the largest inputs are sorted, at every depth. That mustn't change the report.
 fn expect_right_in_place(input: [Int], limit: Size, records_per_wave: Size) {

@@ -1,5 +1,5 @@
-import ../tests/dividing
-import ../tests/plain { Record, Shape }
+import ../test/support/dividing
+import ../test/support/plain { Record, Shape }
 
 // Scatters the keys with a group for each bucket, and reads each bucket back.
 fn checked_scatter(

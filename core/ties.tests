@@ -1,4 +1,4 @@
-import ../tests/plain { Shape }
+import ../test/support/plain { Shape }
 
 fn expect_ties_sorted(keys: [[Int; 3]]) {
   var records = plain.numbered(keys).sorted_by(record => record.key[0])

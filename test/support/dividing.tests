@@ -1,5 +1,5 @@
 // Splitters for tests of the modules that take them.
-import ../core/splitters { Splitters }
+import ../../core/splitters { Splitters }
 
 pub fn at_keys(keys: [Int]) -> Splitters {
   var dividers = Splitters.new()

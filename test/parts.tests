@@ -1,8 +1,8 @@
 // Sorting by a key of several parts, as a caller sees it.
 import samplesort { PartsBucket, PartsReport, default_limit, float_key, sort_by_parts, u64_key }
 
-import ./plain { Shape }
-import ./rules
+import ../test/support/plain { Shape }
+import ../test/support/rules
 
 data Sorted<n> { ids: List<Int>, balance: PartsReport<n> }
 

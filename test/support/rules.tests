@@ -1,5 +1,5 @@
 // The rules that any sort's records and report have to keep.
-import ../core/report { Report }
+import ../../core/report { Report }
 import ./plain { Record }
 
 // `records` were numbered from `keys`, and then sorted.
