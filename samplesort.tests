@@ -1,8 +1,8 @@
 import sim
 
-import ./core/splitters
+import ./test/support/fooling { hidden_from_sample }
 import ./test/support/plain { Shape }
-import ./test/support/rules
+import ./test/support/rules { Positive }
 
 // Sorts records with these keys, and checks every rule against the records themselves.
 fn checked_sort(keys: [Int], limit: Int) -> Report {
@@ -11,9 +11,6 @@ fn checked_sort(keys: [Int], limit: Int) -> Report {
   rules.expect_all(keys, records, balance, limit)
   balance
 }
-
-// The limits that a caller may pass, said without `Limit`, so that it can't narrow them unnoticed.
-type Positive = Int where it > 0
 
 test "any keys are sorted, under any limit" (keys: List<Int>, limit: Positive) {
   _ = checked_sort(keys, limit)
@@ -56,12 +53,6 @@ test "one different key is enough to have a large bucket split" {
   expect checked_sort(keys, 500).buckets.size == 2
 }
 
-// Puts 0 wherever a sort that aims for 20 buckets will take its sample.
-fn hidden_from_sample(take keys: List<Int>) -> List<Int> {
-  for at in splitters.sample_positions(keys.size, 20) { keys[at] = 0 }
-  keys
-}
-
 test "a bucket that the sample missed is split again" {
   balance = checked_sort(hidden_from_sample(List.filled_by(5000, i => 9000 - i)), 500)
   expect balance.resplit_count >= 1
@@ -80,15 +71,6 @@ test "equal keys that the sample missed are left as one bucket" {
   expect balance.buckets.map(bucket => bucket.low) == [0, 9] and balance.resplit_count == 0
 }
 
-// Gives a key to the records that the next split will sample. `unsampled` has the positions of
-// those that it's splitting, and loses the sampled ones.
-fn fool_next_sample(edit keys: [Int], edit unsampled: List<Int>, limit: Size, key: Int) {
-  bucket_count = unsampled.size.ceil_div(limit / 2)
-  for at in reverse splitters.sample_positions(unsampled.size, bucket_count) {
-    keys[unsampled.remove(at)] = key
-  }
-}
-
 // Each split's sample sees only the lowest key that's left, so it sets just a few records apart.
 // If the sample alone chose the splitters, this would take over a hundred splits.
 test "keys that fool every sample are still split only a few times" {
@@ -96,7 +78,7 @@ test "keys that fool every sample are still split only a few times" {
   var keys = List.filled_by(count, i => 1000 + i), unsampled = List.filled_by(count, i => i)
   var lowest = 0
   while unsampled.size > limit {
-    fool_next_sample(edit keys, edit unsampled, limit, lowest)
+    fooling.next_sample(edit keys, edit unsampled, limit, lowest)
     lowest += 1
   }
 
@@ -104,41 +86,14 @@ test "keys that fool every sample are still split only a few times" {
   expect lowest > 100 and 1 <= balance.resplit_count <= 3
 }
 
-// Most records have the lowest Int. Each split's sample sees only the highest key that's left, and
-// halving the range sets no other key apart, so each split removes one key.
-fn fool_65_samples(edit keys: [Int], edit unsampled: List<Int>, limit: Size) {
-  fool_next_sample(edit keys, edit unsampled, limit, Int.max_value())
-  fool_next_sample(edit keys, edit unsampled, limit, Int.max_value() - 1)
-  for bits in reverse 1..64 {
-    fool_next_sample(edit keys, edit unsampled, limit, u64_key((u64(1) << bits) - 1))
-  }
-}
-
 test "the worst keys are split 65 times, and the report counts every split" {
   (count, limit) = (10_000, 4000)
   var keys = List.filled(count, Int.min_value()), unsampled = List.filled_by(count, i => i)
-  fool_65_samples(edit keys, edit unsampled, limit)
+  fooling.next_65_samples(edit keys, edit unsampled, limit)
 
   balance = checked_sort(keys, limit)
   expect balance.buckets.map(bucket => bucket.depth) == [65] + List.filled_by(65, i => 65 - i)
   expect balance.resplit_count == 64
-}
-
-test "the worst keys of four parts are split 260 times" {
-  set_time_limit(300s)
-  (count, limit) = (40_000, 20_000)
-  var keys = List.filled(count, [0; 4]), unsampled = List.filled_by(count, i => i)
-  for part in 0..4 {
-    var column = List.filled(count, Int.min_value())
-    fool_65_samples(edit column, edit unsampled, limit)
-    for i, key in column { keys[i][part] = key }
-  }
-
-  var records = plain.numbered(keys)
-  balance = sort_by_parts(edit records, record => record.key, limit)
-  rules.expect_all(keys, records, balance, limit, part_count: 4)
-  expect balance.buckets.map(bucket => bucket.depth) == [260] + List.filled_by(260, i => 260 - i)
-  expect balance.resplit_count == 259
 }
 
 test "a limit above the default acts as the default" {

@@ -1,6 +1,8 @@
+import ../test/support/dividing
 import ../test/support/plain { Shape }
 
 const least_binned = 8 * min_bin_size
+const around_zero = [-1, 0, 2000]
 
 test "a single bucket is sorted in bins, whatever its shape" {
   set_time_limit(120s)
@@ -20,23 +22,19 @@ fn half_zeros() -> List<plain.Record> {
   plain.numbered(List.filled_by(least_binned, i => i % 2 * (least_binned - i)))
 }
 
-fn around_zero() -> Splitters {
-  var dividers = Splitters.new()
-  for key in [-1, 0, 2000] { dividers.add(key) }
-  dividers
-}
-
 test "bins add up to their buckets, and one with a single key may be over the limit" {
   var records = half_zeros()
-  bounds = sort_in_bins(edit records, around_zero(), Settings { limit: 8000 }, record => record.key)
+  dividers = dividing.at_keys(around_zero)
+  bounds = sort_in_bins(edit records, dividers, Settings { limit: 8000 }, record => record.key)
   expect bounds == [0, 0, least_binned / 2, least_binned / 2 + 1000, least_binned]
   expect records == plain.sorted(half_zeros())
 }
 
 test "bins change nothing if a bucket will have to be split again" {
   var records = half_zeros()
-  expect sort_in_bins(edit records, around_zero(), Settings { limit: 7000 }, record => record.key)
-    is none
+  dividers = dividing.at_keys(around_zero)
+  bounds = sort_in_bins(edit records, dividers, Settings { limit: 7000 }, record => record.key)
+  expect bounds is none
   expect records == half_zeros()
 }
 

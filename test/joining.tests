@@ -1,8 +1,8 @@
 // Joining a report's small buckets, as a caller sees it.
 import samplesort { Bucket, PartsBucket, PartsReport, Report, sort, sort_by_parts }
 
-import ../test/support/plain { Shape }
-import ../test/support/rules
+import ./support/plain { Shape }
+import ./support/rules
 
 // A report with a limit of 100. A bucket that's over it has one key.
 fn of_sizes(sizes: [Int]) -> Report {

@@ -1,8 +1,9 @@
 // Sorting by a key of several parts, as a caller sees it.
 import samplesort { PartsBucket, PartsReport, default_limit, float_key, sort_by_parts, u64_key }
 
-import ../test/support/plain { Shape }
-import ../test/support/rules
+import ./support/fooling
+import ./support/plain { Shape }
+import ./support/rules { Positive }
 
 data Sorted<n> { ids: List<Int>, balance: PartsReport<n> }
 
@@ -131,7 +132,20 @@ test "if only one part varies, the report is that of a sort by it" (
   expect balance.resplit_count == expected.resplit_count
 }
 
-type Positive = Int where it > 0
+test "the worst keys of four parts are split 260 times" {
+  set_time_limit(300s)
+  (count, limit) = (40_000, 20_000)
+  var keys = List.filled(count, [0; 4]), unsampled = List.filled_by(count, i => i)
+  for part in 0..4 {
+    var column = List.filled(count, Int.min_value())
+    fooling.next_65_samples(edit column, edit unsampled, limit)
+    for i, key in column { keys[i][part] = key }
+  }
+
+  balance = checked_sort(keys, limit).balance
+  expect balance.buckets.map(bucket => bucket.depth) == [260] + List.filled_by(260, i => 260 - i)
+  expect balance.resplit_count == 259
+}
 
 test "any keys are sorted, under any limit" (keys: List<[Int; 2]>, limit: Positive) {
   _ = checked_sort(keys, limit)

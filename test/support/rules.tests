@@ -2,6 +2,9 @@
 import ../../core/report { Report }
 import ./plain { Record }
 
+// The limits that a caller may pass, said without `Limit`, so that it can't narrow them unnoticed.
+pub type Positive = Int where it > 0
+
 // `records` were numbered from `keys`, and then sorted.
 pub fn expect_all<K: Plain + Ordered>(
   keys: [K],
