@@ -135,6 +135,33 @@ test "it sorts a part of a list, of any plain type" {
   expect rows == expected
 }
 
+test "a key with its bits flipped sorts in descending order, even with the lowest Int" {
+  var times = plain.numbered([5, Int.min_value(), 9, 5, -1, 9])
+  balance = sort(edit times, time => ~time.key)
+  expect times.map(time => time.id) == [2, 5, 0, 3, 4, 1]
+  expect balance.buckets
+    == [Bucket { start: 0, size: 6, low: -10, high: Int.max_value(), depth: 0 }]
+}
+
+data Empty {}
+
+test "records with no fields are one bucket, which has a depth once it's over the limit" {
+  set_time_limit(120s)
+  (count, depth) = each((131_072, 0), (131_073, 1))
+  var records = List.filled(count, Empty {})
+  expect sort(edit records, _ => 7).buckets
+    == [Bucket { start: 0, size: count, low: 7, high: 7, depth }]
+}
+
+test "one record's report is in the singular" {
+  expect "{checked_sort([7], default_limit)}" == """
+    1 record in 1 bucket, with a limit of 131,072
+      one key:     1 record in 1 bucket
+      sorted:      0 records in 0 buckets
+      split again: 0 buckets
+    """
+}
+
 test u64_key {
   0               => Int.min_value()
   1 << 63         => 0
@@ -151,6 +178,13 @@ test "the zeros are one key, and NaNs come last" {
   rising = [-F64.infinity(), -1.5, -tiny, 0.0, tiny, F64.max_value(), F64.infinity(), 0.0 / 0.0]
   expect every i in 1..rising.size { float_key(rising[i - 1]) < float_key(rising[i]) }
   expect float_key(-0.0) == float_key(0.0)
+}
+
+test "with a limit of 1, the zeros share a bucket, and so do the NaNs" {
+  var prices = plain.numbered([0.0 / 0.0, F64.infinity(), 0.0, 0.0 / 0.0, -0.0, -F64.infinity()])
+  balance = sort(edit prices, price => float_key(price.key), limit: 1)
+  expect prices.map(price => price.id) == [5, 2, 4, 1, 0, 3]
+  expect balance.buckets.map(bucket => bucket.size) == [1, 2, 1, 2]
 }
 
 test "sorting twice orders records by a key of two parts" (pairs: List<(u8, Int)>) {

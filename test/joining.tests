@@ -112,6 +112,15 @@ test "a million records' 32 buckets become 23" {
   expect (buckets[22].size, buckets[22].low, buckets[22].high) == (34_387, 965_613, 999_999)
 }
 
+test "a limit above the default doesn't let buckets be joined past the default" {
+  set_time_limit(120s)
+  var records = plain.numbered(List.filled_by(1_000_000, n => 7919 * n % 1_000_000))
+  joined = sort(edit records, record => record.key, limit: 1_000_000).with_small_joined(250_000)
+  expect joined.limit == 131_072
+  expect joined.buckets.map(bucket => bucket.size)
+    == [93_084, 128_440, 111_386, 119_298, 83_465, 119_819, 112_929, 129_050, 102_529]
+}
+
 test "a join may reach the limit, but not pass it" {
   expect joined_sizes([50, 5, 95], 10) == [50, 100]
   expect joined_sizes([95, 5, 96], 10) == [100, 96]

@@ -65,6 +65,15 @@ test "each part may be narrow, a float or descending" {
   expect sales.map(sale => sale.0) == "dbecfa".char_list()
 }
 
+test "a slice is sorted by itself, and its buckets' starts count from it" {
+  keys: List<(i8, u8)> = [(9, 9), (127, 0), (-128, 255), (127, 0), (-128, 1), (-128, 0)]
+  var records = plain.numbered(keys)
+  balance = sort_by_parts(edit records[1..5], record => [record.key.0, record.key.1], limit: 1)
+  expect records.map(record => record.id) == [0, 4, 2, 1, 3, 5]
+  expect balance.buckets.map(bucket => (bucket.start, bucket.size, bucket.low))
+    == [(0, 1, [-128, 1]), (1, 1, [-128, 255]), (2, 2, [127, 0])]
+}
+
 test "parts in which all the records agree are passed over" {
   set_time_limit(120s)
   keys = List.filled_by(300_000, n => [Int.min_value(), Int.max_value(), 0, n % 2])

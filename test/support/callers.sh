@@ -1,4 +1,4 @@
-# Helps a script to release programs as a caller does, each in a project of its own.
+# Helps a script to build and release programs as a caller does, each in a project of its own.
 
 work=$(mktemp -d)
 trap 'rm -rf "$work"' EXIT
@@ -9,11 +9,25 @@ cp -R package.stet samplesort.stet core "$work/package"
 cp package.stet "$work/empty"
 (cd "$work/empty" && stet add "$work/package" data/samplesort)
 
-# release NAME < SOURCE
-release() {
+# new_caller NAME < SOURCE
+new_caller() {
   cp -R "$work/empty" "$work/$1"
   cat > "$work/$1/src/main.stet"
+}
+
+# release NAME < SOURCE
+release() {
+  new_caller "$1"
   (cd "$work/$1" && stet release)
+}
+
+# refused NAME LINE ERROR_CODE < SOURCE
+# The program mustn't build, and its first error has to be at that line of its own.
+refused() {
+  new_caller "$1"
+  if (cd "$work/$1" && stet build) > "$work/log" 2>&1; then return 1; fi
+  cat "$work/log"
+  grep -m 1 ': error: ' "$work/log" | grep -q "^src/main.stet:$2:[0-9]*: error: $3:"
 }
 
 # prints NAME < OUTPUT
