@@ -54,15 +54,14 @@ pub fn sort<T: Plain>(
     }
   }
 
-  // A bucket's `low` and `high` are its real keys. It's within the limit unless all those are
-  // equal.
+  // A bucket's `low` and `high` are its real keys.
   claim every bucket in result.buckets {
     bucket.start + bucket.size <= records.size
       and bucket.low == key(records[bucket.start])
       and bucket.high == key(records[bucket.start + bucket.size - 1])
   }
 
-  claim every bucket in result.buckets { bucket.size <= limit or bucket.low == bucket.high }
+  // It's within the limit unless all its keys are equal.
   claim every bucket in result.buckets {
     bucket.size <= min(limit, default_limit)
       or every record in records[bucket.start..bucket.start + bucket.size] {
@@ -117,15 +116,14 @@ pub fn sort_by_parts<T: Plain, n>(
     }
   }
 
-  // A bucket's `low` and `high` are its real keys. It's within the limit unless all those are
-  // equal.
+  // A bucket's `low` and `high` are its real keys.
   claim every bucket in result.buckets {
     bucket.start + bucket.size <= records.size
       and bucket.low == key(records[bucket.start])
       and bucket.high == key(records[bucket.start + bucket.size - 1])
   }
 
-  claim every bucket in result.buckets { bucket.size <= limit or bucket.low == bucket.high }
+  // It's within the limit unless all its keys are equal.
   claim every bucket in result.buckets {
     bucket.size <= min(limit, default_limit)
       or every record in records[bucket.start..bucket.start + bucket.size] {

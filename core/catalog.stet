@@ -106,9 +106,3 @@ proof fn one_more_piece<T: Exact>(pieces: [Piece], piece: Piece, spare: [T]) {
     joined(contents_of(pieces, spare)) + piece.contents(spare),
   )
 }
-
-// An entry stays true when more pages are added.
-pub proof fn Entry.still_finds(self, bucket: Int, size: Int, spare: [T], more: [T]) {
-  require @finds(bucket, size, spare), spare.size <= more.size, identical(more[..spare.size], spare)
-  claim @finds(bucket, size, more)
-}

@@ -196,16 +196,3 @@ internal simd fn join_here<T: Plain>(pieces: [[T]], edit target: [T]) {
     at += piece.size
   }
 }
-
-pub proof fn part_of_copy<T: Exact>(
-  target: [T],
-  at: Int,
-  source: [T],
-  start: Int,
-  size: Int,
-  offset: Int,
-  part: Int,
-) {
-  require is_copy(target, at, source, start, size), offset >= 0, part >= 0, offset + part <= size
-  claim is_copy(target, at + offset, source, start + offset, part)
-}

@@ -59,16 +59,6 @@ internal fn counts_to_starts(edit counts: [u32], digits: ProofOnly<List<Int>>) {
   }
 }
 
-pub proof fn below_next(digits: [Int], digit: Int) {
-  claim below(digits, digit + 1) == below(digits, digit) + tally(digits, digit)
-}
-
-pub proof fn tally_next(digits: [Int], done: Int, digit: Int) {
-  require 0 <= done < digits.size
-  claim tally(digits[..done + 1], digit)
-    == tally(digits[..done], digit) + Int(digits[done] == digit)
-}
-
 proof fn tally_rises(digits: [Int], i: Int, j: Int) {
   require 0 <= i < j <= digits.size
   claim tally(digits[..i], digits[i]) < tally(digits[..j], digits[i])

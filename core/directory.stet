@@ -99,11 +99,6 @@ proof fn ranked_blocks(blocks: [u32], written: [Block], digits: [Int], bucket: I
   if done > 0 { ranked_blocks(blocks, written, digits, bucket, done - 1) }
 }
 
-pub proof fn one_more_block(written: [Block], block: Block, bucket: Int) {
-  claim addresses_of(written + [block], bucket)
-    == addresses_of(written, bucket) + if block.bucket == bucket { [block.address] } else { [] }
-}
-
 // How many records a lane has, given the room that's left in its last block.
 pub proof fn lane_count<T: Exact>(pieces: [[T]], size: Int) {
   require pieces.size > 0, every j in 0..pieces.size - 1 { pieces[j].size == size }

@@ -60,8 +60,6 @@ pub spec fn joined_records<T: Plain>(pieces: [[T]]) -> [T] {
   }
 }
 
-pub proof fn joined_one<T: Exact>(piece: [T]) { claim identical(joined([piece]), piece) }
-
 pub proof fn joined_join<T: Exact>(a: [[T]], b: [[T]]) {
   claim identical(joined(a + b), joined(a) + joined(b))
   decreases b.size

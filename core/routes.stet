@@ -53,8 +53,3 @@ internal simd fn Routes.classify(self, keys: [Int], edit buckets: [Int]) {
 
   for i in 0..buckets.size { buckets[i] += Int(buckets[i] >= dominant.bucket) }
 }
-
-pub proof fn Routes.dominant_is_alone(self, dominant: Dominant, key: Int) {
-  require @dominant == dominant
-  claim @dividers.holds(dominant.bucket, key) == (key == dominant.key)
-}

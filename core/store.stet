@@ -420,14 +420,6 @@ proof fn Store.is_unharmed(self, after: [T], before: [T]) {
   claim @is_sound(after)
 }
 
-pub proof fn Store.may_write(self, after: [T], before: [T], start: Int, end: Int) {
-  require @is_sound(before), after.size == before.size, every at in start..end { @is_output(at) }
-  require every at in 0..after.size { start <= at < end or identical(after[at], before[at]) }
-  claim @is_sound(after)
-
-  @is_unharmed(after, before)
-}
-
 // No page is in the output, so each is on one side of it.
 pub proof fn Store.may_read(self, records: [T], source: Surroundings<T>) {
   require @is_sound(records), source.before.size < source.after_start <= records.size
@@ -447,19 +439,4 @@ pub proof fn Store.may_read(self, records: [T], source: Surroundings<T>) {
       slot_of(at, slot, @page_size)
     }
   }
-}
-
-pub proof fn keeps_output_twice<T: Plain>(
-  first: Store<T>,
-  second: Store<T>,
-  last: [T],
-  middle: [T],
-  before: [T],
-  start: Int,
-  end: Int,
-) {
-  require second.follows(first),
-    first.keeps_output(middle, before, 0, 0),
-    second.keeps_output(last, middle, start, end)
-  claim first.keeps_output(last, before, start, end)
 }
