@@ -3,13 +3,12 @@
 part proofs/distribution
 
 import ./draining
-import ./order { ascends, keeps }
+import ./order { are_bounds, ascends, keeps }
 import ./radix
 import ./routes { Dominant, Routes }
 import ./spare { Spare }
 import ./splitters { Splitters }
 import ./stripes { Layout }
-import ./waves { are_bounds }
 
 // Enough stripes to share among threads, unless they would be too long for 32-bit addresses. Each
 // has a cost of its own, so a smaller input gets fewer.

@@ -8,14 +8,14 @@ import parallel
 import ./catalog { gathered }
 import ./copying { is_copy }
 import ./keys
-import ./order { ascends, joined, keeps }
+import ./order { are_bounds, ascends, joined, keeps }
 import ./pages { Piece, contents_of }
 import ./radix
 import ./schedule { Board }
 import ./spare { Index, Spare }
 import ./store { Store, Surroundings }
 import ./trading
-import ./waves { Wave, are_bounds, covers }
+import ./waves { Wave, covers }
 
 // The dominant key's pages in order, and where each goes in the output and the last one ends.
 type Run { pieces: List<Piece>, bounds: List<Int> }

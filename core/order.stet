@@ -44,6 +44,13 @@ pub spec fn is_within<T: Exact>(records: [T], low: Int, high: Int, key: fn(T) ->
   every record in records { low <= key(record) <= high }
 }
 
+// Whether the bounds start at 0 or above, and never fall.
+pub spec fn are_bounds(bounds: [Int]) -> Bool {
+  bounds.size > 0 and bounds[0] >= 0 and every j in 0..bounds.size {
+    every i in 0..j { bounds[i] <= bounds[j] }
+  }
+}
+
 // The pieces, laid end to end.
 pub spec fn joined<T: Exact>(pieces: [[T]]) -> [T] {
   if pieces.size == 0 { [] } else { joined(pieces[..pieces.size - 1]) + pieces[pieces.size - 1] }

@@ -10,12 +10,11 @@ part proofs/refining
 import parallel
 
 import ./distribution { Settings }
-import ./order { is_cut }
+import ./order { are_bounds, is_cut }
 import ./parts { Part, agree, ascend_in }
 import ./report { Bucket, Report }
 import ./splitting { Outcome, Place, deepest, is_finished }
 import ./ties
-import ./waves { are_bounds }
 
 pub fn sort<T: Plain, n>(
   edit records: [T],

@@ -6,11 +6,10 @@
 import parallel
 
 import ./catalog { Entry, gathered }
-import ./order
+import ./order { are_bounds }
 import ./routes { Routes }
 import ./store { Store }
 import ./stripes { Layout, Stripe }
-import ./waves { are_bounds }
 
 pub data Spare<T: Plain> { index: Index<T>, store: Store<T> }
 

@@ -9,10 +9,9 @@ import parallel
 
 import ./distribution { Settings, is_divided }
 import ./keys { Range }
-import ./order { ascends, is_within, keeps }
+import ./order { are_bounds, ascends, is_within, keeps }
 import ./report { Bucket, Report }
 import ./splitters { Splitters }
-import ./waves
 
 // A bucket of this size and its scratch space fit in one core's cache, if the records are small.
 const preferred_bucket_size = 1 << 15
@@ -179,7 +178,7 @@ fn finish_buckets<T: Plain>(
   key: pure fn(T) -> Int,
 ) -> List<Outcome> {
   require bounds.size == sorted.size + 1
-  proved require waves.are_bounds(bounds), bounds[sorted.size] <= records.size
+  proved require are_bounds(bounds), bounds[sorted.size] <= records.size
   proved require every k in 0..sorted.size {
     is_ready(records[bounds[k]..bounds[k + 1]], sorted[k], place.depth, settings.limit, key)
   }

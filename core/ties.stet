@@ -7,9 +7,8 @@ import parallel
 
 import ./distribution { Settings }
 import ./insertion
-import ./order { ascends, is_cut, keeps }
+import ./order { are_bounds, ascends, is_cut, keeps }
 import ./parts { Part, agree, ascend_in }
-import ./waves { are_bounds }
 
 // A task has at least this many records, and only whole runs. So threads share even one bucket.
 const stretch_size = 4096

@@ -7,6 +7,7 @@
 import parallel
 
 import ./copying { is_copy }
+import ./order { are_bounds }
 import ./pages { Place }
 
 // How many tasks share a wave's steps.
@@ -73,10 +74,7 @@ pub spec fn Step.is_done<T: Exact>(
 // the pages that have slots are in order, and all on one side of the slots that will be written.
 internal fn plan(places: [Place], bounds: [Int], page_size: Size) -> List<Step>? {
   require bounds.size == places.size + 1, page_size > 0
-  proved require every j in 0..bounds.size {
-    every i in 0..j { bounds[i] <= bounds[j] }
-  }
-
+  proved require are_bounds(bounds)
   claim if result is some(steps) {
     steps.size == places.size
       and steps.size > 0

@@ -1,18 +1,12 @@
 // Cuts the writing of the output into waves, and puts them in order.
 
+import ./order { are_bounds }
 import ./routes { Routes }
 import ./schedule { Span }
 
 // A wave writes either some whole buckets, or some of the dominant key's pages. It writes those
 // from `first` up to `end`, to `size` places from `start`.
 pub data Wave { first: Size, end: Size, start: Size, size: Size }
-
-// Whether the bounds start at 0 or above, and never fall.
-pub spec fn are_bounds(bounds: [Int]) -> Bool {
-  bounds.size > 0 and bounds[0] >= 0 and every j in 0..bounds.size {
-    every i in 0..j { bounds[i] <= bounds[j] }
-  }
-}
 
 pub spec fn Wave.fits(self, bounds: [Int]) -> Bool {
   @first <= @end < bounds.size and @start == bounds[@first] and @start + @size == bounds[@end]

@@ -66,7 +66,7 @@ pub proof fn outcomes_combine<T: Exact, K: Plain + Ordered>(
   key: fn(T) -> K,
   part_count: Int,
 ) {
-  require waves.are_bounds(bounds),
+  require are_bounds(bounds),
     bounds[0] == 0,
     bounds[bounds.size - 1] == before.size,
     after.size == before.size
