@@ -297,7 +297,7 @@ The sort never runs forever: each of its loops and recursions is proved to end. 
 release of the demo and of bench/parts.stet (slow/terminates.sh), and not by `stet prove`. If your
 program says `must terminate`, its own release checks that for your records and key.
 
-Whenever `with_small_joined` returns, for any size, and a report from either sort (core/report.stet):
+Whenever `with_small_joined` returns, for any size, and a report from either sort (core/joining.stet):
 - The new buckets cover your records exactly, one after another, and no key is in two of them. Each
   one's `low` and `high` are the keys of its first and last records.
 - Each old bucket lies whole in one new bucket, whose `depth` is at least its own.

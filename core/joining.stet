@@ -1,11 +1,66 @@
 // Joins a report's small buckets to their neighbors, in one pass.
 
-part proofs/joining
+part of report
 
-import ./report { Bucket, are_in_line, are_true, holds }
+// Returns a report in which each bucket of fewer than `min_size` records has joined the next one,
+// or failing that the one before, until it's no longer small. No join takes a bucket over the
+// limit, so one that has no room on either side stays small.
+pub fn Report.with_small_joined(self, min_size: Int) -> Report<K> {
+  // If the old buckets cover some records exactly, in order, and give their real keys, so do the
+  // new ones.
+  claim every keys: [K] {
+    if are_true(@buckets, keys, 0, key => key) { are_true(result.buckets, keys, 0, key => key) }
+  }
+
+  // Each old bucket lies whole in a new one.
+  claim if are_in_line(@buckets) {
+    every part in @buckets {
+      any bucket in result.buckets { holds(bucket, part) }
+    }
+  }
+
+  // Any bucket that's over the limit was there before.
+  claim every bucket in result.buckets { bucket.size <= @limit or @buckets.has(bucket) }
+
+  // A bucket stays small only if joining either neighbor would take it over the limit.
+  claim every k in 1..result.buckets.size {
+    (first, second) = (result.buckets[k - 1], result.buckets[k])
+    min(first.size, second.size) >= min_size or first.size + second.size > @limit
+  }
+
+  // If no bucket is small, nothing changes.
+  claim if every bucket in @buckets { bucket.size >= min_size } { result.buckets == @buckets }
+  claim result.limit == @limit and result.resplit_count == @resplit_count
+
+  buckets = join_small(@buckets, min_size, @limit)
+
+  // Each new bucket starts where an old one did and ends where one did, so its keys are real too.
+  prove every keys: [K] {
+    if are_true(@buckets, keys, 0, key => key) { are_true(buckets, keys, 0, key => key) }
+  } by {
+    stays_true(buckets, @buckets, keys)
+  }
+
+  Report { buckets, limit: @limit, resplit_count: @resplit_count }
+}
+
+// Whether each bucket starts where the one before it ends, and has higher keys.
+spec fn are_in_line<K: Plain + Ordered>(buckets: [Bucket<K>]) -> Bool {
+  every k in 1..buckets.size {
+    buckets[k].start == buckets[k - 1].start + buckets[k - 1].size
+      and buckets[k - 1].high < buckets[k].low
+  }
+}
+
+// Whether all of `part`'s records are in `whole`, which is at least as deep.
+spec fn holds<K: Plain + Ordered>(whole: Bucket<K>, part: Bucket<K>) -> Bool {
+  whole.start <= part.start
+    and part.start + part.size <= whole.start + whole.size
+    and part.depth <= whole.depth
+}
 
 // Whether `joined` is `buckets` with some of the boundaries between them taken away.
-pub spec fn is_coarser<K: Plain + Ordered>(joined: [Bucket<K>], buckets: [Bucket<K>]) -> Bool {
+spec fn is_coarser<K: Plain + Ordered>(joined: [Bucket<K>], buckets: [Bucket<K>]) -> Bool {
   opaque
   if joined.size == 0 or buckets.size == 0 { return joined.size == buckets.size }
   (last, last_part) = (joined[joined.size - 1], buckets[buckets.size - 1])
@@ -26,11 +81,7 @@ pub spec fn is_coarser<K: Plain + Ordered>(joined: [Bucket<K>], buckets: [Bucket
 }
 
 // Whether no two neighbors are left to join.
-pub spec fn are_settled<K: Plain + Ordered>(
-  buckets: [Bucket<K>],
-  min_size: Int,
-  limit: Int,
-) -> Bool {
+spec fn are_settled<K: Plain + Ordered>(buckets: [Bucket<K>], min_size: Int, limit: Int) -> Bool {
   every k in 1..buckets.size {
     min(buckets[k - 1].size, buckets[k].size) >= min_size
       or buckets[k - 1].size + buckets[k].size > limit
@@ -49,7 +100,7 @@ spec fn are_settled_but_last<K: Plain + Ordered>(
   }
 }
 
-pub fn join_small<K: Plain + Ordered>(
+fn join_small<K: Plain + Ordered>(
   buckets: [Bucket<K>],
   min_size: Int,
   limit: Size,

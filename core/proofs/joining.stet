@@ -1,6 +1,6 @@
 // Why joining two buckets at a time keeps a report true.
 
-part of joining
+part of report
 
 proof fn takes_next<K: Plain + Ordered>(joined: [Bucket<K>], buckets: [Bucket<K>], at: Int) {
   require 0 <= at < buckets.size
@@ -39,7 +39,7 @@ proof fn joins_last_two<K: Plain + Ordered>(
   prove joined == apart[..at] + [joined[at]]
 }
 
-pub proof fn stays_true<K: Plain + Ordered>(joined: [Bucket<K>], buckets: [Bucket<K>], keys: [K]) {
+proof fn stays_true<K: Plain + Ordered>(joined: [Bucket<K>], buckets: [Bucket<K>], keys: [K]) {
   require if are_in_line(buckets) { is_coarser(joined, buckets) }
   claim if are_true(buckets, keys, 0, key => key) { are_true(joined, keys, 0, key => key) }
 
