@@ -1,7 +1,7 @@
 // Says which pieces of the spare array hold each bucket's records.
 
 import ./directory { Directory, Lane }
-import ./order { joined }
+import ./order { flattened }
 import ./pages { Piece, contents_of }
 
 // One stripe's directory, and the address of its first page.
@@ -22,7 +22,7 @@ pub spec fn gathered<T: Plain>(entries: [Entry<T>], bucket: Int) -> [T] {
   last = entries[entries.size - 1]
   gathered(entries[..entries.size - 1], bucket)
     + if 0 <= bucket < last.lanes.size {
-      order.joined_records(last.lanes[bucket].pieces)
+      order.flattened_records(last.lanes[bucket].pieces)
     } else {
       []
     }
@@ -52,13 +52,13 @@ internal fn pieces_of<T: Plain>(
 ) -> List<Piece> {
   require size > 0
   proved require every entry in entries { entry.finds(bucket, size, spare) }
-  claim identical(joined(contents_of(result, spare)), gathered(entries, bucket))
+  claim identical(flattened(contents_of(result, spare)), gathered(entries, bucket))
   claim every piece in result { piece.contents(spare).size == piece.size }
 
   var found = List<Piece>()
   found.reserve_exact(count(entries, bucket, proof_only(size), spare) / size + entries.size)
   for done, entry in entries {
-    invariant identical(joined(contents_of(found, spare)), gathered(entries[..done], bucket))
+    invariant identical(flattened(contents_of(found, spare)), gathered(entries[..done], bucket))
 
     entry.add_pieces(bucket, size, edit found, spare)
   }
@@ -76,8 +76,8 @@ inline fn Entry.add_pieces(
   proved require @finds(bucket, size, spare),
     every piece in found { piece.contents(spare).size == piece.size }
   claim identical(
-    joined(contents_of(found, spare)),
-    joined(contents_of(old found, spare)) + joined(@lanes[bucket].pieces),
+    flattened(contents_of(found, spare)),
+    flattened(contents_of(old found, spare)) + flattened(@lanes[bucket].pieces),
   )
   claim every piece in found { piece.contents(spare).size == piece.size }
 
@@ -85,13 +85,13 @@ inline fn Entry.add_pieces(
   var left = Int(@directory.counts[bucket])
   addresses = @directory.blocks[@directory.starts[bucket]..@directory.starts[bucket + 1]]
   for j, address in addresses {
-    invariant left == joined(lane.pieces).size - joined(lane.pieces[..j]).size
+    invariant left == flattened(lane.pieces).size - flattened(lane.pieces[..j]).size
     invariant identical(
-      joined(contents_of(found, spare)),
-      joined(contents_of(old found, spare)) + joined(lane.pieces[..j]),
+      flattened(contents_of(found, spare)),
+      flattened(contents_of(old found, spare)) + flattened(lane.pieces[..j]),
     )
 
-    proof order.joined_around(lane.pieces, j)
+    proof order.flattened_around(lane.pieces, j)
     piece = Piece { address: @start + address, size: min(left, size) }
     prove address == lane.rooms[j].start and piece.size == lane.pieces[j].size
     proof one_more_piece(found, piece, spare)
@@ -102,7 +102,7 @@ inline fn Entry.add_pieces(
 
 proof fn one_more_piece<T: Exact>(pieces: [Piece], piece: Piece, spare: [T]) {
   claim identical(
-    joined(contents_of(pieces + [piece], spare)),
-    joined(contents_of(pieces, spare)) + piece.contents(spare),
+    flattened(contents_of(pieces + [piece], spare)),
+    flattened(contents_of(pieces, spare)) + piece.contents(spare),
   )
 }

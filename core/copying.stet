@@ -2,14 +2,14 @@
 
 import parallel
 
-import ./order { joined }
+import ./order { flattened }
 
 // How far ahead to fetch, in records and in the short pieces of a bucket.
 const records_ahead = 64
 const pieces_ahead = 4
 
-// Each task joins this many pieces.
-const pieces_joined = 512
+// Each task copies this many of those short pieces.
+const pieces_per_task = 512
 
 // Fetching both sides ahead makes this quicker than `copy_from`.
 pub simd fn copy_records<T: Plain>(source: [T], edit target: [T]) {
@@ -113,13 +113,14 @@ fn copy_sorted<T: Plain>(
 }
 
 // Copies long pieces one after another, with a task for each.
-internal fn join_pages<T: Plain>(pieces: [[T]], edit target: [T]) {
-  proved require joined(pieces).size == target.size
-  claim identical(target, joined(pieces))
+internal fn flatten_pages<T: Plain>(pieces: [[T]], edit target: [T]) {
+  proved require flattened(pieces).size == target.size
+  claim identical(target, flattened(pieces))
 
   bounds = piece_bounds(pieces)
   parallel.parts(edit target, bounds, (number, edit part) => {
-    invariant number < bounds.size and identical(target[..bounds[number]], joined(pieces[..number]))
+    invariant number < bounds.size
+      and identical(target[..bounds[number]], flattened(pieces[..number]))
 
     copy_records(pieces[number], edit part)
   })
@@ -127,7 +128,7 @@ internal fn join_pages<T: Plain>(pieces: [[T]], edit target: [T]) {
 
 fn piece_bounds<T: Plain>(pieces: [[T]]) -> List<Int> {
   claim result.size == pieces.size + 1
-  claim every number in 0..result.size { result[number] == joined(pieces[..number]).size }
+  claim every number in 0..result.size { result[number] == flattened(pieces[..number]).size }
 
   var bounds: List<Int> = [0]
   for number, piece in pieces { bounds.push(bounds[number] + piece.size) }
@@ -136,54 +137,54 @@ fn piece_bounds<T: Plain>(pieces: [[T]]) -> List<Int> {
 }
 
 // Copies the pieces one after another, on several threads if there are many.
-internal fn join<T: Plain>(pieces: [[T]], edit target: [T]) {
-  proved require joined(pieces).size == target.size
-  claim identical(target, joined(pieces))
+internal fn flatten<T: Plain>(pieces: [[T]], edit target: [T]) {
+  proved require flattened(pieces).size == target.size
+  claim identical(target, flattened(pieces))
 
   bounds = batch_bounds(pieces)
   parallel.parts(edit target, bounds, (number, edit part) => {
     invariant number < bounds.size
-      and identical(target[..bounds[number]], joined(pieces[..batch_start(pieces.size, number)]))
+      and identical(target[..bounds[number]], flattened(pieces[..batch_start(pieces.size, number)]))
 
     (start, end) = (batch_start(pieces.size, number), batch_start(pieces.size, number + 1))
-    proof order.joined_between(pieces, start, end)
-    join_here(pieces[start..end], edit part)
+    proof order.flattened_between(pieces, start, end)
+    flatten_here(pieces[start..end], edit part)
   })
 }
 
-// The first piece that a task joins.
+// The first piece that a task copies.
 fn batch_start(piece_count: Size, number: Size) -> Size {
-  min(min(number, piece_count) * pieces_joined, piece_count)
+  min(min(number, piece_count) * pieces_per_task, piece_count)
 }
 
 // Returns where each task's pieces go, and then where the last one ends.
 fn batch_bounds<T: Plain>(pieces: [[T]]) -> List<Int> {
   claim result.size > 0 and batch_start(pieces.size, result.size - 1) == pieces.size
   claim every number in 0..result.size {
-    result[number] == joined(pieces[..batch_start(pieces.size, number)]).size
+    result[number] == flattened(pieces[..batch_start(pieces.size, number)]).size
   }
 
   var bounds: List<Int> = [0], size = 0
   for at, piece in pieces {
-    invariant size == joined(pieces[..at]).size
+    invariant size == flattened(pieces[..at]).size
     invariant bounds.size
-      == 1 + if at == pieces.size { at.ceil_div(pieces_joined) } else { at / pieces_joined }
+      == 1 + if at == pieces.size { at.ceil_div(pieces_per_task) } else { at / pieces_per_task }
 
     size += piece.size
-    if (at + 1) % pieces_joined == 0 or at + 1 == pieces.size { bounds.push(size) }
+    if (at + 1) % pieces_per_task == 0 or at + 1 == pieces.size { bounds.push(size) }
   }
 
   bounds
 }
 
 // Copies the pieces one after another, on this thread.
-internal simd fn join_here<T: Plain>(pieces: [[T]], edit target: [T]) {
-  proved require joined(pieces).size == target.size
-  claim identical(target, joined(pieces))
+internal simd fn flatten_here<T: Plain>(pieces: [[T]], edit target: [T]) {
+  proved require flattened(pieces).size == target.size
+  claim identical(target, flattened(pieces))
 
   var at = 0
   for number, piece in pieces {
-    invariant 0 <= at <= target.size and identical(target[..at], joined(pieces[..number]))
+    invariant 0 <= at <= target.size and identical(target[..at], flattened(pieces[..number]))
 
     later = pieces.get(number + pieces_ahead) else piece
     edit place = target[at..at + piece.size]

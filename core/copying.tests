@@ -1,8 +1,8 @@
-test "a bucket that several threads join keeps its order too" {
+test "a bucket that several threads copy keeps its order too" {
   numbers = List.filled_by(9000, i => i)
-  var joined = List.filled(numbers.size, -1)
-  join(numbers.chunks(2).list(), edit joined)
-  expect joined == numbers
+  var flattened = List.filled(numbers.size, -1)
+  flatten(numbers.chunks(2).list(), edit flattened)
+  expect flattened == numbers
 }
 
 test "pages are copied to their places, in whatever order they're listed" {

@@ -1,7 +1,7 @@
 // Lists the blocks that hold one stripe's records, by bucket.
 
 import ./counting { below, is_next, tally }
-import ./order { joined }
+import ./order { flattened }
 import ./pages { Room }
 
 pub data Block { bucket: u16, address: u32 }
@@ -37,7 +37,7 @@ pub spec fn Directory.lists<T: Plain>(self, bucket: Int, lane: Lane<T>) -> Bool 
     and bucket + 1 < @starts.size
     and @starts[bucket] <= @starts[bucket + 1] <= @blocks.size
     and @blocks[@starts[bucket]..@starts[bucket + 1]] == lane.addresses()
-    and @counts[bucket] == joined(lane.pieces).size
+    and @counts[bucket] == flattened(lane.pieces).size
     and lane.is_well_formed()
 }
 
@@ -102,7 +102,7 @@ proof fn ranked_blocks(blocks: [u32], written: [Block], digits: [Int], bucket: I
 // How many records a lane has, given the room that's left in its last block.
 pub proof fn lane_count<T: Exact>(pieces: [[T]], size: Int) {
   require pieces.size > 0, every j in 0..pieces.size - 1 { pieces[j].size == size }
-  claim joined(pieces).size == (pieces.size - 1) * size + pieces[pieces.size - 1].size
+  claim flattened(pieces).size == (pieces.size - 1) * size + pieces[pieces.size - 1].size
   decreases pieces.size
 
   if pieces.size > 1 { lane_count(pieces[..pieces.size - 1], size) }

@@ -8,7 +8,7 @@ import parallel
 import ./catalog { gathered }
 import ./copying { is_copy }
 import ./keys
-import ./order { are_bounds, ascends, joined, keeps }
+import ./order { are_bounds, ascends, flattened, keeps }
 import ./pages { Piece, contents_of }
 import ./radix
 import ./schedule { Board }
@@ -148,7 +148,7 @@ fn dominant_run<T: Plain>(index: Index<T>, pages: Store<T>, _key: pure fn(T) -> 
   claim if index.routes.dominant is some(dominant) {
     result.bounds[0] == index.bounds[dominant.bucket]
       and identical(
-        joined(contents_of(result.pieces, pages.spare)),
+        flattened(contents_of(result.pieces, pages.spare)),
         gathered(index.entries, dominant.bucket),
       )
   }
@@ -158,7 +158,7 @@ fn dominant_run<T: Plain>(index: Index<T>, pages: Store<T>, _key: pure fn(T) -> 
   spec contents = contents_of(pieces, pages.spare)
   var bounds: List<Int> = [index.bounds[dominant.bucket]]
   for k, piece in pieces {
-    invariant bounds[k] == bounds[0] + joined(contents[..k]).size
+    invariant bounds[k] == bounds[0] + flattened(contents[..k]).size
 
     bounds.push(bounds[k] + piece.size)
   }
@@ -169,7 +169,7 @@ fn dominant_run<T: Plain>(index: Index<T>, pages: Store<T>, _key: pure fn(T) -> 
 fn pieces_of<T: Plain>(bucket: Size, index: Index<T>, pages: Store<T>) -> List<Piece> {
   proved require bucket < index.routes.groups.size,
     spare.finds_all(index.entries, pages.spare, index.routes, index.layout)
-  claim identical(joined(contents_of(result, pages.spare)), gathered(index.entries, bucket))
+  claim identical(flattened(contents_of(result, pages.spare)), gathered(index.entries, bucket))
   claim every piece in result { piece.contents(pages.spare).size == piece.size }
 
   catalog.pieces_of(
@@ -345,17 +345,17 @@ fn copy_pieces<T: Plain>(pieces: [Piece], bounds: [Int], edit pages: Store<T>, e
   if start == end { return }
   pages.reserve_output(start, end, records)
   spec contents = contents_of(pieces, pages.spare)
-  proof order.joined_at_bounds(contents, bounds)
+  proof order.flattened_at_bounds(contents, bounds)
   proof pages.may_read(records, Surroundings {
     before: records[..start],
     after: records[end..],
     after_start: end,
   })
 
-  join_pages(pieces, pages, records[..start], edit records[start..end], records[end..])
+  flatten_pages(pieces, pages, records[..start], edit records[start..end], records[end..])
 }
 
-fn join_pages<T: Plain>(
+fn flatten_pages<T: Plain>(
   pieces: [Piece],
   pages: Store<T>,
   before: [T],
@@ -368,11 +368,11 @@ fn join_pages<T: Plain>(
     after_start: before.size + target.size,
   })
 
-  proved require joined(contents_of(pieces, pages.spare)).size == target.size
-  claim identical(target, joined(contents_of(pieces, pages.spare)))
+  proved require flattened(contents_of(pieces, pages.spare)).size == target.size
+  claim identical(target, flattened(contents_of(pieces, pages.spare)))
 
   source = Surroundings { before, after, after_start: before.size + target.size }
-  copying.join_pages(pages.read(pieces, source), edit target)
+  copying.flatten_pages(pages.read(pieces, source), edit target)
 }
 
 // Writes the waves of buckets, which the board numbers from `first_number`.
@@ -522,9 +522,9 @@ fn fill<T: Plain>(
   dividers = index.routes.dividers
   proof dividers.members_belong(index.input, bucket, key)
   pieces = pages.read(pieces_of(bucket, index, pages), source)
-  if bucket == index.routes.dominant?.bucket { return copying.join_pages(pieces, edit place) }
+  if bucket == index.routes.dominant?.bucket { return copying.flatten_pages(pieces, edit place) }
   if place.size > limit or dividers.only_key(bucket) is not none {
-    return copying.join(pieces, edit place)
+    return copying.flatten(pieces, edit place)
   }
 
   range = dividers.between(bucket) else keys.range_of_pieces(pieces, key)
@@ -562,7 +562,7 @@ proof fn run_is_written<T: Plain>(
     index.routes.is_dominant(bucket),
     run.is_sound(pages.spare, records.size)
   require run.bounds[0] == index.bounds[bucket],
-    identical(joined(contents_of(run.pieces, pages.spare)), gathered(index.entries, bucket))
+    identical(flattened(contents_of(run.pieces, pages.spare)), gathered(index.entries, bucket))
   require every k in 0..run.pieces.size { run.is_written(k, pages, records) }
   claim is_written(bucket, index, pages, records, limit, key)
 
@@ -576,7 +576,7 @@ proof fn run_so_far<T: Plain>(run: Run, pages: Store<T>, records: [T], count: In
   claim is_reserved(pages, records, run.bounds[0], run.bounds[count])
   claim identical(
     records[run.bounds[0]..run.bounds[count]],
-    joined(contents_of(run.pieces, pages.spare)[..count]),
+    flattened(contents_of(run.pieces, pages.spare)[..count]),
   )
   decreases count
 

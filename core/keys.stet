@@ -1,6 +1,6 @@
 // Arithmetic on keys, which may be any Int.
 
-import ./order { is_within, joined }
+import ./order { is_within, flattened }
 
 // The keys from `low` to `high`, including both.
 pub data Range { low: Int, high: Int } where low <= high
@@ -41,12 +41,12 @@ pub simd fn range_of<T: Plain>(records: [T], key: pure fn(T) -> Int) -> Range {
 }
 
 internal fn range_of_pieces<T: Plain>(pieces: [[T]], key: pure fn(T) -> Int) -> Range {
-  proved require joined(pieces).size > 0
-  claim is_within(joined(pieces), result.low, result.high, key)
+  proved require flattened(pieces).size > 0
+  claim is_within(flattened(pieces), result.low, result.high, key)
 
   var low = Int.max_value(), high = Int.min_value()
   for number, piece in pieces {
-    invariant is_within(joined(pieces[..number]), low, high, key)
+    invariant is_within(flattened(pieces[..number]), low, high, key)
 
     if piece.is_empty() { continue }
     range = range_of(piece, key)

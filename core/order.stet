@@ -52,61 +52,71 @@ pub spec fn are_bounds(bounds: [Int]) -> Bool {
 }
 
 // The pieces, laid end to end.
-pub spec fn joined<T: Exact>(pieces: [[T]]) -> [T] {
-  if pieces.size == 0 { [] } else { joined(pieces[..pieces.size - 1]) + pieces[pieces.size - 1] }
+pub spec fn flattened<T: Exact>(pieces: [[T]]) -> [T] {
+  if pieces.size == 0 {
+    []
+  } else {
+    flattened(pieces[..pieces.size - 1]) + pieces[pieces.size - 1]
+  }
 }
 
 // The same, for a proof that has to know that each record fits its type.
-pub spec fn joined_records<T: Plain>(pieces: [[T]]) -> [T] {
-  claim identical(result, joined(pieces))
+pub spec fn flattened_records<T: Plain>(pieces: [[T]]) -> [T] {
+  claim identical(result, flattened(pieces))
 
   if pieces.size == 0 {
     []
   } else {
-    joined_records(pieces[..pieces.size - 1]) + pieces[pieces.size - 1]
+    flattened_records(pieces[..pieces.size - 1]) + pieces[pieces.size - 1]
   }
 }
 
-pub proof fn joined_join<T: Exact>(a: [[T]], b: [[T]]) {
-  claim identical(joined(a + b), joined(a) + joined(b))
+pub proof fn flattened_appended<T: Exact>(a: [[T]], b: [[T]]) {
+  claim identical(flattened(a + b), flattened(a) + flattened(b))
   decreases b.size
 
-  if b.size > 0 { joined_join(a, b[..b.size - 1]) }
+  if b.size > 0 { flattened_appended(a, b[..b.size - 1]) }
 }
 
-pub proof fn joined_between<T: Exact>(pieces: [[T]], start: Int, end: Int) {
+pub proof fn flattened_between<T: Exact>(pieces: [[T]], start: Int, end: Int) {
   require 0 <= start <= end <= pieces.size
-  claim identical(joined(pieces[..end]), joined(pieces[..start]) + joined(pieces[start..end]))
+  claim identical(
+    flattened(pieces[..end]),
+    flattened(pieces[..start]) + flattened(pieces[start..end]),
+  )
 }
 
-pub proof fn joined_around<T: Exact>(pieces: [[T]], number: Int) {
+pub proof fn flattened_around<T: Exact>(pieces: [[T]], number: Int) {
   require 0 <= number < pieces.size
-  claim identical(joined(pieces[..number + 1]), joined(pieces[..number]) + pieces[number])
-  claim joined(pieces[..number + 1]).size <= joined(pieces).size
-  claim identical(joined(pieces)[..joined(pieces[..number + 1]).size], joined(pieces[..number + 1]))
+  claim identical(flattened(pieces[..number + 1]), flattened(pieces[..number]) + pieces[number])
+  claim flattened(pieces[..number + 1]).size <= flattened(pieces).size
+  claim identical(
+    flattened(pieces)[..flattened(pieces[..number + 1]).size],
+    flattened(pieces[..number + 1]),
+  )
   decreases pieces.size
 
-  if number + 1 < pieces.size { joined_around(pieces[..pieces.size - 1], number) }
+  if number + 1 < pieces.size { flattened_around(pieces[..pieces.size - 1], number) }
 }
 
 // If the bounds are as far apart as the pieces are long, they say where each piece is.
-pub proof fn joined_at_bounds<T: Exact>(pieces: [[T]], bounds: [Int]) {
+pub proof fn flattened_at_bounds<T: Exact>(pieces: [[T]], bounds: [Int]) {
   require bounds.size == pieces.size + 1,
     every k in 0..pieces.size { bounds[k + 1] - bounds[k] == pieces[k].size }
-  claim every k in 0..bounds.size { 0 <= bounds[k] - bounds[0] <= joined(pieces).size }
-  claim joined(pieces).size == bounds[pieces.size] - bounds[0]
+  claim every k in 0..bounds.size { 0 <= bounds[k] - bounds[0] <= flattened(pieces).size }
+  claim flattened(pieces).size == bounds[pieces.size] - bounds[0]
   claim every k in 0..pieces.size {
-    identical(joined(pieces)[bounds[k] - bounds[0]..bounds[k + 1] - bounds[0]], pieces[k])
+    identical(flattened(pieces)[bounds[k] - bounds[0]..bounds[k + 1] - bounds[0]], pieces[k])
   }
 
   decreases pieces.size
 
   if pieces.size > 0 {
-    joined_at_bounds(pieces[..pieces.size - 1], bounds[..pieces.size])
+    flattened_at_bounds(pieces[..pieces.size - 1], bounds[..pieces.size])
   }
 }
 
-pub proof fn with_key_joined<T: Exact, K: Exact + Ordered>(
+pub proof fn with_key_appended<T: Exact, K: Exact + Ordered>(
   a: [T],
   b: [T],
   wanted: K,
@@ -148,7 +158,7 @@ pub proof fn keeps_twice<T: Exact, K: Exact + Ordered>(
   }
 }
 
-pub proof fn keeps_joined<T: Exact, K: Exact + Ordered>(
+pub proof fn keeps_appended<T: Exact, K: Exact + Ordered>(
   a: [T],
   old_a: [T],
   b: [T],
@@ -167,7 +177,7 @@ pub proof fn keeps_joined<T: Exact, K: Exact + Ordered>(
 }
 
 // Two sorted lists make one, if all that the first was made from is lower than the rest.
-pub proof fn sorted_joined<T: Exact, K: Exact + Ordered>(
+pub proof fn sorted_appended<T: Exact, K: Exact + Ordered>(
   low: [T],
   old_low: [T],
   high: [T],
@@ -182,7 +192,7 @@ pub proof fn sorted_joined<T: Exact, K: Exact + Ordered>(
   claim is_below(low, high, key)
   claim ascends(low + high, key) and keeps(low + high, old_low + old_high, key)
 
-  keeps_joined(low, old_low, high, old_high, key)
+  keeps_appended(low, old_low, high, old_high, key)
   prove is_below(low, high, key) by {
     keeps_every_record(low, old_low, key)
     keeps_every_record(high, old_high, key)
@@ -202,7 +212,7 @@ pub proof fn keeps_part<T: Exact, K: Exact + Ordered>(
   require every i in 0..after.size { start <= i < end or identical(after[i], before[i]) }
   claim keeps(after, before, key)
 
-  keeps_joined(
+  keeps_appended(
     before[..start] + after[start..end],
     before[..start] + before[start..end],
     before[end..],
@@ -257,10 +267,10 @@ pub proof fn keeps_inserted<T: Exact, K: Exact + Ordered>(
     )
   } by {
     wanted = key(other)
-    with_key_joined(front + [record], passed, wanted, key)
-    with_key_joined(front, [record], wanted, key)
-    with_key_joined(front + passed, [record], wanted, key)
-    with_key_joined(front, passed, wanted, key)
+    with_key_appended(front + [record], passed, wanted, key)
+    with_key_appended(front, [record], wanted, key)
+    with_key_appended(front + passed, [record], wanted, key)
+    with_key_appended(front, passed, wanted, key)
     if wanted == key(record) {
       without_key(passed, wanted, key)
     } else {
@@ -307,7 +317,7 @@ pub proof fn keeps_ranked<T: Exact, K: Exact + Ordered>(
     ranks[..last].map(rank => if rank > at { rank - 1 } else { rank }),
     key,
   )
-  keeps_joined(front + passed, before[..last], [before[last]], [before[last]], key)
+  keeps_appended(front + passed, before[..last], [before[last]], [before[last]], key)
   keeps_twice(after, front + passed + [before[last]], before, key)
 }
 

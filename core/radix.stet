@@ -14,7 +14,7 @@ import ./copying
 import ./counting { are_digits, is_next, is_ranking, is_tally, ranking }
 import ./insertion
 import ./keys { Range, distance }
-import ./order { ascends, is_within, joined, keeps }
+import ./order { ascends, is_within, flattened, keeps }
 
 // With wider digits, the places that a pass writes to no longer fit in the first-level cache. But
 // one pass with a somewhat wider digit is still quicker than two.
@@ -83,14 +83,14 @@ spec fn Prefix.orders<T: Exact>(self, records: [T], key: fn(T) -> Int) -> Bool {
 // Every key has to be in `range`. The sort is quickest if that's not much wider than it need be.
 internal fn sort<T: Plain>(pieces: [[T]], edit target: [T], range: Range, key: pure fn(T) -> Int) {
   require target.size <= max_size
-  proved require joined(pieces).size == target.size
-  proved require is_within(joined(pieces), range.low, range.high, key)
-  claim ascends(target, key) and keeps(target, joined(pieces), key)
+  proved require flattened(pieces).size == target.size
+  proved require is_within(flattened(pieces), range.low, range.high, key)
+  claim ascends(target, key) and keeps(target, flattened(pieces), key)
   claim terminates
   claim never panics except ["deep recursion"]
 
   if target.size <= insertion.limit {
-    copying.join_here(pieces, edit target)
+    copying.flatten_here(pieces, edit target)
     return insertion.sort(edit target, key)
   }
 
@@ -101,10 +101,10 @@ internal fn sort<T: Plain>(pieces: [[T]], edit target: [T], range: Range, key: p
   prefix = Prefix.new(range, target.size)
   ranks = ranks_by_prefix(pieces, prefix, range, target, key)
   place(pieces, ranks, edit target)
-  proof ranked_by_prefix(target, joined(pieces), numbers(ranks), prefix, key)
+  proof ranked_by_prefix(target, flattened(pieces), numbers(ranks), prefix, key)
   spec placed = target
   finish(edit target, prefix, key)
-  proof order.keeps_twice(target, placed, joined(pieces), key)
+  proof order.keeps_twice(target, placed, flattened(pieces), key)
 }
 
 // Sorts records that have no spare copy yet, by making one.
@@ -153,21 +153,21 @@ simd fn sort_by_one_digit<T: Plain>(
   key: pure fn(T) -> Int,
 ) {
   require target.size <= max_size, range.bit_width() <= max_single_digit_bits
-  proved require joined(pieces).size == target.size
-  proved require is_within(joined(pieces), range.low, range.high, key)
-  claim ascends(target, key) and keeps(target, joined(pieces), key)
+  proved require flattened(pieces).size == target.size
+  proved require is_within(flattened(pieces), range.low, range.high, key)
+  claim ascends(target, key) and keeps(target, flattened(pieces), key)
 
   origin = range.low
-  spec records = joined(pieces)
+  spec records = flattened(pieces)
   spec var digits = List<Int>()
   var next = List<u32>.filled(range.high - origin + 1, 0)
   for number, piece in pieces {
-    spec done = joined(pieces[..number]).size
+    spec done = flattened(pieces[..number]).size
 
     invariant digits.size == done and is_tally(next, digits, digits.size)
     invariant every k in 0..done { digits[k] == key(records[k]) - origin }
 
-    proof order.joined_around(pieces, number)
+    proof order.flattened_around(pieces, number)
     later = pieces.get(number + pieces_ahead) else piece
     for i, record in piece {
       invariant digits.size == done + i and is_tally(next, digits, digits.size)
@@ -184,11 +184,11 @@ simd fn sort_by_one_digit<T: Plain>(
   proof counting.ranking_is_stable(digits)
   counting.counts_to_starts(edit next, proof_only(digits))
   for number, piece in pieces {
-    spec done = joined(pieces[..number]).size
+    spec done = flattened(pieces[..number]).size
 
     invariant is_next(next, digits, done)
 
-    proof order.joined_around(pieces, number)
+    proof order.flattened_around(pieces, number)
     for i, record in piece {
       invariant every k in 0..done + i { identical(target[ranks[k]], records[k]) }
 
@@ -216,16 +216,16 @@ fn ranks_by_prefix<T: Plain>(
   key: pure fn(T) -> Int,
 ) -> List<u32> {
   require target.size <= max_size
-  proved require joined(pieces).size == target.size
-  proved require is_within(joined(pieces), range.low, range.high, key)
+  proved require flattened(pieces).size == target.size
+  proved require is_within(flattened(pieces), range.low, range.high, key)
   proved require prefix.origin == range.low and prefix.value(range.high) < 1 << (2 * prefix.bits)
-  claim is_ranking(numbers(result), prefix.values(joined(pieces), key))
+  claim is_ranking(numbers(result), prefix.values(flattened(pieces), key))
 
   var lower: Counts = [0; 1 << digit_bits], upper: Counts = [0; 1 << digit_bits]
   var listed = List<u32>.filled(target.size, 0)
   list_prefixes(pieces, prefix, edit listed, edit lower, edit upper, key)
   spec values = listed.map(both => Int(both) / max_size * (1 << prefix.bits) + Int(both) % max_size)
-  proof unpacked(values, prefix.values(joined(pieces), key), listed, prefix.bits)
+  proof unpacked(values, prefix.values(flattened(pieces), key), listed, prefix.bits)
   rank(edit listed, prefix.bits, edit lower, edit upper, target, proof_only(values))
   listed
 }
@@ -239,11 +239,11 @@ simd fn list_prefixes<T: Plain>(
   edit upper: Counts,
   key: pure fn(T) -> Int,
 ) {
-  spec values = prefix.values(order.joined_records(pieces), key)
+  spec values = prefix.values(order.flattened_records(pieces), key)
   spec lows = low_digits(values, prefix.bits)
   spec highs = high_digits(values, prefix.bits)
-  proved require joined(pieces).size == prefixes.size <= max_size
-  proved require every record in joined(pieces) { prefix.origin <= key(record) }
+  proved require flattened(pieces).size == prefixes.size <= max_size
+  proved require every record in flattened(pieces) { prefix.origin <= key(record) }
   proved require are_digits(values, 1 << (2 * prefix.bits))
   proved require is_tally(lower, lows, 0), is_tally(upper, highs, 0)
   claim is_tally(lower, lows, lows.size) and is_tally(upper, highs, highs.size)
@@ -251,11 +251,11 @@ simd fn list_prefixes<T: Plain>(
 
   var done = 0
   for number, piece in pieces {
-    invariant done == joined(pieces[..number]).size
+    invariant done == flattened(pieces[..number]).size
     invariant is_tally(lower, lows, done) and is_tally(upper, highs, done)
     invariant every k in 0..done { prefixes[k] == packed(highs[k], lows[k]) }
 
-    proof order.joined_around(pieces, number)
+    proof order.flattened_around(pieces, number)
     later = pieces.get(number + pieces_ahead) else piece
     spec before = prefixes
     edit listed = prefixes[done..done + piece.size]
@@ -263,7 +263,7 @@ simd fn list_prefixes<T: Plain>(
       invariant is_tally(lower, lows, done + i) and is_tally(upper, highs, done + i)
 
       later.prefetch(i)
-      prove identical(record, joined(pieces)[done + i])
+      prove identical(record, flattened(pieces)[done + i])
       (high, low) = split(prefix.of(key(record)), prefix.bits)
       prove high == highs[done + i] and low == lows[done + i]
       upper[high] += 1
@@ -415,17 +415,17 @@ simd fn rank_by_high_digit<T: Plain>(
 // Copies each record to the place that its rank gives.
 simd fn place<T: Plain>(pieces: [[T]], ranks: [u32], edit target: [T]) {
   require ranks.size > 0
-  proved require joined(pieces).size == ranks.size, are_places(ranks, target.size)
-  claim every k in 0..ranks.size { identical(target[ranks[k]], joined(pieces)[k]) }
+  proved require flattened(pieces).size == ranks.size, are_places(ranks, target.size)
+  claim every k in 0..ranks.size { identical(target[ranks[k]], flattened(pieces)[k]) }
 
   var done = 0
   for number, piece in pieces {
-    invariant done == joined(pieces[..number]).size and done <= ranks.size
+    invariant done == flattened(pieces[..number]).size and done <= ranks.size
 
     later = pieces.get(number + cached_pieces_ahead) else piece
     places = ranks[done..done + piece.size]
     for i, record in piece {
-      invariant every k in 0..done + i { identical(target[ranks[k]], joined(pieces)[k]) }
+      invariant every k in 0..done + i { identical(target[ranks[k]], flattened(pieces)[k]) }
 
       later.prefetch(i)
       target.prefetch(ranks[min(done + i + place_ahead, ranks.size - 1)])

@@ -93,7 +93,7 @@ pub spec fn are_true<T: Exact, K: Plain + Ordered>(
     }
 }
 
-pub proof fn true_joined<T: Exact, K: Plain + Ordered>(
+pub proof fn true_appended<T: Exact, K: Plain + Ordered>(
   low_buckets: [Bucket<K>],
   low: [T],
   high_buckets: [Bucket<K>],

@@ -115,7 +115,7 @@ pub fn scatter<T: Plain>(
         routes.dividers.members(input[..edges[number + 1]], bucket, key),
       )
     } by {
-      routes.dividers.members_joined(
+      routes.dividers.members_appended(
         input[..edges[number]],
         input[edges[number]..edges[number + 1]],
         bucket,
@@ -219,7 +219,7 @@ fn add_stripe<T: Plain>(
   claim every bucket in 0..routes.groups.size {
     identical(
       gathered(entries, bucket),
-      gathered(old entries, bucket) + order.joined(stripe.lanes[bucket].pieces),
+      gathered(old entries, bucket) + order.flattened(stripe.lanes[bucket].pieces),
     )
   }
 

@@ -136,7 +136,7 @@ fn from_sample(sample: [Int], share: Size) -> Splitters {
   splitters
 }
 
-pub proof fn Splitters.members_joined<T: Exact>(
+pub proof fn Splitters.members_appended<T: Exact>(
   self,
   a: [T],
   b: [T],

@@ -6,7 +6,7 @@
 import parallel
 
 import ./copying { PageCopy, is_copy }
-import ./order { joined }
+import ./order { flattened }
 import ./pages { Piece, Place, contents_of }
 import ./schedule { Move }
 import ./trading { Step }

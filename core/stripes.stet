@@ -7,7 +7,7 @@
 part proofs/stripes
 
 import ./directory { Block, Directory, Lane }
-import ./order { joined }
+import ./order { flattened }
 import ./pages { Allocator, Room }
 import ./routes { Dominant, Routes }
 
@@ -76,7 +76,7 @@ pub spec fn has_members<T: Plain>(
   key: fn(T) -> Int,
 ) -> Bool {
   every bucket in 0..lanes.size {
-    identical(joined(lanes[bucket].pieces), routes.dividers.members(input, bucket, key))
+    identical(flattened(lanes[bucket].pieces), routes.dividers.members(input, bucket, key))
   }
 }
 
@@ -193,8 +193,8 @@ fn Scatter.scatter_batch(
     and @allocator.overflow_start == old @allocator.overflow_start
   claim every bucket in 0..routes.groups.size {
     identical(
-      joined(@lanes[bucket].pieces),
-      joined((old @lanes)[bucket].pieces)
+      flattened(@lanes[bucket].pieces),
+      flattened((old @lanes)[bucket].pieces)
         + routes.dividers.members(unread[..min(unread.size, batch_size)], bucket, key),
     )
   }
@@ -208,8 +208,8 @@ fn Scatter.scatter_batch(
 
   prove every bucket in 0..routes.groups.size {
     identical(
-      joined(@lanes[bucket].pieces) + routes.dividers.members(listed, bucket, key),
-      joined((old @lanes)[bucket].pieces) + routes.dividers.members(all, bucket, key),
+      flattened(@lanes[bucket].pieces) + routes.dividers.members(listed, bucket, key),
+      flattened((old @lanes)[bucket].pieces) + routes.dividers.members(all, bucket, key),
     )
   } by {
     if routes.dominant is some(dominant) { sifted_members(routes, dominant, all, bucket, key) }
@@ -298,7 +298,7 @@ simd fn Scatter.sift(
     @cursors[dominant.bucket].start += u32(used)
     @lanes = proof_only(extended(@lanes, dominant.bucket, added))
     proof wrote_at_cursor(self, free, opened, was_free, dominant.bucket, added, routes, layout)
-    proof order.with_key_joined(unread[..done], unread[done..stop], dominant.key, key)
+    proof order.with_key_appended(unread[..done], unread[done..stop], dominant.key, key)
     prove identical(unread[..stop], unread[..done] + unread[done..stop])
     done = stop
   }
@@ -367,16 +367,16 @@ simd fn Scatter.place(
     and @allocator.overflow_start == old @allocator.overflow_start
   claim every bucket in 0..routes.groups.size {
     identical(
-      joined(@lanes[bucket].pieces),
-      joined((old @lanes)[bucket].pieces) + routes.dividers.members(listed, bucket, key),
+      flattened(@lanes[bucket].pieces),
+      flattened((old @lanes)[bucket].pieces) + routes.dividers.members(listed, bucket, key),
     )
   }
 
   for i in 0..batch.size {
     invariant every bucket in 0..routes.groups.size {
       identical(
-        joined(@lanes[bucket].pieces),
-        joined((old @lanes)[bucket].pieces) + routes.dividers.members(listed[..i], bucket, key),
+        flattened(@lanes[bucket].pieces),
+        flattened((old @lanes)[bucket].pieces) + routes.dividers.members(listed[..i], bucket, key),
       )
     }
 
@@ -446,7 +446,7 @@ fn Scatter.finish(
   var counts = List<u32>()
   for bucket, cursor in @cursors {
     invariant counts.size == bucket
-      and every done in 0..bucket { counts[done] == joined(@lanes[done].pieces).size }
+      and every done in 0..bucket { counts[done] == flattened(@lanes[done].pieces).size }
 
     proof counted(self, records[..@allocator.overflow_start], bucket, routes, layout)
     block_count = Int(starts[bucket + 1] - starts[bucket])

@@ -99,7 +99,7 @@ pub proof fn outcomes_combine<T: Exact, K: Plain + Ordered>(
 
   (middle, end) = (bounds[count - 1], bounds[count])
   outcomes_combine(after, before, outcomes, count - 1, bounds, start, limit, key, part_count)
-  finished_join(
+  finished_appended(
     after[..middle],
     before[..middle],
     outcomes[..count - 1].flat_map(outcome => outcome.buckets),
@@ -113,7 +113,7 @@ pub proof fn outcomes_combine<T: Exact, K: Plain + Ordered>(
   )
 }
 
-proof fn finished_join<T: Exact, K: Plain + Ordered>(
+proof fn finished_appended<T: Exact, K: Plain + Ordered>(
   low: [T],
   old_low: [T],
   low_buckets: [Bucket<K>],
@@ -139,8 +139,8 @@ proof fn finished_join<T: Exact, K: Plain + Ordered>(
     part_count,
   )
 
-  order.sorted_joined(low, old_low, high, old_high, key)
+  order.sorted_appended(low, old_low, high, old_high, key)
 
   // The low half's keys are all below the high half's, so no key is in two buckets.
-  report.true_joined(low_buckets, low, high_buckets, high, start, key)
+  report.true_appended(low_buckets, low, high_buckets, high, start, key)
 }

@@ -80,9 +80,9 @@ spec fn is_stored<T: Exact>(piece: [T], start: Int, free: [T], overflow: [T], of
 spec fn Scatter.has_added(self, before: Scatter<T>, bucket: Int, added: [T]) -> Bool {
   @lanes.size == before.lanes.size and every other in 0..@lanes.size {
     if other == bucket {
-      identical(joined(@lanes[other].pieces), joined(before.lanes[other].pieces) + added)
+      identical(flattened(@lanes[other].pieces), flattened(before.lanes[other].pieces) + added)
     } else {
-      identical(joined(@lanes[other].pieces), joined(before.lanes[other].pieces))
+      identical(flattened(@lanes[other].pieces), flattened(before.lanes[other].pieces))
     }
   }
 }
@@ -194,7 +194,7 @@ proof fn opened_block<T: Plain>(
   claim are_stored(after.lanes, free, after.overflow, after.allocator.overflow_start)
 
   claim every other in 0..before.lanes.size {
-    identical(joined(after.lanes[other].pieces), joined(before.lanes[other].pieces))
+    identical(flattened(after.lanes[other].pieces), flattened(before.lanes[other].pieces))
   } by {
     prove identical(
       after.lanes[bucket].pieces[..before.lanes[bucket].pieces.size],
@@ -259,7 +259,7 @@ proof fn counted<T: Plain>(
   require state.is_sound(free, routes, layout), 0 <= bucket < state.cursors.size
 
   spec cursor = state.cursors[bucket]
-  claim joined(state.lanes[bucket].pieces).size
+  claim flattened(state.lanes[bucket].pieces).size
     == directory.addresses_of(state.blocks, bucket).size * block_size_of(bucket, routes, layout)
       - (cursor.end - cursor.start)
 

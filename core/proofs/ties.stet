@@ -51,7 +51,7 @@ proof fn sort_extends<T: Exact, n>(
   require is_sort_of(after[middle..end], before[middle..end], key)
   claim is_sort_of(after[..end], before[..end], key)
 
-  order.sorted_joined(
+  order.sorted_appended(
     after[..middle],
     before[..middle],
     after[middle..end],
