@@ -83,16 +83,6 @@ spec fn is_reserved<T: Plain>(pages: Store<T>, records: [T], start: Int, end: In
   0 <= start <= end <= records.size and every at in start..end { pages.is_output(at) }
 }
 
-// Whether every page that's needed can still be read or is known to be lost, and the index is true.
-spec fn is_ready<T: Plain>(
-  index: Index<T>,
-  pages: Store<T>,
-  records: [T],
-  key: fn(T) -> Int,
-) -> Bool {
-  pages.is_sound(records) and index.is_sound(pages.spare, key) and index.input.size == records.size
-}
-
 fn drain_in_place<T: Plain>(
   index: Index<T>,
   edit pages: Store<T>,
@@ -100,7 +90,7 @@ fn drain_in_place<T: Plain>(
   limit: Size,
   key: pure fn(T) -> Int,
 ) {
-  proved require is_ready(index, pages, records, key)
+  proved require index.describes(pages, records, key)
   claim every bucket in 0..index.routes.groups.size {
     is_written(bucket, index, pages, records, limit, key)
   }
@@ -386,7 +376,7 @@ fn write_groups<T: Plain>(
   limit: Size,
   key: pure fn(T) -> Int,
 ) {
-  proved require is_ready(index, pages, records, key),
+  proved require index.describes(pages, records, key),
     every wave in bucket_waves { wave.fits(index.bounds) }
   claim every bucket in 0..index.routes.groups.size {
     if covers(bucket_waves, bucket)
@@ -433,7 +423,7 @@ fn write_buckets<T: Plain>(
   limit: Size,
   key: pure fn(T) -> Int,
 ) {
-  proved require is_ready(index, pages, records, key), wave.fits(index.bounds)
+  proved require index.describes(pages, records, key), wave.fits(index.bounds)
   claim pages.is_sound(records) and pages.follows(old pages)
   claim (old pages).keeps_output(records, old records, wave.start, wave.start + wave.size)
   claim every bucket in wave.first..wave.end {
@@ -558,7 +548,7 @@ proof fn run_is_written<T: Plain>(
   limit: Int,
   key: fn(T) -> Int,
 ) {
-  require is_ready(index, pages, records, key),
+  require index.describes(pages, records, key),
     index.routes.is_dominant(bucket),
     run.is_sound(pages.spare, records.size)
   require run.bounds[0] == index.bounds[bucket],

@@ -13,7 +13,7 @@ import ./distribution { Settings }
 import ./order { are_bounds, is_cut }
 import ./parts { Part, agree, ascend_in }
 import ./report { Bucket, Report }
-import ./splitting { Outcome, Place, deepest, is_finished }
+import ./splitting { Outcome, Nesting, deepest, is_finished }
 import ./ties
 
 pub fn sort<T: Plain, n>(
@@ -27,7 +27,7 @@ pub fn sort<T: Plain, n>(
 
   // If all the keys are equal, any part will do.
   part = parts.first_differing(records, 0, key) else 0
-  outcome = split(edit records, part, Place { start: 0, depth: 0 }, settings, key) catch _ {
+  outcome = split(edit records, part, Nesting { start: 0, depth: 0 }, settings, key) catch _ {
     parts.too_deep()
   }
 
@@ -39,13 +39,13 @@ pub fn sort<T: Plain, n>(
 fn split<T: Plain, n>(
   edit records: [T],
   part: Part<n>,
-  place: Place,
+  nesting: Nesting,
   settings: Settings,
   key: pure fn(T) -> [Int; n],
 ) -> Outcome<[Int; n]> {
-  proved require agree(records, part, key), place.depth <= deepest * part
+  proved require agree(records, part, key), nesting.depth <= deepest * part
   claim if succeeds {
-    is_finished(records, old records, result.buckets, place.start, settings.limit, key, n)
+    is_finished(records, old records, result.buckets, nesting.start, settings.limit, key, n)
   }
 
   max_depth parts.max_count
@@ -53,24 +53,29 @@ fn split<T: Plain, n>(
   coarse = parts.sort_by_one(edit records, part, settings, key)
   bounds = coarse.buckets.map(bucket => Int(bucket.start)) + [records.size]
   spec divided = records
-  proof buckets_are_ready(records, coarse.buckets, bounds, part, settings.limit, key)
+  proof buckets_stand_alone(records, coarse.buckets, bounds, part, settings.limit, key)
 
   // The spare array has been freed by now, so those of the later parts don't add to it.
   // allow(deep-input): there is one level for each part of the key.
-  outcomes = finish_buckets(edit records, bounds, coarse.buckets, part, place, settings, key)
+  outcomes = finish_buckets(edit records, bounds, coarse.buckets, part, nesting, settings, key)
   var whole = splitting.combined(outcomes)
   whole.split_count += coarse.resplit_count
   proof splitting.outcomes_combine(
-    records, divided, outcomes, outcomes.size, bounds, place.start, settings.limit, key, n,
+    records, divided, outcomes, outcomes.size, bounds, nesting.start, settings.limit, key, n,
   )
-  prove is_finished(records, divided, whole.buckets, place.start, settings.limit, key, n)
-  proof unfold is_finished(records, divided, whole.buckets, place.start, settings.limit, key, n)
+  prove is_finished(records, divided, whole.buckets, nesting.start, settings.limit, key, n)
+  proof unfold is_finished(records, divided, whole.buckets, nesting.start, settings.limit, key, n)
   proof order.keeps_twice(records, divided, old records, key)
   whole
 }
 
 // Whether a bucket is in order of `part`, and is within the limit unless it agrees in that too.
-spec fn is_ready<T: Exact, n>(bucket: [T], part: Int, limit: Int, key: fn(T) -> [Int; n]) -> Bool {
+spec fn ascends_and_is_small_or_tied<T: Exact, n>(
+  bucket: [T],
+  part: Int,
+  limit: Int,
+  key: fn(T) -> [Int; n],
+) -> Bool {
   opaque
   bucket.size > 0
     and ascend_in(bucket, part, key)
@@ -82,15 +87,15 @@ fn finish_buckets<T: Plain, n>(
   bounds: [Int],
   coarse: [Bucket],
   part: Part<n>,
-  place: Place,
+  nesting: Nesting,
   settings: Settings,
   key: pure fn(T) -> [Int; n],
 ) -> List<Outcome<[Int; n]>> {
   require bounds.size == coarse.size + 1
   proved require are_bounds(bounds), bounds[coarse.size] <= records.size
-  proved require every bucket in coarse { place.depth + bucket.depth <= deepest * (part + 1) }
+  proved require every bucket in coarse { nesting.depth + bucket.depth <= deepest * (part + 1) }
   proved require every k in 0..coarse.size {
-    is_ready(records[bounds[k]..bounds[k + 1]], part, settings.limit, key)
+    ascends_and_is_small_or_tied(records[bounds[k]..bounds[k + 1]], part, settings.limit, key)
   }
 
   claim result.size == coarse.size
@@ -99,7 +104,7 @@ fn finish_buckets<T: Plain, n>(
       records[bounds[k]..bounds[k + 1]],
       (old records)[bounds[k]..bounds[k + 1]],
       result[k].buckets,
-      place.start + bounds[k],
+      nesting.start + bounds[k],
       settings.limit,
       key,
       n,
@@ -107,7 +112,11 @@ fn finish_buckets<T: Plain, n>(
   }
 
   parallel.map_parts(edit records, bounds, (number, edit bucket) => {
-    inner = Place { start: place.start + bounds[number], depth: place.depth + coarse[number].depth }
+    inner = Nesting {
+      start: nesting.start + bounds[number],
+      depth: nesting.depth + coarse[number].depth,
+    }
+
     finish_bucket(edit bucket, part, inner, settings, key)
   })
 }
@@ -116,18 +125,19 @@ fn finish_buckets<T: Plain, n>(
 fn finish_bucket<T: Plain, n>(
   edit bucket: [T],
   part: Part<n>,
-  place: Place,
+  nesting: Nesting,
   settings: Settings,
   key: pure fn(T) -> [Int; n],
 ) -> Outcome<[Int; n]> {
-  proved require is_ready(bucket, part, settings.limit, key), place.depth <= deepest * (part + 1)
-  claim is_finished(bucket, old bucket, result.buckets, place.start, settings.limit, key, n)
+  proved require ascends_and_is_small_or_tied(bucket, part, settings.limit, key),
+    nesting.depth <= deepest * (part + 1)
+  claim is_finished(bucket, old bucket, result.buckets, nesting.start, settings.limit, key, n)
 
   if bucket.size <= settings.limit {
     ties.sort(edit bucket, part, settings, key)
   } else if parts.first_differing(bucket, part + 1, key) is some(later) {
-    return split(edit bucket, later, place, settings, key) catch _ { parts.too_deep() }
+    return split(edit bucket, later, nesting, settings, key) catch _ { parts.too_deep() }
   }
 
-  Outcome { buckets: [place.bucket(bucket.size, key(bucket[0]), key(bucket[bucket.size - 1]))] }
+  Outcome { buckets: [nesting.bucket(bucket.size, key(bucket[0]), key(bucket[bucket.size - 1]))] }
 }

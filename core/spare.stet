@@ -50,10 +50,13 @@ pub spec fn finds_all<T: Plain>(
   }
 }
 
+// Whether every page that's needed can still be read or is known to be lost, and the index is true.
+pub spec fn Index.describes(self, store: Store<T>, records: [T], key: fn(T) -> Int) -> Bool {
+  store.is_sound(records) and @is_sound(store.spare, key) and @input.size == records.size
+}
+
 pub spec fn Spare.is_sound(self, records: [T], key: fn(T) -> Int) -> Bool {
-  @store.is_sound(records)
-    and @index.is_sound(@store.spare, key)
-    and @index.input.size == records.size
+  @index.describes(@store, records, key)
 }
 
 pub fn scatter<T: Plain>(

@@ -22,8 +22,8 @@ const max_bucket_count = 4096
 // The first split is by the sample alone, and each later one halves a range of at most 2^64 keys.
 pub const deepest = 65
 
-// Where some records are in the whole input, and how many splits they've been through.
-pub data Place { start: Size, depth: Size }
+// Where some records start in the whole input, and how many splits deep they are.
+pub data Nesting { start: Size, depth: Size }
 
 // Whether keys from `low` to `high` are as close as a bucket's have to be at this depth.
 spec fn are_close(low: Int, high: Int, depth: Int) -> Bool {
@@ -56,19 +56,19 @@ pub fn sort<T: Plain>(edit records: [T], settings: Settings, key: pure fn(T) -> 
   claim result.limit == settings.limit
 
   limit = settings.limit
-  place = Place { start: 0, depth: 0 }
+  nesting = Nesting { start: 0, depth: 0 }
   if records.is_empty() { return Report { buckets: [], limit, resplit_count: 0 } }
   if records.size <= limit {
     distribution.sort_whole(edit records, settings, key)
     range = range_of_sorted(records, key)
     return Report {
-      buckets: [place.bucket(records.size, range.low, range.high)],
+      buckets: [nesting.bucket(records.size, range.low, range.high)],
       limit,
       resplit_count: 0,
     }
   }
 
-  outcome = split(edit records, none, place, settings, key) catch _ { too_deep() }
+  outcome = split(edit records, none, nesting, settings, key) catch _ { too_deep() }
 
   // allow(slow-guard): it checks the size limit once for each bucket, and not for each record.
   Report { buckets: outcome.buckets, limit, resplit_count: outcome.split_count - 1 }
@@ -78,17 +78,17 @@ pub fn sort<T: Plain>(edit records: [T], settings: Settings, key: pure fn(T) -> 
 fn split<T: Plain>(
   edit records: [T],
   range: Range?,
-  place: Place,
+  nesting: Nesting,
   settings: Settings,
   key: pure fn(T) -> Int,
 ) -> Outcome {
-  proved require place.depth < deepest
+  proved require nesting.depth < deepest
   proved require if range is some(known) {
     known.low < known.high
       and is_within(records, known.low, known.high, key)
-      and are_close(known.low, known.high, place.depth)
+      and are_close(known.low, known.high, nesting.depth)
   } else {
-    place.depth == 0
+    nesting.depth == 0
   }
 
   claim if succeeds {
@@ -96,7 +96,7 @@ fn split<T: Plain>(
       records,
       old records,
       result.buckets,
-      place.start,
+      nesting.start,
       settings.limit,
       key,
       part_count: 1,
@@ -120,10 +120,10 @@ fn split<T: Plain>(
     bound_is_cut(divided, bounds, k, dividers, settings.limit, key)
   }
 
-  inner = Place { start: place.start, depth: place.depth + 1 }
+  inner = Nesting { start: nesting.start, depth: nesting.depth + 1 }
   proof if range is some(known) {
     order.keeps_within(records, old records, known.low, known.high, key)
-    halves_are_narrow(records, bounds, dividers, known, place.depth, settings.limit, key)
+    halves_are_narrow(records, bounds, dividers, known, nesting.depth, settings.limit, key)
   }
 
   sorted = List.filled_by(
@@ -141,7 +141,7 @@ fn split<T: Plain>(
     parts,
     parts.size,
     bounds,
-    place.start,
+    nesting.start,
     settings.limit,
     key,
     1,
@@ -151,7 +151,7 @@ fn split<T: Plain>(
 }
 
 // Whether a bucket is sorted or over the limit, and its keys are as close as its depth demands.
-spec fn is_ready<T: Exact>(
+spec fn is_narrow_and_sorted_or_large<T: Exact>(
   bucket: [T],
   is_sorted: Bool,
   depth: Int,
@@ -173,14 +173,20 @@ fn finish_buckets<T: Plain>(
   edit records: [T],
   bounds: [Int],
   sorted: [Bool],
-  place: Place,
+  nesting: Nesting,
   settings: Settings,
   key: pure fn(T) -> Int,
 ) -> List<Outcome> {
   require bounds.size == sorted.size + 1
   proved require are_bounds(bounds), bounds[sorted.size] <= records.size
   proved require every k in 0..sorted.size {
-    is_ready(records[bounds[k]..bounds[k + 1]], sorted[k], place.depth, settings.limit, key)
+    is_narrow_and_sorted_or_large(
+      records[bounds[k]..bounds[k + 1]],
+      sorted[k],
+      nesting.depth,
+      settings.limit,
+      key,
+    )
   }
 
   claim result.size == sorted.size
@@ -189,7 +195,7 @@ fn finish_buckets<T: Plain>(
       records[bounds[k]..bounds[k + 1]],
       (old records)[bounds[k]..bounds[k + 1]],
       result[k].buckets,
-      place.start + bounds[k],
+      nesting.start + bounds[k],
       settings.limit,
       key,
       part_count: 1,
@@ -201,7 +207,7 @@ fn finish_buckets<T: Plain>(
     finish_bucket(
       edit bucket,
       sorted[number],
-      Place { start: place.start + bounds[number], depth: place.depth },
+      Nesting { start: nesting.start + bounds[number], depth: nesting.depth },
       settings,
       key,
     )
@@ -212,16 +218,18 @@ fn finish_buckets<T: Plain>(
 fn finish_bucket<T: Plain>(
   edit bucket: [T],
   is_sorted: Bool,
-  place: Place,
+  nesting: Nesting,
   settings: Settings,
   key: pure fn(T) -> Int,
 ) -> Outcome {
-  proved require is_ready(bucket, is_sorted, place.depth, settings.limit, key)
+  proved require is_narrow_and_sorted_or_large(
+    bucket, is_sorted, nesting.depth, settings.limit, key,
+  )
   claim is_finished(
     bucket,
     old bucket,
     result.buckets,
-    place.start,
+    nesting.start,
     settings.limit,
     key,
     part_count: 1,
@@ -230,10 +238,10 @@ fn finish_bucket<T: Plain>(
   if bucket.is_empty() { return Outcome {} }
   range = if is_sorted { range_of_sorted(bucket, key) } else { keys.range_of(bucket, key) }
   if must_split(bucket.size, range, settings.limit) {
-    return split(edit bucket, range, place, settings, key) catch _ { too_deep() }
+    return split(edit bucket, range, nesting, settings, key) catch _ { too_deep() }
   }
 
-  Outcome { buckets: [place.bucket(bucket.size, range.low, range.high)] }
+  Outcome { buckets: [nesting.bucket(bucket.size, range.low, range.high)] }
 }
 
 // `split` is proved to be called only at depths that its `max_depth` allows.
@@ -268,6 +276,6 @@ fn bucket_count(record_count: Size, limit: Size) -> Size {
   min(record_count.ceil_div(min(limit.ceil_div(2), preferred_bucket_size)), max_bucket_count)
 }
 
-pub fn Place.bucket<K: Plain + Ordered>(self, size: Size, low: K, high: K) -> Bucket<K> {
+pub fn Nesting.bucket<K: Plain + Ordered>(self, size: Size, low: K, high: K) -> Bucket<K> {
   Bucket { start: @start, size, low, high, depth: @depth }
 }

@@ -26,7 +26,7 @@ pub spec fn is_sort_of<T: Exact, n>(after: [T], before: [T], key: fn(T) -> [Int;
 }
 
 // This is `ascend_in`, kept closed so that the parallel loop's proof doesn't search inside it.
-spec fn is_ready<T: Exact, n>(records: [T], part: Int, key: fn(T) -> [Int; n]) -> Bool {
+spec fn is_in_part_order<T: Exact, n>(records: [T], part: Int, key: fn(T) -> [Int; n]) -> Bool {
   opaque
   ascend_in(records, part, key)
 }
@@ -45,9 +45,9 @@ internal fn sort<T: Plain, n>(
   if records.size <= stretch_size { return sort_here(edit records, part, settings, key) }
   bounds = stretch_bounds(records, part, key)
   prove every k in 0..bounds.size - 1 {
-    is_ready(records[bounds[k]..bounds[k + 1]], part, key)
+    is_in_part_order(records[bounds[k]..bounds[k + 1]], part, key)
   } by {
-    stretch_is_ready(records, bounds[k], bounds[k + 1], part, key)
+    stretch_is_in_part_order(records, bounds[k], bounds[k + 1], part, key)
   }
 
   sort_stretches(edit records, bounds, part, settings, key)
@@ -63,7 +63,7 @@ fn sort_stretches<T: Plain, n>(
 ) {
   proved require are_bounds(bounds), bounds[bounds.size - 1] <= records.size
   proved require every k in 0..bounds.size - 1 {
-    is_ready(records[bounds[k]..bounds[k + 1]], part, key)
+    is_in_part_order(records[bounds[k]..bounds[k + 1]], part, key)
   }
 
   claim every k in 0..bounds.size - 1 {
@@ -115,7 +115,7 @@ fn sort_here<T: Plain, n>(
   settings: Settings,
   key: pure fn(T) -> [Int; n],
 ) {
-  proved require is_ready(records, part, key)
+  proved require is_in_part_order(records, part, key)
   claim is_sort_of(records, old records, key)
 
   spec given = records

@@ -192,7 +192,7 @@ type Task {
 }
 
 // Whether the steps can be taken on these parts of the list, which are still as they were.
-spec fn Task.is_ready<T: Exact>(
+spec fn Task.can_take<T: Exact>(
   self,
   steps: [Step],
   target: [T],
@@ -214,7 +214,7 @@ fn Task.run<T: Plain>(
   lists: [List<T>],
   before: ProofOnly<List<T>>,
 ) {
-  claim if @is_ready(steps, old target, old source, before) {
+  claim if @can_take(steps, old target, old source, before) {
     every step in steps {
       step.is_done(target, @target_start, source, @source_start, before, lists)
     }
@@ -254,8 +254,8 @@ fn Task.run_here<T: Plain>(
   lists: [List<T>],
   before: ProofOnly<List<T>>,
 ) {
-  spec is_ready = @is_ready(steps, old target, old source, before)
-  claim if is_ready {
+  spec can_take_all = @can_take(steps, old target, old source, before)
+  claim if can_take_all {
     every step in steps {
       step.is_done(target, @target_start, source, @source_start, before, lists)
     }
@@ -270,7 +270,7 @@ fn Task.run_here<T: Plain>(
       identical(source[at], (old source)[at]) or is_source(steps[..number], @source_start + at)
     }
 
-    invariant if is_ready {
+    invariant if can_take_all {
       every at in 0..target.size {
         identical(target[at], (old target)[at])
           or (number > 0 and @target_start + at < steps[number - 1].target + steps[number - 1].size)

@@ -2,7 +2,7 @@
 
 part of refining
 
-proof fn buckets_are_ready<T: Exact, n>(
+proof fn buckets_stand_alone<T: Exact, n>(
   records: [T],
   buckets: [Bucket],
   bounds: [Int],
@@ -18,7 +18,7 @@ proof fn buckets_are_ready<T: Exact, n>(
   claim are_bounds(bounds) and bounds[0] == 0
   claim every k in 0..buckets.size { is_cut(records, bounds[k], key) }
   claim every k in 0..buckets.size {
-    is_ready(records[bounds[k]..bounds[k + 1]], part, limit, key)
+    ascends_and_is_small_or_tied(records[bounds[k]..bounds[k + 1]], part, limit, key)
   }
 
   prove every k, bucket in buckets { bounds[k + 1] == bounds[k] + bucket.size }
@@ -30,9 +30,9 @@ proof fn buckets_are_ready<T: Exact, n>(
   }
 
   prove every k in 0..buckets.size {
-    is_ready(records[bounds[k]..bounds[k + 1]], part, limit, key)
+    ascends_and_is_small_or_tied(records[bounds[k]..bounds[k + 1]], part, limit, key)
   } by {
-    bucket_is_ready(records, bounds[k], bounds[k + 1], part, limit, key)
+    bucket_is_small_or_tied(records, bounds[k], bounds[k + 1], part, limit, key)
   }
 }
 
@@ -43,7 +43,7 @@ proof fn bounds_rise(bounds: [Int]) {
   claim are_bounds(bounds)
 }
 
-proof fn bucket_is_ready<T: Exact, n>(
+proof fn bucket_is_small_or_tied<T: Exact, n>(
   records: [T],
   start: Int,
   end: Int,
@@ -53,5 +53,5 @@ proof fn bucket_is_ready<T: Exact, n>(
 ) {
   require ascend_in(records, part, key), 0 <= start < end <= records.size
   require end - start <= limit or key(records[start])[part] == key(records[end - 1])[part]
-  claim is_ready(records[start..end], part, limit, key)
+  claim ascends_and_is_small_or_tied(records[start..end], part, limit, key)
 }

@@ -87,7 +87,7 @@ proof fn stretches_combine<T: Exact, n>(
   }
 }
 
-proof fn stretch_is_ready<T: Exact, n>(
+proof fn stretch_is_in_part_order<T: Exact, n>(
   records: [T],
   start: Int,
   end: Int,
@@ -95,5 +95,5 @@ proof fn stretch_is_ready<T: Exact, n>(
   key: fn(T) -> [Int; n],
 ) {
   require ascend_in(records, part, key), 0 <= start <= end <= records.size
-  claim is_ready(records[start..end], part, key)
+  claim is_in_part_order(records[start..end], part, key)
 }
