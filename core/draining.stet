@@ -43,15 +43,15 @@ internal fn drain<T: Plain>(
     )
   }
 
-  Spare { index, store: first_pages } = take scattered
-  var pages = take first_pages
+  Spare { index, store: first_store } = take scattered
+  var store = take first_store
   if index.layout.is_in_place() {
-    drain_in_place(index, edit pages, edit records, limit, key)
+    drain_in_place(index, edit store, edit records, limit, key)
   } else {
     write_buckets(
       Wave.new(0, index.routes.groups.size, index.bounds),
       index,
-      edit pages,
+      edit store,
       edit records,
       limit,
       key,
@@ -63,13 +63,13 @@ internal fn drain<T: Plain>(
 spec fn is_written<T: Plain>(
   bucket: Int,
   index: Index<T>,
-  pages: Store<T>,
+  store: Store<T>,
   records: [T],
   limit: Int,
   key: fn(T) -> Int,
 ) -> Bool {
   0 <= bucket < index.bounds.size - 1
-    and is_reserved(pages, records, index.bounds[bucket], index.bounds[bucket + 1])
+    and is_reserved(store, records, index.bounds[bucket], index.bounds[bucket + 1])
     and (index.bounds[bucket] == index.bounds[bucket + 1]
       or is_filled(
         records[index.bounds[bucket]..index.bounds[bucket + 1]],
@@ -79,34 +79,34 @@ spec fn is_written<T: Plain>(
       ))
 }
 
-spec fn is_reserved<T: Plain>(pages: Store<T>, records: [T], start: Int, end: Int) -> Bool {
-  0 <= start <= end <= records.size and every at in start..end { pages.is_output(at) }
+spec fn is_reserved<T: Plain>(store: Store<T>, records: [T], start: Int, end: Int) -> Bool {
+  0 <= start <= end <= records.size and every at in start..end { store.is_output(at) }
 }
 
 fn drain_in_place<T: Plain>(
   index: Index<T>,
-  edit pages: Store<T>,
+  edit store: Store<T>,
   edit records: [T],
   limit: Size,
   key: pure fn(T) -> Int,
 ) {
-  proved require index.describes(pages, records, key)
+  proved require index.describes(store, records, key)
   claim every bucket in 0..index.routes.groups.size {
-    is_written(bucket, index, pages, records, limit, key)
+    is_written(bucket, index, store, records, limit, key)
   }
 
-  run = dominant_run(index, pages, key)
-  center = run.center(pages)
-  step = max(records.size / index.layout.wave_count / pages.page_size, 1)
+  run = dominant_run(index, store, key)
+  center = run.center(store)
+  step = max(records.size / index.layout.wave_count / store.page_size, 1)
   var page_waves = waves.of_pages(run.bounds, step)
   var bucket_waves = waves.of_groups(index.routes, index.bounds)
   waves.sort_outward(edit page_waves, center)
   waves.sort_outward(edit bucket_waves, center)
 
-  var board = board_for(page_waves, bucket_waves, run, index, pages)
-  write_run(run, page_waves, index.entries.size, edit board, edit pages, edit records)
+  var board = board_for(page_waves, bucket_waves, run, index, store)
+  write_run(run, page_waves, index.entries.size, edit board, edit store, edit records)
   proof if index.routes.dominant is some(dominant) {
-    run_is_written(dominant.bucket, run, index, pages, records, limit, key)
+    run_is_written(dominant.bucket, run, index, store, records, limit, key)
   }
 
   write_groups(
@@ -114,7 +114,7 @@ fn drain_in_place<T: Plain>(
     page_waves.size,
     index,
     edit board,
-    edit pages,
+    edit store,
     edit records,
     limit,
     key,
@@ -132,20 +132,20 @@ spec fn Run.is_sound<T: Exact>(self, spare: [T], record_count: Int) -> Bool {
 }
 
 // It's empty if no key is dominant.
-fn dominant_run<T: Plain>(index: Index<T>, pages: Store<T>, _key: pure fn(T) -> Int) -> Run {
-  proved require index.is_sound(pages.spare, _key)
-  claim result.is_sound(pages.spare, index.input.size)
+fn dominant_run<T: Plain>(index: Index<T>, store: Store<T>, _key: pure fn(T) -> Int) -> Run {
+  proved require index.is_sound(store.spare, _key)
+  claim result.is_sound(store.spare, index.input.size)
   claim if index.routes.dominant is some(dominant) {
     result.bounds[0] == index.bounds[dominant.bucket]
       and identical(
-        flattened(contents_of(result.pieces, pages.spare)),
+        flattened(contents_of(result.pieces, store.spare)),
         gathered(index.entries, dominant.bucket),
       )
   }
 
   dominant = index.routes.dominant else return Run { pieces: [], bounds: [0] }
-  pieces = pieces_of(dominant.bucket, index, pages)
-  spec contents = contents_of(pieces, pages.spare)
+  pieces = pieces_of(dominant.bucket, index, store)
+  spec contents = contents_of(pieces, store.spare)
   var bounds: List<Int> = [index.bounds[dominant.bucket]]
   for k, piece in pieces {
     invariant bounds[k] == bounds[0] + flattened(contents[..k]).size
@@ -156,27 +156,27 @@ fn dominant_run<T: Plain>(index: Index<T>, pages: Store<T>, _key: pure fn(T) -> 
   Run { pieces, bounds }
 }
 
-fn pieces_of<T: Plain>(bucket: Size, index: Index<T>, pages: Store<T>) -> List<Piece> {
+fn pieces_of<T: Plain>(bucket: Size, index: Index<T>, store: Store<T>) -> List<Piece> {
   proved require bucket < index.routes.groups.size,
-    spare.finds_all(index.entries, pages.spare, index.routes, index.layout)
-  claim identical(flattened(contents_of(result, pages.spare)), gathered(index.entries, bucket))
-  claim every piece in result { piece.contents(pages.spare).size == piece.size }
+    spare.finds_all(index.entries, store.spare, index.routes, index.layout)
+  claim identical(flattened(contents_of(result, store.spare)), gathered(index.entries, bucket))
+  claim every piece in result { piece.contents(store.spare).size == piece.size }
 
   catalog.pieces_of(
     index.entries,
     bucket,
     index.layout.block_size_for(bucket, index.routes),
-    pages.spare,
+    store.spare,
   )
 }
 
 // The dominant key's records close up toward this place from both sides. If its waves spread out
 // from here, each one's pages are still further out, and none of them is moved twice.
-fn Run.center<T: Plain>(self, pages: Store<T>) -> Size {
+fn Run.center<T: Plain>(self, store: Store<T>) -> Size {
   var center = @bounds[0]
   for k, piece in @pieces {
     start = @bounds[k]
-    if pages.place_of(piece) is :slot(slot) and slot * pages.page_size <= start { center = start }
+    if store.place_of(piece) is :slot(slot) and slot * store.page_size <= start { center = start }
   }
 
   center
@@ -188,7 +188,7 @@ fn board_for<T: Plain>(
   bucket_waves: [Wave],
   run: Run,
   index: Index<T>,
-  pages: Store<T>,
+  store: Store<T>,
 ) -> Board {
   var wave_of_group = List<Size>.filled(index.routes.groups.size, 0)
   for number, wave in bucket_waves {
@@ -197,17 +197,17 @@ fn board_for<T: Plain>(
 
   var planned = List.filled_by(index.page_groups.size, number => {
     group = index.page_groups[number] else return schedule.Page { slot: none, wave: 0 }
-    schedule.Page { slot: pages.places[number].slot_number(), wave: wave_of_group[group] }
+    schedule.Page { slot: store.places[number].slot_number(), wave: wave_of_group[group] }
   })
 
   for number, wave in page_waves {
     for piece in run.pieces[wave.first..wave.end] {
-      planned[piece.address / pages.page_size].wave = number
+      planned[piece.address / store.page_size].wave = number
     }
   }
 
-  spans = (page_waves + bucket_waves).map(wave => wave.span(pages.page_size, pages.slot_count()))
-  Board.new(spans, planned, pages.slot_count())
+  spans = (page_waves + bucket_waves).map(wave => wave.span(store.page_size, store.slot_count()))
+  Board.new(spans, planned, store.slot_count())
 }
 
 // Moves the pages that are in a wave's way.
@@ -215,19 +215,19 @@ fn clear<T: Plain>(
   wave: Wave,
   number: Size,
   edit board: Board,
-  edit pages: Store<T>,
+  edit store: Store<T>,
   edit records: [T],
 ) {
-  proved require pages.is_sound(records)
-  claim pages.is_sound(records)
-    and pages.follows(old pages)
-    and (old pages).keeps_output(records, old records, 0, 0)
+  proved require store.is_sound(records)
+  claim store.is_sound(records)
+    and store.follows(old store)
+    and (old store).keeps_output(records, old records, 0, 0)
 
-  span = wave.span(pages.page_size, pages.slot_count())
-  pages.make_moves(
+  span = wave.span(store.page_size, store.slot_count())
+  store.make_moves(
     edit records,
-    span.first * pages.page_size,
-    span.end * pages.page_size,
+    span.first * store.page_size,
+    span.end * store.page_size,
     board.clear(number),
   )
 }
@@ -237,20 +237,20 @@ fn release<T: Plain>(
   number: Size,
   stripe_count: Size,
   edit board: Board,
-  edit pages: Store<T>,
+  edit store: Store<T>,
   records: [T],
 ) {
-  proved require pages.is_sound(records)
-  claim pages.is_sound(records) and pages.follows(old pages)
+  proved require store.is_sound(records)
+  claim store.is_sound(records) and store.follows(old store)
 
-  for page in board.finish(number) { pages.release(page, stripe_count, records) }
+  for page in board.finish(number) { store.release(page, stripe_count, records) }
 }
 
-spec fn Run.is_written<T: Plain>(self, k: Int, pages: Store<T>, records: [T]) -> Bool {
+spec fn Run.is_written<T: Plain>(self, k: Int, store: Store<T>, records: [T]) -> Bool {
   0 <= k < @pieces.size
     and k + 1 < @bounds.size
-    and is_reserved(pages, records, @bounds[k], @bounds[k + 1])
-    and identical(records[@bounds[k]..@bounds[k + 1]], @pieces[k].contents(pages.spare))
+    and is_reserved(store, records, @bounds[k], @bounds[k + 1])
+    and identical(records[@bounds[k]..@bounds[k + 1]], @pieces[k].contents(store.spare))
 }
 
 fn write_run<T: Plain>(
@@ -258,22 +258,22 @@ fn write_run<T: Plain>(
   page_waves: [Wave],
   stripe_count: Size,
   edit board: Board,
-  edit pages: Store<T>,
+  edit store: Store<T>,
   edit records: [T],
 ) {
-  proved require pages.is_sound(records),
-    run.is_sound(pages.spare, records.size),
+  proved require store.is_sound(records),
+    run.is_sound(store.spare, records.size),
     every wave in page_waves { wave.fits(run.bounds) }
-  claim pages.is_sound(records) and pages.follows(old pages)
+  claim store.is_sound(records) and store.follows(old store)
   claim every k in 0..run.pieces.size {
-    if covers(page_waves, k) { run.is_written(k, pages, records) }
+    if covers(page_waves, k) { run.is_written(k, store, records) }
   }
 
   for number, wave in page_waves {
-    invariant pages.is_sound(records) and pages.follows(old pages)
+    invariant store.is_sound(records) and store.follows(old store)
 
-    write_pages(wave, number, run, edit board, edit pages, edit records)
-    release(number, stripe_count, edit board, edit pages, records)
+    write_pages(wave, number, run, edit board, edit store, edit records)
+    release(number, stripe_count, edit board, edit store, records)
   }
 }
 
@@ -283,24 +283,24 @@ fn write_pages<T: Plain>(
   number: Size,
   run: Run,
   edit board: Board,
-  edit pages: Store<T>,
+  edit store: Store<T>,
   edit records: [T],
 ) {
-  proved require pages.is_sound(records),
-    run.is_sound(pages.spare, records.size),
+  proved require store.is_sound(records),
+    run.is_sound(store.spare, records.size),
     wave.fits(run.bounds)
-  claim pages.is_sound(records) and pages.follows(old pages)
-  claim (old pages).keeps_output(records, old records, wave.start, wave.start + wave.size)
-  claim every k in wave.first..wave.end { run.is_written(k, pages, records) }
+  claim store.is_sound(records) and store.follows(old store)
+  claim (old store).keeps_output(records, old records, wave.start, wave.start + wave.size)
+  claim every k in wave.first..wave.end { run.is_written(k, store, records) }
 
   (pieces, bounds) = (run.pieces[wave.first..wave.end], run.bounds[wave.first..wave.end + 1])
-  plan = trading.plan(pieces.map(piece => pages.place_of(piece)), bounds, pages.page_size)
-  if plan is some(steps) { note_trades(steps, pieces, pages.page_size, edit board) }
-  clear(wave, number, edit board, edit pages, edit records)
+  plan = trading.plan(pieces.map(piece => store.place_of(piece)), bounds, store.page_size)
+  if plan is some(steps) { note_trades(steps, pieces, store.page_size, edit board) }
+  clear(wave, number, edit board, edit store, edit records)
   if plan is some(steps) {
-    pages.trade(edit records, pieces, steps)
+    store.trade(edit records, pieces, steps)
   } else {
-    copy_pieces(pieces, bounds, edit pages, edit records)
+    copy_pieces(pieces, bounds, edit store, edit records)
   }
 }
 
@@ -315,54 +315,54 @@ fn note_trades(steps: [trading.Step], pieces: [Piece], page_size: Size, edit boa
 }
 
 // Copies each piece to its place between `bounds`.
-fn copy_pieces<T: Plain>(pieces: [Piece], bounds: [Int], edit pages: Store<T>, edit records: [T]) {
+fn copy_pieces<T: Plain>(pieces: [Piece], bounds: [Int], edit store: Store<T>, edit records: [T]) {
   require bounds.size == pieces.size + 1
-  proved require pages.is_sound(records), are_bounds(bounds), bounds[pieces.size] <= records.size
+  proved require store.is_sound(records), are_bounds(bounds), bounds[pieces.size] <= records.size
   proved require every k in 0..pieces.size {
     bounds[k + 1] - bounds[k] == pieces[k].size
-      and pieces[k].contents(pages.spare).size == pieces[k].size
+      and pieces[k].contents(store.spare).size == pieces[k].size
   }
 
-  claim pages.is_sound(records)
-    and pages.follows(old pages)
-    and (old pages).keeps_output(records, old records, bounds[0], bounds[pieces.size])
-  claim every at in bounds[0]..bounds[pieces.size] { pages.is_output(at) }
+  claim store.is_sound(records)
+    and store.follows(old store)
+    and (old store).keeps_output(records, old records, bounds[0], bounds[pieces.size])
+  claim every at in bounds[0]..bounds[pieces.size] { store.is_output(at) }
   claim every k in 0..pieces.size {
-    is_copy(records, bounds[k], pieces[k].contents(pages.spare), 0, pieces[k].size)
+    is_copy(records, bounds[k], pieces[k].contents(store.spare), 0, pieces[k].size)
   }
 
   (start, end) = (bounds[0], bounds[pieces.size])
   if start == end { return }
-  pages.reserve_output(start, end, records)
-  spec contents = contents_of(pieces, pages.spare)
+  store.reserve_output(start, end, records)
+  spec contents = contents_of(pieces, store.spare)
   proof order.flattened_at_bounds(contents, bounds)
-  proof pages.may_read(records, Surroundings {
+  proof store.may_read(records, Surroundings {
     before: records[..start],
     after: records[end..],
     after_start: end,
   })
 
-  flatten_pages(pieces, pages, records[..start], edit records[start..end], records[end..])
+  flatten_pages(pieces, store, records[..start], edit records[start..end], records[end..])
 }
 
 fn flatten_pages<T: Plain>(
   pieces: [Piece],
-  pages: Store<T>,
+  store: Store<T>,
   before: [T],
   edit target: [T],
   after: [T],
 ) {
-  proved require pages.is_readable(Surroundings {
+  proved require store.is_readable(Surroundings {
     before,
     after,
     after_start: before.size + target.size,
   })
 
-  proved require flattened(contents_of(pieces, pages.spare)).size == target.size
-  claim identical(target, flattened(contents_of(pieces, pages.spare)))
+  proved require flattened(contents_of(pieces, store.spare)).size == target.size
+  claim identical(target, flattened(contents_of(pieces, store.spare)))
 
   source = Surroundings { before, after, after_start: before.size + target.size }
-  copying.flatten_pages(pages.read(pieces, source), edit target)
+  copying.flatten_pages(store.read(pieces, source), edit target)
 }
 
 // Writes the waves of buckets, which the board numbers from `first_number`.
@@ -371,37 +371,37 @@ fn write_groups<T: Plain>(
   first_number: Size,
   index: Index<T>,
   edit board: Board,
-  edit pages: Store<T>,
+  edit store: Store<T>,
   edit records: [T],
   limit: Size,
   key: pure fn(T) -> Int,
 ) {
-  proved require index.describes(pages, records, key),
+  proved require index.describes(store, records, key),
     every wave in bucket_waves { wave.fits(index.bounds) }
   claim every bucket in 0..index.routes.groups.size {
     if covers(bucket_waves, bucket)
-        or is_written(bucket, index, old pages, old records, limit, key) {
-      is_written(bucket, index, pages, records, limit, key)
+        or is_written(bucket, index, old store, old records, limit, key) {
+      is_written(bucket, index, store, records, limit, key)
     }
   }
 
   for number, wave in bucket_waves {
-    invariant pages.is_sound(records) and pages.follows(old pages)
+    invariant store.is_sound(records) and store.follows(old store)
 
-    spec (was, had) = (pages, records)
-    clear(wave, first_number + number, edit board, edit pages, edit records)
-    write_buckets(wave, index, edit pages, edit records, limit, key)
-    release(first_number + number, index.entries.size, edit board, edit pages, records)
+    spec (was, had) = (store, records)
+    clear(wave, first_number + number, edit board, edit store, edit records)
+    write_buckets(wave, index, edit store, edit records, limit, key)
+    release(first_number + number, index.entries.size, edit board, edit store, records)
     prove every bucket in 0..index.routes.groups.size {
       if covers(bucket_waves[..number + 1], bucket)
-          or is_written(bucket, index, old pages, old records, limit, key) {
-        is_written(bucket, index, pages, records, limit, key)
+          or is_written(bucket, index, old store, old records, limit, key) {
+        is_written(bucket, index, store, records, limit, key)
       }
     } by {
       if bucket < wave.first or bucket >= wave.end {
         prove is_written(bucket, index, was, had, limit, key)
         still_reserved(
-          pages,
+          store,
           was,
           records,
           had,
@@ -418,22 +418,22 @@ fn write_groups<T: Plain>(
 fn write_buckets<T: Plain>(
   wave: Wave,
   index: Index<T>,
-  edit pages: Store<T>,
+  edit store: Store<T>,
   edit records: [T],
   limit: Size,
   key: pure fn(T) -> Int,
 ) {
-  proved require index.describes(pages, records, key), wave.fits(index.bounds)
-  claim pages.is_sound(records) and pages.follows(old pages)
-  claim (old pages).keeps_output(records, old records, wave.start, wave.start + wave.size)
+  proved require index.describes(store, records, key), wave.fits(index.bounds)
+  claim store.is_sound(records) and store.follows(old store)
+  claim (old store).keeps_output(records, old records, wave.start, wave.start + wave.size)
   claim every bucket in wave.first..wave.end {
-    is_written(bucket, index, pages, records, limit, key)
+    is_written(bucket, index, store, records, limit, key)
   }
 
   (start, end) = (wave.start, wave.start + wave.size)
   if start == end { return }
-  pages.reserve_output(start, end, records)
-  proof pages.may_read(records, Surroundings {
+  store.reserve_output(start, end, records)
+  proof store.may_read(records, Surroundings {
     before: records[..start],
     after: records[end..],
     after_start: end,
@@ -442,7 +442,7 @@ fn write_buckets<T: Plain>(
   fill_all(
     wave,
     index,
-    pages,
+    store,
     records[..start],
     edit records[start..end],
     records[end..],
@@ -455,20 +455,20 @@ fn write_buckets<T: Plain>(
 fn fill_all<T: Plain>(
   wave: Wave,
   index: Index<T>,
-  pages: Store<T>,
+  store: Store<T>,
   before: [T],
   edit target: [T],
   after: [T],
   limit: Size,
   key: pure fn(T) -> Int,
 ) {
-  proved require pages.is_readable(Surroundings {
+  proved require store.is_readable(Surroundings {
     before,
     after,
     after_start: before.size + target.size,
   })
 
-  proved require index.is_sound(pages.spare, key), wave.fits(index.bounds), target.size == wave.size
+  proved require index.is_sound(store.spare, key), wave.fits(index.bounds), target.size == wave.size
   claim every bucket in wave.first..wave.end {
     is_filled(
       target[index.bounds[bucket] - wave.start..index.bounds[bucket + 1] - wave.start],
@@ -490,20 +490,20 @@ fn fill_all<T: Plain>(
       )
     }
 
-    fill(wave.first + number, index, pages, source, edit place, limit, key)
+    fill(wave.first + number, index, store, source, edit place, limit, key)
   })
 }
 
 fn fill<T: Plain>(
   bucket: Size,
   index: Index<T>,
-  pages: Store<T>,
+  store: Store<T>,
   source: Surroundings<T>,
   edit place: [T],
   limit: Size,
   key: pure fn(T) -> Int,
 ) {
-  proved require pages.is_readable(source), index.is_sound(pages.spare, key)
+  proved require store.is_readable(source), index.is_sound(store.spare, key)
   proved require bucket < index.routes.groups.size
     and place.size == gathered(index.entries, bucket).size
   claim is_filled(place, gathered(index.entries, bucket), limit, key)
@@ -511,7 +511,7 @@ fn fill<T: Plain>(
   if place.is_empty() { return }
   dividers = index.routes.dividers
   proof dividers.members_belong(index.input, bucket, key)
-  pieces = pages.read(pieces_of(bucket, index, pages), source)
+  pieces = store.read(pieces_of(bucket, index, store), source)
   if bucket == index.routes.dominant?.bucket { return copying.flatten_pages(pieces, edit place) }
   if place.size > limit or dividers.only_key(bucket) is not none {
     return copying.flatten(pieces, edit place)
@@ -523,7 +523,7 @@ fn fill<T: Plain>(
 
 // Output that's been written stays as it is, and where no page can move.
 proof fn still_reserved<T: Plain>(
-  pages: Store<T>,
+  store: Store<T>,
   was: Store<T>,
   records: [T],
   had: [T],
@@ -532,43 +532,43 @@ proof fn still_reserved<T: Plain>(
   changed_start: Int,
   changed_end: Int,
 ) {
-  require pages.follows(was),
+  require store.follows(was),
     is_reserved(was, had, start, end),
     was.keeps_output(records, had, changed_start, changed_end)
   require end <= changed_start or changed_end <= start
-  claim is_reserved(pages, records, start, end) and identical(records[start..end], had[start..end])
+  claim is_reserved(store, records, start, end) and identical(records[start..end], had[start..end])
 }
 
 proof fn run_is_written<T: Plain>(
   bucket: Int,
   run: Run,
   index: Index<T>,
-  pages: Store<T>,
+  store: Store<T>,
   records: [T],
   limit: Int,
   key: fn(T) -> Int,
 ) {
-  require index.describes(pages, records, key),
+  require index.describes(store, records, key),
     index.routes.is_dominant(bucket),
-    run.is_sound(pages.spare, records.size)
+    run.is_sound(store.spare, records.size)
   require run.bounds[0] == index.bounds[bucket],
-    identical(flattened(contents_of(run.pieces, pages.spare)), gathered(index.entries, bucket))
-  require every k in 0..run.pieces.size { run.is_written(k, pages, records) }
-  claim is_written(bucket, index, pages, records, limit, key)
+    identical(flattened(contents_of(run.pieces, store.spare)), gathered(index.entries, bucket))
+  require every k in 0..run.pieces.size { run.is_written(k, store, records) }
+  claim is_written(bucket, index, store, records, limit, key)
 
-  run_so_far(run, pages, records, run.pieces.size)
+  run_so_far(run, store, records, run.pieces.size)
   index.routes.dividers.members_belong(index.input, bucket, key)
 }
 
-proof fn run_so_far<T: Plain>(run: Run, pages: Store<T>, records: [T], count: Int) {
-  require run.is_sound(pages.spare, records.size), 0 <= count <= run.pieces.size
-  require every k in 0..run.pieces.size { run.is_written(k, pages, records) }
-  claim is_reserved(pages, records, run.bounds[0], run.bounds[count])
+proof fn run_so_far<T: Plain>(run: Run, store: Store<T>, records: [T], count: Int) {
+  require run.is_sound(store.spare, records.size), 0 <= count <= run.pieces.size
+  require every k in 0..run.pieces.size { run.is_written(k, store, records) }
+  claim is_reserved(store, records, run.bounds[0], run.bounds[count])
   claim identical(
     records[run.bounds[0]..run.bounds[count]],
-    flattened(contents_of(run.pieces, pages.spare)[..count]),
+    flattened(contents_of(run.pieces, store.spare)[..count]),
   )
   decreases count
 
-  if count > 0 { run_so_far(run, pages, records, count - 1) }
+  if count > 0 { run_so_far(run, store, records, count - 1) }
 }

@@ -24,13 +24,13 @@ pub data Index<T: Plain> {
   input: ProofOnly<List<T>>,
 }
 
-// Whether it says where each bucket's records are in `pages`, and where they go in the output.
-pub spec fn Index.is_sound(self, pages: [T], key: fn(T) -> Int) -> Bool {
+// Whether it says where each bucket's records are in `spare`, and where they go in the output.
+pub spec fn Index.is_sound(self, spare: [T], key: fn(T) -> Int) -> Bool {
   @bounds.size == @routes.groups.size + 1
     and are_bounds(@bounds)
     and @bounds[0] == 0
     and @bounds[@bounds.size - 1] == @input.size
-    and finds_all(@entries, pages, @routes, @layout)
+    and finds_all(@entries, spare, @routes, @layout)
     and every bucket in 0..@routes.groups.size {
       identical(gathered(@entries, bucket), @routes.dividers.members(@input, bucket, key))
         and @bounds[bucket + 1] - @bounds[bucket] == gathered(@entries, bucket).size
@@ -39,13 +39,13 @@ pub spec fn Index.is_sound(self, pages: [T], key: fn(T) -> Int) -> Bool {
 
 pub spec fn finds_all<T: Plain>(
   entries: [Entry<T>],
-  pages: [T],
+  spare: [T],
   routes: Routes,
   layout: Layout,
 ) -> Bool {
   every bucket in 0..routes.groups.size {
     every entry in entries {
-      entry.finds(bucket, stripes.block_size_of(bucket, routes, layout), pages)
+      entry.finds(bucket, stripes.block_size_of(bucket, routes, layout), spare)
     }
   }
 }
@@ -75,14 +75,14 @@ pub fn scatter<T: Plain>(
   edges = stripe_edges(records.size, layout)
   scattered = scatter_stripes(edit records, edges, routes, layout, key)
 
-  var pages = Store<T>.new(layout.page_size, records)
+  var store = Store<T>.new(layout.page_size, records)
   var entries = List<Entry<T>>()
   var page_groups = List<Size?>()
   spec all = scattered
   for number, stripe in take scattered {
-    invariant pages.is_sound(records)
-      and pages.page_size == layout.page_size
-      and finds_all(entries, pages.spare, routes, layout)
+    invariant store.is_sound(records)
+      and store.page_size == layout.page_size
+      and finds_all(entries, store.spare, routes, layout)
     invariant every bucket in 0..routes.groups.size {
       identical(
         gathered(entries, bucket),
@@ -103,7 +103,7 @@ pub fn scatter<T: Plain>(
     spec was = entries
     page_groups.extend(stripe.page_groups)
     add_stripe(
-      edit pages,
+      edit store,
       edit entries,
       stripe,
       records,
@@ -132,9 +132,9 @@ pub fn scatter<T: Plain>(
   }
 
   prove identical(input[..edges[edges.size - 1]], input)
-  bounds = bucket_bounds(entries, routes, layout, pages.spare)
+  bounds = bucket_bounds(entries, routes, layout, store.spare)
   proof routes.dividers.all_are_members(input, bounds, routes.groups.size, key)
-  Spare { index: Index { layout, routes, entries, page_groups, bounds, input }, store: pages }
+  Spare { index: Index { layout, routes, entries, page_groups, bounds, input }, store }
 }
 
 // Returns where each stripe starts, and then where the last one ends.
@@ -201,7 +201,7 @@ fn scatter_stripes<T: Plain>(
 }
 
 fn add_stripe<T: Plain>(
-  edit pages: Store<T>,
+  edit store: Store<T>,
   edit entries: List<Entry<T>>,
   take stripe: Stripe<T>,
   records: [T],
@@ -210,15 +210,15 @@ fn add_stripe<T: Plain>(
   routes: Routes,
   layout: Layout,
 ) {
-  proved require pages.is_sound(records),
-    pages.page_size == layout.page_size,
-    finds_all(entries, pages.spare, routes, layout)
+  proved require store.is_sound(records),
+    store.page_size == layout.page_size,
+    finds_all(entries, store.spare, routes, layout)
   proved require start <= end <= records.size
     and stripe.is_sound(records[start..end], routes, layout)
   proved require start / layout.page_size * layout.page_size == start
-  claim pages.is_sound(records)
-    and pages.page_size == layout.page_size
-    and finds_all(entries, pages.spare, routes, layout)
+  claim store.is_sound(records)
+    and store.page_size == layout.page_size
+    and finds_all(entries, store.spare, routes, layout)
   claim every bucket in 0..routes.groups.size {
     identical(
       gathered(entries, bucket),
@@ -227,8 +227,8 @@ fn add_stripe<T: Plain>(
   }
 
   Stripe { slot_count, overflow, page_groups, directory, lanes } = take stripe
-  entry = Entry { directory, start: pages.size(), lanes }
-  pages.add(records, start / layout.page_size, slot_count, page_groups.size, overflow)
+  entry = Entry { directory, start: store.size(), lanes }
+  store.add(records, start / layout.page_size, slot_count, page_groups.size, overflow)
 
   entries.push(entry)
 }
@@ -237,9 +237,9 @@ fn bucket_bounds<T: Plain>(
   entries: [Entry<T>],
   routes: Routes,
   layout: Layout,
-  pages: ProofOnly<List<T>>,
+  spare: ProofOnly<List<T>>,
 ) -> List<Int> {
-  proved require finds_all(entries, pages, routes, layout)
+  proved require finds_all(entries, spare, routes, layout)
   claim result.size == routes.groups.size + 1 and are_bounds(result) and result[0] == 0
   claim every bucket in 0..routes.groups.size {
     result[bucket + 1] - result[bucket] == gathered(entries, bucket).size
@@ -250,7 +250,7 @@ fn bucket_bounds<T: Plain>(
     invariant bounds.size == bucket + 1 and are_bounds(bounds) and bounds[0] == 0
 
     spec size = stripes.block_size_of(bucket, routes, layout)
-    bounds.push(bounds[bucket] + catalog.count(entries, bucket, proof_only(size), pages))
+    bounds.push(bounds[bucket] + catalog.count(entries, bucket, proof_only(size), spare))
   }
 
   bounds
