@@ -104,7 +104,7 @@ fn drain_in_place<T: Plain>(
   waves.sort_outward(edit bucket_waves, center)
 
   var board = board_for(page_waves, bucket_waves, run, index, store)
-  write_run(run, page_waves, index.entries.size, edit board, edit store, edit records)
+  write_run(run, page_waves, edit board, edit store, edit records)
   proof if index.routes.dominant is some(dominant) {
     run_is_written(dominant.bucket, run, index, store, records, limit, key)
   }
@@ -232,18 +232,12 @@ fn clear<T: Plain>(
   )
 }
 
-// Frees the pages that a wave has used. The stripes' overflows hold other waves' pages too.
-fn release<T: Plain>(
-  number: Size,
-  stripe_count: Size,
-  edit board: Board,
-  edit store: Store<T>,
-  records: [T],
-) {
+// Frees the pages that a wave has used.
+fn release<T: Plain>(number: Size, edit board: Board, edit store: Store<T>, records: [T]) {
   proved require store.is_sound(records)
   claim store.is_sound(records) and store.follows(old store)
 
-  for page in board.finish(number) { store.release(page, stripe_count, records) }
+  for page in board.finish(number) { store.release(page, records) }
 }
 
 spec fn Run.is_written<T: Plain>(self, k: Int, store: Store<T>, records: [T]) -> Bool {
@@ -256,7 +250,6 @@ spec fn Run.is_written<T: Plain>(self, k: Int, store: Store<T>, records: [T]) ->
 fn write_run<T: Plain>(
   run: Run,
   page_waves: [Wave],
-  stripe_count: Size,
   edit board: Board,
   edit store: Store<T>,
   edit records: [T],
@@ -273,7 +266,7 @@ fn write_run<T: Plain>(
     invariant store.is_sound(records) and store.follows(old store)
 
     write_pages(wave, number, run, edit board, edit store, edit records)
-    release(number, stripe_count, edit board, edit store, records)
+    release(number, edit board, edit store, records)
   }
 }
 
@@ -391,7 +384,7 @@ fn write_groups<T: Plain>(
     spec (was, had) = (store, records)
     clear(wave, first_number + number, edit board, edit store, edit records)
     write_buckets(wave, index, edit store, edit records, limit, key)
-    release(first_number + number, index.entries.size, edit board, edit store, records)
+    release(first_number + number, edit board, edit store, records)
     prove every bucket in 0..index.routes.groups.size {
       if covers(bucket_waves[..number + 1], bucket)
           or is_written(bucket, index, old store, old records, limit, key) {

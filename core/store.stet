@@ -19,6 +19,8 @@ pub type Store<T: Plain> {
   slots: List<Holding>,
   // Where the pages outside the input are: each stripe's overflow, or one page that was moved out.
   lists: List<List<T>> = [],
+  // How many of those are overflows, which come first.
+  overflow_count: Size = 0,
   // What all the pages hold, laid end to end.
   pub readonly spare: ProofOnly<List<T>> = proof_only([]),
 } where page_size > 0, page_size.is_power_of_two()
@@ -129,6 +131,7 @@ internal fn Store.add(
   (first_page, list) = (@places.size, @lists.size)
   @spare = proof_only(@spare + records[start..end] + overflow)
   @lists.push(overflow)
+  @overflow_count = @lists.size
   for number in 0..page_count {
     invariant @places.size == first_page + number and @slots.size == old @slots.size
 
@@ -293,12 +296,12 @@ fn Store.move_out(edit self, leaving: [Arrival], records: [T]) {
   for k, page in leaving { @places[page.page] = :outside(list: first + k, start: 0) }
 }
 
-// Frees the memory of a page that's been used, unless that's in one of the first `kept` lists.
-internal fn Store.release(edit self, page: Size, kept: Size, _records: [T]) {
+// Frees the memory of a page that's been used, unless it shares an overflow with other pages.
+internal fn Store.release(edit self, page: Size, _records: [T]) {
   proved require @is_sound(_records)
   claim @is_sound(_records) and @follows(old self)
 
-  if @places[page] is :outside(list, _) and list >= kept { @lists[list] = [] }
+  if @places[page] is :outside(list, _) and list >= @overflow_count { @lists[list] = [] }
 }
 
 // Writes the pieces to the output by the steps of a plan, which moves the pages in their way.
