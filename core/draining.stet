@@ -324,38 +324,10 @@ fn copy_pieces<T: Plain>(pieces: [Piece], bounds: [Int], edit store: Store<T>, e
     is_copy(records, bounds[k], pieces[k].contents(store.spare), 0, pieces[k].size)
   }
 
-  (start, end) = (bounds[0], bounds[pieces.size])
-  if start == end { return }
-  store.reserve_output(start, end, records)
-  spec contents = contents_of(pieces, store.spare)
-  proof order.flattened_at_bounds(contents, bounds)
-  proof store.may_read(records, Surroundings {
-    before: records[..start],
-    after: records[end..],
-    after_start: end,
+  proof order.flattened_at_bounds(contents_of(pieces, store.spare), bounds)
+  store.write(edit records, bounds[0], bounds[pieces.size], (reader, source, edit target) => {
+    copying.flatten_pages(reader.read(pieces, source), edit target)
   })
-
-  flatten_pages(pieces, store, records[..start], edit records[start..end], records[end..])
-}
-
-fn flatten_pages<T: Plain>(
-  pieces: [Piece],
-  store: Store<T>,
-  before: [T],
-  edit target: [T],
-  after: [T],
-) {
-  proved require store.is_readable(Surroundings {
-    before,
-    after,
-    after_start: before.size + target.size,
-  })
-
-  proved require flattened(contents_of(pieces, store.spare)).size == target.size
-  claim identical(target, flattened(contents_of(pieces, store.spare)))
-
-  source = Surroundings { before, after, after_start: before.size + target.size }
-  copying.flatten_pages(store.read(pieces, source), edit target)
 }
 
 // Writes the waves of buckets, which the board numbers from `first_number`.
@@ -423,25 +395,9 @@ fn write_buckets<T: Plain>(
     is_written(bucket, index, store, records, limit, key)
   }
 
-  (start, end) = (wave.start, wave.start + wave.size)
-  if start == end { return }
-  store.reserve_output(start, end, records)
-  proof store.may_read(records, Surroundings {
-    before: records[..start],
-    after: records[end..],
-    after_start: end,
+  store.write(edit records, wave.start, wave.start + wave.size, (reader, source, edit target) => {
+    fill_all(wave, index, reader, source, edit target, limit, key)
   })
-
-  fill_all(
-    wave,
-    index,
-    store,
-    records[..start],
-    edit records[start..end],
-    records[end..],
-    limit,
-    key,
-  )
 }
 
 // Fills a wave's buckets, each on a thread of its own.
@@ -449,18 +405,12 @@ fn fill_all<T: Plain>(
   wave: Wave,
   index: Index<T>,
   store: Store<T>,
-  before: [T],
+  source: Surroundings<T>,
   edit target: [T],
-  after: [T],
   limit: Size,
   key: pure fn(T) -> Int,
 ) {
-  proved require store.is_readable(Surroundings {
-    before,
-    after,
-    after_start: before.size + target.size,
-  })
-
+  proved require store.is_readable(source)
   proved require index.is_sound(store.spare, key), wave.fits(index.bounds), target.size == wave.size
   claim every bucket in wave.first..wave.end {
     is_filled(
@@ -471,7 +421,6 @@ fn fill_all<T: Plain>(
     )
   }
 
-  source = Surroundings { before, after, after_start: before.size + target.size }
   bounds = index.bounds[wave.first..wave.end + 1].map(bound => bound - wave.start)
   parallel.parts(edit target, bounds, (number, edit place) => {
     invariant target.size == wave.size and every bucket in wave.first..wave.first + number {

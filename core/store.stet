@@ -98,6 +98,14 @@ pub spec fn Store.is_readable(self, source: Surroundings<T>) -> Bool {
   }
 }
 
+spec fn Store.is_readable_around(self, records: [T], start: Size, end: Size) -> Bool {
+  start <= end <= records.size and @is_readable(Surroundings {
+    before: records[..start],
+    after: records[end..],
+    after_start: end,
+  })
+}
+
 pub fn Store.new(page_size: Size, records: [T]) -> Store<T> {
   require page_size > 0, page_size.is_power_of_two()
   claim result.is_sound(records) and result.page_size == page_size and result.spare.size == 0
@@ -189,8 +197,33 @@ inline fn Store.confirm(self, page: Size, slot: Size) {
   }
 }
 
+// Sets aside the output from `start` to `end`, and has `fill` write it. That gets the store and the
+// rest of the list too, to read its pages from.
+internal inline fn Store.write(
+  edit self,
+  edit records: [T],
+  start: Size,
+  end: Size,
+  fill: fn(Store<T>, Surroundings<T>, edit [T]),
+) {
+  if start == end { return }
+  @reserve_output(start, end, records)
+  @lend(records[..start], edit records[start..end], records[end..], fill)
+}
+
+// The compiler sees that the three parts don't overlap only if each is an argument of its own.
+inline fn Store.lend(
+  self,
+  before: [T],
+  edit target: [T],
+  after: [T],
+  fill: fn(Store<T>, Surroundings<T>, edit [T]),
+) {
+  fill(self, Surroundings { before, after, after_start: before.size + target.size }, edit target)
+}
+
 // Sets aside the slots that overlap some of the output. Any page that's still in one is lost.
-internal fn Store.reserve_output(edit self, start: Size, end: Size, _records: [T]) {
+fn Store.reserve_output(edit self, start: Size, end: Size, _records: [T]) {
   require start <= end
   proved require @is_sound(_records)
   claim @is_sound(_records) and @follows(old self)
@@ -200,10 +233,12 @@ internal fn Store.reserve_output(edit self, start: Size, end: Size, _records: [T
   }
 
   claim identical(@places, old @places) and identical(@lists, old @lists)
+  claim if start < end <= _records.size { @is_readable_around(_records, start, end) }
 
   if start == end { return }
   (first, last) = (start / @page_size, (end - 1) / @page_size)
   for slot in first..min(last + 1, @slots.size) { @slots[slot] = :output }
+  proof if end <= _records.size { @may_read(_records, start, end) }
 }
 
 // Moves pages out of the slots between `start` and `end`.
@@ -424,22 +459,17 @@ proof fn Store.is_unharmed(self, after: [T], before: [T]) {
 }
 
 // No page is in the output, so each is on one side of it.
-pub proof fn Store.may_read(self, records: [T], source: Surroundings<T>) {
-  require @is_sound(records), source.before.size < source.after_start <= records.size
-  require identical(source.before, records[..source.before.size]),
-    identical(source.after, records[source.after_start..])
-  require every at in source.before.size..source.after_start { @is_output(at) }
-  claim @is_readable(source)
+proof fn Store.may_read(self, records: [T], start: Size, end: Size) {
+  require @is_sound(records), start < end <= records.size
+  require every at in start..end { @is_output(at) }
+  claim @is_readable_around(records, start, end)
 
   prove every slot in 0..@slots.size {
     if @slots[slot] is :page(_) {
-      slot * @page_size >= source.after_start
-        or slot * @page_size + @page_size <= source.before.size
+      slot * @page_size >= end or slot * @page_size + @page_size <= start
     }
   } by {
-    at = max(slot * @page_size, source.before.size)
-    if at < source.after_start and at < slot * @page_size + @page_size {
-      slot_of(at, slot, @page_size)
-    }
+    at = max(slot * @page_size, start)
+    if at < end and at < slot * @page_size + @page_size { slot_of(at, slot, @page_size) }
   }
 }
