@@ -3,6 +3,7 @@
 part proofs/distribution
 
 import ./draining
+import ./filling
 import ./order { are_bounds, ascends, keeps }
 import ./radix
 import ./routes { Dominant, Routes }

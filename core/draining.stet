@@ -3,27 +3,20 @@
 // It goes in waves, each of which first moves the pages that are in its way, and then gathers its
 // records on all threads. In place, the dominant key's records are written before any others.
 
-import parallel
-
 import ./catalog { gathered }
+import ./clearing
 import ./copying { is_copy }
-import ./keys
-import ./order { are_bounds, ascends, flattened, keeps }
+import ./filling { is_filled, is_written }
+import ./order { are_bounds, flattened }
 import ./pages { Piece, contents_of }
-import ./radix
 import ./schedule { Board }
 import ./spare { Index, Spare }
-import ./store { Store, Surroundings }
+import ./store { Store }
 import ./trading
 import ./waves { Wave, covers }
 
 // The dominant key's pages in order, and where each goes in the output and the last one ends.
 type Run { pieces: List<Piece>, bounds: List<Int> }
-
-// Whether a bucket has its own records, which are sorted unless there are too many.
-pub spec fn is_filled<T: Exact>(bucket: [T], members: [T], limit: Int, key: fn(T) -> Int) -> Bool {
-  keeps(bucket, members, key) and (bucket.size > limit or ascends(bucket, key))
-}
 
 // Writes every bucket to its place. One that's over the limit is left in its first order.
 internal fn drain<T: Plain>(
@@ -48,7 +41,7 @@ internal fn drain<T: Plain>(
   if index.layout.is_in_place() {
     drain_in_place(index, edit store, edit records, limit, key)
   } else {
-    write_buckets(
+    filling.write_buckets(
       Wave.new(0, index.routes.groups.size, index.bounds),
       index,
       edit store,
@@ -57,30 +50,6 @@ internal fn drain<T: Plain>(
       key,
     )
   }
-}
-
-// Whether a bucket is in its place, where no page can move.
-spec fn is_written<T: Plain>(
-  bucket: Int,
-  index: Index<T>,
-  store: Store<T>,
-  records: [T],
-  limit: Int,
-  key: fn(T) -> Int,
-) -> Bool {
-  0 <= bucket < index.bounds.size - 1
-    and is_reserved(store, records, index.bounds[bucket], index.bounds[bucket + 1])
-    and (index.bounds[bucket] == index.bounds[bucket + 1]
-      or is_filled(
-        records[index.bounds[bucket]..index.bounds[bucket + 1]],
-        gathered(index.entries, bucket),
-        limit,
-        key,
-      ))
-}
-
-spec fn is_reserved<T: Plain>(store: Store<T>, records: [T], start: Int, end: Int) -> Bool {
-  0 <= start <= end <= records.size and every at in start..end { store.is_output(at) }
 }
 
 fn drain_in_place<T: Plain>(
@@ -109,7 +78,7 @@ fn drain_in_place<T: Plain>(
     run_is_written(dominant.bucket, run, index, store, records, limit, key)
   }
 
-  write_groups(
+  filling.write_groups(
     bucket_waves,
     page_waves.size,
     index,
@@ -144,7 +113,7 @@ fn dominant_run<T: Plain>(index: Index<T>, store: Store<T>, _key: pure fn(T) -> 
   }
 
   dominant = index.routes.dominant else return Run { pieces: [], bounds: [0] }
-  pieces = pieces_of(dominant.bucket, index, store)
+  pieces = index.pieces_of(dominant.bucket, store)
   spec contents = contents_of(pieces, store.spare)
   var bounds: List<Int> = [index.bounds[dominant.bucket]]
   for k, piece in pieces {
@@ -154,20 +123,6 @@ fn dominant_run<T: Plain>(index: Index<T>, store: Store<T>, _key: pure fn(T) -> 
   }
 
   Run { pieces, bounds }
-}
-
-fn pieces_of<T: Plain>(bucket: Size, index: Index<T>, store: Store<T>) -> List<Piece> {
-  proved require bucket < index.routes.groups.size,
-    spare.finds_all(index.entries, store.spare, index.routes, index.layout)
-  claim identical(flattened(contents_of(result, store.spare)), gathered(index.entries, bucket))
-  claim every piece in result { piece.contents(store.spare).size == piece.size }
-
-  catalog.pieces_of(
-    index.entries,
-    bucket,
-    index.layout.block_size_for(bucket, index.routes),
-    store.spare,
-  )
 }
 
 // The dominant key's records close up toward this place from both sides. If its waves spread out
@@ -210,40 +165,10 @@ fn board_for<T: Plain>(
   Board.new(spans, planned, store.slot_count())
 }
 
-// Moves the pages that are in a wave's way.
-fn clear<T: Plain>(
-  wave: Wave,
-  number: Size,
-  edit board: Board,
-  edit store: Store<T>,
-  edit records: [T],
-) {
-  proved require store.is_sound(records)
-  claim store.is_sound(records)
-    and store.follows(old store)
-    and (old store).keeps_output(records, old records, 0, 0)
-
-  span = wave.span(store.page_size, store.slot_count())
-  store.make_moves(
-    edit records,
-    span.first * store.page_size,
-    span.end * store.page_size,
-    board.clear(number),
-  )
-}
-
-// Frees the pages that a wave has used.
-fn release<T: Plain>(number: Size, edit board: Board, edit store: Store<T>, records: [T]) {
-  proved require store.is_sound(records)
-  claim store.is_sound(records) and store.follows(old store)
-
-  for page in board.finish(number) { store.release(page, records) }
-}
-
 spec fn Run.is_written<T: Plain>(self, k: Int, store: Store<T>, records: [T]) -> Bool {
   0 <= k < @pieces.size
     and k + 1 < @bounds.size
-    and is_reserved(store, records, @bounds[k], @bounds[k + 1])
+    and store.is_reserved(records, @bounds[k], @bounds[k + 1])
     and identical(records[@bounds[k]..@bounds[k + 1]], @pieces[k].contents(store.spare))
 }
 
@@ -266,7 +191,7 @@ fn write_run<T: Plain>(
     invariant store.is_sound(records) and store.follows(old store)
 
     write_pages(wave, number, run, edit board, edit store, edit records)
-    release(number, edit board, edit store, records)
+    clearing.release(number, edit board, edit store, records)
   }
 }
 
@@ -289,7 +214,7 @@ fn write_pages<T: Plain>(
   (pieces, bounds) = (run.pieces[wave.first..wave.end], run.bounds[wave.first..wave.end + 1])
   plan = trading.plan(pieces.map(piece => store.place_of(piece)), bounds, store.page_size)
   if plan is some(steps) { note_trades(steps, pieces, store.page_size, edit board) }
-  clear(wave, number, edit board, edit store, edit records)
+  clearing.clear(wave, number, edit board, edit store, edit records)
   if plan is some(steps) {
     store.trade(edit records, pieces, steps)
   } else {
@@ -330,157 +255,6 @@ fn copy_pieces<T: Plain>(pieces: [Piece], bounds: [Int], edit store: Store<T>, e
   })
 }
 
-// Writes the waves of buckets, which the board numbers from `first_number`.
-fn write_groups<T: Plain>(
-  bucket_waves: [Wave],
-  first_number: Size,
-  index: Index<T>,
-  edit board: Board,
-  edit store: Store<T>,
-  edit records: [T],
-  limit: Size,
-  key: pure fn(T) -> Int,
-) {
-  proved require index.describes(store, records, key),
-    every wave in bucket_waves { wave.fits(index.bounds) }
-  claim every bucket in 0..index.routes.groups.size {
-    if covers(bucket_waves, bucket)
-        or is_written(bucket, index, old store, old records, limit, key) {
-      is_written(bucket, index, store, records, limit, key)
-    }
-  }
-
-  for number, wave in bucket_waves {
-    invariant store.is_sound(records) and store.follows(old store)
-
-    spec (was, had) = (store, records)
-    clear(wave, first_number + number, edit board, edit store, edit records)
-    write_buckets(wave, index, edit store, edit records, limit, key)
-    release(first_number + number, edit board, edit store, records)
-    prove every bucket in 0..index.routes.groups.size {
-      if covers(bucket_waves[..number + 1], bucket)
-          or is_written(bucket, index, old store, old records, limit, key) {
-        is_written(bucket, index, store, records, limit, key)
-      }
-    } by {
-      if bucket < wave.first or bucket >= wave.end {
-        prove is_written(bucket, index, was, had, limit, key)
-        still_reserved(
-          store,
-          was,
-          records,
-          had,
-          index.bounds[bucket],
-          index.bounds[bucket + 1],
-          wave.start,
-          wave.start + wave.size,
-        )
-      }
-    }
-  }
-}
-
-fn write_buckets<T: Plain>(
-  wave: Wave,
-  index: Index<T>,
-  edit store: Store<T>,
-  edit records: [T],
-  limit: Size,
-  key: pure fn(T) -> Int,
-) {
-  proved require index.describes(store, records, key), wave.fits(index.bounds)
-  claim store.is_sound(records) and store.follows(old store)
-  claim (old store).keeps_output(records, old records, wave.start, wave.start + wave.size)
-  claim every bucket in wave.first..wave.end {
-    is_written(bucket, index, store, records, limit, key)
-  }
-
-  store.write(edit records, wave.start, wave.start + wave.size, (reader, source, edit target) => {
-    fill_all(wave, index, reader, source, edit target, limit, key)
-  })
-}
-
-// Fills a wave's buckets, each on a thread of its own.
-fn fill_all<T: Plain>(
-  wave: Wave,
-  index: Index<T>,
-  store: Store<T>,
-  source: Surroundings<T>,
-  edit target: [T],
-  limit: Size,
-  key: pure fn(T) -> Int,
-) {
-  proved require store.is_readable(source)
-  proved require index.is_sound(store.spare, key), wave.fits(index.bounds), target.size == wave.size
-  claim every bucket in wave.first..wave.end {
-    is_filled(
-      target[index.bounds[bucket] - wave.start..index.bounds[bucket + 1] - wave.start],
-      gathered(index.entries, bucket),
-      limit,
-      key,
-    )
-  }
-
-  bounds = index.bounds[wave.first..wave.end + 1].map(bound => bound - wave.start)
-  parallel.parts(edit target, bounds, (number, edit place) => {
-    invariant target.size == wave.size and every bucket in wave.first..wave.first + number {
-      is_filled(
-        target[index.bounds[bucket] - wave.start..index.bounds[bucket + 1] - wave.start],
-        gathered(index.entries, bucket),
-        limit,
-        key,
-      )
-    }
-
-    fill(wave.first + number, index, store, source, edit place, limit, key)
-  })
-}
-
-fn fill<T: Plain>(
-  bucket: Size,
-  index: Index<T>,
-  store: Store<T>,
-  source: Surroundings<T>,
-  edit place: [T],
-  limit: Size,
-  key: pure fn(T) -> Int,
-) {
-  proved require store.is_readable(source), index.is_sound(store.spare, key)
-  proved require bucket < index.routes.groups.size
-    and place.size == gathered(index.entries, bucket).size
-  claim is_filled(place, gathered(index.entries, bucket), limit, key)
-
-  if place.is_empty() { return }
-  dividers = index.routes.dividers
-  proof dividers.members_belong(index.input, bucket, key)
-  pieces = store.read(pieces_of(bucket, index, store), source)
-  if bucket == index.routes.dominant?.bucket { return copying.flatten_pages(pieces, edit place) }
-  if place.size > limit or dividers.only_key(bucket) is not none {
-    return copying.flatten(pieces, edit place)
-  }
-
-  range = dividers.between(bucket) else keys.range_of_pieces(pieces, key)
-  radix.sort(pieces, edit place, range, key)
-}
-
-// Output that's been written stays as it is, and where no page can move.
-proof fn still_reserved<T: Plain>(
-  store: Store<T>,
-  was: Store<T>,
-  records: [T],
-  had: [T],
-  start: Int,
-  end: Int,
-  changed_start: Int,
-  changed_end: Int,
-) {
-  require store.follows(was),
-    is_reserved(was, had, start, end),
-    was.keeps_output(records, had, changed_start, changed_end)
-  require end <= changed_start or changed_end <= start
-  claim is_reserved(store, records, start, end) and identical(records[start..end], had[start..end])
-}
-
 proof fn run_is_written<T: Plain>(
   bucket: Int,
   run: Run,
@@ -505,7 +279,7 @@ proof fn run_is_written<T: Plain>(
 proof fn run_so_far<T: Plain>(run: Run, store: Store<T>, records: [T], count: Int) {
   require run.is_sound(store.spare, records.size), 0 <= count <= run.pieces.size
   require every k in 0..run.pieces.size { run.is_written(k, store, records) }
-  claim is_reserved(store, records, run.bounds[0], run.bounds[count])
+  claim store.is_reserved(records, run.bounds[0], run.bounds[count])
   claim identical(
     records[run.bounds[0]..run.bounds[count]],
     flattened(contents_of(run.pieces, store.spare)[..count]),

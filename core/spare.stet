@@ -6,7 +6,8 @@
 import parallel
 
 import ./catalog { Entry, gathered }
-import ./order { are_bounds }
+import ./order { are_bounds, flattened }
+import ./pages { Piece, contents_of }
 import ./routes { Routes }
 import ./store { Store }
 import ./stripes { Layout, Stripe }
@@ -37,7 +38,7 @@ pub spec fn Index.is_sound(self, spare: [T], key: fn(T) -> Int) -> Bool {
     }
 }
 
-pub spec fn finds_all<T: Plain>(
+spec fn finds_all<T: Plain>(
   entries: [Entry<T>],
   spare: [T],
   routes: Routes,
@@ -57,6 +58,15 @@ pub spec fn Index.describes(self, store: Store<T>, records: [T], key: fn(T) -> I
 
 pub spec fn Spare.is_sound(self, records: [T], key: fn(T) -> Int) -> Bool {
   @index.describes(@store, records, key)
+}
+
+// Returns the pieces that hold a bucket's records, in order.
+internal fn Index.pieces_of(self, bucket: Size, store: Store<T>) -> List<Piece> {
+  proved require bucket < @routes.groups.size, finds_all(@entries, store.spare, @routes, @layout)
+  claim identical(flattened(contents_of(result, store.spare)), gathered(@entries, bucket))
+  claim every piece in result { piece.contents(store.spare).size == piece.size }
+
+  catalog.pieces_of(@entries, bucket, @layout.block_size_for(bucket, @routes), store.spare)
 }
 
 pub fn scatter<T: Plain>(
@@ -222,7 +232,7 @@ fn add_stripe<T: Plain>(
   claim every bucket in 0..routes.groups.size {
     identical(
       gathered(entries, bucket),
-      gathered(old entries, bucket) + order.flattened(stripe.lanes[bucket].pieces),
+      gathered(old entries, bucket) + flattened(stripe.lanes[bucket].pieces),
     )
   }
 

@@ -64,6 +64,11 @@ pub spec fn Store.is_output(self, at: Int) -> Bool {
   at >= 0 and (at / @page_size >= @slots.size or @slots[at / @page_size] is :output)
 }
 
+// The same, for all the places from `start` up to `end`.
+pub spec fn Store.is_reserved(self, records: [T], start: Int, end: Int) -> Bool {
+  0 <= start <= end <= records.size and every at in start..end { @is_output(at) }
+}
+
 spec fn Store.has_page_at(self, at: Int) -> Bool {
   at >= 0 and at / @page_size < @slots.size and @slots[at / @page_size] is :page(_)
 }

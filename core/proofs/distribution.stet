@@ -15,7 +15,7 @@ spec fn are_filled<T: Exact>(
     and bounds[0] == 0
     and bounds[bounds.size - 1] == records.size
     and every bucket in 0..bounds.size - 1 {
-      draining.is_filled(
+      filling.is_filled(
         records[bounds[bucket]..bounds[bucket + 1]],
         dividers.members(input, bucket, key),
         limit,
