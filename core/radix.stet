@@ -5,8 +5,8 @@
 // bits have many more values than there are records, so usually few records are left out of order,
 // and those are only a place or two from where they belong.
 //
-// No record is copied to a buffer. The pieces are already the one spare copy that the sort may
-// hold.
+// `sort` copies no record to a buffer, since its pieces are already the one spare copy that may be
+// held. `sort_by_copying` is for records that have no such copy yet, and makes it.
 
 part proofs/radix
 
@@ -32,6 +32,10 @@ const pieces_ahead = 6
 const cached_pieces_ahead = 2
 const write_ahead = 16
 const place_ahead = 24
+
+// Each digit's records are written side by side, so a one-digit pass fetches just past the place
+// that it's writing. Four records of 16 bytes reach the next cache line.
+const same_digit_ahead = 4
 
 type Shift = Int where 0 <= it < 64
 type DigitBits = Int where 1 <= it <= digit_bits
@@ -80,6 +84,12 @@ spec fn Prefix.orders<T: Exact>(self, records: [T], key: fn(T) -> Int) -> Bool {
   }
 }
 
+// Whether each record has a prefix, which fits in the two digits.
+spec fn Prefix.covers<T: Exact>(self, records: [T], key: fn(T) -> Int) -> Bool {
+  (every record in records { @origin <= key(record) })
+    and are_digits(@values(records, key), 1 << (2 * @bits))
+}
+
 // Every key has to be in `range`. The sort is quickest if that's not much wider than it need be.
 internal fn sort<T: Plain>(pieces: [[T]], edit target: [T], range: Range, key: pure fn(T) -> Int) {
   require target.size <= max_size
@@ -99,7 +109,7 @@ internal fn sort<T: Plain>(pieces: [[T]], edit target: [T], range: Range, key: p
   }
 
   prefix = Prefix.new(range, target.size)
-  ranks = ranks_by_prefix(pieces, prefix, range, target, key)
+  ranks = ranks_by_prefix(pieces, prefix, target, key)
   place(pieces, ranks, edit target)
   proof ranked_by_prefix(target, flattened(pieces), numbers(ranks), prefix, key)
   spec placed = target
@@ -119,8 +129,12 @@ pub fn sort_by_copying<T: Plain>(edit records: [T], key: pure fn(T) -> Int) {
   sort([source[..]], edit records, keys.range_of(source, key), key)
 }
 
-// Sorts records where they are, which is slower but needs no copy. `most_bits` falls with each
-// level, which shows a caller's `must terminate` that the recursion ends.
+// Sorts records where they are, which is slower but needs no copy.
+//
+// This calls `finish`, which calls `sort_run`, which calls this again. A caller's `must terminate`
+// needs a measure that falls at each of those calls, but the number of bits left to sort falls only
+// at the first, from `most_bits` to `prefix.shift`. So each bit counts as 3, one for each call, and
+// `finish` adds 2 and `sort_run` 1 for the calls that are left before this one.
 fn sort_in_place<T: Plain>(
   edit records: [T],
   range: Range,
@@ -135,7 +149,7 @@ fn sort_in_place<T: Plain>(
 
   if records.size <= insertion.limit { return insertion.sort(edit records, key) }
   prefix = Prefix.new(range, records.size)
-  ranks = ranks_by_prefix([records[..]], prefix, range, records, key)
+  ranks = ranks_by_prefix([records[..]], prefix, records, key)
   spec places = numbers(ranks)
   permute(edit records, ranks)
   proof ranked_by_prefix(records, old records, places, prefix, key)
@@ -198,7 +212,7 @@ simd fn sort_by_one_digit<T: Plain>(
         proof_only(digits),
         proof_only(done + i),
       )
-      target.prefetch(Int(at) + 4)
+      target.prefetch(Int(at) + same_digit_ahead)
       target[at] = record
     }
   }
@@ -207,26 +221,24 @@ simd fn sort_by_one_digit<T: Plain>(
   proof counting.ranked_ascend(target, records, ranks, digits, key)
 }
 
-// Returns each record's place in order of the prefixes.
+// Returns each record's place in order of the prefixes. `to_fetch` is where the caller will then
+// put the records. It has a place for each, and is only fetched into the cache here.
 fn ranks_by_prefix<T: Plain>(
   pieces: [[T]],
   prefix: Prefix,
-  range: Range,
-  target: [T],
+  to_fetch: [T],
   key: pure fn(T) -> Int,
 ) -> List<u32> {
-  require target.size <= max_size
-  proved require flattened(pieces).size == target.size
-  proved require is_within(flattened(pieces), range.low, range.high, key)
-  proved require prefix.origin == range.low and prefix.value(range.high) < 1 << (2 * prefix.bits)
+  require to_fetch.size <= max_size
+  proved require flattened(pieces).size == to_fetch.size, prefix.covers(flattened(pieces), key)
   claim is_ranking(numbers(result), prefix.values(flattened(pieces), key))
 
   var lower: Counts = [0; 1 << digit_bits], upper: Counts = [0; 1 << digit_bits]
-  var listed = List<u32>.filled(target.size, 0)
+  var listed = List<u32>.filled(to_fetch.size, 0)
   list_prefixes(pieces, prefix, edit listed, edit lower, edit upper, key)
   spec values = listed.map(both => Int(both) / max_size * (1 << prefix.bits) + Int(both) % max_size)
   proof unpacked(values, prefix.values(flattened(pieces), key), listed, prefix.bits)
-  rank(edit listed, prefix.bits, edit lower, edit upper, target, proof_only(values))
+  rank(edit listed, prefix.bits, edit lower, edit upper, to_fetch, proof_only(values))
   listed
 }
 
@@ -299,14 +311,14 @@ spec fn low_digits(values: [Int], bits: DigitBits) -> [Int] {
 spec fn high_digits(values: [Int], bits: DigitBits) -> [Int] { values.map(value => value >> bits) }
 spec fn numbers(ranks: [u32]) -> [Int] { ranks.map(rank => Int(rank)) }
 
-// Replaces each prefix with its place in their order. It uses up the counts, and fetches `target`
+// Replaces each prefix with its place in their order. It uses up the counts, and fetches `to_fetch`
 // while the memory has nothing else to do.
 fn rank<T: Plain>(
   edit prefixes: [u32],
   bits: DigitBits,
   edit lower: Counts,
   edit upper: Counts,
-  target: [T],
+  to_fetch: [T],
   values: ProofOnly<List<Int>>,
 ) {
   spec lows = low_digits(values, bits)
@@ -337,7 +349,7 @@ fn rank<T: Plain>(
     entries,
     edit upper[..1 << bits],
     edit prefixes,
-    target,
+    to_fetch,
     proof_only(moved),
     proof_only(positions),
   )
@@ -384,7 +396,7 @@ simd fn rank_by_high_digit<T: Plain>(
   entries: [u32],
   edit counts: [u32],
   edit ranks: [u32],
-  target: [T],
+  to_fetch: [T],
   highs: ProofOnly<List<Int>>,
   positions: ProofOnly<List<Int>>,
 ) {
@@ -406,7 +418,7 @@ simd fn rank_by_high_digit<T: Plain>(
   counting.counts_to_starts(edit counts, highs)
   for i, entry in entries {
     at = counting.take_place(edit counts, entry >> position_bits, highs, proof_only(i))
-    target.prefetch(i)
+    to_fetch.prefetch(i)
     if entries.get(i + write_ahead) is some(later) { ranks.prefetch(later & position_mask) }
     ranks[entry & position_mask] = at
   }
@@ -482,7 +494,7 @@ fn finish<T: Plain>(edit records: [T], prefix: Prefix, key: pure fn(T) -> Int) {
   proved require prefix.orders(records, key)
   claim ascends(records, key) and keeps(records, old records, key)
   claim terminates
-  decreases 3 * prefix.shift + 2
+  decreases 3 * prefix.shift + 2  // `sort_in_place` explains this measure.
 
   if prefix.shift == 0 { return }
 
@@ -516,7 +528,7 @@ fn sort_run<T: Plain>(
   claim at + result <= records.size and ascends(records[..at + result], key)
   claim prefix.orders(records, key) and keeps(records, old records, key)
   claim terminates
-  decreases 3 * prefix.shift + 1
+  decreases 3 * prefix.shift + 1  // `sort_in_place` explains this measure.
 
   shared = prefix.of(key(records[at]))
   var start = Int(at), end = at + 1
