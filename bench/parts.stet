@@ -8,10 +8,10 @@
 must terminate
 
 import parallel
-import samplesort { Limit, PartsReport }
+import samplesort { Limit }
 
+import ./checks
 import ./loads { Load }
-import ./shapes { scrambled }
 import ./trial { peak_bytes }
 
 // test/memory.sh also builds this with records of 1 KB.
@@ -72,51 +72,15 @@ fn Job.sort<n>(self, edit records: [Record], key: pure fn(Record) -> [Int; n]) -
   report = samplesort.sort_by_parts(edit records, key, @limit)
   time = Clock.monotonic() - start
 
-  if not (@is_right(records, key) and is_true(report, records, @limit, key)) {
+  is_right = checks.is_right(records, key, record => record.id, id => @record_at(id))
+  if not (is_right and checks.is_true(report, records, @limit, key)) {
     fail WrongResult { load: @load }
   }
 
-  var fingerprint: u64 = 0
-  for bucket in report.buckets {
-    fingerprint = fingerprint *% 31 +% scrambled(bucket.start * 1000 + bucket.depth)
-  }
-
+  // No bucket of a key of four parts is deeper than 260.
+  fingerprint = checks.fingerprint(report, depth_bound: 1000)
   ids = [0, records.size / 2, records.size - 1].filter_map(at => records.get(at)?.id)
   Console.print("{@load.name} ({fingerprint.hex(16)}): {report}")
   Console.print("  first, middle and last: {ids}")
   time
-}
-
-// Whether each record is one of the input's, and comes strictly after the one before it.
-fn Job.is_right<n>(self, records: [Record], key: pure fn(Record) -> [Int; n]) -> Bool {
-  parallel.fold(
-    records.size,
-    64,
-    true,
-    (edit is_good, at) => {
-      record = records[at]
-      is_in_order = at == 0 or (key(records[at - 1]), records[at - 1].id) < (key(record), record.id)
-      is_original = 0 <= record.id < records.size and record == @record_at(record.id)
-      is_good = is_good and is_in_order and is_original
-    },
-    (edit is_good, take later) => { is_good = is_good and later },
-  )
-}
-
-fn is_true<n>(
-  report: PartsReport<n>,
-  records: [Record],
-  limit: Limit,
-  key: pure fn(Record) -> [Int; n],
-) -> Bool {
-  var at = 0
-  for bucket in report.buckets {
-    (low, high) = (key(records[at]), key(records[at + bucket.size - 1]))
-    if (bucket.start, bucket.low, bucket.high) != (at, low, high) { return false }
-    if bucket.size > limit and low != high { return false }
-    if at > 0 and key(records[at - 1]) == low { return false }
-    at += bucket.size
-  }
-
-  at == records.size
 }
