@@ -5,39 +5,30 @@
 // SHAPE is one of those in shapes.stet, or `all`. Reports go to standard output, and are the same
 // on every run. Times go to standard error.
 
-import samplesort { Limit }
-
+import ./arguments { Arguments }
 import ./shapes { Shape }
 import ./trial
 
-data Arguments { count: Size, shapes: List<Shape>, limit: Limit }
-
-fn read_arguments() -> Arguments? {
-  words = Env.args()
-  [count, shape, ..] = words else return none
-  if words.size > 3 { return none }
-  Arguments {
-    count: try Size.of(try count.to_int()),
-    shapes: if shape == "all" { copy Shape.all } else { [try Shape.from_name(shape)] },
-    limit: if words.size == 3 {
-      try Limit.of(try words[2].to_int())
-    } else {
-      samplesort.default_limit
-    },
-  }
-}
-
 fn main() -> u8 {
-  arguments = read_arguments() else {
-    Log.line("usage: bench COUNT SHAPE [LIMIT], where SHAPE may be all")
-    return 2
+  Arguments { count, input, limit, percent: none } =
+    arguments.from_command_line() else return usage()
+
+  chosen: List<Shape> = if input == "all" {
+    copy Shape.all
+  } else {
+    [Shape.from_name(input) else return usage()]
   }
 
-  for shape in arguments.shapes {
-    outcome = trial.run<0>(arguments.count, shape, arguments.limit)
+  for shape in chosen {
+    outcome = trial.run<0>(count, shape, limit)
     Log.line("{shape.name}: {outcome.time}")
     Console.print("{shape.name} ({outcome.fingerprint().hex(16)}): {outcome.report}")
   }
 
   0
+}
+
+fn usage() -> u8 {
+  Log.line("usage: bench COUNT SHAPE [LIMIT], where SHAPE may be all")
+  2
 }

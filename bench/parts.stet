@@ -1,18 +1,20 @@
 // Times a sort of 32-byte records by a key of several parts, and checks its output exactly.
 //
-//     parts COUNT LOAD [LIMIT]
+//     parts COUNT LOAD [LIMIT [PERCENT]]
 //
-// LOAD is one of those in loads.stet. The report goes to standard
-// output, and is the same on every run. The time and the memory go to standard error.
+// LOAD is one of those in loads.stet. The report goes to standard output, and is the same on every
+// run. The time and the memory go to standard error. Given PERCENT, it checks the memory as
+// memory.stet does.
 
 must terminate
 
 import parallel
 import samplesort { Limit }
 
+import ./arguments { Arguments }
 import ./checks
+import ./footprint
 import ./loads { Load }
-import ./trial { peak_bytes }
 
 // test/memory.sh also builds this with records of 1 KB.
 const payload_words = 0
@@ -24,28 +26,11 @@ data Record { a: Int, b: Int, c: Int, id: Int, payload: [Int; payload_words] }
 data Job { count: Size, load: Load, limit: Limit }
 data WrongResult { load: Load }
 
-fn read_job() -> Job? {
-  words = Env.args()
-  [count, load, ..] = words else return none
-  if words.size > 3 { return none }
-  Job {
-    count: try Size.of(try count.to_int()),
-    load: try Load.from_name(load),
-    limit: if words.size == 3 {
-      try Limit.of(try words[2].to_int())
-    } else {
-      samplesort.default_limit
-    },
-  }
-}
-
 fn main() -> u8 {
-  job = read_job() else {
-    Log.line("usage: parts COUNT LOAD [LIMIT]")
-    return 2
-  }
+  Arguments { count, input, limit, percent } = arguments.from_command_line() else return usage()
+  job = Job { count, load: Load.from_name(input) else return usage(), limit }
 
-  before = peak_bytes()
+  before = footprint.peak_bytes()
   var records = parallel.filled_by(job.count, id => job.record_at(id))
   time = match job.load.part_count {
     2 => job.sort(edit records, record => [record.a, record.b])
@@ -53,11 +38,21 @@ fn main() -> u8 {
     else => job.sort(edit records, record => [record.a, record.b, record.c, ~record.id])
   }
 
-  used = (peak_bytes() - before) * 100 / max(job.count * record_bytes, 1) - 100
+  used = footprint.percent_added(before, count * record_bytes)
   Log.line(
     "{job.load.name}: {time.ms()} ms, {used}% more memory for records of {record_bytes} bytes"
   )
-  0
+  allowed = percent else return 0
+  footprint.verdict(
+    "{count} of {record_bytes} bytes, {job.load.name}, limit {limit}",
+    used,
+    allowed,
+  )
+}
+
+fn usage() -> u8 {
+  Log.line("usage: parts COUNT LOAD [LIMIT [PERCENT]]")
+  2
 }
 
 fn Job.record_at(self, id: Int) -> Record {

@@ -2,7 +2,6 @@
 
 import parallel
 import samplesort { Limit, Report }
-import unix { Process }
 
 import ./checks
 import ./shapes { Shape }
@@ -40,9 +39,3 @@ fn record_at<words>(id: Int, shape: Shape, seed: Size) -> Record<words> {
 
 // No bucket of a key of one part is deeper than 65.
 pub fn Trial.fingerprint(self) -> u64 { checks.fingerprint(@report, depth_bound: 100) }
-
-// The most memory that this process has had so far.
-pub fn peak_bytes() -> Int {
-  :ok(_, _, bytes) = Process.resource_usage() else panic("the peak can't be read")
-  bytes
-}

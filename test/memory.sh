@@ -46,26 +46,23 @@ stet build bench/parts.stet -o "$work/narrow-parts"
 sed 's/^const payload_words = 0$/const payload_words = 124/' bench/parts.stet \
   > "$work/samplesort/bench/parts.stet"
 (cd "$work/samplesort" && stet build bench/parts.stet -o "$work/wide-parts")
-"$work/wide-parts" 1000 ids 2>&1 | grep -q 'of 1024 bytes'
-
-# by_parts WIDTH COUNT LOAD PERCENT
-by_parts() {
-  "$work/$1-parts" "$2" "$3" > /dev/null 2> "$work/log"
-  used=$(sed -n 's/.* \([0-9]*\)% more memory.*/\1/p' "$work/log")
-  echo "$2 $1 records, $3: $used% more, of $4% allowed"
-  test "$used" -le "$4"
-}
+"$work/wide-parts" 1000 ids 1000 1000 | grep -q 'of 1024 bytes'
 
 for asked in 1 4 32; do
   use_threads $asked
-  by_parts wide 16000 one_customer 115
+  "$work/wide-parts" 16000 one_customer 131072 115
   for load in customer_time region_customer_time one_customer two_customers four_parts; do
-    by_parts wide 400000 $load 135
+    "$work/wide-parts" 400000 $load 131072 135
 
     # Stet keeps some 30 MB of what one part's sort has freed, which is a quarter of this input.
-    by_parts wide 131072 $load 160
+    "$work/wide-parts" 131072 $load 131072 160
   done
 
-  for load in customer_time ids one_customer; do by_parts narrow 20000000 $load 30; done
-  for load in region_customer_time two_customers; do by_parts narrow 20000000 $load 65; done
+  for load in customer_time ids one_customer; do
+    "$work/narrow-parts" 20000000 $load 131072 30
+  done
+
+  for load in region_customer_time two_customers; do
+    "$work/narrow-parts" 20000000 $load 131072 65
+  done
 done

@@ -5,7 +5,7 @@ trap 'rm -rf "$work"' EXIT
 . test/support/threads.sh
 
 mkdir -p "$work/samplesort/peak"
-cp -R package.stet samplesort.stet core "$work/samplesort"
+cp -R package.stet samplesort.stet core bench "$work/samplesort"
 
 # Prints the README's own code for its figures.
 figures() {

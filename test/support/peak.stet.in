@@ -12,8 +12,8 @@
 import parallel
 import random
 import samplesort { Limit }
-import unix { Process }
 
+import ../bench/footprint { peak_bytes }
 import ../core/splitters
 
 type Word = WORD
@@ -153,9 +153,4 @@ fn Job.spare_for(self, records: [Record], part: Int, threads: Int) -> Int {
 fn keep_largest(edit largest: List<Int>, number: Int, count: Int) {
   largest.insert(largest.partition_point(other => other >= number), number)
   largest.truncate(count)
-}
-
-fn peak_bytes() -> Int {
-  :ok(_, _, bytes) = Process.resource_usage() else panic("the peak can't be read")
-  bytes
 }
