@@ -2,8 +2,7 @@
 # These programs say `must terminate`, so a release fails unless every loop and recursion in its sort
 # is proved to end. Only a release checks that line. It takes minutes unless `stet prove` has run.
 set -e
+. test/support/work.sh
 
-work=$(mktemp -d)
-trap 'rm -rf "$work"' EXIT
 stet release --no-tests demo/main.stet -o "$work/demo"
 stet release --no-tests bench/parts.stet -o "$work/parts"

@@ -1,9 +1,8 @@
 #!/bin/sh
 # Sorts as many records as the spec speaks of, with one key in half of them. It needs 1.8 GB.
 set -e
+. test/support/work.sh
 
-work=$(mktemp -d)
-trap 'rm -rf "$work"' EXIT
 stet build bench/main.stet -o "$work/bench"
 
 "$work/bench" 100000000 half_one_key > "$work/report"

@@ -2,18 +2,19 @@
 # The sort may hold one spare copy of the records. Each run fails if the sort adds more than the
 # given percentage of the input's size to the peak memory.
 set -e
-
-work=$(mktemp -d)
-trap 'rm -rf "$work"' EXIT
 . test/support/threads.sh
-stet build bench/memory.stet -o "$work/narrow"
 
+copy_package
+
+# build_wide BENCHMARK PAYLOAD_WORDS NAME
 # Records of 1 KB dwarf the sort's tables, so what's measured is the copies of them.
-mkdir "$work/samplesort"
-cp -R package.stet samplesort.stet core bench "$work/samplesort"
-sed 's/^const payload_words = 0$/const payload_words = 126/' bench/memory.stet \
-  > "$work/samplesort/bench/memory.stet"
-(cd "$work/samplesort" && stet build bench/memory.stet -o "$work/wide")
+build_wide() {
+  sed "s/^const payload_words = 0\$/const payload_words = $2/" "$1" > "$work/samplesort/$1"
+  (cd "$work/samplesort" && stet build "$1" -o "$work/$3")
+}
+
+stet build bench/memory.stet -o "$work/narrow"
+build_wide bench/memory.stet 126 wide
 "$work/wide" 1000 uniform 1000 1000 | grep -q 'of 1024 bytes'
 
 # With 32 threads, every bucket of a small input can be sorted at the same time.
@@ -43,9 +44,7 @@ done
 
 # The same holds for a key of several parts, whose large buckets and runs are sorted at the same time.
 stet build bench/parts.stet -o "$work/narrow-parts"
-sed 's/^const payload_words = 0$/const payload_words = 124/' bench/parts.stet \
-  > "$work/samplesort/bench/parts.stet"
-(cd "$work/samplesort" && stet build bench/parts.stet -o "$work/wide-parts")
+build_wide bench/parts.stet 124 wide-parts
 "$work/wide-parts" 1000 ids 1000 1000 | grep -q 'of 1024 bytes'
 
 for asked in 1 4 32; do

@@ -2,9 +2,8 @@
 # Runs the nightly sorts at full size, which takes 1.8 GB. The benchmark checks every record and
 # report itself, and each job's reports have to be the same in all three rounds.
 set -e
+. test/support/work.sh
 
-work=$(mktemp -d)
-trap 'rm -rf "$work"' EXIT
 stet build bench/nightly.stet -o "$work/nightly"
 
 "$work/nightly" > "$work/fingerprints"

@@ -2,10 +2,8 @@
 # Sorts by keys of several parts on real threads, and at full size, which takes 3.5 GB. The benchmark
 # checks every record and report itself.
 set -e
-
-work=$(mktemp -d)
-trap 'rm -rf "$work"' EXIT
 . test/support/threads.sh
+
 stet build bench/parts.stet -o "$work/parts"
 
 for asked in 1 3 16; do

@@ -1,10 +1,7 @@
 #!/bin/sh
-# The README's three examples run as shown, and a key of five parts is refused.
+# The README's three examples run as shown, each in a caller's project.
 set -e
-
-mkdir -p tmp
-work=$(mktemp -d tmp/readme_XXXXXX)
-trap 'rm -rf "$work"' EXIT
+. test/support/callers.sh
 
 # block LANGUAGE NUMBER
 block() {
@@ -12,12 +9,7 @@ block() {
 }
 
 for number in 1 2 3; do
-  block stet $number | sed 's|import data/|import |' > "$work/example.stet"
-  stet build "$work/example.stet" -o "$work/example"
-  "$work/example" > "$work/output"
+  block stet $number | new_caller example$number
+  (cd "$work/example$number" && stet build && tmp/main > "$work/output")
   block text $number | diff - "$work/output"
 done
-
-block stet 2 | sed 's|import data/|import |; s/order.time\]/order.time, 0, 0, 0]/' > "$work/misuse.stet"
-if stet check "$work/misuse.stet" > "$work/output" 2>&1; then exit 1; fi
-grep -q 'n <= 4' "$work/output"

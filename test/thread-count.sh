@@ -1,9 +1,6 @@
 #!/bin/sh
 # No script may get fewer threads than it asked for without saying so.
 set -e
-
-work=$(mktemp -d)
-trap 'rm -rf "$work"' EXIT
 . test/support/threads.sh
 
 # Each has to ask through `use_threads`.

@@ -2,10 +2,8 @@
 # Tests run parallel loops in order, so this runs the built code on real threads. The benchmark
 # checks the records itself, and its reports have to be the same on every number of threads.
 set -e
-
-work=$(mktemp -d)
-trap 'rm -rf "$work"' EXIT
 . test/support/threads.sh
+
 stet build bench/main.stet -o "$work/bench"
 
 for asked in 1 2 3 4 16; do

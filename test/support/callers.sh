@@ -1,13 +1,11 @@
 # Helps a script to build and release programs as a caller does, each in a project of its own.
 
-work=$(mktemp -d)
-trap 'rm -rf "$work"' EXIT
+. test/support/work.sh
 
-# The package is added from a copy, since other scripts write to tmp/ while this one runs.
-mkdir -p "$work/package" "$work/empty/src"
-cp -R package.stet samplesort.stet core "$work/package"
+copy_package
+mkdir -p "$work/empty/src"
 cp package.stet "$work/empty"
-(cd "$work/empty" && stet add "$work/package" data/samplesort)
+(cd "$work/empty" && stet add "$work/samplesort" data/samplesort)
 
 # new_caller NAME < SOURCE
 new_caller() {

@@ -1,11 +1,9 @@
 # Helps a script to hold a sort's real peak memory to the README's figures.
 
-work=$(mktemp -d)
-trap 'rm -rf "$work"' EXIT
 . test/support/threads.sh
 
-mkdir -p "$work/samplesort/peak"
-cp -R package.stet samplesort.stet core bench "$work/samplesort"
+copy_package
+mkdir "$work/samplesort/peak"
 
 # Prints the README's own code for its figures.
 figures() {

@@ -1,4 +1,6 @@
-# Helps a script to choose its threads. The script has to have made the folder $work.
+# Helps a script to choose its threads.
+
+. test/support/work.sh
 
 stet build bench/thread_count.stet -o "$work/thread_count"
 
