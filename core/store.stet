@@ -211,6 +211,8 @@ internal inline fn Store.write(
   end: Size,
   fill: fn(Store<T>, Surroundings<T>, edit [T]),
 ) {
+  proved require @is_sound(records)
+
   if start == end { return }
   @reserve_output(start, end, records)
   @lend(records[..start], edit records[start..end], records[end..], fill)
