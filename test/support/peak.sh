@@ -7,7 +7,7 @@ mkdir "$work/samplesort/peak"
 
 # Prints the README's own code for its figures.
 figures() {
-  sed -n '/^### Sizing a machine$/,/^```$/p' README.md | sed '1,/^```stet$/d; $d'
+  sed -n '/^## Memory$/,/^```$/p' README.md | sed '1,/^```stet$/d; $d'
 }
 
 # build_peak NAME WORD WORD_COUNT RECORD_BYTES PART_COUNT
