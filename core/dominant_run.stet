@@ -147,8 +147,24 @@ fn copy_pieces<T: Plain>(pieces: [Piece], bounds: [Int], edit store: Store<T>, e
     is_copy(records, bounds[k], pieces[k].contents(store.spare), 0, pieces[k].size)
   }
 
+  (start, end) = (bounds[0], bounds[pieces.size])
+  if start == end { return }
+  store.reserve_output(start, end, records)
   proof order.flattened_at_bounds(contents_of(pieces, store.spare), bounds)
-  store.write(edit records, bounds[0], bounds[pieces.size], (reader, source, edit target) => {
-    copying.flatten_pages(reader.read(pieces, source), edit target)
-  })
+  copy_between(pieces, store, records[..start], edit records[start..end], records[end..])
+}
+
+// The compiler sees that the list's three parts don't overlap only if each is an argument.
+fn copy_between<T: Plain>(
+  pieces: [Piece],
+  store: Store<T>,
+  before: [T],
+  edit target: [T],
+  after: [T],
+) {
+  proved require store.is_readable(before, after)
+  proved require flattened(contents_of(pieces, store.spare)).size == target.size
+  claim identical(target, flattened(contents_of(pieces, store.spare)))
+
+  copying.flatten_pages(store.read(pieces, before, after), edit target)
 }

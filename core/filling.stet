@@ -12,7 +12,7 @@ import ./order { ascends, keeps }
 import ./radix
 import ./schedule { Board }
 import ./spare { Index }
-import ./store { Store, Surroundings }
+import ./store { Store }
 import ./waves { Wave, covers }
 
 // Whether a bucket has its own records, which are sorted unless there are too many.
@@ -106,9 +106,19 @@ internal fn write_buckets<T: Plain>(
     is_written(bucket, index, store, records, limit, key)
   }
 
-  store.write(edit records, wave.start, wave.start + wave.size, (reader, source, edit target) => {
-    fill_all(wave, index, reader, source, edit target, limit, key)
-  })
+  (start, end) = (wave.start, wave.start + wave.size)
+  if start == end { return }
+  store.reserve_output(start, end, records)
+  fill_all(
+    wave,
+    index,
+    store,
+    records[..start],
+    edit records[start..end],
+    records[end..],
+    limit,
+    key,
+  )
 }
 
 // Fills a wave's buckets, each on a thread of its own.
@@ -116,12 +126,13 @@ fn fill_all<T: Plain>(
   wave: Wave,
   index: Index<T>,
   store: Store<T>,
-  source: Surroundings<T>,
+  before: [T],
   edit target: [T],
+  after: [T],
   limit: Size,
   key: pure fn(T) -> Int,
 ) {
-  proved require store.is_readable(source)
+  proved require store.is_readable(before, after)
   proved require index.is_sound(store.spare, key), wave.fits(index.bounds), target.size == wave.size
   claim every bucket in wave.first..wave.end {
     is_filled(
@@ -143,7 +154,7 @@ fn fill_all<T: Plain>(
       )
     }
 
-    fill(wave.first + number, index, store, source, edit place, limit, key)
+    fill(wave.first + number, index, store, before, edit place, after, limit, key)
   })
 }
 
@@ -151,12 +162,13 @@ fn fill<T: Plain>(
   bucket: Size,
   index: Index<T>,
   store: Store<T>,
-  source: Surroundings<T>,
+  before: [T],
   edit place: [T],
+  after: [T],
   limit: Size,
   key: pure fn(T) -> Int,
 ) {
-  proved require store.is_readable(source), index.is_sound(store.spare, key)
+  proved require store.is_readable(before, after), index.is_sound(store.spare, key)
   proved require bucket < index.routes.groups.size
     and place.size == gathered(index.entries, bucket).size
   claim is_filled(place, gathered(index.entries, bucket), limit, key)
@@ -164,7 +176,7 @@ fn fill<T: Plain>(
   if place.is_empty() { return }
   dividers = index.routes.dividers
   proof dividers.members_belong(index.input, bucket, key)
-  pieces = store.read(index.pieces_of(bucket, store), source)
+  pieces = store.read(index.pieces_of(bucket, store), before, after)
   if bucket == index.routes.dominant?.bucket { return copying.flatten_pages(pieces, edit place) }
   if place.size > limit or dividers.only_key(bucket) is not none {
     return copying.flatten(pieces, edit place)

@@ -15,6 +15,7 @@ type Holding = page(u32) | nothing | output
 
 pub type Store<T: Plain> {
   pub readonly page_size: Size,
+  record_count: Size,
   pub readonly places: List<Place> = [],
   slots: List<Holding>,
   // Where the pages outside the input are: each stripe's overflow, or one page that was moved out.
@@ -25,13 +26,11 @@ pub type Store<T: Plain> {
   pub readonly spare: ProofOnly<List<T>> = proof_only([]),
 } where page_size > 0, page_size.is_power_of_two()
 
-// The parts of the list that a wave doesn't write to, where the pages that it reads may be.
-pub data Surroundings<T: Plain> { before: [T], after: [T], after_start: Size }
-
 // Whether every page that can be read has what was scattered to it.
 pub spec fn Store.is_sound(self, records: [T]) -> Bool {
   @spare.size == @places.size * @page_size
     and @slots.size * @page_size <= records.size
+    and @record_count == records.size
     and are_in_slots(@slots, records, @spare, @page_size)
     and are_in_lists(@places, @lists, @spare, @page_size)
 }
@@ -90,32 +89,31 @@ pub spec fn Store.keeps_output(self, after: [T], before: [T], start: Int, end: I
   }
 }
 
-pub spec fn Store.is_readable(self, source: Surroundings<T>) -> Bool {
+// Whether the pages can be read from `before` and `after`, which are the parts of the list on
+// either side of what a wave is writing.
+pub spec fn Store.is_readable(self, before: [T], after: [T]) -> Bool {
+  after_start = @record_count - after.size
   are_in_lists(@places, @lists, @spare, @page_size) and every slot in 0..@slots.size {
     if @slots[slot] is :page(page) {
       start = slot * @page_size
-      if start < source.after_start {
-        is_copy(source.before, start, @spare, page * @page_size, @page_size)
+      if start < after_start {
+        is_copy(before, start, @spare, page * @page_size, @page_size)
       } else {
-        is_copy(source.after, start - source.after_start, @spare, page * @page_size, @page_size)
+        is_copy(after, start - after_start, @spare, page * @page_size, @page_size)
       }
     }
   }
-}
-
-spec fn Store.is_readable_around(self, records: [T], start: Size, end: Size) -> Bool {
-  start <= end <= records.size and @is_readable(Surroundings {
-    before: records[..start],
-    after: records[end..],
-    after_start: end,
-  })
 }
 
 pub fn Store.new(page_size: Size, records: [T]) -> Store<T> {
   require page_size > 0, page_size.is_power_of_two()
   claim result.is_sound(records) and result.page_size == page_size and result.spare.size == 0
 
-  Store { page_size, slots: List.filled(records.size / page_size, Holding.nothing) }
+  Store {
+    page_size,
+    record_count: records.size,
+    slots: List.filled(records.size / page_size, Holding.nothing),
+  }
 }
 
 pub fn Store.slot_count(self) -> Size { @slots.size }
@@ -158,8 +156,8 @@ internal fn Store.add(
 }
 
 // Returns the records that each piece holds.
-internal fn Store.read(self, pieces: [Piece], source: Surroundings<T>) -> List<[T]> {
-  proved require @is_readable(source)
+internal fn Store.read(self, pieces: [Piece], before: [T], after: [T]) -> List<[T]> {
+  proved require @is_readable(before, after)
   claim identical(result, contents_of(pieces, @spare))
 
   var found = List<[T]>()
@@ -168,14 +166,14 @@ internal fn Store.read(self, pieces: [Piece], source: Surroundings<T>) -> List<[
     invariant found.size == done
       and every k in 0..done { identical(found[k], pieces[k].contents(@spare)) }
 
-    found.push(@read_piece(piece, source))
+    found.push(@read_piece(piece, before, after))
   }
 
   found
 }
 
-inline fn Store.read_piece(self, piece: Piece, source: Surroundings<T>) -> [T] {
-  proved require @is_readable(source)
+inline fn Store.read_piece(self, piece: Piece, before: [T], after: [T]) -> [T] {
+  proved require @is_readable(before, after)
   claim identical(result, piece.contents(@spare))
 
   page = piece.address >> @page_size.trailing_zeros()
@@ -184,11 +182,11 @@ inline fn Store.read_piece(self, piece: Piece, source: Surroundings<T>) -> [T] {
     :outside(list, start) => @lists[list][start..start + @page_size]
     :slot(slot) => {
       @confirm(page, slot)
-      start = slot * @page_size
-      if start < source.after_start {
-        source.before[start..start + @page_size]
+      (start, after_start) = (slot * @page_size, @record_count - after.size)
+      if start < after_start {
+        before[start..start + @page_size]
       } else {
-        source.after[start - source.after_start..start - source.after_start + @page_size]
+        after[start - after_start..start - after_start + @page_size]
       }
     }
   }
@@ -202,35 +200,9 @@ inline fn Store.confirm(self, page: Size, slot: Size) {
   }
 }
 
-// Sets aside the output from `start` to `end`, and has `fill` write it. That gets the store and the
-// rest of the list too, to read its pages from.
-internal inline fn Store.write(
-  edit self,
-  edit records: [T],
-  start: Size,
-  end: Size,
-  fill: fn(Store<T>, Surroundings<T>, edit [T]),
-) {
-  proved require @is_sound(records)
-
-  if start == end { return }
-  @reserve_output(start, end, records)
-  @lend(records[..start], edit records[start..end], records[end..], fill)
-}
-
-// The compiler sees that the three parts don't overlap only if each is an argument of its own.
-inline fn Store.lend(
-  self,
-  before: [T],
-  edit target: [T],
-  after: [T],
-  fill: fn(Store<T>, Surroundings<T>, edit [T]),
-) {
-  fill(self, Surroundings { before, after, after_start: before.size + target.size }, edit target)
-}
-
-// Sets aside the slots that overlap some of the output. Any page that's still in one is lost.
-fn Store.reserve_output(edit self, start: Size, end: Size, _records: [T]) {
+// Sets aside the slots that overlap some of the output. Any page that's still in one is lost, and
+// the others can then be read from either side while that output is written.
+internal fn Store.reserve_output(edit self, start: Size, end: Size, _records: [T]) {
   require start <= end
   proved require @is_sound(_records)
   claim @is_sound(_records) and @follows(old self)
@@ -240,7 +212,7 @@ fn Store.reserve_output(edit self, start: Size, end: Size, _records: [T]) {
   }
 
   claim identical(@places, old @places) and identical(@lists, old @lists)
-  claim if start < end <= _records.size { @is_readable_around(_records, start, end) }
+  claim if start < end <= _records.size { @is_readable(_records[..start], _records[end..]) }
 
   if start == end { return }
   (first, last) = (start / @page_size, (end - 1) / @page_size)
@@ -469,7 +441,7 @@ proof fn Store.is_unharmed(self, after: [T], before: [T]) {
 proof fn Store.may_read(self, records: [T], start: Size, end: Size) {
   require @is_sound(records), start < end <= records.size
   require every at in start..end { @is_output(at) }
-  claim @is_readable_around(records, start, end)
+  claim @is_readable(records[..start], records[end..])
 
   prove every slot in 0..@slots.size {
     if @slots[slot] is :page(_) {
