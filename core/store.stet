@@ -217,6 +217,8 @@ internal fn Store.reserve_output(edit self, start: Size, end: Size, _records: [T
   if start == end { return }
   (first, last) = (start / @page_size, (end - 1) / @page_size)
   for slot in first..min(last + 1, @slots.size) { @slots[slot] = :output }
+
+  // Those slots now hold no page, so each page lies whole on one side of them.
   proof if end <= _records.size { @may_read(_records, start, end) }
 }
 
